@@ -1,0 +1,100 @@
+// Follows a use of an instrument up to a reference standard, as things stood that day.
+import ./records { Certificate, Use }
+
+pub data Hop { use: Use, certificate: Certificate }
+
+pub type Reason =
+  | expired(Certificate)  // This is the one that ran out last.
+  | missing               // The instrument hadn't been checked yet.
+  | circular              // Instruments were checked against each other on the same day.
+
+// The use at which a chain breaks.
+pub data Gap { use: Use, reason: Reason }
+
+// `hops` go upward. The last is a reference standard, unless there's a `gap` above it.
+pub data Chain { hops: List<Hop>, gap: Gap? }
+
+// Returns the latest certificate that was in force for this use. Of two from the same day, that's
+// the one that was entered last.
+pub fn in_force(certificates: [Certificate], use: Use) -> Certificate? {
+  claim (result is none) == not certificates.any(it => it.covers(use))
+  claim if result is some(found) {
+    certificates.has(found) and found.covers(use) and is_latest(found, use, certificates)
+  }
+
+  var latest: Certificate? = none
+  for certificate in certificates {
+    if not certificate.covers(use) { continue }
+    if latest is some(best) and best.checked_on > certificate.checked_on { continue }
+    latest = certificate
+  }
+
+  latest
+}
+
+spec fn is_latest(found: Certificate, use: Use, certificates: [Certificate]) -> Bool {
+  every other in certificates {
+    if other.covers(use) { other.checked_on <= found.checked_on }
+  }
+}
+
+pub fn trace_up(certificates: [Certificate], start: Use) -> Chain {
+  claim terminates
+
+  // Each hop uses the latest certificate that was in force, and never a later or an expired one.
+  claim every hop in result.hops {
+    certificates.has(hop.certificate)
+      and hop.certificate.instrument == hop.use.instrument
+      and hop.certificate.checked_on <= hop.use.day <= hop.certificate.expires_on
+      and is_latest(hop.certificate, hop.use, certificates)
+  }
+
+  // No hop is skipped, and a chain that has no gap goes all the way to a standard.
+  claim every i, hop in result.hops { use_after(start, result.hops, i) == hop.use }
+  claim result.gap?.use == use_after(start, result.hops, result.hops.size)
+
+  // It breaks only where nothing was in force, or where it has come back to one of its own hops.
+  claim if result.gap is some(gap) {
+    if gap.reason is :circular {
+      result.hops.any(hop => in_force(certificates, gap.use) == hop.certificate)
+    } else {
+      not certificates.any(it => it.covers(gap.use))
+    }
+  }
+
+  // However long the chain is, nothing that was checked after the start can vouch for it.
+  claim every hop in result.hops { hop.certificate.checked_on <= start.day }
+
+  var hops = List<Hop>(), use = start
+  loop {
+    decreases certificates.count(it => not hops.any(hop => hop.certificate == it))
+
+    certificate = in_force(certificates, use)
+      else return Chain { hops, gap: Gap { use, reason: why_uncovered(certificates, use) } }
+
+    if hops.any(hop => hop.certificate == certificate) {
+      return Chain { hops, gap: Gap { use, reason: :circular } }
+    }
+
+    hops.push(Hop { use, certificate })
+    use = certificate.use_above() else return Chain { hops, gap: none }
+  }
+}
+
+// The use that needs a certificate once `count` hops have been made, or none at a standard.
+spec fn use_after(start: Use, hops: [Hop], count: Int) -> Use? {
+  below = hops.get(count - 1) else return start
+  Use { instrument: try below.certificate.against, day: below.certificate.checked_on }
+}
+
+fn why_uncovered(certificates: [Certificate], use: Use) -> Reason {
+  lapsed = certificates.filter(it => it.instrument == use.instrument and it.expires_on < use.day)
+  :expired(lapsed.max_by(it => it.expires_on) else return :missing)
+}
+
+// Every use that the chain is known to rest on, going upward, including the one where it breaks.
+pub fn Chain.uses(self) -> List<Use> {
+  var found = @hops.map(hop => hop.use)
+  if @gap is some(gap) { found.push(gap.use) }
+  found
+}
