@@ -94,6 +94,10 @@ fn why_uncovered(certificates: [Certificate], use: Use) -> Reason {
 
 // Every use that the chain is known to rest on, going upward, including the one where it breaks.
 pub fn Chain.uses(self) -> List<Use> {
+  claim every use: Use {
+    result.has(use) == (@hops.any(hop => hop.use == use) or @gap?.use == use)
+  }
+
   var found = @hops.map(hop => hop.use)
   if @gap is some(gap) { found.push(gap.use) }
   found

@@ -4,6 +4,7 @@ import ./uncertainty { Uncertainty }
 
 pub type InstrumentId = distinct Int
 pub type CertificateId = distinct Int
+pub type DriftId = distinct Int
 
 // One use of an instrument, to take a reading or to check another instrument.
 pub data Use { instrument: InstrumentId, day: Date }
@@ -26,3 +27,6 @@ pub fn Certificate.covers(self, use: Use) -> Bool {
 
 // The better instrument was used on the day of the check. This is what shifts the date at each hop.
 pub fn Certificate.use_above(self) -> Use? { Use { instrument: try @against, day: @checked_on } }
+
+// A finding that an instrument had drifted, at some unknown time up to `found_on`.
+pub data Drift { key id: DriftId, instrument: InstrumentId, found_on: Date, note: Text = "" }

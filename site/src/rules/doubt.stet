@@ -1,0 +1,137 @@
+// Works out what a finding of drift puts in doubt.
+import ./chain { Chain, trace_up }
+import ./records { Certificate, Drift, Use }
+
+// The days on which a drifted instrument can't be trusted. With no `last_good` check they go back
+// for ever, and with no check to be `cleared_by` they haven't ended.
+pub data Spell { drift: Drift, last_good: Certificate?, cleared_by: Certificate? }
+
+// Dates have no time of day, so the days of the last good check and of the finding both count.
+pub fn Spell.covers(self, use: Use) -> Bool {
+  if use.instrument != @drift.instrument { return false }
+  if @last_good is some(check) and use.day < check.checked_on { return false }
+  use.day <= @drift.found_on or not (@cleared_by is some(check) and check.checked_on <= use.day)
+}
+
+// A chain is in doubt if any use along it is, including the one at which it breaks.
+pub fn Spell.taints(self, chain: Chain) -> Bool {
+  chain.hops.any(hop => @covers(hop.use)) or (chain.gap is some(gap) and @covers(gap.use))
+}
+
+// Returns a spell for each drift, which runs from one good check to the next.
+//
+// A spell can spoil the check that another begins at. That one then reaches further back, and may
+// spoil more, so this goes round until no more checks are lost.
+pub fn spells_of(certificates: [Certificate], drifts: [Drift]) -> List<Spell> {
+  claim terminates
+  claim result.map(spell => spell.drift) == drifts
+
+  // No use of a drifted instrument escapes doubt, unless a good check lies between it and the
+  // finding.
+  claim every spell in result {
+    every use: Use {
+      if use.instrument == spell.drift.instrument and not spell.covers(use) {
+        any check in certificates {
+          separates(check, use, spell.drift) and is_good(check, certificates, result)
+        }
+      }
+    }
+  }
+
+  // A use that does have such a check is never doubted.
+  claim every spell in result {
+    every check in certificates {
+      if is_good(check, certificates, result) returns true {
+        every use: Use {
+          not (separates(check, use, spell.drift) and spell.covers(use))
+        }
+      }
+    }
+  }
+
+  candidates = certificates.filter(it => drifts.any(drift => drift.instrument == it.instrument))
+  var good = copy candidates
+  var spells = drifts.map(drift => spell_between(good, drift))
+  loop {
+    decreases good.size
+    invariant spells.map(spell => spell.drift) == drifts
+    invariant every spell in spells { is_bounded_by(spell, good) }
+    invariant every check in good { certificates.has(check) }
+    invariant every check in candidates {
+      if is_good(check, certificates, spells) returns true { good.has(check) }
+    }
+
+    still_good = good.filter(check => is_good(check, certificates, spells))
+    if still_good.size == good.size {
+      prove every check in good { is_good(check, certificates, spells) }
+      return spells
+    }
+
+    wider = drifts.map(drift => spell_between(still_good, drift))
+    proof doubt_only_grows(good, spells, still_good, wider)
+    good = still_good
+    spells = wider
+  }
+}
+
+// With fewer good checks, no chain comes out of doubt. So a check that's dropped stays dropped.
+proof fn doubt_only_grows(
+  good: [Certificate],
+  spells: [Spell],
+  fewer: [Certificate],
+  wider: [Spell],
+) {
+  require every check in fewer { good.has(check) }
+  require spells.size == wider.size
+  require every i, spell in spells {
+    spell.drift == wider[i].drift and is_bounded_by(spell, good) and is_bounded_by(wider[i], fewer)
+  }
+
+  claim every chain: Chain {
+    if spells.any(spell => spell.taints(chain)) { wider.any(spell => spell.taints(chain)) }
+  }
+
+  prove every i, spell in spells {
+    every use: Use {
+      if spell.covers(use) { wider[i].covers(use) }
+    }
+  }
+
+  prove every i, spell in spells {
+    every chain: Chain {
+      if spell.taints(chain) { wider[i].taints(chain) }
+    }
+  }
+}
+
+spec fn is_bounded_by(spell: Spell, good: [Certificate]) -> Bool {
+  every use: Use {
+    spell.covers(use)
+      == (use.instrument == spell.drift.instrument
+        and not good.any(check => separates(check, use, spell.drift)))
+  }
+}
+
+// A check is good if what it was made against traces to a standard, with nothing in doubt.
+pub fn is_good(check: Certificate, certificates: [Certificate], spells: [Spell]) -> Bool {
+  above = trace_up(certificates, check.use_above() else return true)
+  above.gap is none and not spells.any(spell => spell.taints(above))
+}
+
+// A check on the day of the finding is taken to be the recalibration that followed it.
+fn spell_between(good: [Certificate], drift: Drift) -> Spell {
+  claim result.drift == drift and is_bounded_by(result, good)
+
+  own = good.filter(it => it.instrument == drift.instrument)
+  Spell {
+    drift,
+    last_good: own.filter(it => it.checked_on < drift.found_on).max_by(it => it.checked_on),
+    cleared_by: own.filter(it => it.checked_on >= drift.found_on).min_by(it => it.checked_on),
+  }
+}
+
+spec fn separates(check: Certificate, use: Use, drift: Drift) -> Bool {
+  passed_later = use.day < check.checked_on < drift.found_on
+  was_mended = drift.found_on <= check.checked_on <= use.day and drift.found_on < use.day
+  check.instrument == drift.instrument and (passed_later or was_mended)
+}

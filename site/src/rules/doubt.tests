@@ -1,0 +1,70 @@
+import time { DayNumber }
+import ./fixtures { checked, day, gauge, spare, standard, transfer, used }
+import ./records { DriftId, InstrumentId }
+
+fn drifted(instrument: InstrumentId, found_on: DayNumber) -> Drift {
+  Drift { id: DriftId(found_on), instrument, found_on: day(found_on) }
+}
+
+// The first and last of days 0 to 99 on which a reading from `instrument` would be in doubt.
+fn days_in_doubt(
+  certificates: [Certificate],
+  drifts: [Drift],
+  instrument: InstrumentId,
+) -> (Int, Int)? {
+  spells = spells_of(certificates, drifts)
+  var days = List<Int>()
+  for number in 0..100 {
+    chain = trace_up(certificates, used(instrument, number))
+    if spells.any(spell => spell.taints(chain)) { days.push(number) }
+  }
+
+  (try days.first(), try days.last())
+}
+
+fn history() -> List<Certificate> {
+  [
+    checked(standard, none, 0, 99),
+    checked(transfer, standard, 10, 99),
+    checked(transfer, standard, 30, 99),
+    checked(transfer, standard, 60, 99),
+    checked(gauge, transfer, 20, 99),
+    checked(gauge, transfer, 40, 99),
+    checked(gauge, transfer, 80, 99),
+  ]
+}
+
+test "doubt runs from the last good check until the instrument is checked again" {
+  expect days_in_doubt(history(), [drifted(transfer, 50)], transfer) == (30, 59)
+}
+
+test "doubt passes down through a check, for as long as its certificate is used" {
+  expect days_in_doubt(history(), [drifted(transfer, 50)], gauge) == (40, 79)
+}
+
+test "doubt doesn't pass upward" {
+  expect days_in_doubt(history(), [drifted(transfer, 50)], standard) is none
+}
+
+test "a check on the day of the finding isn't the last good one, and clears the days after it" {
+  expect days_in_doubt(history(), [drifted(transfer, 60)], transfer) == (30, 60)
+}
+
+test "an instrument that was never checked is in doubt on every day" {
+  expect days_in_doubt(history(), [drifted(spare, 50)], spare) == (0, 99)
+}
+
+test "a check against an instrument that had drifted isn't a good one" {
+  expect days_in_doubt(history(), [drifted(gauge, 70)], gauge) == (40, 79)
+  expect days_in_doubt(history(), [drifted(gauge, 70), drifted(transfer, 50)], gauge) == (20, 79)
+}
+
+test "a check whose chain is broken neither begins nor ends the doubt" {
+  certificates = history() + [checked(transfer, spare, 45, 46), checked(transfer, spare, 55, 56)]
+  expect days_in_doubt(certificates, [drifted(transfer, 50)], transfer) == (30, 59)
+}
+
+test "an instrument isn't cleared by one that it had spoiled" {
+  certificates = history() + [checked(transfer, gauge, 51, 99)]
+  expect spells_of(certificates, [drifted(transfer, 50)])[0].cleared_by?.checked_on == day(60)
+}
