@@ -1,10 +1,5 @@
-import time { DayNumber }
-import ./fixtures { checked, day, gauge, spare, standard, transfer, used }
-import ./records { DriftId, InstrumentId }
-
-fn drifted(instrument: InstrumentId, found_on: DayNumber) -> Drift {
-  Drift { id: DriftId(found_on), instrument, found_on: day(found_on) }
-}
+import ./fixtures { checked, day, drifted, gauge, spare, standard, transfer, used }
+import ./records { InstrumentId }
 
 // The first and last of days 0 to 99 on which a reading from `instrument` would be in doubt.
 fn days_in_doubt(

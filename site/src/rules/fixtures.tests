@@ -1,6 +1,8 @@
 // Short ways to write records in the rules' tests, where days are just numbered.
 import time { Date, DayNumber }
-import ./records { Certificate, CertificateId, InstrumentId, Use }
+import ./records {
+  Certificate, CertificateId, Drift, DriftId, InstrumentId, Reading, ReadingId, Use,
+}
 
 pub const standard = InstrumentId(0)
 pub const transfer = InstrumentId(1)
@@ -26,6 +28,22 @@ pub fn checked(
     checked_on: day(from),
     expires_on: day(to),
     uncertainty: 1,
+  }
+}
+
+pub fn drifted(instrument: InstrumentId, found_on: DayNumber) -> Drift {
+  Drift { id: DriftId(found_on), instrument, found_on: day(found_on) }
+}
+
+pub fn read_from(instrument: InstrumentId, taken_on: DayNumber) -> Reading {
+  Reading {
+    id: ReadingId(taken_on),
+    instrument,
+    taken_on: day(taken_on),
+    subject: "Pressure",
+    value: "1.0",
+    unit: "mbar",
+    uncertainty: 0,
   }
 }
 

@@ -4,7 +4,17 @@ import ./uncertainty { Uncertainty }
 
 pub type InstrumentId = distinct Int
 pub type CertificateId = distinct Int
+pub type ReadingId = distinct Int
 pub type DriftId = distinct Int
+
+pub type Words = Text where not it.is_blank(), "can't be blank"
+
+// A value is kept as it was written, since its trailing zeros say how finely it was read.
+pub type Numeral = Text
+  where it.to_float() is some(number) and number.is_finite(), "must be a number"
+
+// `tag` is what's on the instrument's label, such as "VG-214".
+pub data Instrument { key id: InstrumentId, tag: Words, name: Text }
 
 // One use of an instrument, to take a reading or to check another instrument.
 pub data Use { instrument: InstrumentId, day: Date }
@@ -30,3 +40,22 @@ pub fn Certificate.use_above(self) -> Use? { Use { instrument: try @against, day
 
 // A finding that an instrument had drifted, at some unknown time up to `found_on`.
 pub data Drift { key id: DriftId, instrument: InstrumentId, found_on: Date, note: Text = "" }
+
+// `uncertainty` is what the act of reading adds, such as noise or the resolution of a display.
+pub data Reading {
+  key id: ReadingId,
+  instrument: InstrumentId,
+  taken_on: Date,
+  subject: Words,
+  value: Numeral,
+  unit: Text,
+  uncertainty: Uncertainty,
+}
+
+pub fn Reading.use(self) -> Use { Use { instrument: @instrument, day: @taken_on } }
+
+pub type Record =
+  | instrument(Instrument)
+  | certificate(Certificate)
+  | reading(Reading)
+  | drift(Drift)

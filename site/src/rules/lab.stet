@@ -1,0 +1,165 @@
+// All of a laboratory's records, and the only ways to change them.
+import json { Json }
+import unicode
+import ./records { Certificate, Drift, Instrument, InstrumentId, Reading, Record }
+
+pub type Lab {
+  pub readonly instruments: List<Instrument>,
+  pub readonly certificates: List<Certificate>,
+  pub readonly readings: List<Reading>,
+  pub readonly drifts: List<Drift>,
+}
+  // No record names an instrument that isn't there.
+  claim every check in @certificates { lists(@instruments, check.instrument) }
+  claim every check in @certificates {
+    if check.against is some(id) { lists(@instruments, id) }
+  }
+  claim every reading in @readings { lists(@instruments, reading.instrument) }
+  claim every drift in @drifts { lists(@instruments, drift.instrument) }
+
+pub type Refusal = unknown_instrument | tag_taken | still_in_use
+
+fn lists(instruments: [Instrument], id: InstrumentId) -> Bool { instruments.any(it => it.id == id) }
+
+pub fn Lab.new() -> Lab {
+  Lab { instruments: [], certificates: [], readings: [], drifts: [] }
+}
+
+pub fn Lab.instrument(self, id: InstrumentId) -> Instrument? {
+  @instruments.first_where(it => it.id == id)
+}
+
+pub fn Lab.tagged(self, tag: Str) -> Instrument? {
+  wanted = unicode.name_key(tag)
+  @instruments.first_where(it => unicode.name_key(it.tag) == wanted)
+}
+
+pub fn Lab.is_in_use(self, id: InstrumentId) -> Bool {
+  @certificates.any(it => it.instrument == id or it.against == id)
+    or @readings.any(it => it.instrument == id)
+    or @drifts.any(it => it.instrument == id)
+}
+
+// Adds a record, or corrects the one that has its id.
+pub fn Lab.save(edit self, record: Record) {
+  claim if fails { identical(self, old self) } else { @holds(record) }
+  claim every other: Record {
+    is_same_entry(other, record) or @holds(other) == (old self).holds(other)
+  }
+
+  match record {
+    :instrument(new) => {
+      if @tagged(new.tag) is some(other) and other.id != new.id { fail Refusal.tag_taken }
+      put(edit @instruments, new, it => it.id == new.id)
+    }
+    :certificate(new) => {
+      @insist_on(new.instrument)
+      if new.against is some(better) { @insist_on(better) }
+      put(edit @certificates, new, it => it.id == new.id)
+    }
+    :reading(new) => {
+      @insist_on(new.instrument)
+      put(edit @readings, new, it => it.id == new.id)
+    }
+    :drift(new) => {
+      @insist_on(new.instrument)
+      put(edit @drifts, new, it => it.id == new.id)
+    }
+  }
+}
+
+// An instrument can only be removed once no other record names it.
+pub fn Lab.remove(edit self, record: Record) {
+  claim if fails { identical(self, old self) } else { not @holds(record) }
+  claim every other: Record {
+    is_same_entry(other, record) or @holds(other) == (old self).holds(other)
+  }
+
+  match record {
+    :instrument(gone) => {
+      if @is_in_use(gone.id) { fail Refusal.still_in_use }
+      @instruments.retain(it => it.id != gone.id)
+    }
+    :certificate(gone) => @certificates.retain(it => it.id != gone.id)
+    :reading(gone) => @readings.retain(it => it.id != gone.id)
+    :drift(gone) => @drifts.retain(it => it.id != gone.id)
+  }
+}
+
+// This is what's kept in storage and in files. It may have been written by hand, so it only becomes
+// a Lab if its records hang together.
+pub data Listing {
+  instruments: List<Instrument>,
+  certificates: List<Certificate>,
+  readings: List<Reading>,
+  drifts: List<Drift>,
+}
+
+pub Listing is Json
+
+pub Lab is StandIn {
+  fn stand_in(self) -> Listing {
+    Listing {
+      instruments: @instruments,
+      certificates: @certificates,
+      readings: @readings,
+      drifts: @drifts,
+    }
+  }
+
+  fn from_stand_in(take listing: Listing) -> Lab? {
+    claim if result is some(lab) { lab.stand_in() == listing }
+
+    Listing { instruments, certificates, readings, drifts } = take listing
+    known = Set.of(instruments.map(it => it.id))
+    names_are_known = certificates.all(
+      it => known.has(it.instrument) and known.has(it.against else it.instrument)
+    )
+      and readings.all(it => known.has(it.instrument))
+      and drifts.all(it => known.has(it.instrument))
+
+    none_repeats = known.size == instruments.size
+      and all_differ(instruments.map(it => unicode.name_key(it.tag)))
+      and all_differ(certificates.map(it => it.id))
+      and all_differ(readings.map(it => it.id))
+      and all_differ(drifts.map(it => it.id))
+
+    if not (names_are_known and none_repeats) { return none }
+    Lab { instruments, certificates, readings, drifts }
+  }
+}
+
+fn all_differ<T: Key + Copy>(keys: [T]) -> Bool { Set.of(keys).size == keys.size }
+
+fn Lab.insist_on(self, id: InstrumentId) {
+  if not lists(@instruments, id) { fail Refusal.unknown_instrument }
+}
+
+fn put<T: Copy>(edit items: List<T>, new: T, is_replaced: fn(T) -> Bool) {
+  from new
+
+  if items.find_where(is_replaced) is some(position) {
+    items[position] = new
+  } else {
+    items.push(new)
+  }
+}
+
+spec fn Lab.holds(self, record: Record) -> Bool {
+  match record {
+    :instrument(it) => @instruments.has(it)
+    :certificate(it) => @certificates.has(it)
+    :reading(it) => @readings.has(it)
+    :drift(it) => @drifts.has(it)
+  }
+}
+
+spec fn is_same_entry(one: Record, other: Record) -> Bool {
+  match (one, other) {
+    (:instrument(a), :instrument(b)) => a.id == b.id
+    (:certificate(a), :certificate(b)) => a.id == b.id
+    (:reading(a), :reading(b)) => a.id == b.id
+    (:drift(a), :drift(b)) => a.id == b.id
+    else => false
+  }
+}

@@ -1,0 +1,65 @@
+import ./fixtures { checked, drifted, gauge, read_from, spare, standard }
+
+fn two_instruments() -> Lab {
+  var lab = Lab()
+  lab.save(:instrument(Instrument { id: standard, tag: "STD-1", name: "" }))
+  lab.save(:instrument(Instrument { id: gauge, tag: "G-1", name: "" }))
+  lab
+}
+
+test "saving a record again corrects it in place" {
+  var lab = two_instruments()
+  lab.save(:instrument(Instrument { id: standard, tag: "std-1", name: "Standard" }))
+  expect lab.instruments.map(it => it.name) == ["Standard", ""]
+}
+
+test "two instruments can't share a tag, in any case" {
+  var lab = two_instruments()
+  expect lab.save(:instrument(Instrument { id: spare, tag: "g-1", name: "" })) fails :tag_taken
+}
+
+test "a record can't name an instrument that isn't there" {
+  var lab = two_instruments()
+  record: Record = each(
+    Record.certificate(checked(spare, standard, 1, 2)),
+    Record.certificate(checked(gauge, spare, 1, 2)),
+    Record.reading(read_from(spare, 1)),
+    Record.drift(drifted(spare, 1)),
+  )
+
+  expect lab.save(record) fails :unknown_instrument
+}
+
+test "an instrument can be removed only after the records that name it" {
+  var lab = two_instruments()
+  record: Record = each(
+    Record.certificate(checked(standard, none, 1, 2)),
+    Record.certificate(checked(gauge, standard, 1, 2)),
+    Record.reading(read_from(standard, 1)),
+    Record.drift(drifted(standard, 1)),
+  )
+
+  unwanted = Record.instrument(lab.instruments[0])
+  lab.save(record)
+  expect lab.remove(unwanted) fails :still_in_use
+  lab.remove(record)
+  lab.remove(unwanted)
+  expect lab.instruments.map(it => it.id) == [gauge]
+}
+
+test "saved text reads back, unless it has lost an instrument" {
+  var lab = two_instruments()
+  lab.save(:certificate(checked(gauge, standard, 1, 2)))
+  text = json.encode(lab)
+  expect json.try_decode<Lab>(text) == lab
+  expect json.try_decode<Lab>(text.replace(`"against":0`, `"against":7`)) is none
+}
+
+test "saved text that repeats an id or a tag is refused" {
+  var lab = two_instruments()
+  lab.save(:reading(read_from(gauge, 8)))
+  lab.save(:reading(read_from(gauge, 9)))
+  text = json.encode(lab)
+  expect json.try_decode<Lab>(text.replace(`"id":9`, `"id":8`)) is none
+  expect json.try_decode<Lab>(text.replace("STD-1", "g-1")) is none
+}
