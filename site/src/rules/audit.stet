@@ -1,0 +1,71 @@
+// Puts the chain, the doubt and the uncertainty together, to say how far each reading can be
+// trusted.
+import ./chain { Chain, trace_up }
+import ./doubt { Spell, spells_of }
+import ./lab { Lab }
+import ./records { Reading, Use }
+import ./uncertainty { Uncertainty, running_totals }
+
+pub table Standing | label: Str {
+  traceable        | "Traceable"
+  in_doubt         | "In doubt"
+  broken           | "Broken"
+}
+
+// A laboratory's records, with the spells of doubt that follow from them.
+pub type Audit { pub readonly lab: Lab, pub readonly spells: List<Spell> }
+
+pub fn Audit.new(take lab: Lab) -> Audit {
+  claim result.lab == lab and result.spells == spells_of(lab.certificates, lab.drifts)
+
+  Audit { spells: spells_of(lab.certificates, lab.drifts), lab }
+}
+
+pub fn Audit.chain(self, use: Use) -> Chain { trace_up(@lab.certificates, use) }
+
+// A chain that's both broken and in doubt counts as broken, which is worse.
+pub fn Audit.standing(self, chain: Chain) -> Standing {
+  claim (result == :broken) == (chain.gap is not none)
+  claim (result == :traceable)
+    == (chain.gap is none
+      and every hop in chain.hops { not @spells.any(spell => spell.covers(hop.use)) })
+
+  if chain.gap is not none { return :broken }
+  if @spells.any(spell => spell.taints(chain)) { :in_doubt } else { :traceable }
+}
+
+// Returns every reading that rests on the drifted instrument, however far up its chain that is.
+pub fn Audit.readings_in_doubt(self, spell: Spell) -> List<Reading> {
+  claim every reading in @lab.readings {
+    spec chain =
+      trace_up(@lab.certificates, Use { instrument: reading.instrument, day: reading.taken_on })
+    result.has(reading)
+      == (chain.hops.any(hop => spell.covers(hop.use))
+        or (chain.gap is some(gap) and spell.covers(gap.use)))
+  }
+
+  @lab.readings.filter(reading => spell.taints(@chain(reading.use())))
+}
+
+// The combined uncertainty at each of a chain's hops, in their order, and at the reading below
+// them.
+pub data Budget { at_hops: List<Int>, at_reading: Int }
+
+// `own` is what the reading itself adds. A broken chain has no budget, since nobody knows what lies
+// above its gap.
+pub fn budget_of(chain: Chain, own: Uncertainty) -> Budget? {
+  claim (result is none) == (chain.gap is not none)
+  claim if result is some(budget) {
+    budget.at_hops.size == chain.hops.size
+      and own <= budget.at_reading
+      and every i, hop in chain.hops {
+        spec below = budget.at_hops.get(i - 1) else budget.at_reading
+        hop.certificate.uncertainty <= budget.at_hops[i] <= below
+      }
+  }
+
+  if chain.gap is not none { return none }
+  count = chain.hops.size
+  downward = running_totals(chain.hops.map(hop => hop.certificate.uncertainty).reversed() + [own])
+  Budget { at_hops: downward[..count].reversed(), at_reading: downward[count] }
+}

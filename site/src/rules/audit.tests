@@ -1,0 +1,46 @@
+import ./fixtures { checked, drifted, gauge, read_from, standard, transfer, used }
+import ./records { Certificate, Instrument }
+
+// The transfer standard is in doubt from day 30, and the gauge was checked against it on day 40.
+fn drifting() -> Audit {
+  var lab = Lab()
+  for id in [standard, transfer, gauge] {
+    lab.save(:instrument(Instrument { id, tag: "I-{Int(id)}", name: "" }))
+  }
+
+  lab.save(:certificate(Certificate { ..checked(standard, none, 0, 99), uncertainty: 3 }))
+  lab.save(:certificate(Certificate { ..checked(transfer, standard, 10, 99), uncertainty: 4 }))
+  lab.save(:certificate(Certificate { ..checked(gauge, transfer, 20, 99), uncertainty: 12 }))
+  lab.save(:certificate(checked(transfer, standard, 30, 99)))
+  lab.save(:certificate(checked(gauge, transfer, 40, 99)))
+  lab.save(:drift(drifted(transfer, 50)))
+  for reading in [
+    read_from(gauge, 19),
+    read_from(gauge, 39),
+    read_from(gauge, 70),
+    read_from(transfer, 100),
+  ] {
+    lab.save(:reading(reading))
+  }
+
+  Audit(lab)
+}
+
+test "each reading gets its standing" {
+  audit = drifting()
+  standings = audit.lab.readings.map(it => audit.standing(audit.chain(it.use())))
+  expect standings == [:broken, :traceable, :in_doubt, :broken]
+}
+
+test "a drift lists the readings below it, even one whose chain is broken" {
+  audit = drifting()
+  expect audit.readings_in_doubt(audit.spells[0])
+    == [read_from(gauge, 70), read_from(transfer, 100)]
+}
+
+test "uncertainty builds up from the standard to the reading" {
+  chain = drifting().chain(used(gauge, 39))
+  expect budget_of(chain, 84) == Budget { at_hops: [13, 5, 3], at_reading: 85 }
+}
+
+expect budget_of(drifting().chain(used(gauge, 19)), 84) is none
