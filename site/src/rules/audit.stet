@@ -34,6 +34,11 @@ pub fn Audit.standing(self, chain: Chain) -> Standing {
   if @spells.any(spell => spell.taints(chain)) { :in_doubt } else { :traceable }
 }
 
+pub fn Audit.standing_at(self, use: Use) -> Standing { @standing(@chain(use)) }
+
+// Whether the instrument itself may have been off that day.
+pub fn Audit.doubts(self, use: Use) -> Bool { @spells.any(spell => spell.covers(use)) }
+
 // Returns every reading that rests on the drifted instrument, however far up its chain that is.
 pub fn Audit.readings_in_doubt(self, spell: Spell) -> List<Reading> {
   claim every reading in @lab.readings {

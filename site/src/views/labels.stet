@@ -1,0 +1,20 @@
+// Small pieces that every screen draws in the same way.
+import icons { Icon }
+import ../logbook
+import ../places
+import ../rules/audit { Standing }
+import ../rules/records { InstrumentId }
+
+pub view StandingBadge(standing: Standing) {
+  match standing {
+    :traceable => <span class="badge primary"><Icon name={icons.link}/>{standing.label}</span>
+    :in_doubt => <span class="badge warning">
+      <Icon name={icons.triangle_alert}/>{standing.label}
+    </span>
+    :broken => <span class="badge danger"><Icon name={icons.unlink}/>{standing.label}</span>
+  }
+}
+
+pub view Tag(id: InstrumentId) {
+  <a class="tag" href={places.of_instrument(id)}>{logbook.tag(id)}</a>
+}

@@ -1,0 +1,84 @@
+// The list of readings, beside the one that's open.
+import fields
+import locale
+import time { Date }
+import extra/data_table
+import ../logbook
+import ../places
+import ../rules/audit { Standing }
+import ../rules/records { Reading, ReadingId }
+import ./labels { StandingBadge }
+import ./reading { ReadingSheet }
+
+data Row { id: Int, subject: Text, tag: Text, taken_on: Date, standing: Standing }
+Row is fields.Fields
+
+pub view ReadingsScreen() {
+  live readings = logbook.lab.readings
+  live open: Reading? = match places.open_id {
+    some(id) => @readings.first_where(it => it.id == ReadingId(id))
+    none => @readings.last()
+  }
+
+  <main class="browser">
+    if @open is some(reading) {
+      <ReadingSheet key={reading.id} reading={reading}/>
+    } else {
+      <div class="sheet">
+        <div class="empty">
+          <h1>"No such reading"</h1><p>"It isn't among the records in this browser."</p>
+        </div>
+      </div>
+    }
+    <ReadingList open_id={@open?.id}/>
+  </main>
+}
+
+view ReadingList(open_id: ReadingId?) {
+  live rows = logbook.lab.readings.map(it => Row {
+    id: Int(it.id),
+    subject: it.subject,
+    tag: logbook.tag(it.instrument),
+    taken_on: it.taken_on,
+    standing: logbook.audit.standing_at(it.use()),
+  })
+
+  live standings =
+    Standing.all.map(it => data_table.FilterOption { value: it.name, label: it.label })
+  live columns = [
+    data_table.column("taken_on", "Taken", cell_class: "wrap", also_shows: ["subject", "tag"]),
+    data_table.column("standing", "Standing", options: @standings),
+  ]
+  live table = data_table.table(@rows, row => "{row.id}", @columns, default_sort: "-taken_on")
+
+  <aside aria-label="All readings">
+    <h2>"Readings"</h2>
+    <div class="row">
+      <data_table.Search table={@table}/>
+      <data_table.Filter table={@table} field="standing"/>
+    </div>
+    <data_table.Table
+      table={@table}
+      label="List of readings"
+      empty="There are no readings yet."
+      cards={false}
+    >
+      view cell(row, field) {
+        id = ReadingId(row.id)
+        if field == "standing" {
+          <StandingBadge standing={row.standing}/>
+        } else {
+          <a
+            class="row-link"
+            href={places.of_reading(id)}
+            aria-current={if open_id == id { "true" }}
+          >
+            {row.subject}
+          </a>
+          <small>"{row.tag} · {locale.date(row.taken_on)}"</small>
+        }
+      }
+    </data_table.Table>
+    if @table.page_count > 1 { <data_table.Footer table={@table}/> }
+  </aside>
+}
