@@ -1,7 +1,8 @@
 // Short ways to write records in the rules' tests, where days are just numbered.
 import time { Date, DayNumber }
+import ./lab { Lab }
 import ./records {
-  Certificate, CertificateId, Drift, DriftId, InstrumentId, Reading, ReadingId, Use,
+  Certificate, CertificateId, Drift, DriftId, Instrument, InstrumentId, Reading, ReadingId, Use,
 }
 
 pub const standard = InstrumentId(0)
@@ -68,4 +69,21 @@ pub fn certificates_from(sketches: [Sketch]) -> List<Certificate> {
 
     checked(InstrumentId(it.instrument), against, it.from, it.from + it.lasts)
   })
+}
+
+pub fn lab_from(certificates: [Certificate], findings: [(FewInstruments, FewDays)] = []) -> Lab {
+  var lab = Lab()
+  for id in [standard, transfer, gauge, spare] {
+    lab.save(:instrument(Instrument { id, tag: "I-{Int(id)}", name: "" }))
+  }
+
+  for i, certificate in certificates {
+    lab.save(:certificate(Certificate { ..certificate, id: CertificateId(i) }))
+  }
+
+  for i, (instrument, found_on) in findings {
+    lab.save(:drift(Drift { ..drifted(InstrumentId(instrument), found_on), id: DriftId(i) }))
+  }
+
+  lab
 }
