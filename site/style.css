@@ -15,6 +15,7 @@ h1, h2, hgroup, dd, li { overflow-wrap: anywhere }
 .brand { font-size: 1.2rem }
 .shell > header { padding-inline: 1rem }
 .tag { font-family: var(--font-tag); font-weight: 600 }
+a.tag:not(:hover) { text-decoration: none }
 
 /* Each standing has one color, which whatever is inside it can take. */
 .is-traceable { --tone: var(--primary-text); --tone-soft: var(--selected) }
@@ -36,6 +37,20 @@ h1, h2, hgroup, dd, li { overflow-wrap: anywhere }
 .sheet > section { display: grid; grid-template-columns: minmax(0, 1fr); gap: 0.75rem }
 .sheet header { display: flex; flex-wrap: wrap; align-items: center; gap: 0.5rem 1rem }
 .sheet header > :first-child { flex: 1 1 16rem }
+
+/* A plot is the card that holds a chart. */
+.plot {
+  --lane-columns: 11.5rem minmax(0, 1fr);
+  padding: 1rem 1.5rem 0.75rem 1.25rem;
+  border: 1px solid var(--border);
+  border-radius: 12px;
+  background: var(--card);
+  break-inside: avoid;
+}
+
+@media (width < 40rem) {
+  .plot { --lane-columns: 4.5rem minmax(0, 1fr); padding-inline: 0.75rem 1rem }
+}
 
 /* A list of records goes beside the sheet of the one that's open, or below it on a narrow screen. */
 .browser { display: grid; grid-template-columns: 23rem minmax(0, 1fr) }

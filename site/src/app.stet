@@ -1,5 +1,6 @@
 import icons { Icon }
 import site
+import widgets/tooltips
 import ./places
 import ./views/readings { ReadingsScreen }
 
@@ -13,5 +14,6 @@ view Page() {
       </a>
     </header>
     <ReadingsScreen/>
+    <tooltips.Tooltips/>
   </div>
 }

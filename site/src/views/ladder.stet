@@ -1,20 +1,21 @@
 // A chain written out hop by hop, from the standard down, with the uncertainty that it gathers.
 import locale
+import time { Date }
 import ../figures
 import ../logbook
 import ../rules/audit { budget_of }
 import ../rules/chain { Chain, Gap, Hop }
-import ../rules/records { Use }
+import ../rules/records { Certificate, Use }
 import ../rules/uncertainty { Uncertainty }
 import ./labels { Tag }
 
 // `own` is what the reading at the foot of the chain adds, if there's one.
-pub view Ladder(chain: Chain, own: Uncertainty?) {
+pub view Ladder(chain: Chain, day: Date, own: Uncertainty?) {
   live budget = budget_of(chain, own else 0)
 
   <section>
     <hgroup>
-      <h2>"Hop by hop"</h2>
+      <h2>"The chain on {locale.date(day)}"</h2>
       <p>
         if @budget is none {
           "Nobody knows what lies above the break, so these can't be combined."
@@ -50,20 +51,23 @@ view Heading(use: Use) {
 }
 
 view HopStory(hop: Hop) {
-  certificate = hop.certificate
-  source = match certificate.against {
-    some(better) => "Checked against {logbook.tag(better)}"
-    none => "Certified as a reference standard"
-  }
-
   <div>
     <Heading use={hop.use}/>
     <p class="story">
       "Used on {locale.date(hop.use.day)}"
       if logbook.audit.doubts(hop.use) { <b class="warning">", when it may have drifted"</b> }
-      ". {source} on {locale.date(certificate.checked_on)}, valid through {locale.date(certificate.expires_on)}."
+      ". {describe(hop.certificate)}"
     </p>
   </div>
+}
+
+pub fn describe(certificate: Certificate) -> Text {
+  source = match certificate.against {
+    some(better) => "Checked against {logbook.tag(better)}"
+    none => "Certified as a reference standard"
+  }
+
+  "{source} on {locale.date(certificate.checked_on)}, valid through {locale.date(certificate.expires_on)}."
 }
 
 view GapRung(gap: Gap) {

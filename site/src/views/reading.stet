@@ -5,7 +5,7 @@ import ../logbook
 import ../rules/audit { budget_of }
 import ../rules/records { Reading }
 import ./labels { StandingBadge, Tag }
-import ./ladder { Ladder }
+import ./tracer { Tracer }
 
 pub view ReadingSheet(reading: Reading) {
   live chain = logbook.audit.chain(reading.use())
@@ -26,6 +26,6 @@ pub view ReadingSheet(reading: Reading) {
       }
       <StandingBadge standing={logbook.audit.standing(@chain)}/>
     </p>
-    <Ladder chain={@chain} own={reading.uncertainty}/>
+    <Tracer key={reading.use()} use={reading.use()} own={reading.uncertainty}/>
   </article>
 }

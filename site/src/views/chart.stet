@@ -1,0 +1,163 @@
+// Draws certificates on a timeline, and chains as stairs that climb up and back through them.
+import locale
+import time { Date }
+import ../figures
+import ../logbook
+import ../rules/audit { Standing }
+import ../rules/chain { Chain }
+import ../rules/records { Certificate, InstrumentId }
+import ../timeline { Axis, Stretch }
+import ./labels { Tag }
+import ./ladder { describe }
+
+pub const lane_height = 56
+
+// Across the chart, positions are percentages, so that it fits any width. Down it, they're pixels.
+pub data Frame { axis: Axis, lanes: List<InstrumentId> }
+
+pub fn Frame.height(self) -> Int { @lanes.size * lane_height }
+
+pub fn Frame.y(self, instrument: InstrumentId) -> Int {
+  lane = @lanes.find(instrument) else panic("whatever is drawn has a lane")
+  lane * lane_height + lane_height / 2
+}
+
+// With a `focus`, the certificates that aren't in that chain are faded. `children` go on top.
+pub view Chart(frame: Frame, label: Str, focus: Chain? = none, children: view()) {
+  live ticks = frame.axis.ticks()
+
+  <div class="chart">
+    <div class="ticks" aria-hidden="true">
+      for i, tick in @ticks key i {
+        <span style.left="{frame.axis.x(tick)}%">{tick_label(tick, i == 0)}</span>
+      }
+    </div>
+    <ul class="lanes">
+      for id in frame.lanes key id {
+        <li style.height="{lane_height}px">
+          <Tag id={id}/><small>{logbook.instrument(id).name}</small>
+        </li>
+      }
+    </ul>
+    <svg height={frame.height()} role="group" aria-label={label}>
+      <pattern
+        id="hatch"
+        width="7"
+        height="7"
+        patternUnits="userSpaceOnUse"
+        patternTransform="rotate(45)"
+      >
+        <rect width="2.5" height="7"/>
+      </pattern>
+      for i, tick in @ticks key i {
+        x = frame.axis.x(tick)
+        <line class="rule" x1="{x}%" x2="{x}%" y1="0" y2={frame.height()}/>
+      }
+      for id in frame.lanes key id { <Lane frame={frame} id={id} focus={focus}/> }
+      children()
+    </svg>
+  </div>
+}
+
+fn tick_label(tick: Date, is_first: Bool) -> Text {
+  month = locale.month_name(tick.month, short: true)
+  if tick.month == 1 { "{tick.year}" } else if is_first { "{month} {tick.year}" } else { month }
+}
+
+view Lane(frame: Frame, id: InstrumentId, focus: Chain?) {
+  live y = frame.y(id)
+  live certificates = frame.axis.certificates(logbook.lab, id)
+  live doubts = frame.axis.doubts(logbook.audit, id)
+
+  <g>
+    <line class="uncovered" x1="0" x2="100%" y1={@y} y2={@y}/>
+    for i, stretch in @certificates key i {
+      certificate = stretch.value else continue
+      (x, width) = extent(frame.axis, stretch)
+      <rect
+        class="bar is-{inherited_standing(certificate).name} part-{part_in(focus, certificate).name}"
+        x="{x}%"
+        width="{width}%"
+        y={@y - 11}
+        height="22"
+        rx="5"
+        data-tip="{describe(certificate)} It adds {figures.exact(certificate.uncertainty)}."
+      />
+    }
+    for i, stretch in @doubts key i {
+      (x, width) = extent(frame.axis, stretch)
+      <rect class="spell" x="{x}%" width="{width}%" y={@y - 16} height="32" rx="3"/>
+    }
+  </g>
+}
+
+// Returns where a stretch begins, and how wide it is.
+pub fn extent<T>(axis: Axis, stretch: Stretch<T>) -> (F64, F64) {
+  left = axis.x(stretch.from, offset: -0.5)
+  (left, (axis.x(stretch.to, offset: 0.5) - left).round_to(2))
+}
+
+fn inherited_standing(certificate: Certificate) -> Standing {
+  logbook.audit.standing_at(certificate.use_above() else return :traceable)
+}
+
+type Part = used | unused | too_late
+
+fn part_in(focus: Chain?, certificate: Certificate) -> Part {
+  chain = focus else return :used
+  if chain.hops.any(hop => hop.certificate == certificate) { return :used }
+  use = chain.uses().first_where(it => it.instrument == certificate.instrument) else return :unused
+  if certificate.checked_on > use.day { :too_late } else { :unused }
+}
+
+// Each hop runs left from a use to the check that covers it, and then up to the better instrument.
+pub view Stairs(frame: Frame, chain: Chain, has_dates: Bool) {
+  <g class="stairs is-{logbook.audit.standing(chain).name}">
+    for i, hop in chain.hops key i {
+      (x, y) = (frame.axis.x(hop.certificate.checked_on), frame.y(hop.use.instrument))
+      <line class="tread" x1="{frame.axis.x(hop.use.day)}%" x2="{x}%" y1={y} y2={y}/>
+      if hop.certificate.use_above() is some(above) {
+        top = frame.y(above.instrument)
+        <line class="riser" x1="{x}%" x2="{x}%" y1={y} y2={top}/>
+        <circle class="check" cx="{x}%" cy={y} r="5"/>
+        if has_dates {
+          <Caption x={x} y={if top < y { y - 24 } else { y + 32 }} text={locale.date(above.day)}/>
+        }
+      } else {
+        <circle class="check" cx="{x}%" cy={y} r="9"/>
+        <circle class="standard" cx="{x}%" cy={y} r="4"/>
+      }
+    }
+    if chain.gap is some(gap) {
+      <svg class="gap" x="{frame.axis.x(gap.use.day)}%" y={frame.y(gap.use.instrument)}>
+        <circle r="10"/>
+        <path d="M-4 -4 L4 4 M-4 4 L4 -4"/>
+      </svg>
+    }
+  </g>
+}
+
+// A caption goes on the left of its line, unless there's no room.
+view Caption(x: F64, y: Int, text: Str) {
+  is_cramped = x < 25.0
+
+  <text x="{x}%" y={y} dx={if is_cramped { 8 } else { -8 }} class.before={not is_cramped}>
+    {text}
+  </text>
+}
+
+pub view Legend(has_focus: Bool) {
+  <ul class="legend">
+    if has_focus {
+      <li><i class="ring is-traceable"></i>"Check"</li>
+      <li><i class="used is-traceable"></i>"Certificate used"</li>
+      <li><i class="too-late"></i>"Issued too late to count"</li>
+    } else {
+      <li><i class="used is-traceable"></i>"Certificate"</li>
+      <li><i class="used is-in_doubt"></i>"From a doubtful check"</li>
+      <li><i class="used is-broken"></i>"From a broken chain"</li>
+    }
+    <li><i class="lapse"></i>"No certificate"</li>
+    <li><i class="hatched"></i>"May have drifted"</li>
+  </ul>
+}
