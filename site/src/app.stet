@@ -1,19 +1,17 @@
-import icons { Icon }
+// Traces a laboratory reading back to a reference standard, as things stood that day.
 import site
 import widgets/tooltips
 import ./places
+import ./views/drifts { DriftScreen }
 import ./views/readings { ReadingsScreen }
+import ./views/top_bar { TopBar }
 
 const config = site.Config { base: "./" }
 
 view Page() {
   <div class="shell">
-    <header>
-      <a class="brand" href={places.of_screen(:readings)}>
-        <Icon name={icons.gauge}/>"Calibrated Against What"
-      </a>
-    </header>
-    <ReadingsScreen/>
+    <TopBar/>
+    if places.screen == :drift { <DriftScreen/> } else { <ReadingsScreen/> }
     <tooltips.Tooltips/>
   </div>
 }

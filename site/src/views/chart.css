@@ -29,7 +29,7 @@ text { fill: var(--foreground); font-size: 0.75rem; font-weight: 600; stroke: va
 text.before { text-anchor: end }
 
 .legend { display: flex; flex-wrap: wrap; gap: 0.25rem 1.25rem; font-size: 0.8rem; color: var(--muted-foreground) }
-.legend li { display: flex; align-items: center; gap: 0.4rem }
+.legend :global(li) { margin: 0; display: flex; align-items: center; gap: 0.4rem }
 i { box-sizing: border-box; width: 22px; height: 12px; border-radius: 3px }
 .ring { width: 12px; border: 3px solid var(--tone); border-radius: 50% }
 .used { border: 1px solid var(--tone); background: var(--tone-soft) }

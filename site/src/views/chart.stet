@@ -112,24 +112,25 @@ fn part_in(focus: Chain?, certificate: Certificate) -> Part {
 
 // Each hop runs left from a use to the check that covers it, and then up to the better instrument.
 pub view Stairs(frame: Frame, chain: Chain, has_dates: Bool) {
-  <g class="stairs is-{logbook.audit.standing(chain).name}">
+  <g class="stairs">
     for i, hop in chain.hops key i {
       (x, y) = (frame.axis.x(hop.certificate.checked_on), frame.y(hop.use.instrument))
-      <line class="tread" x1="{frame.axis.x(hop.use.day)}%" x2="{x}%" y1={y} y2={y}/>
+      (here, above_it) = (logbook.audit.standing_at(hop.use), inherited_standing(hop.certificate))
+      <line class="is-{here.name}" x1="{frame.axis.x(hop.use.day)}%" x2="{x}%" y1={y} y2={y}/>
       if hop.certificate.use_above() is some(above) {
         top = frame.y(above.instrument)
-        <line class="riser" x1="{x}%" x2="{x}%" y1={y} y2={top}/>
-        <circle class="check" cx="{x}%" cy={y} r="5"/>
+        <line class="is-{above_it.name}" x1="{x}%" x2="{x}%" y1={y} y2={top}/>
+        <circle class="check is-{here.name}" cx="{x}%" cy={y} r="5"/>
         if has_dates {
           <Caption x={x} y={if top < y { y - 24 } else { y + 32 }} text={locale.date(above.day)}/>
         }
       } else {
-        <circle class="check" cx="{x}%" cy={y} r="9"/>
-        <circle class="standard" cx="{x}%" cy={y} r="4"/>
+        <circle class="check is-{here.name}" cx="{x}%" cy={y} r="9"/>
+        <circle class="standard is-{here.name}" cx="{x}%" cy={y} r="4"/>
       }
     }
     if chain.gap is some(gap) {
-      <svg class="gap" x="{frame.axis.x(gap.use.day)}%" y={frame.y(gap.use.instrument)}>
+      <svg class="gap is-broken" x="{frame.axis.x(gap.use.day)}%" y={frame.y(gap.use.instrument)}>
         <circle r="10"/>
         <path d="M-4 -4 L4 4 M-4 4 L4 -4"/>
       </svg>
@@ -146,8 +147,9 @@ view Caption(x: F64, y: Int, text: Str) {
   </text>
 }
 
-pub view Legend(has_focus: Bool) {
+pub view Legend(has_focus: Bool, children: view()) {
   <ul class="legend">
+    children()
     if has_focus {
       <li><i class="ring is-traceable"></i>"Check"</li>
       <li><i class="used is-traceable"></i>"Certificate used"</li>

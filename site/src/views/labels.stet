@@ -18,3 +18,12 @@ pub view StandingBadge(standing: Standing) {
 pub view Tag(id: InstrumentId) {
   <a class="tag" href={places.of_instrument(id)}>{logbook.tag(id)}</a>
 }
+
+// Stands in for a sheet when there's no record to show.
+pub view Blank(title: Str, children: view()) {
+  <div class="sheet"><div class="empty"><h1>{title}</h1> children()</div></div>
+}
+
+pub view NotFound(noun: Str) {
+  <Blank title="No such {noun}"><p>"It isn't among the records in this browser."</p></Blank>
+}

@@ -6,6 +6,7 @@ import ../rules/audit { budget_of }
 import ../rules/records { Reading }
 import ./labels { StandingBadge, Tag }
 import ./tracer { Tracer }
+import ./verdict { Verdict }
 
 pub view ReadingSheet(reading: Reading) {
   live chain = logbook.audit.chain(reading.use())
@@ -26,6 +27,7 @@ pub view ReadingSheet(reading: Reading) {
       }
       <StandingBadge standing={logbook.audit.standing(@chain)}/>
     </p>
+    <Verdict chain={@chain}/>
     <Tracer key={reading.use()} use={reading.use()} own={reading.uncertainty}/>
   </article>
 }

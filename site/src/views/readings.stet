@@ -7,7 +7,7 @@ import ../logbook
 import ../places
 import ../rules/audit { Standing }
 import ../rules/records { Reading, ReadingId }
-import ./labels { StandingBadge }
+import ./labels { NotFound, StandingBadge }
 import ./reading { ReadingSheet }
 
 data Row { id: Int, subject: Text, tag: Text, taken_on: Date, standing: Standing }
@@ -24,11 +24,7 @@ pub view ReadingsScreen() {
     if @open is some(reading) {
       <ReadingSheet key={reading.id} reading={reading}/>
     } else {
-      <div class="sheet">
-        <div class="empty">
-          <h1>"No such reading"</h1><p>"It isn't among the records in this browser."</p>
-        </div>
-      </div>
+      <NotFound noun="reading"/>
     }
     <ReadingList open_id={@open?.id}/>
   </main>
@@ -79,6 +75,6 @@ view ReadingList(open_id: ReadingId?) {
         }
       }
     </data_table.Table>
-    if @table.page_count > 1 { <data_table.Footer table={@table}/> }
+    if @rows.size > 10 { <data_table.Footer table={@table}/> }
   </aside>
 }

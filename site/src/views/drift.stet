@@ -1,0 +1,152 @@
+// The sheet for one finding of drift, with the readings that it puts in doubt.
+import fields
+import locale
+import time { Date }
+import extra/data_table
+import ../figures
+import ../logbook
+import ../places
+import ../rules/chain { Chain }
+import ../rules/doubt { Spell, is_good }
+import ../rules/records { Certificate, CertificateId, Reading, ReadingId, Use }
+import ../timeline { Axis, lanes_above }
+import ./chart { Chart, Frame, Legend, Stairs }
+import ./labels { Tag }
+
+data Row { id: Int, subject: Text, value: Text, taken_on: Date, route: Text }
+Row is fields.Fields
+
+pub view DriftSheet(spell: Spell) {
+  live drift = spell.drift
+  live readings = logbook.audit.readings_in_doubt(spell).sorted_by(it => it.taken_on)
+
+  <article class="sheet">
+    <header>
+      <hgroup>
+        <h1>"{logbook.tag(@drift.instrument)} drifted"</h1>
+        <p><Tag id={@drift.instrument}/> " {logbook.instrument(@drift.instrument).name}"</p>
+        if not @drift.note.is_empty() { <p class="note">{@drift.note}</p> }
+      </hgroup>
+    </header>
+    <dl class="stats">
+      <div><dt>"Last good check"</dt><dd>{day_of(spell.last_good) else "None"}</dd></div>
+      <div><dt>"Drift found"</dt><dd>{locale.date(@drift.found_on)}</dd></div>
+      <div><dt>"Next good check"</dt><dd>{day_of(spell.cleared_by) else "None yet"}</dd></div>
+    </dl>
+    <PassedOver spell={spell}/>
+    <Spread spell={spell} readings={@readings}/>
+    <DoubtTable spell={spell} readings={@readings}/>
+  </article>
+}
+
+fn day_of(check: Certificate?) -> Text? { locale.date((try check).checked_on) }
+
+// Without this, a spell that runs straight past a check would look like a mistake.
+view PassedOver(spell: Spell) {
+  live checks = logbook.lab.certificates.filter(
+    check => spell.covers(Use { instrument: check.instrument, day: check.checked_on })
+      and not is_good(check, logbook.lab.certificates, logbook.audit.spells)
+  )
+
+  if not @checks.is_empty() {
+    days = @checks.map(it => it.checked_on).sorted().map(day => locale.date(day)).join("; ")
+    <p class="alert">
+      "A check isn't good if its own chain is broken or in doubt. That rules out: {days}."
+    </p>
+  }
+}
+
+// Draws how the doubt runs down from the drifted instrument to `readings`, which are in order of
+// date.
+view Spread(spell: Spell, readings: List<Reading>) {
+  live lanes =
+    lanes_above(logbook.lab, [spell.drift.instrument] + readings.map(it => it.instrument))
+  live axis =
+    Axis.around(logbook.lab, @lanes, [spell.drift.found_on] + readings.map(it => it.taken_on))
+  live frame = Frame { axis: @axis, lanes: @lanes }
+
+  <section class="plot" aria-label="How the doubt spreads">
+    <Chart frame={@frame} label="The chains of the readings in doubt">
+      for i, chain in longest_chains(readings) key i {
+        <Stairs frame={@frame} chain={chain} has_dates={false}/>
+      }
+      // Outside a <g> of this view's own, these would be HTML links, and wouldn't be drawn.
+      <g>
+        for reading in readings {
+          <a
+            href={places.of_reading(reading.id)}
+            aria-label="Trace {reading.subject}"
+            data-tip={reading.subject}
+            tabindex="-1"
+          >
+            <circle
+              class="reading"
+              cx="{@axis.x(reading.taken_on)}%"
+              cy={@frame.y(reading.instrument)}
+              r="7"
+            />
+          </a>
+        }
+      </g>
+    </Chart>
+    <Legend has_focus={false}><li><span class="reading"></span>"Reading in doubt"</li></Legend>
+  </section>
+}
+
+// Readings under one certificate share their stairs, so only the last one's have to be drawn.
+fn longest_chains(readings: [Reading]) -> List<Chain> {
+  var chains = Map<CertificateId, Chain>()
+  for reading in readings {
+    chain = logbook.audit.chain(reading.use())
+    id = chain.hops.first()?.certificate.id else continue
+    chains[id] = chain
+  }
+
+  chains.values()
+}
+
+view DoubtTable(spell: Spell, readings: List<Reading>) {
+  live rows = readings.map(it => Row {
+    id: Int(it.id),
+    subject: it.subject,
+    value: figures.value_of(it),
+    taken_on: it.taken_on,
+    route: route(spell, it),
+  })
+
+  live columns = [
+    data_table.column("subject", "Reading", cell_class: "wrap"),
+    data_table.column("value", "Value", sortable: false),
+    data_table.column("taken_on", "Taken"),
+    data_table.column("route", "How the doubt reached it", cell_class: "wrap"),
+  ]
+  live table = data_table.table(@rows, row => "{row.id}", @columns, default_sort: "taken_on")
+
+  <section>
+    <header><h2>"{readings.size.with_noun("reading")} in doubt"</h2></header>
+    if readings.is_empty() {
+      <p class="muted">"No reading rests on this instrument during those days."</p>
+    } else {
+      <data_table.Table table={@table} label="Readings in doubt">
+        view cell(row, field) {
+          match field {
+            "subject" => <a class="row-link" href={places.of_reading(ReadingId(row.id))}>
+              {row.subject}
+            </a>
+            "taken_on" => "{locale.date(row.taken_on)}"
+            else => "{@table.cell_text(row, field)}"
+          }
+        }
+      </data_table.Table>
+      if @rows.size > 10 { <data_table.Footer table={@table}/> }
+    }
+  </section>
+}
+
+// Names the instruments from the one that drifted down to the one that was read.
+fn route(spell: Spell, reading: Reading) -> Text {
+  uses = logbook.audit.chain(reading.use()).uses()
+  top = uses.find_where(use => spell.covers(use)) else panic("the reading is in doubt")
+  if top == 0 { return "Read from it directly" }
+  uses[..top + 1].reversed().map(use => logbook.tag(use.instrument)).join(" → ")
+}

@@ -1,0 +1,41 @@
+import test_tabs { css, open_tab }
+
+with test_tabs
+
+test "a drift lists the readings that rest on it, and not just those of the same dates" {
+  tab = open_tab("/")
+  tab.click("Drift")
+  expect tab.texts(css(".stats dd")) == ["Aug 19, 2025", "Jun 2, 2026", "Jun 15, 2026"]
+  expect tab.is_visible("4 readings in doubt") and tab.is_visible("4 in doubt")
+  expect tab.texts(css("article td")).chunks(4).map(row => row.join(" | ")) == [
+    "Outgassing test chamber | 2.75e-5 mbar | Nov 25, 2025 | Read from it directly",
+    "Collimator bake-out | 6.4e-8 mbar | Apr 14, 2026 | SRG-2 → IG-7",
+    "RF cavity conditioning | 1.6e-8 mbar | Aug 11, 2026 | SRG-2 → IG-7 → VG-305",
+    "RF cavity with beam | 9.1e-10 mbar | Nov 18, 2026 | SRG-2 → IG-7 → VG-305",
+  ]
+}
+
+test "each reading in doubt is a dot in its instrument's lane" {
+  tab = open_tab("/?show=drift")
+  expect tab.texts(css(".lanes .tag")) == ["SE-1", "SRG-2", "IG-7", "VG-305"]
+  expect tab.count(css("circle.reading")) == 4 and tab.count(css(".stairs")) == 3
+  expect tab.count(css(".bar.is-in_doubt")) == 2
+
+  // It's on day 1,170 of the axis's 1,480.
+  dot = css("[aria-label='Trace Collimator bake-out'] circle")
+  expect tab.attribute(dot, "cx") == "79.05%" and tab.attribute(dot, "cy") == "140"
+  expect tab.bounding_box(dot).width >= 14.0
+  tab.click("Trace Collimator bake-out")
+  expect tab.texts(css("h1")) == ["Collimator bake-out"]
+}
+
+test "a reading in doubt says why, and leads back to the finding" {
+  tab = open_tab("/?show=drift")
+  tab.click("RF cavity with beam")
+  expect tab.texts(css(".verdict p")) == [
+    "The chain relies on SRG-2 as it was on Feb 10, 2026, and the drift found on Jun 2, 2026 puts that day in doubt.",
+  ]
+  expect tab.texts(css(".ladder .is-in_doubt h3 .tag")) == ["SRG-2", "IG-7", "VG-305"]
+  tab.click("the drift found on Jun 2, 2026")
+  expect tab.texts(css("h1")) == ["SRG-2 drifted"]
+}

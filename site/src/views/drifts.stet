@@ -1,0 +1,54 @@
+// The list of findings of drift, beside the one that's open.
+import locale
+import ../logbook
+import ../places
+import ../rules/doubt { Spell }
+import ../rules/records { DriftId }
+import ./drift { DriftSheet }
+import ./labels { Blank, NotFound }
+
+pub view DriftScreen() {
+  live spells = logbook.audit.spells.sorted_by(it => it.drift.found_on).reversed()
+  live open: Spell? = match places.open_id {
+    some(id) => @spells.first_where(it => it.drift.id == DriftId(id))
+    none => @spells.first()
+  }
+
+  <main class.browser={not @spells.is_empty()}>
+    if @open is some(spell) {
+      <DriftSheet key={spell.drift.id} spell={spell}/>
+    } else if places.open_id is none {
+      <Blank title="Nothing has drifted">
+        <p>
+          "If an instrument turns out to have been wrong, report it to see which readings are in doubt."
+        </p>
+      </Blank>
+    } else {
+      <NotFound noun="finding"/>
+    }
+    if not @spells.is_empty() {
+      <aside aria-label="All findings">
+        <h2>"Findings of drift"</h2>
+        <ul class="list">
+          for spell in @spells key spell.drift.id {
+            <Finding spell={spell} is_open={@open == spell}/>
+          }
+        </ul>
+      </aside>
+    }
+  </main>
+}
+
+view Finding(spell: Spell, is_open: Bool) {
+  live count = logbook.audit.readings_in_doubt(spell).size
+
+  <li>
+    <a href={places.of_drift(spell.drift.id)} aria-current={if is_open { "true" }}>
+      <div>
+        <span class="tag">{logbook.tag(spell.drift.instrument)}</span>
+        <small>"Found on {locale.date(spell.drift.found_on)}"</small>
+      </div>
+      <span class="badge" class.warning={@count > 0}>"{@count} in doubt"</span>
+    </a>
+  </li>
+}
