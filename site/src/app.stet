@@ -3,6 +3,7 @@ import site
 import widgets/tooltips
 import ./places
 import ./views/drifts { DriftScreen }
+import ./views/instruments { InstrumentsScreen }
 import ./views/readings { ReadingsScreen }
 import ./views/top_bar { TopBar }
 
@@ -11,7 +12,11 @@ const config = site.Config { base: "./" }
 view Page() {
   <div class="shell">
     <TopBar/>
-    if places.screen == :drift { <DriftScreen/> } else { <ReadingsScreen/> }
+    match places.screen {
+      :readings => <ReadingsScreen/>
+      :instruments => <InstrumentsScreen/>
+      :drift => <DriftScreen/>
+    }
     <tooltips.Tooltips/>
   </div>
 }

@@ -3,7 +3,7 @@
 import ./chain { Chain, trace_up }
 import ./doubt { Spell, spells_of }
 import ./lab { Lab }
-import ./records { Reading, Use }
+import ./records { Certificate, Reading, Use }
 import ./uncertainty { Uncertainty, running_totals }
 
 pub table Standing | label: Str {
@@ -35,6 +35,11 @@ pub fn Audit.standing(self, chain: Chain) -> Standing {
 }
 
 pub fn Audit.standing_at(self, use: Use) -> Standing { @standing(@chain(use)) }
+
+// The standing of what a check was made against, on the day of the check.
+pub fn Audit.standing_above(self, check: Certificate) -> Standing {
+  @standing_at(check.use_above() else return :traceable)
+}
 
 // Whether the instrument itself may have been off that day.
 pub fn Audit.doubts(self, use: Use) -> Bool { @spells.any(spell => spell.covers(use)) }

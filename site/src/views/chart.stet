@@ -3,7 +3,6 @@ import locale
 import time { Date }
 import ../figures
 import ../logbook
-import ../rules/audit { Standing }
 import ../rules/chain { Chain }
 import ../rules/records { Certificate, InstrumentId }
 import ../timeline { Axis, Stretch }
@@ -75,7 +74,7 @@ view Lane(frame: Frame, id: InstrumentId, focus: Chain?) {
       certificate = stretch.value else continue
       (x, width) = extent(frame.axis, stretch)
       <rect
-        class="bar is-{inherited_standing(certificate).name} part-{part_in(focus, certificate).name}"
+        class="bar is-{logbook.audit.standing_above(certificate).name} part-{part_in(focus, certificate).name}"
         x="{x}%"
         width="{width}%"
         y={@y - 11}
@@ -97,10 +96,6 @@ pub fn extent<T>(axis: Axis, stretch: Stretch<T>) -> (F64, F64) {
   (left, (axis.x(stretch.to, offset: 0.5) - left).round_to(2))
 }
 
-fn inherited_standing(certificate: Certificate) -> Standing {
-  logbook.audit.standing_at(certificate.use_above() else return :traceable)
-}
-
 type Part = used | unused | too_late
 
 fn part_in(focus: Chain?, certificate: Certificate) -> Part {
@@ -115,7 +110,8 @@ pub view Stairs(frame: Frame, chain: Chain, has_dates: Bool) {
   <g class="stairs">
     for i, hop in chain.hops key i {
       (x, y) = (frame.axis.x(hop.certificate.checked_on), frame.y(hop.use.instrument))
-      (here, above_it) = (logbook.audit.standing_at(hop.use), inherited_standing(hop.certificate))
+      here = logbook.audit.standing_at(hop.use)
+      above_it = logbook.audit.standing_above(hop.certificate)
       <line class="is-{here.name}" x1="{frame.axis.x(hop.use.day)}%" x2="{x}%" y1={y} y2={y}/>
       if hop.certificate.use_above() is some(above) {
         top = frame.y(above.instrument)

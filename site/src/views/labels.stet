@@ -1,5 +1,6 @@
 // Small pieces that every screen draws in the same way.
 import icons { Icon }
+import extra/data_table { FilterOption }
 import ../logbook
 import ../places
 import ../rules/audit { Standing }
@@ -13,6 +14,10 @@ pub view StandingBadge(standing: Standing) {
     </span>
     :broken => <span class="badge danger"><Icon name={icons.unlink}/>{standing.label}</span>
   }
+}
+
+pub fn standing_options() -> List<FilterOption> {
+  Standing.all.map(it => FilterOption { value: it.name, label: it.label })
 }
 
 pub view Tag(id: InstrumentId) {

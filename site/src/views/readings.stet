@@ -7,7 +7,7 @@ import ../logbook
 import ../places
 import ../rules/audit { Standing }
 import ../rules/records { Reading, ReadingId }
-import ./labels { NotFound, StandingBadge }
+import ./labels { NotFound, StandingBadge, standing_options }
 import ./reading { ReadingSheet }
 
 data Row { id: Int, subject: Text, tag: Text, taken_on: Date, standing: Standing }
@@ -43,7 +43,7 @@ view ReadingList(open_id: ReadingId?) {
     Standing.all.map(it => data_table.FilterOption { value: it.name, label: it.label })
   live columns = [
     data_table.column("taken_on", "Taken", cell_class: "wrap", also_shows: ["subject", "tag"]),
-    data_table.column("standing", "Standing", options: @standings),
+    data_table.column("standing", "Standing", options: standing_options()),
   ]
   live table = data_table.table(@rows, row => "{row.id}", @columns, default_sort: "-taken_on")
 

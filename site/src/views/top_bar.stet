@@ -9,6 +9,7 @@ pub view TopBar() {
     </a>
     <nav>
       <NavLink screen={:readings}><Icon name={icons.activity}/></NavLink>
+      <NavLink screen={:instruments}><Icon name={icons.chart_gantt}/></NavLink>
       <NavLink screen={:drift}><Icon name={icons.trending_up}/></NavLink>
     </nav>
   </header>

@@ -1,0 +1,75 @@
+// The sheet for one instrument, with its certificates and the chain that it has today.
+import fields
+import locale
+import extra/data_table
+import ../figures
+import ../logbook
+import ../places
+import ../rules/audit { Standing }
+import ../rules/records { Certificate, Instrument, InstrumentId, Use }
+import ../today
+import ./labels { StandingBadge, Tag }
+import ./tracer { Tracer }
+import ./verdict { Verdict }
+
+data Row { check: Certificate, standing: Standing }
+Row is fields.Fields
+
+pub view InstrumentSheet(instrument: Instrument) {
+  live use = Use { instrument: instrument.id, day: today.date }
+
+  <article class="sheet">
+    <header>
+      <hgroup><h1>{instrument.tag}</h1><p>{instrument.name}</p></hgroup>
+    </header>
+    <section>
+      <h2>"Certificates"</h2>
+      <CertificateTable id={instrument.id}/>
+      for drift in logbook.lab.drifts if drift.instrument == instrument.id {
+        <a href={places.of_drift(drift.id)}>
+          "Found to have drifted on {locale.date(drift.found_on)}"
+        </a>
+      }
+    </section>
+    <section>
+      <h2>"If it were read today"</h2>
+      <Verdict chain={logbook.audit.chain(@use)}/>
+    </section>
+    <Tracer use={@use} own={none}/>
+  </article>
+}
+
+view CertificateTable(id: InstrumentId) {
+  live checks = logbook.lab.certificates.filter(it => it.instrument == id)
+  live rows = @checks.map(check => Row { check, standing: logbook.audit.standing_above(check) })
+  live columns = [
+    data_table.column("check.checked_on", "Checked"),
+    data_table.column("check.expires_on", "Expires"),
+    data_table.column("against", "Against", has_data: false),
+    data_table.column("check.uncertainty", "Adds"),
+    data_table.column("standing", "Chain above it"),
+  ]
+  live table = data_table.table(
+    @rows,
+    row => "{Int(row.check.id)}",
+    @columns,
+    default_sort: "-check.checked_on",
+  )
+
+  <data_table.Table table={@table} label="Its certificates" empty="It has never been checked.">
+    view cell(row, field) {
+      match field {
+        "check.checked_on" => "{locale.date(row.check.checked_on)}"
+        "check.expires_on" => "{locale.date(row.check.expires_on)}"
+        "against" => if row.check.against is some(better) {
+          <Tag id={better}/>
+        } else {
+          "Reference standard"
+        }
+        "check.uncertainty" => "{figures.exact(row.check.uncertainty)}"
+        else => <StandingBadge standing={row.standing}/>
+      }
+    }
+  </data_table.Table>
+  if @rows.size > 10 { <data_table.Footer table={@table}/> }
+}

@@ -1,0 +1,2 @@
+line.today { stroke: var(--foreground); stroke-width: 2 }
+span.today { width: 2px; height: 14px; background: var(--foreground) }

@@ -1,0 +1,37 @@
+// In a page test, today is March 1, 2027.
+import test_tabs { css, open_tab }
+
+with test_tabs
+
+test "the overview counts the instruments as they stand today" {
+  tab = open_tab("/?show=instruments")
+
+  // VG-305 is in doubt, both Hall probes are broken, and VG-305, CAL-5 and DCCT-R are due.
+  expect tab.texts(css(".stats dd")) == ["10", "1", "2", "3"]
+  expect tab.texts(css(".lanes .tag")).join(" ")
+    == "CUR-1 CAL-5 DCCT-R DCCT-12 RB-1 NMR-3 HP-9 HP-10 SE-1 SRG-2 IG-7 VG-305 VG-214"
+  expect tab.count(css(".bar")) == 30 and tab.count(css(".bar.is-broken")) == 2
+}
+
+test "the table has what's due soonest first" {
+  tab = open_tab("/?show=instruments")
+  tab.click("Table")
+  rows = tab.texts(css("td")).chunks(5).map(row => row.join(" | "))
+  expect rows[..2] == [
+    "VG-305 | Ion gauge, RF cavity | Mar 23, 2027 | ± 4.75 % | In doubt",
+    "CAL-5 | Current calibrator | Mar 29, 2027 | ± 0.584 ppm | Traceable",
+  ]
+  expect rows.last() == "HP-10 | Hall probe, on loan | None in force | Unknown | Broken"
+}
+
+test "an instrument's sheet has its certificates, and today's chain" {
+  tab = open_tab("/?show=instruments")
+  tab.click("DCCT-R")
+  expect tab.texts(css("td")).filter(it => it != "").chunks(5).map(row => row.join(" | ")) == [
+    "Apr 27, 2026 | Apr 26, 2027 | CAL-5 | 1.1 ppm | Traceable",
+    "Mar 11, 2025 | May 10, 2026 | CAL-5 | 1.2 ppm | Broken",
+    "Apr 9, 2024 | Apr 8, 2025 | CAL-5 | 1.2 ppm | Traceable",
+  ]
+  expect tab.is_visible("The chain on Mar 1, 2027")
+  expect tab.texts(css(".total")) == ["± 0.3 ppm", "± 0.584 ppm", "± 1.25 ppm"]
+}
