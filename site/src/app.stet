@@ -1,8 +1,10 @@
 // Traces a laboratory reading back to a reference standard, as things stood that day.
 import site
+import widgets/toasts
 import widgets/tooltips
 import ./places
 import ./views/drifts { DriftScreen }
+import ./views/forms { OpenForm }
 import ./views/instruments { InstrumentsScreen }
 import ./views/readings { ReadingsScreen }
 import ./views/top_bar { TopBar }
@@ -17,6 +19,8 @@ view Page() {
       :instruments => <InstrumentsScreen/>
       :drift => <DriftScreen/>
     }
+    <OpenForm/>
+    <toasts.ToastList/>
     <tooltips.Tooltips/>
   </div>
 }

@@ -1,6 +1,10 @@
 // The bar along the top of every screen.
 import icons { Icon }
+import widgets/menus { Menu, MenuItem }
+import ../editor
+import ../logbook
 import ../places { Screen }
+import ../today
 
 pub view TopBar() {
   <header>
@@ -12,6 +16,9 @@ pub view TopBar() {
       <NavLink screen={:instruments}><Icon name={icons.chart_gantt}/></NavLink>
       <NavLink screen={:drift}><Icon name={icons.trending_up}/></NavLink>
     </nav>
+    <div class="row">
+      <AddMenu/>
+    </div>
   </header>
 }
 
@@ -20,4 +27,16 @@ view NavLink(screen: Screen, children: view()) {
     children()
     {screen.label}
   </a>
+}
+
+view AddMenu() {
+  is_bare = logbook.lab.instruments.is_empty()
+
+  <Menu class="primary">
+    view label() { <Icon name={icons.plus}/> "Add" }
+    <MenuItem disabled={is_bare} on.click={editor.add_reading(none)}>"A reading"</MenuItem>
+    <MenuItem disabled={is_bare} on.click={editor.add_check(none, today.date)}>"A check"</MenuItem>
+    <MenuItem disabled={is_bare} on.click={editor.add_drift(none)}>"A finding of drift"</MenuItem>
+    <MenuItem on.click={editor.add_instrument()}>"An instrument"</MenuItem>
+  </Menu>
 }

@@ -1,0 +1,83 @@
+// Which form is open, and what happens when it's sent.
+import router
+import time { Date }
+import widgets/toasts
+import ./entries {
+  Amount, CheckEntry, DriftEntry, Entry, InstrumentEntry, Problem, ReadingEntry, entry_for, tag_of,
+}
+import ./figures { Scale }
+import ./logbook
+import ./places
+import ./rules/records { CertificateId, DriftId, InstrumentId, ReadingId, Record }
+import ./today
+
+// `entry` is what the form held when it opened.
+pub data Form { entry: Entry, is_new: Bool }
+
+pub var open_form: Form? = none
+pub var problem: Problem? = none
+
+pub fn add_instrument() {
+  begin(:instrument(InstrumentEntry { id: InstrumentId(new_id()) }))
+}
+
+// An instrument is usually checked against the same one as last time, so the form starts with that.
+pub fn add_check(instrument: InstrumentId?, day: Date?) {
+  earlier = logbook.lab.certificates.filter(it => it.instrument == instrument)
+  last = earlier.max_by(it => it.checked_on)
+  begin(:check(CheckEntry {
+    id: CertificateId(new_id()),
+    tag: tag_of(logbook.lab, instrument),
+    is_standard: last is some(check) and check.against is none,
+    against: tag_of(logbook.lab, last?.against),
+    day,
+    uncertainty: Amount { scale: Scale.suiting(last?.uncertainty else 0) },
+  }))
+}
+
+pub fn add_reading(instrument: InstrumentId?) {
+  tag = tag_of(logbook.lab, instrument)
+  begin(:reading(ReadingEntry { id: ReadingId(new_id()), tag, day: today.date }))
+}
+
+pub fn add_drift(instrument: InstrumentId?) {
+  tag = tag_of(logbook.lab, instrument)
+  begin(:drift(DriftEntry { id: DriftId(new_id()), tag, day: today.date }))
+}
+
+pub fn correct(record: Record) { begin(entry_for(record, logbook.lab), is_new: false) }
+
+pub fn close() { @open_form = none }
+
+pub fn forget_problem() { @problem = none }
+
+pub fn submit(entry: Entry) {
+  record = entry.record(logbook.lab) catch found {
+    Window.focus("field-{found.field.name}")
+    @problem = found
+    return
+  }
+
+  if not logbook.save(record) { return }
+  if @open_form?.is_new == true { show(record) }
+  close()
+}
+
+// A check that mends the chain on the screen is best seen right there.
+fn show(record: Record) {
+  match record {
+    :instrument(it) => router.push(places.of_instrument(it.id))
+    :reading(it) => router.push(places.of_reading(it.id))
+    :drift(it) => router.push(places.of_drift(it.id))
+    :certificate(it) =>
+      toasts.show("The check of {logbook.tag(it.instrument)} was added.", kind: :success)
+  }
+}
+
+fn begin(take entry: Entry, is_new: Bool = true) {
+  @open_form = Form { entry, is_new }
+  @problem = none
+}
+
+// Ids are random, so that forms that are open in two tabs can't be given the same one.
+fn new_id() -> Int { Random.below(1 << 50) }

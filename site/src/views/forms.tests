@@ -1,0 +1,85 @@
+import test_tabs { css, open_tab }
+import ./steps { add, fill }
+
+with test_tabs
+
+test "a new gauge is checked, read and traced, and is still there after a reload" {
+  tab = open_tab("/")
+  add(tab, "An instrument", [("Tag", "HP-11"), ("Description", "New probe")])
+  expect tab.texts(css("h1")) == ["HP-11"]
+  add(tab, "A check", [
+    ("Instrument", "hp-11"),
+    ("Checked against", "NMR-3"),
+    ("Checked on", "2026-06-01"),
+    ("Valid through", "2027-05-31"),
+    ("Uncertainty it adds", "12"),
+    ("Scale", "ppm"),
+  ])
+  add(tab, "A reading", [
+    ("What was measured", "Field"),
+    ("Instrument", "HP-11"),
+    ("Value", "2000"),
+    ("Unit", "mT"),
+    ("Its own uncertainty", "0.0084"),
+  ])
+
+  // The parts are 5, 12 and 84 ppm, which make 85. The standard's 0.01 tips that up.
+  expect tab.texts(css(".result > *")) == ["2000 mT", "± 0.171 mT (85.1 ppm)", "Traceable"]
+  tab.reload()
+  expect tab.texts(css(".total")) == ["± 0.01 ppm", "± 5.01 ppm", "± 13.1 ppm", "± 85.1 ppm"]
+}
+
+test "a mistake is shown at its field, and nothing is lost or saved" {
+  tab = open_tab("/?show=instruments&id=8")
+  add(tab, "A check", [
+    ("Instrument", "HP-10"), ("Checked against", "NMR-3"), ("Valid through", "2027-02-28"),
+  ])
+  expect tab.texts(css("form [role=alert]")) == ["It can't expire before the check was made."]
+  expect tab.is_focused("Valid through") and tab.value("Checked against") == "NMR-3"
+  tab.click("1 year")
+  expect tab.value("Valid through") == "2028-02-29" and tab.count(css("form [role=alert]")) == 0
+  tab.click("Save")
+  expect tab.is_focused("Uncertainty it adds")
+  tab.click("Cancel")
+  expect tab.is_visible("It has never been checked.")
+
+  tab.click("Add")
+  tab.click("A check")
+  expect tab.value("Instrument") == "" and tab.count(css("form [role=alert]")) == 0
+}
+
+test "an instrument is picked by its description, or by a tag that's the start of another" {
+  tab = open_tab("/")
+  add(tab, "An instrument", [("Tag", "VG-2")])
+  tab.click("Add")
+  tab.click("A finding of drift")
+  tab.type("Instrument", "rotor")
+  tab.press("enter")
+  expect tab.value("Instrument") == "SRG-2"
+  tab.type("Instrument", "vg-2")
+  tab.press("enter")
+  fill(tab, [])
+  expect tab.is_visible("VG-2 drifted") and tab.is_visible("0 readings in doubt")
+  expect tab.texts(css(".stats dd")) == ["None", "Mar 1, 2027", "None yet"]
+}
+
+test "a drift reaches back past a check that another drift had spoiled" {
+  tab = open_tab("/")
+  add(tab, "A finding of drift", [("Instrument", "VG-305"), ("Found on", "2026-09-01")])
+  expect tab.texts(css(".stats dd")) == ["Apr 8, 2025", "Sep 1, 2026", "None yet"]
+  expect tab.has_text(css("article .alert"), "That rules out: Mar 24, 2026.")
+  expect tab.texts(css("article .row-link"))
+    == ["RF cavity before venting", "RF cavity conditioning", "RF cavity with beam"]
+}
+
+test "two tabs that have forms open at once both keep their records" {
+  (one, other) = (open_tab("/"), open_tab("/"))
+  one.click("Add")
+  one.click("An instrument")
+  add(other, "An instrument", [("Tag", "B-1")])
+  fill(one, [("Tag", "b-1")])
+  expect one.is_visible("There's already an instrument tagged B-1.")
+  fill(one, [("Tag", "A-1")])
+  other.click("Instruments")
+  expect other.texts(css(".lanes .tag"))[13..] == ["B-1", "A-1"]
+}
