@@ -1,7 +1,9 @@
 // Traces a laboratory reading back to a reference standard, as things stood that day.
 import site
+import widgets/shortcuts
 import widgets/toasts
 import widgets/tooltips
+import ./logbook
 import ./places
 import ./views/drifts { DriftScreen }
 import ./views/forms { OpenForm }
@@ -11,8 +13,25 @@ import ./views/top_bar { TopBar }
 
 const config = site.Config { base: "./" }
 
+type Shortcut = undo | redo
+
+live commands = [
+  shortcuts.Command { id: Shortcut.undo, label: "Undo", keys: "mod+z" },
+  shortcuts.Command { id: Shortcut.redo, label: "Redo", keys: "mod+shift+z" },
+]
+
 view Page() {
-  <div class="shell">
+  var listener = shortcuts.Listener()
+
+  fn press(key: KeyEvent) {
+    shortcut = @listener.press(key, @commands) else return
+    match shortcut {
+      :undo => logbook.step_back()
+      :redo => logbook.step_forward()
+    }
+  }
+
+  <div class="shell" on.keydown={press(event)}>
     <TopBar/>
     match places.screen {
       :readings => <ReadingsScreen/>

@@ -63,6 +63,14 @@ pub fn submit(entry: Entry) {
   close()
 }
 
+pub fn delete(record: Record, name: Str) {
+  if not logbook.remove(record) { return }
+  toasts.show("Deleted {name}. Undo brings it back.")
+
+  // Any other record is deleted from its own sheet, which now has nothing to show.
+  if record is not :certificate(_) { router.replace(places.of_screen(places.screen)) }
+}
+
 // A check that mends the chain on the screen is best seen right there.
 fn show(record: Record) {
   match record {

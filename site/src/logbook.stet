@@ -1,15 +1,26 @@
 // The records that the page is showing, which are saved in the browser.
 import storage
+import extra/undo
 import widgets/toasts
 import ./example
 import ./rules/audit { Audit }
-import ./rules/lab { Refusal }
+import ./rules/lab { Lab, Refusal }
 import ./rules/records { Instrument, InstrumentId, Record }
 
-live store = storage.slot("laboratory", example.laboratory(), area: :unsent)
+var history = undo.History<Lab>.new(max_steps: 100)
+
+// Once another tab has saved something, an undo here would erase it.
+live store = storage.slot(
+  "laboratory",
+  example.laboratory(),
+  area: :unsent,
+  on.outside_change: @history.clear(),
+)
 
 pub live lab = @store.value
 pub live audit = Audit(@lab)
+pub live can_undo = @history.can_undo()
+pub live can_redo = @history.can_redo()
 
 pub fn tag(id: InstrumentId) -> Text { instrument(id).tag }
 
@@ -17,13 +28,31 @@ pub fn instrument(id: InstrumentId) -> Instrument {
   @lab.instrument(id) else panic("a Lab has every instrument that its records name")
 }
 
-// Returns false, and says why, if the record is refused.
-pub fn save(record: Record) -> Bool {
-  @store.change(it => it.save(record)) catch refusal {
+// These two return false, and say why, if they're refused.
+pub fn save(record: Record) -> Bool { change(it => it.save(record)) }
+pub fn remove(record: Record) -> Bool { change(it => it.remove(record)) }
+
+pub fn step_back() {
+  var restored = copy @lab
+  if @history.undo(edit restored) { @store.set(restored) }
+}
+
+pub fn step_forward() {
+  var restored = copy @lab
+  if @history.redo(edit restored) { @store.set(restored) }
+}
+
+fn change(make_change: pure fn(edit Lab) fails Refusal) -> Bool {
+  before = @store.change(newest => {
+    unchanged = copy newest
+    make_change(edit newest)
+    unchanged
+  }) catch refusal {
     toasts.show(explain(refusal), kind: :error)
     return false
   }
 
+  if before != @lab { @history.record(before) }
   true
 }
 

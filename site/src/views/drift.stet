@@ -12,6 +12,7 @@ import ../rules/records { Certificate, CertificateId, Reading, ReadingId, Use }
 import ../timeline { Axis, lanes_above }
 import ./chart { Chart, Frame, Legend, Stairs }
 import ./labels { Tag }
+import ./record_buttons { RecordButtons }
 
 data Row { id: Int, subject: Text, value: Text, taken_on: Date, route: Text }
 Row is fields.Fields
@@ -27,6 +28,7 @@ pub view DriftSheet(spell: Spell) {
         <p><Tag id={@drift.instrument}/> " {logbook.instrument(@drift.instrument).name}"</p>
         if not @drift.note.is_empty() { <p class="note">{@drift.note}</p> }
       </hgroup>
+      <RecordButtons record={:drift(@drift)} name="the finding"/>
     </header>
     <dl class="stats">
       <div><dt>"Last good check"</dt><dd>{day_of(spell.last_good) else "None"}</dd></div>

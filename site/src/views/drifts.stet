@@ -1,5 +1,6 @@
 // The list of findings of drift, beside the one that's open.
 import locale
+import ../editor
 import ../logbook
 import ../places
 import ../rules/doubt { Spell }
@@ -34,6 +35,7 @@ pub view DriftScreen() {
             <Finding spell={spell} is_open={@open == spell}/>
           }
         </ul>
+        <button on.click={editor.add_drift(none)}>"Report drift"</button>
       </aside>
     }
   </main>

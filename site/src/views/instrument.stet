@@ -2,6 +2,7 @@
 import fields
 import locale
 import extra/data_table
+import ../editor
 import ../figures
 import ../logbook
 import ../places
@@ -9,6 +10,7 @@ import ../rules/audit { Standing }
 import ../rules/records { Certificate, Instrument, InstrumentId, Use }
 import ../today
 import ./labels { StandingBadge, Tag }
+import ./record_buttons { RecordButtons }
 import ./tracer { Tracer }
 import ./verdict { Verdict }
 
@@ -21,6 +23,12 @@ pub view InstrumentSheet(instrument: Instrument) {
   <article class="sheet">
     <header>
       <hgroup><h1>{instrument.tag}</h1><p>{instrument.name}</p></hgroup>
+      <div class="row">
+        <button on.click={editor.add_check(instrument.id, today.date)}>"Add check"</button>
+        <button on.click={editor.add_reading(instrument.id)}>"Add reading"</button>
+        <button on.click={editor.add_drift(instrument.id)}>"Report drift"</button>
+        <RecordButtons record={:instrument(instrument)} name={instrument.tag}/>
+      </div>
     </header>
     <section>
       <h2>"Certificates"</h2>
@@ -48,6 +56,7 @@ view CertificateTable(id: InstrumentId) {
     data_table.column("against", "Against", has_data: false),
     data_table.column("check.uncertainty", "Adds"),
     data_table.column("standing", "Chain above it"),
+    data_table.actions_column("Actions", width: 96),
   ]
   live table = data_table.table(
     @rows,
@@ -67,7 +76,11 @@ view CertificateTable(id: InstrumentId) {
           "Reference standard"
         }
         "check.uncertainty" => "{figures.exact(row.check.uncertainty)}"
-        else => <StandingBadge standing={row.standing}/>
+        "standing" => <StandingBadge standing={row.standing}/>
+        else => <RecordButtons
+          record={:certificate(row.check)}
+          name="the check of {locale.date(row.check.checked_on)}"
+        />
       }
     }
   </data_table.Table>

@@ -4,6 +4,7 @@ import locale
 import time { Date }
 import extra/data_table { DataTable }
 import widgets/tabs
+import ../editor
 import ../figures
 import ../logbook
 import ../places
@@ -50,7 +51,10 @@ view Overview() {
   live rows = logbook.lab.instruments.map(it => row_for(it))
 
   <article class="sheet">
-    <header><h1>"Instruments"</h1></header>
+    <header>
+      <h1>"Instruments"</h1>
+      <button on.click={editor.add_instrument()}>"Add instrument"</button>
+    </header>
     <dl class="stats">
       for standing in Standing.all {
         <div>

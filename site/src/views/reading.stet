@@ -5,6 +5,7 @@ import ../logbook
 import ../rules/audit { budget_of }
 import ../rules/records { Reading }
 import ./labels { StandingBadge, Tag }
+import ./record_buttons { RecordButtons }
 import ./tracer { Tracer }
 import ./verdict { Verdict }
 
@@ -17,6 +18,7 @@ pub view ReadingSheet(reading: Reading) {
         <h1>{reading.subject}</h1>
         <p>"Read from " <Tag id={reading.instrument}/> " on {locale.date(reading.taken_on)}"</p>
       </hgroup>
+      <RecordButtons record={:reading(reading)} name={reading.subject}/>
     </header>
     <p class="result">
       <strong>{figures.value_of(reading)}</strong>

@@ -17,6 +17,24 @@ pub view TopBar() {
       <NavLink screen={:drift}><Icon name={icons.trending_up}/></NavLink>
     </nav>
     <div class="row">
+      <button
+        class="ghost icon"
+        aria-label="Undo"
+        data-tip="Undo"
+        disabled={not logbook.can_undo}
+        on.click={logbook.step_back()}
+      >
+        <Icon name={icons.undo_2}/>
+      </button>
+      <button
+        class="ghost icon"
+        aria-label="Redo"
+        data-tip="Redo"
+        disabled={not logbook.can_redo}
+        on.click={logbook.step_forward()}
+      >
+        <Icon name={icons.redo_2}/>
+      </button>
       <AddMenu/>
     </div>
   </header>

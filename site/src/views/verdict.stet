@@ -1,5 +1,6 @@
 // Says in a sentence or two why a chain has the standing that it has.
 import locale
+import ../editor
 import ../logbook
 import ../places
 import ../rules/chain { Chain }
@@ -14,6 +15,9 @@ pub view Verdict(chain: Chain) {
           "The chain breaks at {logbook.tag(gap.use.instrument)}, which was used on {locale.date(gap.use.day)}. "
           {explain(gap)}
         </p>
+        <button class="small" on.click={editor.add_check(gap.use.instrument, none)}>
+          "Enter a missing check"
+        </button>
       </div>
     }
     for spell in logbook.audit.spells key spell.drift.id {

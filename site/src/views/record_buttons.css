@@ -1,0 +1,1 @@
+.record-buttons { display: flex; justify-content: end }
