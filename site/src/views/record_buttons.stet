@@ -17,10 +17,7 @@ pub view RecordButtons(record: Record, name: Str) {
       class="ghost icon"
       aria-label="Delete {name}"
       data-tip="Delete"
-      on.click={
-        // By a double click's second press, the next record's button is under the pointer.
-        if event.click_count <= 1 { editor.delete(record, name) }
-      }
+      on.click={editor.delete(record, name)}
     >
       <Icon name={icons.trash}/>
     </button>
