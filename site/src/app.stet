@@ -1,5 +1,6 @@
 // Traces a laboratory reading back to a reference standard, as things stood that day.
 import site
+import widgets/dialog
 import widgets/shortcuts
 import widgets/toasts
 import widgets/tooltips
@@ -10,6 +11,7 @@ import ./views/forms { OpenForm }
 import ./views/instruments { InstrumentsScreen }
 import ./views/readings { ReadingsScreen }
 import ./views/top_bar { TopBar }
+import ./views/welcome { ExampleNotice }
 
 const config = site.Config { base: "./" }
 
@@ -33,12 +35,16 @@ view Page() {
 
   <div class="shell" on.keydown={press(event)}>
     <TopBar/>
-    match places.screen {
-      :readings => <ReadingsScreen/>
-      :instruments => <InstrumentsScreen/>
-      :drift => <DriftScreen/>
-    }
+    <main>
+      <ExampleNotice/>
+      match places.screen {
+        :readings => <ReadingsScreen/>
+        :instruments => <InstrumentsScreen/>
+        :drift => <DriftScreen/>
+      }
+    </main>
     <OpenForm/>
+    <dialog.ConfirmDialog/>
     <toasts.ToastList/>
     <tooltips.Tooltips/>
   </div>

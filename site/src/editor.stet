@@ -1,6 +1,7 @@
 // Which form is open, and what happens when it's sent.
 import router
 import time { Date }
+import widgets/dialog
 import widgets/toasts
 import ./entries {
   Amount, CheckEntry, DriftEntry, Entry, InstrumentEntry, Problem, ReadingEntry, entry_for, tag_of,
@@ -8,6 +9,7 @@ import ./entries {
 import ./figures { Scale }
 import ./logbook
 import ./places
+import ./rules/lab { Lab }
 import ./rules/records { CertificateId, DriftId, InstrumentId, ReadingId, Record }
 import ./today
 
@@ -69,6 +71,24 @@ pub fn delete(record: Record, name: Str) {
 
   // Any other record is deleted from its own sheet, which now has nothing to show.
   if record is not :certificate(_) { router.replace(places.of_screen(places.screen)) }
+}
+
+// Replaces all the records, and asks first if any are the person's own. Returns false if they
+// decline.
+pub fn start_over(lab: Lab) -> Bool {
+  if not logbook.is_example and logbook.lab != Lab() {
+    is_sure = await dialog.confirm(
+      "Replace all your records?",
+      detail: "You can undo this until you leave the page.",
+      accept: "Replace",
+      is_destructive: true,
+    )
+    if not is_sure { return false }
+  }
+
+  logbook.replace_all(lab)
+  router.replace(places.of_screen(:readings))
+  true
 }
 
 // A check that mends the chain on the screen is best seen right there.

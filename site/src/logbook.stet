@@ -19,6 +19,8 @@ live store = storage.slot(
 
 pub live lab = @store.value
 pub live audit = Audit(@lab)
+pub live is_example = @lab == example.laboratory()
+pub live is_unreadable = @store.is_unreadable
 pub live can_undo = @history.can_undo()
 pub live can_redo = @history.can_redo()
 
@@ -31,6 +33,8 @@ pub fn instrument(id: InstrumentId) -> Instrument {
 // These two return false, and say why, if they're refused.
 pub fn save(record: Record) -> Bool { change(it => it.save(record)) }
 pub fn remove(record: Record) -> Bool { change(it => it.remove(record)) }
+
+pub fn replace_all(other: Lab) { _ = change(it => it = copy other) }
 
 pub fn step_back() {
   var restored = copy @lab

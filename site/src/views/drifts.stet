@@ -15,7 +15,7 @@ pub view DriftScreen() {
     none => @spells.first()
   }
 
-  <main class.browser={not @spells.is_empty()}>
+  <div class.browser={not @spells.is_empty()}>
     if @open is some(spell) {
       <DriftSheet key={spell.drift.id} spell={spell}/>
     } else if places.open_id is none {
@@ -38,7 +38,7 @@ pub view DriftScreen() {
         <button on.click={editor.add_drift(none)}>"Report drift"</button>
       </aside>
     }
-  </main>
+  </div>
 }
 
 view Finding(spell: Spell, is_open: Bool) {

@@ -28,6 +28,7 @@ pub view TextField(label: Str, field: Field, edit text: Text, ...input) {
   <Labeled label={label} field={field}>
     <input
       id="field-{field.name}"
+      aria-label={label}
       autocomplete="off"
       aria-invalid={is_wrong(field)}
       value={edit @text}
@@ -41,7 +42,13 @@ pub view DateField(label: Str, field: Field, edit day: Date?) {
   is_odd = field != :expiry and @day is some(chosen) and chosen > today.date
 
   <Labeled label={label} field={field} hint={if is_odd { "That's in the future." } else { "" }}>
-    <input id="field-{field.name}" type="date" aria-invalid={is_wrong(field)} value={edit @day}/>
+    <input
+      id="field-{field.name}"
+      aria-label={label}
+      type="date"
+      aria-invalid={is_wrong(field)}
+      value={edit @day}
+    />
   </Labeled>
 }
 
@@ -78,6 +85,7 @@ pub view AmountField(label: Str, hint: Str, edit amount: Amount) {
     <div class="amount">
       <input
         id="field-uncertainty"
+        aria-label={label}
         autocomplete="off"
         aria-invalid={is_wrong(:uncertainty)}
         value={edit @amount.digits}

@@ -30,7 +30,7 @@ Row is fields.Fields
 var layout = Layout.timeline
 
 pub view InstrumentsScreen() {
-  <main>
+  <div>
     if places.open_id is some(id) {
       if logbook.lab.instrument(InstrumentId(id)) is some(instrument) {
         <InstrumentSheet key={id} instrument={instrument}/>
@@ -44,7 +44,7 @@ pub view InstrumentsScreen() {
     } else {
       <Overview/>
     }
-  </main>
+  </div>
 }
 
 view Overview() {

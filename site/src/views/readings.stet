@@ -9,6 +9,7 @@ import ../rules/audit { Standing }
 import ../rules/records { Reading, ReadingId }
 import ./labels { NotFound, StandingBadge, standing_options }
 import ./reading { ReadingSheet }
+import ./welcome { FirstSteps }
 
 data Row { id: Int, subject: Text, tag: Text, taken_on: Date, standing: Standing }
 Row is fields.Fields
@@ -20,14 +21,16 @@ pub view ReadingsScreen() {
     none => @readings.last()
   }
 
-  <main class="browser">
+  <div class.browser={not @readings.is_empty()}>
     if @open is some(reading) {
       <ReadingSheet key={reading.id} reading={reading}/>
+    } else if @readings.is_empty() {
+      <FirstSteps/>
     } else {
       <NotFound noun="reading"/>
     }
-    <ReadingList open_id={@open?.id}/>
-  </main>
+    if not @readings.is_empty() { <ReadingList open_id={@open?.id}/> }
+  </div>
 }
 
 view ReadingList(open_id: ReadingId?) {
@@ -39,8 +42,6 @@ view ReadingList(open_id: ReadingId?) {
     standing: logbook.audit.standing_at(it.use()),
   })
 
-  live standings =
-    Standing.all.map(it => data_table.FilterOption { value: it.name, label: it.label })
   live columns = [
     data_table.column("taken_on", "Taken", cell_class: "wrap", also_shows: ["subject", "tag"]),
     data_table.column("standing", "Standing", options: standing_options()),

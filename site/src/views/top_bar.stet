@@ -5,6 +5,7 @@ import ../editor
 import ../logbook
 import ../places { Screen }
 import ../today
+import ./backups { BackupDialog }
 
 pub view TopBar() {
   <header>
@@ -35,6 +36,7 @@ pub view TopBar() {
       >
         <Icon name={icons.redo_2}/>
       </button>
+      <BackupButton/>
       <AddMenu/>
     </div>
   </header>
@@ -45,6 +47,15 @@ view NavLink(screen: Screen, children: view()) {
     children()
     {screen.label}
   </a>
+}
+
+view BackupButton() {
+  var is_open = false
+
+  <button class="ghost" aria-label="Records" on.click={@is_open = true}>
+    <Icon name={icons.archive}/><span class="wide-only">"Records"</span>
+  </button>
+  if @is_open { <BackupDialog on.close={@is_open = false}/> }
 }
 
 view AddMenu() {

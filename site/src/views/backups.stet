@@ -1,0 +1,64 @@
+// A dialog for the records as a whole: saving them to a file, opening one, and starting over.
+import browser
+import icons { Icon }
+import json
+import uploads
+import widgets/dialog
+import ../editor
+import ../example
+import ../logbook
+import ../rules/lab { Lab }
+import ../today
+
+pub view BackupDialog(on.close) {
+  var problem: Text? = none
+
+  fn switch_to(lab: Lab) {
+    if await editor.start_over(lab) { await on.close() }
+  }
+
+  action open_backup(file: File) {
+    skip if running
+
+    @problem = none
+    text = await Files.read_text(file) else ""
+    lab = json.try_decode<Lab>(text) else {
+      @problem =
+        "{Files.name(file)} isn't a backup from this page, or it's damaged. Nothing was changed."
+      return
+    }
+
+    await switch_to(lab)
+  }
+
+  <dialog.Dialog aria-label="Your records" on.close={on.close()}>
+    <div class="stack">
+      <h2>"Your records"</h2>
+      <p>
+        "They're kept only in this browser. Download a backup to keep them safe, or to give them to a colleague."
+      </p>
+      <div class="choices">
+        <button on.click={download_backup()}>
+          <Icon name={icons.download}/>"Download a backup"
+        </button>
+        <uploads.FileButton
+          accept=".json"
+          multiple={false}
+          on.files={for file in value { open_backup(file) }}
+        >
+          <Icon name={icons.folder_open}/>"Open a backup"
+        </uploads.FileButton>
+        <button on.click={await switch_to(Lab())}><Icon name={icons.eraser}/>"Start empty"</button>
+        <button on.click={await switch_to(example.laboratory())}>
+          <Icon name={icons.atom}/>"Load the example"
+        </button>
+      </div>
+      if @problem is some(message) { <p class="alert danger" role="alert">{message}</p> }
+      <div class="row"><button class="end" on.click={on.close()}>"Close"</button></div>
+    </div>
+  </dialog.Dialog>
+}
+
+fn download_backup() {
+  Files.download(File([json.encode(logbook.lab)], "calibrations-{today.date}.json"))
+}

@@ -1,0 +1,69 @@
+import test_tabs { BrowserTab, css, open_tab }
+import ./steps { add, fill }
+
+with test_tabs
+
+fn open_file(tab: BrowserTab, bytes: [u8]) {
+  tab.add_file("lab.json", "application/json", bytes)
+  tab.click("Records")
+  tab.type(css("input[type=file]"), "lab.json")
+}
+
+test "a laboratory is built from nothing, and carried to another browser" {
+  tab = open_tab("/")
+  tab.click("Start your own")
+  expect tab.is_visible("Nothing to trace yet") and tab.is_disabled("Add reading")
+  tab.click("Instruments")
+  expect tab.is_visible("No instruments yet")
+  add(tab, "An instrument", [("Tag", "KG-1")])
+  tab.click("Add check")
+  tab.click("It was certified as a reference standard")
+  tab.click("6 months")
+  fill(tab, [("Uncertainty it adds", "0.5")])
+  tab.click("Add reading")
+  fill(tab, [("What was measured", "Mass"), ("Value", "200")])
+  tab.click("Records")
+  tab.click("Download a backup")
+
+  other = open_tab("/", browser: "colleague")
+  open_file(other, tab.downloads()[0].body)
+  expect other.texts(css(".result > *")) == ["200", "± 1 (0.5 %)", "Traceable"]
+  expect not other.is_visible("Start your own") and other.count(css("dialog")) == 0
+}
+
+test "a file that isn't a backup changes nothing" {
+  tab = open_tab("/")
+  open_file(tab, `{}`.bytes)
+  expect tab.has_text(css("dialog [role=alert]"), "lab.json isn't a backup")
+  tab.click("Close")
+  expect tab.count(css("aside .row-link")) == 15
+}
+
+test "a person's own records are only replaced once they agree, and can be brought back" {
+  tab = open_tab("/")
+  tab.click("Delete Arc 2 beam pipe pressure")
+  tab.click("Records")
+  tab.click("Start empty")
+  tab.click("Cancel")
+  tab.click("Close")
+  expect tab.count(css("aside .row-link")) == 14
+  tab.click("Records")
+  tab.click("Start empty")
+  tab.click("Replace")
+  expect tab.is_visible("Nothing to trace yet")
+  tab.click("Undo")
+  expect tab.count(css("aside .row-link")) == 14
+}
+
+test "a tab that's showing a record survives another tab emptying the laboratory" {
+  watching = open_tab(each("/?show=drift&id=1", "/?show=instruments&id=12", "/?show=readings&id=2"))
+  open_tab("/").click("Start your own")
+  expect watching.count(css(".empty h1")) == 1
+}
+
+test "saved text that can't be read isn't passed off as the person's records" {
+  tab = open_tab("/")
+  tab.store(:unsent, "laboratory", "damaged")
+  tab.reload()
+  expect tab.has_text(css(".notice"), "couldn't be read")
+}

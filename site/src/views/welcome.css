@@ -1,0 +1,26 @@
+.notice { padding: 0.4rem 1rem; background: var(--selected); font-size: 0.85rem; text-align: center }
+.notice button { margin-inline-start: 0.5rem }
+
+ol {
+  display: grid;
+  grid-template-columns: repeat(auto-fit, minmax(13rem, 1fr));
+  gap: 1rem;
+  width: 100%;
+  margin: 1.5rem 0 0;
+  padding: 0;
+  counter-reset: step;
+}
+
+li {
+  display: grid;
+  grid-template-rows: auto 1fr auto;
+  gap: 0.75rem;
+  margin: 0;
+  padding: 1.25rem;
+  border: 1px solid var(--border);
+  border-radius: 12px;
+  background: var(--card);
+  counter-increment: step;
+}
+
+li::before { content: counter(step); font: 600 2rem var(--font-heading); color: var(--primary-text) }
