@@ -1,5 +1,8 @@
 // The sheet for one finding of drift, with the readings that it puts in doubt.
+import browser
+import csv
 import fields
+import icons { Icon }
 import locale
 import time { Date }
 import extra/data_table
@@ -125,7 +128,12 @@ view DoubtTable(spell: Spell, readings: List<Reading>) {
   live table = data_table.table(@rows, row => "{row.id}", @columns, default_sort: "taken_on")
 
   <section>
-    <header><h2>"{readings.size.with_noun("reading")} in doubt"</h2></header>
+    <header>
+      <h2>"{readings.size.with_noun("reading")} in doubt"</h2>
+      <button disabled={readings.is_empty()} on.click={download_list(spell, readings)}>
+        <Icon name={icons.download}/>"Download CSV"
+      </button>
+    </header>
     if readings.is_empty() {
       <p class="muted">"No reading rests on this instrument during those days."</p>
     } else {
@@ -143,6 +151,19 @@ view DoubtTable(spell: Spell, readings: List<Reading>) {
       if @rows.size > 10 { <data_table.Footer table={@table}/> }
     }
   </section>
+}
+
+fn download_list(spell: Spell, readings: [Reading]) {
+  var sheet = csv.Writer.for_people(',')
+  sheet.write_row(["Reading", "Value", "Unit", "Instrument", "Taken", "How the doubt reached it"])
+  for reading in readings {
+    (tag, day) = (logbook.tag(reading.instrument), "{reading.taken_on}")
+    sheet.write_row([reading.subject, reading.value, reading.unit, tag, day, route(spell, reading)])
+  }
+
+  // Excel needs the byte-order mark to read UTF-8.
+  name = "in-doubt-{logbook.tag(spell.drift.instrument)}-{spell.drift.found_on}.csv"
+  Files.download(File(["\u{feff}{sheet.take_text()}"], name))
 }
 
 // Names the instruments from the one that drifted down to the one that was read.

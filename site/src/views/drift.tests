@@ -39,3 +39,12 @@ test "a reading in doubt says why, and leads back to the finding" {
   tab.click("the drift found on Jun 2, 2026")
   expect tab.texts(css("h1")) == ["SRG-2 drifted"]
 }
+
+test "the readings in doubt can be taken away as a spreadsheet" {
+  tab = open_tab("/?show=drift")
+  tab.click("Download CSV")
+  file = tab.downloads()[0]
+  lines = file.body.utf8_lossy().trim().lines()
+  expect file.name == "in-doubt-SRG-2-2026-06-02.csv" and lines.size == 5
+  expect lines[2] == "Collimator bake-out,6.4e-8,mbar,IG-7,2026-04-14,SRG-2 → IG-7"
+}
