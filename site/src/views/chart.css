@@ -19,10 +19,11 @@ ul, li { margin: 0; padding: 0; list-style: none }
 pattern rect { fill: var(--warning-mark); opacity: 0.45 }
 .spell { fill: url(#hatch); stroke: var(--warning-mark); pointer-events: none }
 
-.stairs { pointer-events: none }
+.stairs, .links { pointer-events: none }
 .stairs line { stroke: var(--tone); stroke-width: 3; stroke-linecap: round }
 .check { fill: var(--card); stroke: var(--tone); stroke-width: 3 }
-.standard, .gap circle { fill: var(--tone) }
+.links line, .links .check { stroke: var(--tone); stroke-width: 1.5 }
+.dot, .gap circle { fill: var(--tone) }
 .gap path { stroke: var(--card); stroke-width: 2.5; stroke-linecap: round }
 
 text { fill: var(--foreground); font-size: 0.75rem; font-weight: 600; stroke: var(--card); stroke-width: 3; paint-order: stroke }
@@ -32,6 +33,7 @@ text.before { text-anchor: end }
 .legend :global(li) { margin: 0; display: flex; align-items: center; gap: 0.4rem }
 i { box-sizing: border-box; width: 22px; height: 12px; border-radius: 3px }
 .ring { width: 12px; border: 3px solid var(--tone); border-radius: 50% }
+.bullseye { width: 16px; height: 16px; padding: 2px; background: var(--tone) content-box }
 .used { border: 1px solid var(--tone); background: var(--tone-soft) }
 .too-late { border: 1px dashed var(--input) }
 .lapse { height: 0; border-top: 2px dotted var(--input); border-radius: 0 }

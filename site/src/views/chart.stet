@@ -122,7 +122,7 @@ pub view Stairs(frame: Frame, chain: Chain, has_dates: Bool) {
         }
       } else {
         <circle class="check is-{here.name}" cx="{x}%" cy={y} r="9"/>
-        <circle class="standard is-{here.name}" cx="{x}%" cy={y} r="4"/>
+        <circle class="dot is-{here.name}" cx="{x}%" cy={y} r="4"/>
       }
     }
     if chain.gap is some(gap) {
@@ -130,6 +130,25 @@ pub view Stairs(frame: Frame, chain: Chain, has_dates: Bool) {
         <circle r="10"/>
         <path d="M-4 -4 L4 4 M-4 4 L4 -4"/>
       </svg>
+    }
+  </g>
+}
+
+// Joins every check to the instrument that it was made against.
+pub view Links(frame: Frame) {
+  <g class="links">
+    for check in logbook.lab.certificates {
+      (x, y) = (frame.axis.x(check.checked_on), frame.y(check.instrument))
+      <g class="is-{logbook.audit.standing_above(check).name}">
+        if check.against is some(better) {
+          <line x1="{x}%" x2="{x}%" y1={y} y2={frame.y(better)}/>
+          <circle class="dot" cx="{x}%" cy={frame.y(better)} r="2.5"/>
+          <circle class="check" cx="{x}%" cy={y} r="4"/>
+        } else {
+          <circle class="check" cx="{x}%" cy={y} r="7"/>
+          <circle class="dot" cx="{x}%" cy={y} r="3"/>
+        }
+      </g>
     }
   </g>
 }
@@ -146,8 +165,9 @@ view Caption(x: F64, y: Int, text: Str) {
 pub view Legend(has_focus: Bool, children: view()) {
   <ul class="legend">
     children()
+    <li><i class="ring bullseye is-traceable"></i>"Standard"</li>
+    <li><i class="ring is-traceable"></i>"Check"</li>
     if has_focus {
-      <li><i class="ring is-traceable"></i>"Check"</li>
       <li><i class="used is-traceable"></i>"Certificate used"</li>
       <li><i class="too-late"></i>"Issued too late to count"</li>
     } else {

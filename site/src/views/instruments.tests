@@ -35,3 +35,12 @@ test "an instrument's sheet has its certificates, and today's chain" {
   expect tab.is_visible("The chain on Mar 1, 2027")
   expect tab.texts(css(".total")) == ["± 0.3 ppm", "± 0.584 ppm", "± 1.25 ppm"]
 }
+
+// The axis has 1,597 days. VG-305's doubtful check is on day 1,156, and today is day 1,498.
+test "the timeline joins each check to what it was made against" {
+  tab = open_tab("/?show=instruments")
+  link = css(".links .is-in_doubt line[y1='644']")
+  expect tab.count(css(".links line")) == 25
+  expect ["x1", "y2"].map(name => tab.attribute(link, name) else "") == ["72.39%", "588"]
+  expect tab.attribute(css("line.today"), "x1") == "93.8%"
+}
