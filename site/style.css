@@ -12,7 +12,7 @@ h1, h2, .brand { font-family: var(--font-heading) }
 h1 { font-size: 2rem; line-height: 1.15 }
 h2 { font-size: 1.3rem }
 h1, h2, hgroup, dd, li { overflow-wrap: anywhere }
-.brand { font-size: 1.2rem }
+.brand { font-size: 1.2rem; line-height: 1.05 }
 .shell > header { padding-inline: 1rem }
 .tag { font-family: var(--font-tag); font-weight: 600 }
 a.tag:not(:hover) { text-decoration: none }
@@ -36,7 +36,7 @@ a.tag:not(:hover) { text-decoration: none }
 
 .sheet > section { display: grid; grid-template-columns: minmax(0, 1fr); gap: 0.75rem }
 .sheet header { display: flex; flex-wrap: wrap; align-items: center; gap: 0.5rem 1rem }
-.sheet header > :first-child { flex: 1 1 16rem }
+.sheet header > :first-child { flex: 1 1 16rem; margin: 0 }
 
 /* A plot is the card that holds a chart. */
 .plot {
@@ -71,6 +71,8 @@ a.tag:not(:hover) { text-decoration: none }
 }
 
 @media (width < 62rem) {
+  .brand { font-size: 0.9rem }
+  .shell > header > .row { gap: 0.125rem }
   .browser { grid-template-columns: minmax(0, 1fr) }
   .browser > aside { grid-area: auto; position: static; height: auto; border: 0; border-top: 1px solid var(--border) }
 }

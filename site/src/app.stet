@@ -33,6 +33,7 @@ view Page() {
     }
   }
 
+  <title>"{places.screen.label} · Calibrated Against What"</title>
   <div class="shell" on.keydown={press(event)}>
     <TopBar/>
     <main>

@@ -1,4 +1,4 @@
-.labeled { display: grid; grid-template-columns: minmax(0, 1fr); align-content: start; gap: 0.375rem }
+small { display: block; margin-top: 0.3rem }
 .amount { display: grid; grid-template-columns: minmax(0, 1fr) 6rem; gap: 0.5rem }
-label { font-weight: 500 }
+label { margin-bottom: 0.375rem; font-weight: 500 }
 input, select { width: 100% }

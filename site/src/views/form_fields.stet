@@ -13,7 +13,7 @@ const most_suggestions = 50
 fn is_wrong(field: Field) -> Bool { editor.problem?.field == field }
 
 view Labeled(label: Str, field: Field, hint: Str = "", children: view()) {
-  <div class="labeled">
+  <div>
     <label for="field-{field.name}">{label}</label>
     children()
     if editor.problem is some(problem) and problem.field == field {

@@ -13,6 +13,7 @@ pub view ReadingSheet(reading: Reading) {
   live chain = logbook.audit.chain(reading.use())
 
   <article class="sheet">
+    <button class="link to-list" on.click={Window.scroll_to("readings")}>"All readings ↓"</button>
     <header>
       <hgroup>
         <h1>{reading.subject}</h1>

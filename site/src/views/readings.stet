@@ -48,7 +48,7 @@ view ReadingList(open_id: ReadingId?) {
   ]
   live table = data_table.table(@rows, row => "{row.id}", @columns, default_sort: "-taken_on")
 
-  <aside aria-label="All readings">
+  <aside id="readings" aria-label="All readings">
     <h2>"Readings"</h2>
     <div class="row">
       <data_table.Search table={@table}/>

@@ -6,6 +6,7 @@ ol {
   grid-template-columns: repeat(auto-fit, minmax(13rem, 1fr));
   gap: 1rem;
   width: 100%;
+  max-width: 56rem;
   margin: 1.5rem 0 0;
   padding: 0;
   counter-reset: step;
