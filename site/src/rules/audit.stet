@@ -4,7 +4,7 @@ import ./chain { Chain, trace_up }
 import ./doubt { Spell, spells_of }
 import ./lab { Lab }
 import ./records { Certificate, Reading, Use }
-import ./uncertainty { Uncertainty, running_totals }
+import ./uncertainty { Uncertainty, is_root, running_totals, square }
 
 pub table Standing | label: Str {
   traceable        | "Traceable"
@@ -65,6 +65,8 @@ pub data Budget { at_hops: List<Int>, at_reading: Int }
 // above its gap.
 pub fn budget_of(chain: Chain, own: Uncertainty) -> Budget? {
   claim (result is none) == (chain.gap is not none)
+
+  // The total never shrinks on the way down.
   claim if result is some(budget) {
     budget.at_hops.size == chain.hops.size
       and own <= budget.at_reading
@@ -72,6 +74,14 @@ pub fn budget_of(chain: Chain, own: Uncertainty) -> Budget? {
         spec below = budget.at_hops.get(i - 1) else budget.at_reading
         hop.certificate.uncertainty <= budget.at_hops[i] <= below
       }
+  }
+
+  // Every hop counts towards the reading's total, and counts once.
+  claim if result is some(budget) {
+    is_root(
+      budget.at_reading,
+      chain.hops.map(hop => hop.certificate.uncertainty).sum(square) + own * own,
+    )
   }
 
   if chain.gap is not none { return none }

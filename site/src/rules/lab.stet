@@ -42,6 +42,7 @@ pub fn Lab.is_in_use(self, id: InstrumentId) -> Bool {
 
 // Adds a record, or corrects the one that has its id.
 pub fn Lab.save(edit self, record: Record) {
+  claim succeeds == (old self).accepts(record)
   claim if fails { identical(self, old self) } else { @holds(record) }
   claim every other: Record {
     is_same_entry(other, record) or @holds(other) == (old self).holds(other)
@@ -70,6 +71,7 @@ pub fn Lab.save(edit self, record: Record) {
 
 // An instrument can only be removed once no other record names it.
 pub fn Lab.remove(edit self, record: Record) {
+  claim fails == (record is :instrument(gone) and (old self).is_in_use(gone.id))
   claim if fails { identical(self, old self) } else { not @holds(record) }
   claim every other: Record {
     is_same_entry(other, record) or @holds(other) == (old self).holds(other)
@@ -142,6 +144,16 @@ fn put<T: Copy>(edit items: List<T>, new: T, is_replaced: fn(T) -> Bool) {
     items[position] = new
   } else {
     items.push(new)
+  }
+}
+
+spec fn Lab.accepts(self, record: Record) -> Bool {
+  match record {
+    :instrument(it) => (@tagged(it.tag)?.id else it.id) == it.id
+    :certificate(it) =>
+      lists(@instruments, it.instrument) and lists(@instruments, it.against else it.instrument)
+    :reading(it) => lists(@instruments, it.instrument)
+    :drift(it) => lists(@instruments, it.instrument)
   }
 }
 

@@ -32,6 +32,8 @@ pub data Certificate {
 
 // A certificate is in force from the day of its check to the end of the day on which it expires.
 pub fn Certificate.covers(self, use: Use) -> Bool {
+  claim result != (@instrument != use.instrument or use.day < @checked_on or use.day > @expires_on)
+
   @instrument == use.instrument and @checked_on <= use.day <= @expires_on
 }
 

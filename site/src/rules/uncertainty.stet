@@ -24,7 +24,7 @@ pub fn running_totals(parts: [Uncertainty]) -> List<Int> {
   totals
 }
 
-fn square(part: Uncertainty) -> Int { part * part }
+pub fn square(part: Uncertainty) -> Int { part * part }
 
 // Whether `root` is the least whole number whose square reaches `variance`.
 pub spec fn is_root(root: Int, variance: Int) -> Bool {
