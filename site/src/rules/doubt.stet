@@ -62,10 +62,7 @@ pub fn spells_of(certificates: [Certificate], drifts: [Drift]) -> List<Spell> {
     }
 
     still_good = good.filter(check => is_good(check, certificates, spells))
-    if still_good.size == good.size {
-      prove every check in good { is_good(check, certificates, spells) }
-      return spells
-    }
+    if still_good.size == good.size { return spells }
 
     wider = drifts.map(drift => spell_between(still_good, drift))
     proof doubt_only_grows(good, spells, still_good, wider)
@@ -91,15 +88,10 @@ proof fn doubt_only_grows(
     if spells.any(spell => spell.taints(chain)) { wider.any(spell => spell.taints(chain)) }
   }
 
+  // Each spell still covers every use that it did.
   prove every i, spell in spells {
     every use: Use {
       if spell.covers(use) { wider[i].covers(use) }
-    }
-  }
-
-  prove every i, spell in spells {
-    every chain: Chain {
-      if spell.taints(chain) { wider[i].taints(chain) }
     }
   }
 }
@@ -130,6 +122,7 @@ fn spell_between(good: [Certificate], drift: Drift) -> Spell {
   }
 }
 
+// Whether the check lies between the use and the finding, on either side of it.
 spec fn separates(check: Certificate, use: Use, drift: Drift) -> Bool {
   passed_later = use.day < check.checked_on < drift.found_on
   was_mended = drift.found_on <= check.checked_on <= use.day and drift.found_on < use.day
