@@ -83,3 +83,28 @@ test "two tabs that have forms open at once both keep their records" {
   other.click("Instruments")
   expect other.texts(css(".lanes .tag"))[13..] == ["B-1", "A-1"]
 }
+
+test "checks that go round in a circle break the chain, and the page says why" {
+  tab = open_tab("/")
+  add(tab, "A check", [
+    ("Instrument", "IG-7"),
+    ("Checked against", "VG-214"),
+    ("Checked on", "2025-10-07"),
+    ("Valid through", "2025-10-07"),
+    ("Uncertainty it adds", "1"),
+  ])
+  expect tab.texts(css(".verdict p")) == [
+    "The chain breaks at VG-214, which was used on Oct 7, 2025. The checks of that day go round in a circle, and never reach a standard.",
+  ]
+}
+
+test "a date far in the future gets a remark, and can still be drawn" {
+  tab = open_tab("/")
+  tab.click("Edit Arc 2 beam pipe pressure")
+  expect not tab.is_visible("That's in the future.")
+  tab.type("Taken on", "9999-12-31")
+  expect tab.is_visible("That's in the future.")
+  fill(tab, [])
+  expect tab.texts(css(".story"))
+    == ["Used on Dec 31, 9999. Its certificate had expired on Sep 21, 2027."]
+}

@@ -50,3 +50,20 @@ test "a broken chain says where, and gives no combined uncertainty" {
 test "a link to a reading that isn't there says so" {
   expect open_tab("/?show=readings&id=999").is_visible("No such reading")
 }
+
+test "a traceable reading names its standard, and each bar is its share of the total" {
+  tab = open_tab("/")
+  expect tab.texts(css(".verdict")) == [
+    "The chain reaches the reference standard SE-1 as it was on Aug 27, 2024, through 4 certificates.",
+  ]
+  expect tab.attribute(css(".ladder li:nth-child(3) .meter div"), "style")?.contains("15.3%")
+    == true
+}
+
+test "the list can be narrowed to the broken readings" {
+  tab = open_tab("/")
+  tab.click("Filter by Standing")
+  tab.click(css("label:nth-of-type(3) input[type=checkbox]"))
+  expect tab.texts(css("aside .row-link"))
+    == ["Kicker fringe field", "Septum stray field", "Dipole current at flat top"]
+}

@@ -10,6 +10,10 @@ fn line_of(tab: BrowserTab, selector: Str) -> Text {
   ["x1", "y1", "x2", "y2"].map(name => tab.attribute(css(selector), name) else "").join(" ")
 }
 
+fn span_of(tab: BrowserTab, selector: Str) -> List<Text> {
+  ["x", "width"].map(name => tab.attribute(css(selector), name) else "")
+}
+
 // The checks span the 1,239 days from 2023-05-02, and each margin is 88, so the axis has 1,415. The
 // reading is on day 1,194, and the checks above it are on days 977, 753, 571 and 88.
 test "the stairs climb through the days of the chain's checks" {
@@ -59,4 +63,11 @@ test "a day that was tried doesn't carry over to the next reading" {
   slide_to(tab, "2025-08-15")
   tab.click("Arc 2 after scrubbing")
   expect tab.is_visible("The chain on Dec 8, 2026")
+}
+
+// VG-214 has no certificate for the 53 days from day 924, and then the one that's used for 350.
+test "the bars and the slider's track cover the right days" {
+  tab = open_tab("/")
+  expect span_of(tab, ".part-used[y='185']") == ["69.01%", "24.74%"]
+  expect span_of(tab, ".is-traceable + .track.is-broken") == ["65.27%", "3.74%"]
 }
