@@ -27,6 +27,8 @@ test "a new gauge is checked, read and traced, and is still there after a reload
   expect tab.texts(css(".result > *")) == ["2000 mT", "± 0.171 mT (85.1 ppm)", "Traceable"]
   tab.reload()
   expect tab.texts(css(".total")) == ["± 0.01 ppm", "± 5.01 ppm", "± 13.1 ppm", "± 85.1 ppm"]
+  tab.type("Day of use", "20700")
+  expect tab.texts(css(".what-if b")) == ["± 85.1 ppm"]
 }
 
 test "a mistake is shown at its field, and nothing is lost or saved" {

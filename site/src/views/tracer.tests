@@ -43,7 +43,7 @@ test "another day takes another chain, and leaves the reading as it was" {
   expect tab.texts(css(".what-if > *"))
     == ["If it were read on Sep 22, 2026:", "Traceable", "± 7.15 %"]
   expect tab.texts(css(".stairs text")) == ["Sep 22, 2026", "Jul 7, 2026", "Jun 15, 2026"]
-  expect tab.is_visible("The chain on Sep 22, 2026")
+  expect tab.is_visible("The chain on Sep 22, 2026") and tab.count(css(".part-too_late")) == 0
   expect tab.texts(css(".result > *")) == ["3.2e-9 mbar", "± 2.72e-10 mbar (8.5 %)", "Traceable"]
   tab.click("Back to May 12, 2026")
   expect tab.is_visible("The chain on May 12, 2026") and tab.count(css(".what-if")) == 0
