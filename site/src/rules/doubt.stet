@@ -49,6 +49,30 @@ pub fn spells_of(certificates: [Certificate], drifts: [Drift]) -> List<Spell> {
     }
   }
 
+  // The two checks that the page names are good ones of that instrument, and the nearest to the
+  // finding on each side.
+  claim every spell in result {
+    if spell.last_good is some(check) {
+      certificates.has(check)
+        and is_before(check, spell.drift)
+        and is_good(check, certificates, result)
+    }
+  }
+
+  claim every spell in result {
+    if spell.cleared_by is some(check) {
+      certificates.has(check)
+        and is_after(check, spell.drift)
+        and is_good(check, certificates, result)
+    }
+  }
+
+  claim every spell in result {
+    every check in certificates {
+      if is_good(check, certificates, result) returns true { stops_at(spell, check) }
+    }
+  }
+
   candidates = certificates.filter(it => drifts.any(drift => drift.instrument == it.instrument))
   var good = copy candidates
   var spells = drifts.map(drift => spell_between(good, drift))
@@ -56,6 +80,7 @@ pub fn spells_of(certificates: [Certificate], drifts: [Drift]) -> List<Spell> {
     decreases good.size
     invariant spells.map(spell => spell.drift) == drifts
     invariant every spell in spells { is_bounded_by(spell, good) }
+    invariant every spell in spells { names_nearest(spell, good) }
     invariant every check in good { certificates.has(check) }
     invariant every check in candidates {
       if is_good(check, certificates, spells) returns true { good.has(check) }
@@ -106,13 +131,21 @@ spec fn is_bounded_by(spell: Spell, good: [Certificate]) -> Bool {
 
 // A check is good if what it was made against traces to a standard, with nothing in doubt.
 pub fn is_good(check: Certificate, certificates: [Certificate], spells: [Spell]) -> Bool {
+  claim if check.against is none { result }
+  claim if check.against is some(better) {
+    spec chain = trace_up(certificates, Use { instrument: better, day: check.checked_on })
+    result
+      == (chain.gap is none
+        and every hop in chain.hops { not spells.any(spell => spell.covers(hop.use)) })
+  }
+
   above = trace_up(certificates, check.use_above() else return true)
   above.gap is none and not spells.any(spell => spell.taints(above))
 }
 
 // A check on the day of the finding is taken to be the recalibration that followed it.
 fn spell_between(good: [Certificate], drift: Drift) -> Spell {
-  claim result.drift == drift and is_bounded_by(result, good)
+  claim result.drift == drift and is_bounded_by(result, good) and names_nearest(result, good)
 
   own = good.filter(it => it.instrument == drift.instrument)
   Spell {
@@ -127,4 +160,27 @@ spec fn separates(check: Certificate, use: Use, drift: Drift) -> Bool {
   passed_later = use.day < check.checked_on < drift.found_on
   was_mended = drift.found_on <= check.checked_on <= use.day and drift.found_on < use.day
   check.instrument == drift.instrument and (passed_later or was_mended)
+}
+
+spec fn is_before(check: Certificate, drift: Drift) -> Bool {
+  check.instrument == drift.instrument and check.checked_on < drift.found_on
+}
+
+spec fn is_after(check: Certificate, drift: Drift) -> Bool {
+  check.instrument == drift.instrument and check.checked_on >= drift.found_on
+}
+
+// Whether the spell names this check, or one that's at least as near to the finding.
+spec fn stops_at(spell: Spell, check: Certificate) -> Bool {
+  if is_before(check, spell.drift) {
+    spell.last_good is some(named) and check.checked_on <= named.checked_on
+  } else if is_after(check, spell.drift) {
+    spell.cleared_by is some(named) and named.checked_on <= check.checked_on
+  }
+}
+
+spec fn names_nearest(spell: Spell, good: [Certificate]) -> Bool {
+  (if spell.last_good is some(check) { good.has(check) and is_before(check, spell.drift) })
+    and (if spell.cleared_by is some(check) { good.has(check) and is_after(check, spell.drift) })
+    and every check in good { stops_at(spell, check) }
 }
