@@ -73,6 +73,15 @@ pub fn spells_of(certificates: [Certificate], drifts: [Drift]) -> List<Spell> {
     }
   }
 
+  // A check may lean on its own instrument's past, which is clear of doubt only if that check is
+  // good. The claims above hold whichever way that's settled, so this one settles it: checks that
+  // would all be good if they were believed are good.
+  claim every believed: List<Certificate> {
+    if stand_together(believed, certificates, drifts) {
+      every check in believed { is_good(check, certificates, result) }
+    }
+  }
+
   candidates = certificates.filter(it => drifts.any(drift => drift.instrument == it.instrument))
   var good = copy candidates
   var spells = drifts.map(drift => spell_between(good, drift))
@@ -84,6 +93,24 @@ pub fn spells_of(certificates: [Certificate], drifts: [Drift]) -> List<Spell> {
     invariant every check in good { certificates.has(check) }
     invariant every check in candidates {
       if is_good(check, certificates, spells) returns true { good.has(check) }
+    }
+
+    invariant every believed: List<Certificate> {
+      if stand_together(believed, certificates, drifts) {
+        every check in believed {
+          if candidates.has(check) { good.has(check) }
+        }
+      }
+    }
+
+    prove every believed: List<Certificate> {
+      if stand_together(believed, certificates, drifts) {
+        every check in believed {
+          is_good(check, certificates, spells) returns _ and is_good(check, certificates, spells)
+        }
+      }
+    } by {
+      none_falls_first(believed, certificates, drifts, good, spells)
     }
 
     still_good = good.filter(check => is_good(check, certificates, spells))
@@ -117,6 +144,33 @@ proof fn doubt_only_grows(
   prove every i, spell in spells {
     every use: Use {
       if spell.covers(use) { wider[i].covers(use) }
+    }
+  }
+}
+
+// While all the checks that stand together are kept, none of them can be the first to be dropped.
+proof fn none_falls_first(
+  believed: [Certificate],
+  certificates: [Certificate],
+  drifts: [Drift],
+  good: [Certificate],
+  spells: [Spell],
+) {
+  require stand_together(believed, certificates, drifts)
+  require every spell in spells { drifts.has(spell.drift) and is_bounded_by(spell, good) }
+  require every check in believed {
+    if drifts.any(drift => drift.instrument == check.instrument) { good.has(check) }
+  }
+
+  claim every check in believed {
+    is_good(check, certificates, spells) returns _ and is_good(check, certificates, spells)
+  }
+
+  prove every chain: Chain {
+    if is_clear(chain, believed, drifts) {
+      every spell in spells {
+        every hop in chain.hops { not spell.covers(hop.use) }
+      }
     }
   }
 }
@@ -183,4 +237,30 @@ spec fn names_nearest(spell: Spell, good: [Certificate]) -> Bool {
   (if spell.last_good is some(check) { good.has(check) and is_before(check, spell.drift) })
     and (if spell.cleared_by is some(check) { good.has(check) and is_after(check, spell.drift) })
     and every check in good { stops_at(spell, check) }
+}
+
+// Whether each of these checks would be good, if they were the only ones that could limit a drift.
+spec fn stand_together(
+  believed: [Certificate],
+  certificates: [Certificate],
+  drifts: [Drift],
+) -> Bool {
+  every check in believed {
+    certificates.has(check)
+      and if check.against is some(better) {
+        use = Use { instrument: better, day: check.checked_on }
+        trace_up(certificates, use) returns _
+          and is_clear(trace_up(certificates, use), believed, drifts)
+      }
+  }
+}
+
+spec fn is_clear(chain: Chain, believed: [Certificate], drifts: [Drift]) -> Bool {
+  chain.gap is none and every hop in chain.hops {
+    every drift in drifts {
+      if hop.use.instrument == drift.instrument {
+        believed.any(check => separates(check, hop.use, drift))
+      }
+    }
+  }
 }

@@ -63,3 +63,16 @@ test "an instrument isn't cleared by one that it had spoiled" {
   certificates = history() + [checked(transfer, gauge, 51, 99)]
   expect spells_of(certificates, [drifted(transfer, 50)])[0].cleared_by?.checked_on == day(60)
 }
+
+test "a check that leans on the drifted instrument's own past is still the last good one" {
+  certificates = [
+    checked(standard, none, 1, 99),
+    checked(transfer, standard, 5, 99),
+    checked(standard, transfer, 10, 99),
+  ]
+
+  drifts = [drifted(standard, 20)]
+  expect spells_of(certificates, drifts)[0].last_good == certificates[2]
+  expect days_in_doubt(certificates, drifts, standard) == (10, 99)
+  expect days_in_doubt(certificates, drifts, transfer) is none
+}
