@@ -49,6 +49,12 @@ pub fn spells_of(certificates: [Certificate], drifts: [Drift]) -> List<Spell> {
     }
   }
 
+  // Whatever the checks say, an instrument isn't trusted on the day that it's found to have
+  // drifted.
+  claim every spell in result {
+    spell.covers(Use { instrument: spell.drift.instrument, day: spell.drift.found_on })
+  }
+
   // The two checks that the page names are good ones of that instrument, and the nearest to the
   // finding on each side.
   claim every spell in result {
@@ -79,6 +85,13 @@ pub fn spells_of(certificates: [Certificate], drifts: [Drift]) -> List<Spell> {
   claim every believed: List<Certificate> {
     if stand_together(believed, certificates, drifts) {
       every check in believed { is_good(check, certificates, result) }
+    }
+  }
+
+  // So there's just one answer, since the right side here depends on the records alone.
+  claim every spell in result {
+    every use: Use {
+      spell.covers(use) == is_doubted(use, spell.drift, certificates, drifts)
     }
   }
 
@@ -114,12 +127,36 @@ pub fn spells_of(certificates: [Certificate], drifts: [Drift]) -> List<Spell> {
     }
 
     still_good = good.filter(check => is_good(check, certificates, spells))
-    if still_good.size == good.size { return spells }
+    if still_good.size == good.size {
+      prove stand_together(good, certificates, drifts)
+      return spells
+    }
 
     wider = drifts.map(drift => spell_between(still_good, drift))
     proof doubt_only_grows(good, spells, still_good, wider)
     good = still_good
     spells = wider
+  }
+}
+
+// Reporting a drift never takes anything out of doubt, and the order of the findings doesn't
+// matter.
+pub proof fn findings_only_add_doubt(
+  certificates: [Certificate],
+  drifts: [Drift],
+  more: [Drift],
+  use: Use,
+) {
+  require every drift in drifts { more.has(drift) }
+
+  claim if spells_of(certificates, drifts).any(spell => spell.covers(use)) {
+    spells_of(certificates, more).any(spell => spell.covers(use))
+  }
+
+  prove every believed: List<Certificate> {
+    if stand_together(believed, certificates, more) {
+      stand_together(believed, certificates, drifts)
+    }
   }
 }
 
@@ -237,6 +274,16 @@ spec fn names_nearest(spell: Spell, good: [Certificate]) -> Bool {
   (if spell.last_good is some(check) { good.has(check) and is_before(check, spell.drift) })
     and (if spell.cleared_by is some(check) { good.has(check) and is_after(check, spell.drift) })
     and every check in good { stops_at(spell, check) }
+}
+
+// A use of the drifted instrument is in doubt, unless some checks stand together, and one of them
+// lies between it and the finding.
+spec fn is_doubted(use: Use, drift: Drift, certificates: [Certificate], drifts: [Drift]) -> Bool {
+  use.instrument == drift.instrument and every believed: List<Certificate> {
+    if stand_together(believed, certificates, drifts) {
+      not believed.any(check => separates(check, use, drift))
+    }
+  }
 }
 
 // Whether each of these checks would be good, if they were the only ones that could limit a drift.
