@@ -1,7 +1,7 @@
 // Puts the chain, the doubt and the uncertainty together, to say how far each reading can be
 // trusted.
 import ./chain { Chain, trace_up }
-import ./doubt { Spell, spells_of }
+import ./doubt { Spell, is_good, spells_of }
 import ./lab { Lab }
 import ./records { Certificate, Reading, Use }
 import ./uncertainty { Uncertainty, is_root, running_totals, square }
@@ -14,6 +14,8 @@ pub table Standing | label: Str {
 
 // A laboratory's records, with the spells of doubt that follow from them.
 pub type Audit { pub readonly lab: Lab, pub readonly spells: List<Spell> }
+  // The spells are never out of date.
+  claim @spells == spells_of(@lab.certificates, @lab.drifts)
 
 pub fn Audit.new(take lab: Lab) -> Audit {
   claim result.lab == lab and result.spells == spells_of(lab.certificates, lab.drifts)
@@ -38,6 +40,8 @@ pub fn Audit.standing_at(self, use: Use) -> Standing { @standing(@chain(use)) }
 
 // The standing of what a check was made against, on the day of the check.
 pub fn Audit.standing_above(self, check: Certificate) -> Standing {
+  claim (result == :traceable) == is_good(check, @lab.certificates, @spells)
+
   @standing_at(check.use_above() else return :traceable)
 }
 
@@ -53,6 +57,10 @@ pub fn Audit.readings_in_doubt(self, spell: Spell) -> List<Reading> {
       == (chain.hops.any(hop => spell.covers(hop.use))
         or (chain.gap is some(gap) and spell.covers(gap.use)))
   }
+
+  // Nothing else is listed, and nothing twice, so the list's size is the number of readings in
+  // doubt.
+  claim result == @lab.readings.filter(reading => result.has(reading))
 
   @lab.readings.filter(reading => spell.taints(@chain(reading.use())))
 }

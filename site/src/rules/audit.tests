@@ -1,4 +1,4 @@
-import ./fixtures { checked, drifted, gauge, read_from, standard, transfer, used }
+import ./fixtures { checked, drifted, gauge, lab_from, read_from, standard, transfer, used }
 import ./records { Certificate, Instrument }
 
 // The transfer standard is in doubt from day 30, and the gauge was checked against it on day 40.
@@ -44,3 +44,19 @@ test "uncertainty builds up from the standard to the reading" {
 }
 
 expect budget_of(drifting().chain(used(gauge, 19)), 84) is none
+
+test "a reading is listed once, though its chain uses the drifted instrument twice" {
+  var lab = lab_from(
+    [
+      checked(gauge, none, 0, 99),
+      checked(transfer, gauge, 10, 99),
+      checked(gauge, transfer, 20, 99),
+    ],
+    [(2, 5)],
+  )
+
+  lab.save(:reading(read_from(gauge, 30)))
+  audit = Audit(lab)
+  expect audit.chain(used(gauge, 30)).uses().count(use => audit.doubts(use)) == 2
+  expect audit.readings_in_doubt(audit.spells[0]) == [read_from(gauge, 30)]
+}
