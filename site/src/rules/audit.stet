@@ -61,6 +61,7 @@ pub fn Audit.readings_in_doubt(self, spell: Spell) -> List<Reading> {
   // Nothing else is listed, and nothing twice, so the list's size is the number of readings in
   // doubt.
   claim result == @lab.readings.filter(reading => result.has(reading))
+  claim result.all_distinct(reading => reading.id)
 
   @lab.readings.filter(reading => spell.taints(@chain(reading.use())))
 }

@@ -16,6 +16,12 @@ pub type Lab {
   }
   claim every reading in @readings { lists(@instruments, reading.instrument) }
   claim every drift in @drifts { lists(@instruments, drift.instrument) }
+  // No two records of a kind share an id, and no two instruments share a tag.
+  claim @instruments.all_distinct(it => it.id)
+  claim @instruments.all_distinct(it => unicode.name_key(it.tag))
+  claim @certificates.all_distinct(it => it.id)
+  claim @readings.all_distinct(it => it.id)
+  claim @drifts.all_distinct(it => it.id)
 
 pub type Refusal = unknown_instrument | tag_taken | still_in_use
 
@@ -100,6 +106,8 @@ pub data Listing {
 pub Listing is Json
 
 pub Lab is StandIn {
+  is_lossless = true
+
   fn stand_in(self) -> Listing {
     Listing {
       instruments: @instruments,
@@ -111,6 +119,11 @@ pub Lab is StandIn {
 
   fn from_stand_in(take listing: Listing) -> Lab? {
     claim if result is some(lab) { lab.stand_in() == listing }
+
+    // Every laboratory that could have been saved is accepted.
+    claim every lab: Lab {
+      if lab.stand_in() == listing { result == lab }
+    }
 
     Listing { instruments, certificates, readings, drifts } = take listing
     known = Set.of(instruments.map(it => it.id))
@@ -130,6 +143,9 @@ pub Lab is StandIn {
     Lab { instruments, certificates, readings, drifts }
   }
 }
+
+// What's put in storage or in a backup reads back as it was.
+pub proof fn reads_back(lab: Lab) { claim json.try_decode<Lab>(json.encode(lab)) == lab }
 
 fn all_differ<T: Key + Copy>(keys: [T]) -> Bool { Set.of(keys).size == keys.size }
 

@@ -1,4 +1,9 @@
+import json
 import test_tabs { BrowserTab, css, open_tab }
+import time { Date }
+import ../rules/fixtures { gauge, lab_from, read_from }
+import ../rules/lab { Lab }
+import ../rules/records { Reading, ReadingId }
 import ./steps { add, fill }
 
 with test_tabs
@@ -66,4 +71,23 @@ test "saved text that can't be read isn't passed off as the person's records" {
   tab.store(:unsent, "laboratory", "damaged")
   tab.reload()
   expect tab.has_text(css(".notice"), "couldn't be read")
+}
+
+// The proof that records read back takes the browser's own parser on trust.
+test "odd text, the largest id and the furthest dates survive a reload and a backup" {
+  var lab = lab_from([])
+  lab.save(:reading(Reading {
+    ..read_from(gauge, 0),
+    id: ReadingId(Int.max_value()),
+    taken_on: Date.parse(each("0001-01-01", "9999-12-31")) else panic("it's a date"),
+    subject: "\"Δp\" \\ \u{2028} 🧲 </script>",
+    value: "+1.500E-300",
+  }))
+
+  tab = open_tab("/")
+  open_file(tab, json.encode(lab).bytes)
+  tab.reload()
+  tab.click("Records")
+  tab.click("Download a backup")
+  expect json.try_decode<Lab>(tab.downloads()[0].text()) == lab
 }
