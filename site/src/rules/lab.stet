@@ -54,6 +54,31 @@ pub fn Lab.save(edit self, record: Record) {
     is_same_entry(other, record) or @holds(other) == (old self).holds(other)
   }
 
+  // The order of entry is kept, since it decides between two checks of one day.
+  claim if succeeds and record is :instrument(new) {
+    @instruments == with_entry(old @instruments, new, it => it.id == new.id)
+  } else {
+    @instruments == old @instruments
+  }
+
+  claim if succeeds and record is :certificate(new) {
+    @certificates == with_entry(old @certificates, new, it => it.id == new.id)
+  } else {
+    @certificates == old @certificates
+  }
+
+  claim if succeeds and record is :reading(new) {
+    @readings == with_entry(old @readings, new, it => it.id == new.id)
+  } else {
+    @readings == old @readings
+  }
+
+  claim if succeeds and record is :drift(new) {
+    @drifts == with_entry(old @drifts, new, it => it.id == new.id)
+  } else {
+    @drifts == old @drifts
+  }
+
   match record {
     :instrument(new) => {
       if @tagged(new.tag) is some(other) and other.id != new.id { fail Refusal.tag_taken }
@@ -81,6 +106,15 @@ pub fn Lab.remove(edit self, record: Record) {
   claim if fails { identical(self, old self) } else { not @holds(record) }
   claim every other: Record {
     is_same_entry(other, record) or @holds(other) == (old self).holds(other)
+  }
+
+  // The other records stay in their order.
+  claim if succeeds {
+    @instruments == (old @instruments).filter(it => not is_same_entry(:instrument(it), record))
+      and @certificates
+        == (old @certificates).filter(it => not is_same_entry(:certificate(it), record))
+      and @readings == (old @readings).filter(it => not is_same_entry(:reading(it), record))
+      and @drifts == (old @drifts).filter(it => not is_same_entry(:drift(it), record))
   }
 
   match record {
@@ -161,6 +195,12 @@ fn put<T: Copy>(edit items: List<T>, new: T, is_replaced: fn(T) -> Bool) {
   } else {
     items.push(new)
   }
+}
+
+// A correction takes the place of the entry that it corrects, and a new entry goes at the end.
+spec fn with_entry<T: Exact>(entries: [T], new: T, is_corrected: fn(T) -> Bool) -> [T] {
+  if not entries.any(is_corrected) { return entries + [new] }
+  entries.map(it => if is_corrected(it) { new } else { it })
 }
 
 spec fn Lab.accepts(self, record: Record) -> Bool {

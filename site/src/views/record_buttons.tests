@@ -1,4 +1,4 @@
-import test_tabs { css, open_tab }
+import test_tabs { css, in_row, open_tab }
 import ./steps { add, fill }
 
 with test_tabs
@@ -78,4 +78,21 @@ test "undo never erases what another tab has saved" {
   expect not one.is_disabled("Undo")
   add(other, "An instrument", [("Tag", "B-1")])
   expect one.is_disabled("Undo")
+}
+
+test "correcting the first of two checks on one day leaves the second in use" {
+  tab = open_tab("/")
+  tab.click("Start your own")
+  add(tab, "An instrument", [("Tag", "KG-1")])
+  tab.click("Add check")
+  tab.click("It was certified as a reference standard")
+  fill(tab, [("Valid through", "2027-12-31"), ("Uncertainty it adds", "1")])
+  tab.click("Add check")
+  fill(tab, [("Valid through", "2027-06-30"), ("Uncertainty it adds", "2")])
+  tab.click(in_row("1 %", "Edit the check of Mar 1, 2027"))
+  fill(tab, [("Uncertainty it adds", "3")])
+  tab.reload()
+  expect tab.texts(css(".total")) == ["± 2 %"]
+  tab.click(in_row("2 %", "Delete the check of Mar 1, 2027"))
+  expect tab.texts(css(".total")) == ["± 3 %"]
 }
