@@ -22,6 +22,8 @@ pub fn in_force(certificates: [Certificate], use: Use) -> Certificate? {
     certificates.has(found) and found.covers(use) and is_latest(found, use, certificates)
   }
 
+  claim result == certificates.last_where(it => it.covers(use) and is_latest(it, use, certificates))
+
   var latest: Certificate? = none
   for certificate in certificates {
     if not certificate.covers(use) { continue }
@@ -49,6 +51,10 @@ pub fn trace_up(certificates: [Certificate], start: Use) -> Chain {
       and is_latest(hop.certificate, hop.use, certificates)
   }
 
+  // A tie goes to the one that was entered last, and no certificate is counted twice.
+  claim every hop in result.hops { hop.certificate == in_force(certificates, hop.use) }
+  claim result.hops.all_distinct(hop => hop.certificate)
+
   // No hop is skipped, and a chain that has no gap goes all the way to a standard.
   claim every i, hop in result.hops { use_after(start, result.hops, i) == hop.use }
   claim result.gap?.use == use_after(start, result.hops, result.hops.size)
@@ -62,12 +68,19 @@ pub fn trace_up(certificates: [Certificate], start: Use) -> Chain {
     }
   }
 
+  claim if result.gap is some(gap) { is_explained(gap, certificates) }
+
   // However long the chain is, nothing that was checked after the start can vouch for it.
   claim every hop in result.hops { hop.certificate.checked_on <= start.day }
 
   var hops = List<Hop>(), use = start
   loop {
     decreases certificates.count(it => not hops.any(hop => hop.certificate == it))
+
+    // The date only ever shifts back, so a circle lies within one day.
+    invariant every hop in hops { use.day <= hop.certificate.checked_on }
+    invariant use_after(start, hops, hops.size) == use
+    invariant every i, hop in hops { use_after(start, hops, i) == hop.use }
 
     certificate = in_force(certificates, use)
       else return Chain { hops, gap: Gap { use, reason: why_uncovered(certificates, use) } }
@@ -85,6 +98,20 @@ pub fn trace_up(certificates: [Certificate], start: Use) -> Chain {
 spec fn use_after(start: Use, hops: [Hop], count: Int) -> Use? {
   below = hops.get(count - 1) else return start
   Use { instrument: try below.certificate.against, day: below.certificate.checked_on }
+}
+
+// A certificate is only called missing if the instrument had never been checked. Otherwise the one
+// that's named is the instrument's own, and the last to have run out. A circle is made by checks of
+// that very day.
+spec fn is_explained(gap: Gap, certificates: [Certificate]) -> Bool {
+  earlier =
+    certificates.filter(it => it.instrument == gap.use.instrument and it.checked_on <= gap.use.day)
+  match gap.reason {
+    :missing => earlier.is_empty()
+    :expired(named) => earlier.has(named)
+      and every other in earlier { other.expires_on <= named.expires_on < gap.use.day }
+    :circular => earlier.any(it => it.checked_on == gap.use.day)
+  }
 }
 
 fn why_uncovered(certificates: [Certificate], use: Use) -> Reason {
