@@ -1,6 +1,8 @@
 // Follows a use of an instrument up to a reference standard, as things stood that day.
 import ./records { Certificate, Use }
 
+part proofs/chain
+
 pub data Hop { use: Use, certificate: Certificate }
 
 pub type Reason =
@@ -91,6 +93,26 @@ pub fn trace_up(certificates: [Certificate], start: Use) -> Chain {
 
     hops.push(Hop { use, certificate })
     use = certificate.use_above() else return Chain { hops, gap: none }
+  }
+}
+
+// Entering, correcting or deleting later checks never changes the hops of an earlier use.
+pub proof fn later_checks_change_nothing(was: [Certificate], now: [Certificate], start: Use) {
+  require was.filter(it => it.checked_on <= start.day)
+    == now.filter(it => it.checked_on <= start.day)
+
+  claim trace_up(was, start).hops == trace_up(now, start).hops
+
+  prove every use: Use {
+    if use.day <= start.day { in_force(was, use) == in_force(now, use) }
+  } by {
+    later_checks_cover_nothing(was, start, use)
+    later_checks_cover_nothing(now, start, use)
+    same_in_force(was, now, use)
+  }
+
+  if trace_up(was, start) returns _ and trace_up(now, start) returns _ {
+    same_hops(was, now, start)
   }
 }
 
