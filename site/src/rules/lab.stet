@@ -1,7 +1,10 @@
 // All of a laboratory's records, and the only ways to change them.
 import json { Json }
 import unicode
-import ./records { Certificate, Drift, Instrument, InstrumentId, Reading, Record }
+import ./chain { Chain, in_force, same_hops, same_in_force, trace_up }
+import ./records { Certificate, Drift, Instrument, InstrumentId, Reading, Record, Use }
+
+part proofs/lab
 
 pub type Lab {
   pub readonly instruments: List<Instrument>,
@@ -79,6 +82,11 @@ pub fn Lab.save(edit self, record: Record) {
     @drifts == old @drifts
   }
 
+  // Entering or correcting a check changes no chain that it has no part in.
+  claim if record is :certificate(new) {
+    spares_other_chains(old @certificates, @certificates, new)
+  }
+
   match record {
     :instrument(new) => {
       if @tagged(new.tag) is some(other) and other.id != new.id { fail Refusal.tag_taken }
@@ -88,6 +96,7 @@ pub fn Lab.save(edit self, record: Record) {
       @insist_on(new.instrument)
       if new.against is some(better) { @insist_on(better) }
       put(edit @certificates, new, it => it.id == new.id)
+      proof saving_spares(old @certificates, @certificates, new)
     }
     :reading(new) => {
       @insist_on(new.instrument)
@@ -117,12 +126,19 @@ pub fn Lab.remove(edit self, record: Record) {
       and @drifts == (old @drifts).filter(it => not is_same_entry(:drift(it), record))
   }
 
+  claim if record is :certificate(gone) {
+    spares_other_chains(old @certificates, @certificates, gone)
+  }
+
   match record {
     :instrument(gone) => {
       if @is_in_use(gone.id) { fail Refusal.still_in_use }
       @instruments.retain(it => it.id != gone.id)
     }
-    :certificate(gone) => @certificates.retain(it => it.id != gone.id)
+    :certificate(gone) => {
+      @certificates.retain(it => it.id != gone.id)
+      proof removing_spares(old @certificates, @certificates, gone)
+    }
     :reading(gone) => @readings.retain(it => it.id != gone.id)
     :drift(gone) => @drifts.retain(it => it.id != gone.id)
   }
@@ -201,6 +217,24 @@ fn put<T: Copy>(edit items: List<T>, new: T, is_replaced: fn(T) -> Bool) {
 spec fn with_entry<T: Exact>(entries: [T], new: T, is_corrected: fn(T) -> Bool) -> [T] {
   if not entries.any(is_corrected) { return entries + [new] }
   entries.map(it => if is_corrected(it) { new } else { it })
+}
+
+spec fn spares_other_chains(was: [Certificate], now: [Certificate], changed: Certificate) -> Bool {
+  every start: Use {
+    if trace_up(was, start) returns before and trace_up(now, start) returns after {
+      if has_no_part(changed, was, before) { before.hops == after.hops }
+    }
+  }
+}
+
+spec fn has_no_part(changed: Certificate, was: [Certificate], chain: Chain) -> Bool {
+  not chain.hops.any(hop => touches(changed, was, hop.use))
+    and not (chain.gap is some(gap) and touches(changed, was, gap.use))
+}
+
+// Whether the certificate covers the use, either as it is now or as it was.
+spec fn touches(changed: Certificate, was: [Certificate], use: Use) -> Bool {
+  changed.covers(use) or was.any(it => it.id == changed.id and it.covers(use))
 }
 
 spec fn Lab.accepts(self, record: Record) -> Bool {
