@@ -85,6 +85,16 @@ pub fn budget_of(chain: Chain, own: Uncertainty) -> Budget? {
       }
   }
 
+  // The total at a hop counts that hop and each one above it.
+  claim if result is some(budget) {
+    every i in 0..chain.hops.size {
+      is_root(
+        budget.at_hops[i],
+        chain.hops[i..].sum(hop => hop.certificate.uncertainty * hop.certificate.uncertainty),
+      )
+    }
+  }
+
   // Every hop counts towards the reading's total, and counts once.
   claim if result is some(budget) {
     is_root(
@@ -96,5 +106,16 @@ pub fn budget_of(chain: Chain, own: Uncertainty) -> Budget? {
   if chain.gap is not none { return none }
   count = chain.hops.size
   downward = running_totals(chain.hops.map(hop => hop.certificate.uncertainty).reversed() + [own])
+
+  spec parts = chain.hops.map(hop => hop.certificate.uncertainty)
+  prove every i in 0..count {
+    (parts.reversed() + [own])[..count - i].sum(square)
+      == chain.hops[i..].sum(hop => hop.certificate.uncertainty * hop.certificate.uncertainty)
+  } by {
+    prove (parts.reversed() + [own])[..count - i] == parts[i..].reversed()
+    prove parts[i..].reversed().sum(square) == parts[i..].sum(square)
+    prove parts[i..] == chain.hops[i..].map(hop => hop.certificate.uncertainty)
+  }
+
   Budget { at_hops: downward[..count].reversed(), at_reading: downward[count] }
 }

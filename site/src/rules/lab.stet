@@ -39,11 +39,22 @@ pub fn Lab.instrument(self, id: InstrumentId) -> Instrument? {
 }
 
 pub fn Lab.tagged(self, tag: Str) -> Instrument? {
+  claim every instrument in @instruments {
+    (result == instrument) == (unicode.name_key(instrument.tag) == unicode.name_key(tag))
+  }
+
+  claim if result is some(found) { @instruments.has(found) }
+
   wanted = unicode.name_key(tag)
   @instruments.first_where(it => unicode.name_key(it.tag) == wanted)
 }
 
 pub fn Lab.is_in_use(self, id: InstrumentId) -> Bool {
+  claim result
+    != ((every check in @certificates { check.instrument != id and check.against != id })
+      and (every reading in @readings { reading.instrument != id })
+      and (every drift in @drifts { drift.instrument != id }))
+
   @certificates.any(it => it.instrument == id or it.against == id)
     or @readings.any(it => it.instrument == id)
     or @drifts.any(it => it.instrument == id)
