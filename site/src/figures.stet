@@ -1,5 +1,6 @@
 // Reads and writes uncertainties in the units that people use.
 import ./rules/records { Reading }
+import ./rules/rounding { up_to_three_figures }
 import ./rules/uncertainty { Uncertainty }
 
 // The last place of each of these is one part per billion.
@@ -24,29 +25,56 @@ pub fn Scale.parse(self, text: Str) -> Uncertainty? {
 }
 
 pub fn Scale.digits(self, parts_per_billion: Int) -> Text {
+  claim is_written(result, parts_per_billion, if self == :percent { 7 } else { 3 })
+
   padded = match self {
     :percent => Percent.units(parts_per_billion).text()
     :ppm => Ppm.units(parts_per_billion).text()
   }
 
   var text: Str = padded
-  while text.strip_suffix("0") is some(shorter) { text = shorter }
+  spec point = padded.size - (if self == :percent { 7 } else { 3 }) - 1
+  prove point >= 0 and padded[point] == '.'
+  while text.strip_suffix("0") is some(shorter) {
+    invariant text.bytes.is_prefix_of(padded.bytes) and text.size > point
+    invariant every i in text.size..padded.size { padded[i] == '0' }
+
+    text = shorter
+  }
+
   text.strip_suffix(".") else text
 }
 
 // Writes an uncertainty that someone entered, with all its digits.
 pub fn exact(parts_per_billion: Int) -> Text {
+  claim shows(result, parts_per_billion)
+
   scale = Scale.suiting(parts_per_billion)
   "{scale.digits(parts_per_billion)} {scale.symbol}"
 }
 
 // Writes a combined uncertainty. It's rounded up, so that it's never understated.
-pub fn rounded(parts_per_billion: Int) -> Text { exact(up_to_three_figures(parts_per_billion)) }
+pub fn rounded(parts_per_billion: Int) -> Text {
+  require parts_per_billion >= 0
+  claim shows(result, up_to_three_figures(parts_per_billion))
 
-fn up_to_three_figures(number: Int) -> Int {
-  var step = 1
-  while number / step >= 1000 { step *= 10 }
-  number.round_up(step)
+  exact(up_to_three_figures(parts_per_billion))
+}
+
+// Whether the text gives just this many parts per billion. There are 10^7 in 1 %, and 10^3 in 1
+// ppm.
+spec fn shows(text: [u8], parts_per_billion: Int) -> Bool {
+  (text.strip_suffix(" %") is some(percent) and is_written(percent, parts_per_billion, 7))
+    or (text.strip_suffix(" ppm") is some(ppm) and is_written(ppm, parts_per_billion, 3))
+}
+
+// Whether the text is `units` with this many decimal places, leaving off only the point and zeros
+// after it.
+spec fn is_written(text: [u8], units: Int, places: Int) -> Bool {
+  full = fixed_point_text(units, places)
+  text.is_prefix_of(full)
+    and full.size - text.size <= places + 1
+    and every i in text.size..full.size { full[i] == '0' or full[i] == '.' }
 }
 
 // Writes a combined uncertainty in a reading's own unit, also rounded up to three figures.

@@ -7,6 +7,9 @@ expect [0, 10, 99_999, 100_000, 84_000_000, 1_000_000_000].map(exact)
 expect [999, 1001, 99_901, 14_142_136, 85_000_000].map(rounded)
   == ["0.999 ppm", "1.01 ppm", "0.01 %", "1.42 %", "8.5 %"]
 
+// A total can pass 100 %, though no part of it can.
+expect [999_000_001, 1_414_213_563, 1 << 60].map(rounded) == ["100 %", "142 %", "116000000000 %"]
+
 test "what's written can be read back" (scale: Scale, uncertainty: Uncertainty) {
   expect scale.parse(scale.digits(uncertainty)) == uncertainty
 }

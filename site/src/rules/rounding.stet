@@ -1,0 +1,67 @@
+// Rounds up to three significant figures, in whole numbers, so that nothing is ever understated.
+
+// The number that's written as `leading`, followed by this many zeros.
+pub data Rounded { leading: Int, zeros: Int } where 0 <= leading <= 999 and zeros >= 0
+
+pub spec fn Rounded.value(self) -> Int { @leading * pow10(@zeros) }
+
+pub fn three_figures(number: i128) -> Rounded {
+  require number >= 0
+
+  // It's the least number of three figures that reaches `number`.
+  claim number <= result.value()
+  claim every other: Rounded {
+    if number <= other.value() { result.value() <= other.value() }
+  }
+
+  var leading = number, zeros = 0
+  while leading > 999 {
+    invariant zeros >= 0 and leading >= 0
+    invariant (leading - 1) * pow10(zeros) < number <= leading * pow10(zeros)
+    invariant zeros == 0 or 999 * pow10(zeros - 1) < number
+
+    leading = (leading - 1) / 10 + 1
+    zeros += 1
+  }
+
+  rounded = Rounded { leading: Int(leading), zeros }
+  prove every other: Rounded {
+    if number <= other.value() { rounded.value() <= other.value() }
+  } by {
+    none_is_nearer(number, rounded, other)
+  }
+
+  rounded
+}
+
+proof fn none_is_nearer(number: Int, rounded: Rounded, other: Rounded) {
+  require (rounded.leading - 1) * pow10(rounded.zeros) < number <= other.value()
+  require rounded.zeros == 0 or 999 * pow10(rounded.zeros - 1) < number
+
+  claim rounded.value() <= other.value()
+
+  if other.zeros < rounded.zeros {
+    // With fewer zeros, even 999 would fall short.
+    pow10_grows(other.zeros, rounded.zeros - 1)
+  } else {
+    // Otherwise both are whole numbers of the same step.
+    pow10_of_sum(other.zeros - rounded.zeros, rounded.zeros)
+    prove rounded.leading <= other.leading * pow10(other.zeros - rounded.zeros)
+  }
+}
+
+pub fn up_to_three_figures(number: Int) -> Int {
+  require number >= 0
+  claim result == three_figures(number).value()
+
+  rounded = three_figures(number)
+  prove every n in 0..=rounded.zeros { Int(10).power(n) == pow10(n) }
+  rounded.leading * Int(10).pow(rounded.zeros)
+}
+
+// A total that didn't shrink before it was rounded doesn't shrink after.
+pub proof fn rounding_keeps_order(above: Int, below: Int) {
+  require 0 <= above <= below
+
+  claim above <= up_to_three_figures(above) <= up_to_three_figures(below)
+}
