@@ -1,6 +1,7 @@
 // Reads and writes uncertainties in the units that people use.
-import ./rules/records { Reading }
-import ./rules/rounding { up_to_three_figures }
+import decimal
+import ./rules/records { Numeral, Reading }
+import ./rules/rounding { three_figures, up_to_three_figures }
 import ./rules/uncertainty { Uncertainty }
 
 // The last place of each of these is one part per billion.
@@ -79,22 +80,31 @@ spec fn is_written(text: [u8], units: Int, places: Int) -> Bool {
 
 // Writes a combined uncertainty in a reading's own unit, also rounded up to three figures.
 pub fn absolute(reading: Reading, parts_per_billion: Int) -> Text {
-  value = reading.value.to_float() else panic("a Numeral is a number")
-  size = value.abs() / 1e9 * F64(parts_per_billion)
-  "{three_figures(size)} {reading.unit}".trim()
+  (digits, power) = magnitude(reading.value)
+  billionths = three_figures(i128(digits) * parts_per_billion)
+  "{write_scaled(billionths.leading, billionths.zeros + power - 9)} {reading.unit}".trim()
 }
 
-fn three_figures(size: F64) -> Text {
-  exponent = size.log10().floor().to_int() else return "{size.without_exponent()}"
+const digits_in_an_int = 18
 
-  // Without the allowance, a float's error would round an exact 272 up to 273.
-  leading = (size / 10.0.pow(F64(exponent)) * 100.0 - 1e-9).ceil().to_int_clamped(100, 1000)
-  if -3 <= exponent <= 5 {
-    return F64.from_decimal(leading, exponent - 2).without_exponent()
-  }
+// Returns a value's digits, and the power of ten to multiply them by. A float would lose some, and
+// could round down. Here, digits that don't fit are rounded up.
+fn magnitude(value: Numeral) -> (Int, Int) {
+  written = decimal.split(value) else panic("a Numeral is a number")
+  (digits, power) = written.significant()
+  if digits.is_empty() { return (0, 0) }
+  kept = digits.first_bytes(digits_in_an_int).to_int() else panic("that many digits fit")
+  if digits.size <= digits_in_an_int { return (kept, power) }
+  (kept + 1, power + digits.size - digits_in_an_int)
+}
 
-  if leading == 1000 { return "1e{exponent + 1}" }
-  "{F64.from_decimal(leading, -2).without_exponent()}e{exponent}"
+// Writes `leading` times 10^`power`, with an exponent if it's under 0.001 or reaches a million.
+fn write_scaled(leading: Int, power: Int) -> Text {
+  if leading == 0 { return "0" }
+  places = "{leading}".size - 1
+  exponent = power + places
+  if -3 <= exponent <= 5 { return F64.from_decimal(leading, power).without_exponent() }
+  "{F64.from_decimal(leading, -places).without_exponent()}e{exponent}"
 }
 
 pub fn value_of(reading: Reading) -> Text { "{reading.value} {reading.unit}".trim() }
