@@ -22,6 +22,10 @@ a.tag:not(:hover) { text-decoration: none }
 .is-in_doubt { --tone: var(--warning-mark); --tone-soft: var(--warning-soft) }
 .is-broken { --tone: var(--destructive); --tone-soft: var(--destructive-soft) }
 
+/* A notice is a strip under the top bar. */
+.notice { padding: 0.4rem 1rem; background: var(--selected); font-size: 0.85rem; text-align: center }
+.notice button { margin-inline-start: 0.5rem }
+
 /* A sheet is the page about one record. */
 .sheet {
   display: grid;

@@ -6,6 +6,7 @@ import widgets/toasts
 import widgets/tooltips
 import ./logbook
 import ./places
+import ./views/backups { UnsavedNotice }
 import ./views/drifts { DriftScreen }
 import ./views/forms { OpenForm }
 import ./views/instruments { InstrumentsScreen }
@@ -37,6 +38,7 @@ view Page() {
   <div class="shell" on.keydown={press(event)}>
     <TopBar/>
     <main>
+      <UnsavedNotice/>
       <ExampleNotice/>
       match places.screen {
         :readings => <ReadingsScreen/>

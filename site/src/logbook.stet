@@ -21,6 +21,7 @@ pub live lab = @store.value
 pub live audit = Audit(@lab)
 pub live is_example = @lab == example.laboratory()
 pub live is_unreadable = @store.is_unreadable
+pub live is_unsaved = @store.has_failed
 pub live can_undo = @history.can_undo()
 pub live can_redo = @history.can_redo()
 

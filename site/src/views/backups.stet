@@ -59,6 +59,18 @@ pub view BackupDialog(on.close) {
   </dialog.Dialog>
 }
 
+// Stet's own notice doesn't come back once it's dismissed, however many more saves fail.
+pub view UnsavedNotice() {
+  if logbook.is_unsaved {
+    <div class="notice" role="alert">
+      <span class="danger">
+        "Your latest changes aren't saved, and will be lost when you leave. This browser's storage may be full."
+      </span>
+      <button class="link" on.click={download_backup()}>"Download them now"</button>
+    </div>
+  }
+}
+
 fn download_backup() {
   Files.download(File([json.encode(logbook.lab)], "calibrations-{today.date}.json"))
 }

@@ -1,6 +1,3 @@
-.notice { padding: 0.4rem 1rem; background: var(--selected); font-size: 0.85rem; text-align: center }
-.notice button { margin-inline-start: 0.5rem }
-
 ol {
   display: grid;
   grid-template-columns: repeat(auto-fit, minmax(13rem, 1fr));
