@@ -76,6 +76,7 @@ pub fn delete(record: Record, name: Str) {
 // Replaces all the records, and asks first if any are the person's own. Returns false if they
 // decline.
 pub fn start_over(lab: Lab) -> Bool {
+  logbook.catch_up()
   if not logbook.is_example and logbook.lab != Lab() {
     is_sure = await dialog.confirm(
       "Replace all your records?",

@@ -35,16 +35,25 @@ pub fn instrument(id: InstrumentId) -> Instrument {
 pub fn save(record: Record) -> Bool { change(it => it.save(record)) }
 pub fn remove(record: Record) -> Bool { change(it => it.remove(record)) }
 
+// Takes in anything that another tab saved while this one wasn't listening.
+pub fn catch_up() { @store.read_again() }
+
 pub fn replace_all(other: Lab) { _ = change(it => it = copy other) }
 
 pub fn step_back() {
   var restored = copy @lab
-  if @history.undo(edit restored) { @store.set(restored) }
+  if @history.undo(edit restored) { restore(restored) }
 }
 
 pub fn step_forward() {
   var restored = copy @lab
-  if @history.redo(edit restored) { @store.set(restored) }
+  if @history.redo(edit restored) { restore(restored) }
+}
+
+// `set` would erase whatever another tab has saved, if this one hasn't taken that in.
+fn restore(restored: Lab) {
+  shown = copy @lab
+  @store.change(newest => if newest == shown { newest = copy restored })
 }
 
 fn change(make_change: pure fn(edit Lab) fails Refusal) -> Bool {

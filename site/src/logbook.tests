@@ -1,5 +1,6 @@
 import json
 import test_tabs { BrowserTab, css, open_tab }
+import ./rules/fixtures { lab_from }
 import ./views/steps { add }
 
 with test_tabs
@@ -57,4 +58,45 @@ test "saved text that can't be read isn't replaced until there's room to keep a 
   tab.set_storage_full(false)
   add_instrument(tab, "B-1")
   expect tab.stored(:unsent, "laboratory.unread") == "damaged"
+}
+
+test "a tab whose save failed doesn't erase what another has saved since" {
+  tab = own_laboratory()
+  tab.set_storage_full(true)
+  add_instrument(tab, "B-1")
+  tab.set_storage_full(false)
+  add_instrument(open_tab("/"), "C-1")
+  add_instrument(tab, "D-1")
+  for button in ["Undo", "Redo", "Undo"] {
+    tab.click(button)
+    expect warns_of_loss(tab) and saved_tags(tab) == ["A-1", "C-1"]
+  }
+
+  // With nothing of its own left to lose, it takes in the other tab's records.
+  tab.click("Undo")
+  tab.click("Instruments")
+  expect tab.texts(css(".lanes .tag")) == ["A-1", "C-1"]
+  expect not warns_of_loss(tab) and saved_tags(tab) == ["A-1", "C-1"]
+}
+
+// A tab that the browser has frozen isn't told what the others save.
+fn save_unheard(tab: BrowserTab) {
+  tab.store(:unsent, "laboratory", json.encode(lab_from([])), is_heard: false)
+}
+
+test "undo and redo don't erase a save that the tab never heard of" {
+  tab = own_laboratory()
+  tab.click("Undo")
+  save_unheard(tab)
+  tab.click(each("Undo", "Redo"))
+  expect saved_tags(tab) == ["I-0", "I-1", "I-2", "I-3"]
+  expect tab.is_disabled("Undo") and tab.is_disabled("Redo")
+}
+
+test "a tab that still shows the example asks before replacing records that it never heard of" {
+  tab = open_tab("/")
+  save_unheard(tab)
+  tab.click("Start your own")
+  tab.click("Cancel")
+  expect saved_tags(tab) == ["I-0", "I-1", "I-2", "I-3"]
 }
