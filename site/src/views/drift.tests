@@ -1,4 +1,6 @@
+import json
 import test_tabs { css, open_tab }
+import ../rules/fixtures { checked, drifted, lab_from, read_from, standard, transfer }
 
 with test_tabs
 
@@ -47,4 +49,24 @@ test "the readings in doubt can be taken away as a spreadsheet" {
   lines = file.body.utf8_lossy().trim().lines()
   expect file.name == "in-doubt-SRG-2-2026-06-02.csv" and lines.size == 5
   expect lines[2] == "Collimator bake-out,6.4e-8,mbar,IG-7,2026-04-14,SRG-2 → IG-7"
+}
+
+// Day 0 is January 1, 1970. The standard's check of the 10th leans on its own use on the 5th.
+test "each finding has its own count, which goes past the first page, as its download does" {
+  var lab = lab_from([
+    checked(standard, none, 0, 99),
+    checked(transfer, standard, 4, 99),
+    checked(standard, transfer, 9, 99),
+  ])
+
+  lab.save(:drift(drifted(standard, 19)))
+  lab.save(:drift(drifted(transfer, 2)))
+  for day in 0..80 { lab.save(:reading(read_from(standard, day))) }
+  tab = open_tab("/?show=drift")
+  tab.store(:unsent, "laboratory", json.encode(lab))
+  expect tab.texts(css(".stats dd")) == ["Jan 10, 1970", "Jan 20, 1970", "None yet"]
+  expect tab.texts(css("aside .badge")) == ["71 in doubt", "0 in doubt"]
+  expect tab.is_visible("71 readings in doubt") and tab.count(css("article .row-link")) < 71
+  tab.click("Download CSV")
+  expect tab.downloads()[0].text().trim().lines().size == 1 + 71
 }
