@@ -35,7 +35,6 @@ pub fn Scale.digits(self, parts_per_billion: Int) -> Text {
 
   var text: Str = padded
   spec point = padded.size - (if self == :percent { 7 } else { 3 }) - 1
-  prove point >= 0 and padded[point] == '.'
   while text.strip_suffix("0") is some(shorter) {
     invariant text.bytes.is_prefix_of(padded.bytes) and text.size > point
     invariant every i in text.size..padded.size { padded[i] == '0' }

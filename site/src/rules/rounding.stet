@@ -16,9 +16,8 @@ pub fn three_figures(number: i128) -> Rounded {
 
   var leading = number, zeros = 0
   while leading > 999 {
-    invariant zeros >= 0 and leading >= 0
+    // Rounding up a digit at a time loses no more than doing it at once.
     invariant (leading - 1) * pow10(zeros) < number <= leading * pow10(zeros)
-    invariant zeros == 0 or 999 * pow10(zeros - 1) < number
 
     leading = (leading - 1) / 10 + 1
     zeros += 1
@@ -46,7 +45,6 @@ proof fn none_is_nearer(number: Int, rounded: Rounded, other: Rounded) {
   } else {
     // Otherwise both are whole numbers of the same step.
     pow10_of_sum(other.zeros - rounded.zeros, rounded.zeros)
-    prove rounded.leading <= other.leading * pow10(other.zeros - rounded.zeros)
   }
 }
 

@@ -8,7 +8,7 @@ pub proof fn same_in_force(was: [Certificate], now: [Certificate], use: Use) {
   claim in_force(was, use) == in_force(now, use)
 
   picks_among_covering(was, use)
-  picks_among_covering(now, use)
+  picks_among_covering(now, use)  // Both pick from the same list.
 }
 
 proof fn picks_among_covering(certificates: [Certificate], use: Use) {
