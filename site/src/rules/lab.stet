@@ -35,6 +35,11 @@ pub fn Lab.new() -> Lab {
 }
 
 pub fn Lab.instrument(self, id: InstrumentId) -> Instrument? {
+  // Any instrument that a record names can be looked up, and it's the right one.
+  claim (result is not none) == lists(@instruments, id)
+  claim if result is some(found) { @instruments.has(found) }
+  claim every instrument in @instruments { (result == instrument) == (instrument.id == id) }
+
   @instruments.first_where(it => it.id == id)
 }
 
