@@ -21,6 +21,8 @@ The first visit shows a made-up accelerator laboratory. **Start your own** empti
 
 Undo (Ctrl+Z) goes back up to 100 changes, until the page is reloaded or another tab saves something.
 
+If the browser's storage is full, changes stay on the page, under a warning that offers to download them. Once there's room, the next change saves them all. But if another tab has saved meanwhile, its records are kept, and these can only be downloaded.
+
 ## The rules
 
 1. Each hop uses the latest certificate that was in force when that instrument was used, and never a later one. The better instrument was used on the day of the check, so the date shifts back.
@@ -33,36 +35,58 @@ Undo (Ctrl+Z) goes back up to 100 changes, until the page is reloaded or another
 These are choices, which a laboratory might make differently.
 
 - **A check is good** if its own chain is neither broken nor in doubt. So one drift can push another's last good check further back. The page names the checks that it passed over.
+- **A check may lean on its own instrument's past.** Say X is certified on January 1, Y is checked against X on the 5th, X against Y on the 10th, and X is found to have drifted on the 20th. The last good check is the 10th.
 - **Doubt doesn't end when the drift is found,** but at the instrument's next good check. A gauge that was checked against it meanwhile is in doubt for as long as that certificate is used.
 - **Dates have no time of day.** A certificate covers the day of its check and the day that it expires. The days of the last good check and of the finding are both in doubt. A check on the day of a finding is taken to be the recalibration, and clears the days after it.
 - **A reference standard has certificates too,** so it can expire or drift.
 - Of two checks on one day, the one entered last is used. An older certificate serves again if it outlasts a newer one.
 - Instruments that vouch for each other on the same day break the chain.
 - A reading that's both broken and in doubt is marked broken, and is still in the drift's list.
-- **Uncertainties are relative, standard (k = 1) and independent,** so they combine as the root of the sum of their squares. Each is from 0 to 100 %, in steps of 0.001 ppm. Totals are rounded up to three figures. That doesn't suit correlated errors, or a scale such as °C whose zero is arbitrary.
+- **Uncertainties are relative, standard (k = 1) and independent,** so they combine as the root of the sum of their squares. Each is from 0 to 100 %, in steps of 0.001 ppm. That doesn't suit correlated errors, or a scale such as °C whose zero is arbitrary.
+- Totals are rounded up to three figures, and so is the ± in a reading's own unit. For that, a value of over 18 figures is first rounded up to 18.
+- Today is the date where the reader is, and changes within a minute of midnight.
 - A date in the future gets a remark, but is accepted. An instrument can't be deleted while a record names it.
 
 ## What's proved
 
-These hold for any records, of the functions in site/src/rules. They're about calls that return.
+These hold for any records, of the functions in site/src/rules and figures.stet. They're about calls that return, so they don't rule out a panic. No proof says that a view calls the right function, or draws its answer.
 
-- **The chain** (chain.stet). Every hop's certificate is that instrument's, was in force on the day, and is the latest that was. No hop is skipped, and none was checked after the reading. The chain either reaches a standard, or breaks where nothing was in force or where it comes back on itself. Tracing always ends.
-- **Uncertainty** (uncertainty.stet, audit.stet). A reading's total is the root of the sum of the squares of every hop and its own part, rounded up to a part per billion. No total is less than the one above it, or than what its own hop adds. There's a total exactly when the chain is whole.
-- **Doubt** (doubt.stet, audit.stet). A use of a drifted instrument is in doubt exactly when no good check lies between it and the finding, and working that out always ends. A reading is in a drift's list exactly when its chain has such a use, and is traceable exactly when its chain is whole and has none. The claims share `is_good` with the code, so what counts as a good check is only tested.
-- **The records** (lab.stet). None names an instrument that isn't there. Saving or deleting one leaves the others, and a change that's refused changes nothing.
+- **The chain** (chain.stet).
+  - Every hop's certificate is that instrument's, was in force on the day, and is the latest that was. Of two from one day, it's the one entered last. No hop is skipped or repeated, and none was checked after the reading.
+  - The chain either reaches a standard, or breaks where nothing was in force or where it comes back on itself. Tracing always ends.
+  - A certificate is called missing only if the instrument had never been checked by then. One that's called expired is the last that ran out.
+  - Entering, correcting or deleting checks of later dates never changes a reading's hops. It can change whether they're in doubt.
+- **Uncertainty** (uncertainty.stet, audit.stet). The total at each hop, and at the reading, is the root of the sum of the squares of its own part and all those above, rounded up to a part per billion. No total is less than the one above it, or than what its own hop adds. There's a total exactly when the chain is whole.
+- **The figures** (rounding.stet, figures.stet). The text for a total, in % or ppm, is the least number of three figures that reaches it. So it's never understated, and rounding never makes it shrink on the way down. The ± in a reading's own unit uses the same rounding, but reading the value, multiplying and writing that text are only tested.
+- **Doubt** (doubt.stet, audit.stet).
+  - A check is good exactly when it certifies a standard, or the chain above it is whole and has no use in doubt.
+  - A use of a drifted instrument is in doubt exactly when no good check lies between it and the finding. The day of the finding always is. The last and next good checks are the nearest good ones on each side.
+  - Those two rules refer to each other. They're settled by counting as good any checks that would all be good if they were believed, which leaves just one answer. Working it out always ends.
+  - Another finding never takes a use out of doubt, and the order of the findings doesn't matter.
+  - A drift's list has exactly the readings whose chains have a use that it puts in doubt, each once. A reading is traceable exactly when its chain is whole and has no use in doubt.
+- **The records** (lab.stet).
+  - None names an instrument that isn't there, no two of a kind share an id, and no two instruments share a tag. A change is refused only for a missing instrument, a tag that's taken or an instrument that's still in use, and then it changes nothing.
+  - A correction keeps its place, a new record goes last, and the others stay as they were, in their order.
+  - Saving or deleting a check leaves a chain's hops alone, unless its certificate covers one of that chain's uses, or did before.
+  - Every laboratory reads back from its JSON as it was. That takes the browser's parser on trust, and doesn't say that the browser keeps the text.
+
+## What's checked at run time
+
+A record's own limits are checked as it's entered or read back: an uncertainty is from 0 to 100 %, a value is a number, a tag or a subject isn't blank, and a check neither expires before it's made nor is against its own instrument. Saved text and backups are also refused if they repeat an id or a tag, or name a missing instrument.
 
 ## What's only tested
 
-- Which of two checks on one day is used, and whether a break is called expired or missing.
-- That entering later checks never changes an earlier chain, and the exact totals partway down one.
-- Reading and writing figures, including the rounding to three figures and the ± in a reading's own unit.
-- Everything on the page: the charts, lists, forms, undo, backups, storage and two tabs at once. Page tests read back figures and positions, and compare them with answers worked out by hand.
+- Reading what's typed in a form, and choosing between % and ppm.
+- The ± in a reading's own unit, against rounding by hand on generated values, and at the extremes.
+- Everything on the page: the charts, lists, forms, undo and backups. Page tests read back figures and positions, and compare them with answers worked out by hand.
+- Storage that's full or damaged, and two tabs at once, including one that missed the other's save. Two tabs that save within a few milliseconds can still lose one change, since a browser has no lock on this storage.
+- Today's date, in zones behind and ahead of UTC, and across midnight.
 
 With 300 instruments, 2,400 certificates and 5,000 readings, saving or changing screens took under a second. That was measured once, and no test keeps it so.
 
 ## The code
 
-site/src/rules has the rules, with no vars or views. site/src/views has the views, each beside its styles and tests. Between them, logbook.stet and editor.stet hold the state, and timeline.stet, entries.stet and figures.stet are plain functions for the chart, the forms and numbers.
+site/src/rules has the rules, with no vars or views, and its proofs/ has their longer lemmas. site/src/views has the views, each beside its styles and tests. Between them, logbook.stet and editor.stet hold the state, and timeline.stet, entries.stet and figures.stet are plain functions for the chart, the forms and numbers.
 
 It uses Stet's look, data_table, undo, dialog, toasts, tabs, menus, tooltips, shortcuts, combobox, uploads and icons. It leaves these:
 
