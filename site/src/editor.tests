@@ -1,0 +1,62 @@
+import json
+import test_tabs { css, open_tab }
+import ./example
+import ./views/steps { add, fill }
+
+with test_tabs
+
+test "a form that was left open doesn't take back another tab's correction" {
+  (one, other) = (open_tab("/"), open_tab("/"))
+  one.click("Edit Arc 2 beam pipe pressure")
+  other.click("Edit Arc 2 beam pipe pressure")
+  fill(other, [("Value", "9.9e-9")])
+  fill(one, [("What was measured", "Arc 2 at rest")])
+  expect other.texts(css("h1, .result strong")) == ["Arc 2 beam pipe pressure", "9.9e-9 mbar"]
+  expect one.has_text(css("form [role=alert]"), "Another tab has changed")
+  expect one.value("What was measured") == "Arc 2 at rest"
+
+  one.click("Cancel")
+  one.click("Edit Arc 2 beam pipe pressure")
+  expect one.count(css("form [role=alert]")) == 0
+  fill(one, [("What was measured", "Arc 2 at rest")])
+  expect other.texts(css("h1, .result strong")) == ["Arc 2 at rest", "9.9e-9 mbar"]
+}
+
+test "a form that was left open doesn't bring back a check that another tab has deleted" {
+  (one, other) = (open_tab("/?show=instruments&id=2"), open_tab("/?show=instruments&id=2"))
+  one.click("Edit the check of Mar 30, 2026")
+  other.click("Delete the check of Mar 30, 2026")
+  fill(one, [])
+  expect other.count(css("tbody tr")) == 2
+}
+
+test "a form that was left open doesn't move its reading to the gauge that now has the tag" {
+  (one, other) = (open_tab("/"), open_tab("/?show=instruments&id=13"))
+  one.click("Edit Arc 2 beam pipe pressure")
+  other.click("Edit VG-214")
+  fill(other, [("Tag", "VG-214 retired")])
+  add(other, "An instrument", [("Tag", "VG-214")])
+  fill(one, [])
+  other.click("Readings")
+  expect other.texts(css("hgroup .tag")) == ["VG-214 retired"]
+}
+
+test "a form doesn't take back a correction that its tab never heard of" {
+  tab = open_tab("/")
+  tab.click("Edit Arc 2 beam pipe pressure")
+  corrected = json.encode(example.laboratory()).replace("3.2e-9", "9.9e-9")
+  tab.store(:unsent, "laboratory", corrected, is_heard: false)
+  fill(tab, [("Unit", "hPa")])
+  expect tab.stored(:unsent, "laboratory") == corrected
+  tab.click("Cancel")
+  expect tab.texts(css(".result strong")) == ["9.9e-9 mbar"]
+}
+
+test "a correction is saved though another tab has changed some other record" {
+  (one, other) = (open_tab("/"), open_tab("/?id=1"))
+  one.click("Edit Arc 2 beam pipe pressure")
+  other.click("Delete Dipole current at injection")
+  fill(one, [("Value", "9.9e-9")])
+  expect other.texts(css(".result strong")) == ["9.9e-9 mbar"]
+  expect other.count(css("aside .row-link")) == 14
+}
