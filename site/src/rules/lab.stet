@@ -65,8 +65,15 @@ pub fn Lab.is_in_use(self, id: InstrumentId) -> Bool {
     or @drifts.any(it => it.instrument == id)
 }
 
-// Adds a record, or corrects the one that has its id.
-pub fn Lab.save(edit self, record: Record) {
+// Adds a record, or corrects one. A correction names the version that it's `replacing`.
+pub fn Lab.save(edit self, record: Record, replacing: Record? = none) {
+  // Nothing is overwritten unseen, and nothing that has been deleted comes back.
+  claim every other: Record {
+    if (old self).holds(other) and other != replacing { @holds(other) }
+  }
+
+  claim if replacing is some(seen) and not (old self).holds(seen) { fails }
+
   claim succeeds == (old self).accepts(record)
   claim if fails { identical(self, old self) } else { @holds(record) }
   claim every other: Record {
