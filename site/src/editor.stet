@@ -13,11 +13,19 @@ import ./rules/lab { Lab }
 import ./rules/records { CertificateId, DriftId, InstrumentId, ReadingId, Record }
 import ./today
 
-// `entry` is what the form held when it opened.
-pub data Form { entry: Entry, is_new: Bool }
+// `entry` is what the form held when it opened. If it's a correction, that came from `original`.
+pub data Form { entry: Entry, original: Record? }
 
 pub var open_form: Form? = none
 pub var problem: Problem? = none
+
+pub live is_out_of_date = @open_form is some(form) and form.is_behind(logbook.lab)
+
+// A form names instruments by their tags, so it also falls behind if one of those is changed.
+fn Form.is_behind(self, lab: Lab) -> Bool {
+  original = @original else return false
+  lab.version_of(original) != original or entry_for(original, lab) != @entry
+}
 
 pub fn add_instrument() {
   begin(:instrument(InstrumentEntry { id: InstrumentId(new_id()) }))
@@ -47,21 +55,24 @@ pub fn add_drift(instrument: InstrumentId?) {
   begin(:drift(DriftEntry { id: DriftId(new_id()), tag, day: today.date }))
 }
 
-pub fn correct(record: Record) { begin(entry_for(record, logbook.lab), is_new: false) }
+pub fn correct(record: Record) { begin(entry_for(record, logbook.lab), original: record) }
 
 pub fn close() { @open_form = none }
 
 pub fn forget_problem() { @problem = none }
 
 pub fn submit(entry: Entry) {
+  logbook.catch_up()
+  if @is_out_of_date { return }
   record = entry.record(logbook.lab) catch found {
     Window.focus("field-{found.field.name}")
     @problem = found
     return
   }
 
-  if not logbook.save(record) { return }
-  if @open_form?.is_new == true { show(record) }
+  original = @open_form?.original
+  if not logbook.save(record, original) { return }
+  if original is none { show(record) }
   close()
 }
 
@@ -103,8 +114,8 @@ fn show(record: Record) {
   }
 }
 
-fn begin(take entry: Entry, is_new: Bool = true) {
-  @open_form = Form { entry, is_new }
+fn begin(take entry: Entry, original: Record? = none) {
+  @open_form = Form { entry, original }
   @problem = none
 }
 

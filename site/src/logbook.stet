@@ -32,7 +32,7 @@ pub fn instrument(id: InstrumentId) -> Instrument {
 }
 
 // These two return false, and say why, if they're refused.
-pub fn save(record: Record) -> Bool { change(it => it.save(record)) }
+pub fn save(record: Record, replacing: Record?) -> Bool { change(it => it.save(record, replacing)) }
 pub fn remove(record: Record) -> Bool { change(it => it.remove(record)) }
 
 // Takes in anything that another tab saved while this one wasn't listening.
@@ -73,5 +73,6 @@ fn change(make_change: pure fn(edit Lab) fails Refusal) -> Bool {
 table explain(refusal: Refusal) -> Str {
   :unknown_instrument => "That instrument has been deleted."
   :tag_taken          => "Another instrument has that tag."
+  :out_of_date        => "Another tab has changed this record."
   :still_in_use       => "An instrument can't be deleted while a check, a reading or a finding names it."
 }

@@ -26,7 +26,7 @@ pub type Lab {
   claim @readings.all_distinct(it => it.id)
   claim @drifts.all_distinct(it => it.id)
 
-pub type Refusal = unknown_instrument | tag_taken | still_in_use
+pub type Refusal = unknown_instrument | tag_taken | still_in_use | out_of_date
 
 fn lists(instruments: [Instrument], id: InstrumentId) -> Bool { instruments.any(it => it.id == id) }
 
@@ -65,6 +65,21 @@ pub fn Lab.is_in_use(self, id: InstrumentId) -> Bool {
     or @drifts.any(it => it.instrument == id)
 }
 
+// Returns the record of the same kind and id, as it stands now.
+pub fn Lab.version_of(self, record: Record) -> Record? {
+  claim every other: Record {
+    (result == other) == (@holds(other) and is_same_entry(other, record))
+  }
+
+  match record {
+    :instrument(wanted) => Record.instrument(try @instrument(wanted.id))
+    :certificate(wanted) =>
+      Record.certificate(try @certificates.first_where(it => it.id == wanted.id))
+    :reading(wanted) => Record.reading(try @readings.first_where(it => it.id == wanted.id))
+    :drift(wanted) => Record.drift(try @drifts.first_where(it => it.id == wanted.id))
+  }
+}
+
 // Adds a record, or corrects one. A correction names the version that it's `replacing`.
 pub fn Lab.save(edit self, record: Record, replacing: Record? = none) {
   // Nothing is overwritten unseen, and nothing that has been deleted comes back.
@@ -74,7 +89,7 @@ pub fn Lab.save(edit self, record: Record, replacing: Record? = none) {
 
   claim if replacing is some(seen) and not (old self).holds(seen) { fails }
 
-  claim succeeds == (old self).accepts(record)
+  claim succeeds == ((old self).accepts(record) and (old self).version_of(record) == replacing)
   claim if fails { identical(self, old self) } else { @holds(record) }
   claim every other: Record {
     is_same_entry(other, record) or @holds(other) == (old self).holds(other)
@@ -110,6 +125,7 @@ pub fn Lab.save(edit self, record: Record, replacing: Record? = none) {
     spares_other_chains(old @certificates, @certificates, new)
   }
 
+  if @version_of(record) != replacing { fail Refusal.out_of_date }
   match record {
     :instrument(new) => {
       if @tagged(new.tag) is some(other) and other.id != new.id { fail Refusal.tag_taken }

@@ -9,8 +9,14 @@ fn two_instruments() -> Lab {
 
 test "saving a record again corrects it in place" {
   var lab = two_instruments()
-  lab.save(:instrument(Instrument { id: standard, tag: "std-1", name: "Standard" }))
+  seen = Record.instrument(lab.instruments[0])
+  lab.save(
+    :instrument(Instrument { id: standard, tag: "std-1", name: "Standard" }),
+    replacing: seen,
+  )
   expect lab.instruments.map(it => it.name) == ["Standard", ""]
+  expect lab.save(seen, replacing: seen) fails :out_of_date
+  expect lab.save(seen) fails :out_of_date
 }
 
 test "two instruments can't share a tag, in any case" {

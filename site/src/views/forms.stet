@@ -23,12 +23,17 @@ pub view OpenForm() {
 
 // It's an AlertDialog, so that a stray click outside doesn't lose what's been typed.
 view FormDialog(noun: Str, on.save, children: view()) {
-  title = if editor.open_form?.is_new == false { "Edit {noun}" } else { "New {noun}" }
+  title = if editor.open_form?.original is none { "New {noun}" } else { "Edit {noun}" }
 
   <dialog.AlertDialog aria-label={title} on.close={editor.close()}>
     <form on.submit={on.save()} on.input={editor.forget_problem()}>
       <h2>{title}</h2>
       children()
+      if editor.is_out_of_date {
+        <p class="alert danger" role="alert">
+          "Another tab has changed or deleted this {noun}, or a tag that it names, so it can't be saved. Cancel to see it as it is now."
+        </p>
+      }
       <footer>
         <button type="button" on.click={editor.close()}>"Cancel"</button>
         <button class="primary">"Save"</button>
