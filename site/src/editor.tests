@@ -60,3 +60,25 @@ test "a correction is saved though another tab has changed some other record" {
   expect other.texts(css(".result strong")) == ["9.9e-9 mbar"]
   expect other.count(css("aside .row-link")) == 14
 }
+
+test "the browser asks before a form is left behind" {
+  tab = open_tab("/")
+  tab.click("Add")
+  tab.click("A finding of drift")
+  tab.type("What was found", "The rotor was corroded.")
+  tab.reload()
+  expect tab.browser_messages() == ["Leave site?"]
+}
+
+test "Escape asks before it throws away what was typed" {
+  tab = open_tab("/")
+  tab.click("Add")
+  tab.click("A finding of drift")
+  tab.type("What was found", "The rotor was corroded.")
+  tab.press("escape")
+  tab.click("Keep editing")
+  expect tab.value("What was found") == "The rotor was corroded."
+  tab.press("escape")
+  tab.click("Discard")
+  expect tab.count(css("dialog")) == 0
+}

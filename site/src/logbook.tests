@@ -100,3 +100,11 @@ test "a tab that still shows the example asks before replacing records that it n
   tab.click("Cancel")
   expect saved_tags(tab) == ["I-0", "I-1", "I-2", "I-3"]
 }
+
+test "the browser asks before changes that aren't saved are left behind" {
+  tab = own_laboratory()
+  tab.set_storage_full(true)
+  add_instrument(tab, "B-1")
+  tab.reload()
+  expect tab.browser_messages() == ["Leave site?"]
+}
