@@ -82,3 +82,48 @@ test "Escape asks before it throws away what was typed" {
   tab.click("Discard")
   expect tab.count(css("dialog")) == 0
 }
+
+// Each form, with a field in it.
+const forms: List<(Text, Text)> = [
+  ("An instrument", "Description"),
+  ("A check", "Uncertainty it adds"),
+  ("A reading", "Unit"),
+  ("A finding of drift", "What was found"),
+]
+
+type WayOut = escape | back | reload
+
+test "however a form is left, what was typed stays or the person is asked" {
+  way = each(WayOut.escape, WayOut.back, WayOut.reload)
+  (kind, field) = forms[each(0..4)]
+  tab = open_tab("/")
+  tab.click("Drift")
+  tab.click("Add")
+  tab.click(kind)
+  tab.type(field, "12")
+  match way {
+    :escape => {
+      tab.press("escape")
+      tab.click("Keep editing")
+    }
+    :back => tab.back()
+    :reload => tab.reload()
+  }
+
+  if way == :reload {
+    expect tab.browser_messages() == ["Leave site?"]
+  } else {
+    expect tab.value(field) == "12" and tab.browser_messages().is_empty()
+  }
+}
+
+test "nothing is asked when there's nothing to lose" {
+  tab = open_tab("/")
+  add(tab, "An instrument", [("Tag", "A-1")])
+  tab.click("Add")
+  tab.click(forms[each(0..4)].0)
+  tab.press("escape")
+  expect tab.count(css("dialog")) == 0
+  tab.reload()
+  expect tab.browser_messages().is_empty()
+}

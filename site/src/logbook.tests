@@ -108,3 +108,16 @@ test "the browser asks before changes that aren't saved are left behind" {
   tab.reload()
   expect tab.browser_messages() == ["Leave site?"]
 }
+
+test "changes that aren't saved go along to the page's other screens, with no question" {
+  tab = own_laboratory()
+  tab.set_storage_full(true)
+  add_instrument(tab, "B-1")
+  tab.click("Instruments")
+  tab.click("Drift")
+  expect tab.is_visible("Nothing has drifted")
+  tab.back()
+  expect tab.texts(css(".lanes .tag")) == ["A-1", "B-1"]
+  tab.forward()
+  expect tab.is_visible("Nothing has drifted") and tab.browser_messages().is_empty()
+}
