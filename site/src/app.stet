@@ -1,9 +1,11 @@
 // Traces a laboratory reading back to a reference standard, as things stood that day.
+import router
 import site
 import widgets/dialog
 import widgets/shortcuts
 import widgets/toasts
 import widgets/tooltips
+import ./editor
 import ./logbook
 import ./places
 import ./views/backups { UnsavedNotice }
@@ -25,6 +27,19 @@ live commands = [
 
 view Page() {
   var listener = shortcuts.Listener()
+
+  // This has the browser ask before a reload or a closed tab loses anything.
+  live leaving = router.hold_before_leaving(
+    logbook.is_unsaved or editor.open_form is not none,
+    "Leave without saving?",
+  )
+
+  // It also holds up links and Back, but nothing is lost by going to another screen.
+  task let_through {
+    run while @leaving.is_held
+
+    @leaving.go_on()
+  }
 
   fn press(key: KeyEvent) {
     shortcut = @listener.press(key, @commands) else return

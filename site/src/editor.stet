@@ -59,6 +59,23 @@ pub fn correct(record: Record) { begin(entry_for(record, logbook.lab), original:
 
 pub fn close() { @open_form = none }
 
+// Escape also closes the list of instruments, so it's easily pressed once too often.
+pub action escape(entry: Entry) {
+  skip if running
+
+  if entry != @open_form?.entry {
+    is_sure = await dialog.confirm(
+      "Discard what you've entered?",
+      accept: "Discard",
+      decline: "Keep editing",
+      is_destructive: true,
+    )
+    if not is_sure { return }
+  }
+
+  close()
+}
+
 pub fn forget_problem() { @problem = none }
 
 pub fn submit(entry: Entry) {

@@ -1,7 +1,7 @@
 // The dialogs in which records are entered and corrected.
 import widgets/dialog
 import ../editor
-import ../entries { CheckEntry, DriftEntry, InstrumentEntry, ReadingEntry }
+import ../entries { CheckEntry, DriftEntry, Entry, InstrumentEntry, ReadingEntry }
 import ./form_fields { AmountField, DateField, InstrumentField, TextField }
 
 table Term  | label: Str | months: Int {
@@ -22,11 +22,11 @@ pub view OpenForm() {
 }
 
 // It's an AlertDialog, so that a stray click outside doesn't lose what's been typed.
-view FormDialog(noun: Str, on.save, children: view()) {
+view FormDialog(noun: Str, entry: Entry, children: view()) {
   title = if editor.open_form?.original is none { "New {noun}" } else { "Edit {noun}" }
 
-  <dialog.AlertDialog aria-label={title} on.close={editor.close()}>
-    <form on.submit={on.save()} on.input={editor.forget_problem()}>
+  <dialog.AlertDialog aria-label={title} on.close={editor.escape(entry)}>
+    <form on.submit={editor.submit(entry)} on.input={editor.forget_problem()}>
       <h2>{title}</h2>
       children()
       if editor.is_out_of_date {
@@ -45,7 +45,7 @@ view FormDialog(noun: Str, on.save, children: view()) {
 view InstrumentForm(start: InstrumentEntry) {
   var entry = start
 
-  <FormDialog noun="instrument" on.save={editor.submit(:instrument(@entry))}>
+  <FormDialog noun="instrument" entry={:instrument(@entry)}>
     <TextField label="Tag" field={:tag} placeholder="VG-214" text={edit @entry.tag}/>
     <label>
       "Description" <input placeholder="Cold cathode gauge, arc 2" value={edit @entry.name}/>
@@ -61,7 +61,7 @@ view CheckForm(start: CheckEntry) {
     editor.forget_problem()
   }
 
-  <FormDialog noun="check" on.save={editor.submit(:check(@entry))}>
+  <FormDialog noun="check" entry={:check(@entry)}>
     <InstrumentField label="Instrument" field={:tag} tag={edit @entry.tag}/>
     <label>
       <input type="checkbox" checked={edit @entry.is_standard}/>
@@ -98,7 +98,7 @@ view CheckForm(start: CheckEntry) {
 view ReadingForm(start: ReadingEntry) {
   var entry = start
 
-  <FormDialog noun="reading" on.save={editor.submit(:reading(@entry))}>
+  <FormDialog noun="reading" entry={:reading(@entry)}>
     <TextField
       label="What was measured"
       field={:subject}
@@ -124,7 +124,7 @@ view ReadingForm(start: ReadingEntry) {
 view DriftForm(start: DriftEntry) {
   var entry = start
 
-  <FormDialog noun="finding of drift" on.save={editor.submit(:drift(@entry))}>
+  <FormDialog noun="finding of drift" entry={:drift(@entry)}>
     <InstrumentField label="Instrument" field={:tag} tag={edit @entry.tag}/>
     <DateField label="Found on" field={:day} day={edit @entry.day}/>
     <label>
