@@ -44,6 +44,40 @@ test "a file that isn't a backup changes nothing" {
   expect tab.count(css("aside .row-link")) == 15
 }
 
+const written_by_hand = `
+  {
+    "instruments": [{"id": 1, "tag": "KG-1", "name": ""}, {"id": 2, "tag": "SC-2", "name": "Scale"}],
+    "certificates": [
+      {"id": 1, "instrument": 1, "checked_on": "2026-01-05", "expires_on": "2027-01-04", "uncertainty": 3000},
+      {"id": 2, "instrument": 2, "against": 1, "checked_on": "2026-02-02", "expires_on": "2027-02-01", "uncertainty": 4000}
+    ],
+    "readings": [
+      {"id": 1, "instrument": 2, "taken_on": "2026-03-03", "subject": "Mass", "value": "2", "unit": "kg", "uncertainty": 0}
+    ],
+    "drifts": [{"id": 1, "instrument": 1, "found_on": "2026-04-04", "note": "It was dropped."}]
+  }
+  `
+
+test "a backup may be written by hand" {
+  tab = open_tab("/")
+  open_file(tab, written_by_hand.bytes)
+  expect tab.texts(css(".result > *")) == ["2 kg", "± 1e-5 kg (5 ppm)", "In doubt"]
+}
+
+// With nothing to be `against`, a check would make its instrument a reference standard.
+test "a backup with a misspelled or repeated name is refused, and not read as something else" {
+  (right, wrong) = each(
+    (`"against"`, `"checked_against"`),
+    (`"against": 1`, `"against": 1, "against": null`),
+    (`"note"`, `"notes"`),
+  )
+
+  tab = open_tab("/")
+  open_file(tab, written_by_hand.replace(right, wrong).bytes)
+  expect tab.stored(:unsent, "laboratory") is none
+  expect tab.has_text(css("dialog [role=alert]"), "lab.json isn't a backup")
+}
+
 test "a person's own records are only replaced once they agree, and can be brought back" {
   tab = open_tab("/")
   tab.click("Delete Arc 2 beam pipe pressure")
