@@ -233,8 +233,22 @@ pub Lab is StandIn {
   }
 }
 
+// A name that's misspelled can't just be skipped, since a check that has nothing to be `against`
+// makes its instrument a reference standard.
+pub fn read_backup(text: Str) -> Lab? {
+  claim if result is some(lab) { json.means_strictly(json.unmarked(text), lab) }
+  claim every lab: Lab {
+    if json.means_strictly(text, lab) { result == lab }
+  }
+
+  json.try_decode<Lab>(text)
+}
+
 // What's put in storage or in a backup reads back as it was.
-pub proof fn reads_back(lab: Lab) { claim json.try_decode<Lab>(json.encode(lab)) == lab }
+pub proof fn reads_back(lab: Lab) {
+  claim json.try_decode<Lab>(json.encode(lab)) == lab
+  claim read_backup(json.encode(lab)) == lab
+}
 
 fn all_differ<T: Key + Copy>(keys: [T]) -> Bool { Set.of(keys).size == keys.size }
 

@@ -7,7 +7,7 @@ import widgets/dialog
 import ../editor
 import ../example
 import ../logbook
-import ../rules/lab { Lab }
+import ../rules/lab { Lab, read_backup }
 import ../today
 
 pub view BackupDialog(on.close) {
@@ -22,7 +22,7 @@ pub view BackupDialog(on.close) {
 
     @problem = none
     text = await Files.read_text(file) else ""
-    lab = json.try_decode<Lab>(text) else {
+    lab = read_backup(text) else {
       @problem =
         "{Files.name(file)} isn't a backup from this page, or it's damaged. Nothing was changed."
       return
