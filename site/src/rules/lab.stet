@@ -241,7 +241,7 @@ pub fn read_backup(text: Str) -> Lab? {
     if json.means_strictly(text, lab) { result == lab }
   }
 
-  json.try_decode<Lab>(text)
+  json.decode_strict<Lab>(text) catch _ { none }
 }
 
 // What's put in storage or in a backup reads back as it was.
