@@ -107,6 +107,21 @@ test "saved text that can't be read isn't passed off as the person's records" {
   expect tab.has_text(css(".notice"), "couldn't be read")
 }
 
+test "saved text that can't be read can be downloaded, even after it has been replaced" {
+  tab = open_tab("/")
+  damaged = written_by_hand.replace("2026-03-03", "2026-03-33")
+  tab.store(:unsent, "laboratory", damaged)
+  tab.reload()
+  tab.click("Records")
+  expect tab.is_disabled("Download a backup")
+  tab.click("Download the unreadable text")
+  tab.click("Start empty")
+  tab.reload()
+  tab.click("Records")
+  tab.click("Download the unreadable text")
+  expect tab.downloads().map(it => it.text()) == [damaged, damaged]
+}
+
 // The proof that records read back takes the browser's own parser on trust.
 test "odd text, the largest id and the furthest dates survive a reload and a backup" {
   var lab = lab_from([])
