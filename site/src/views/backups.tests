@@ -122,6 +122,41 @@ test "saved text that can't be read can be downloaded, even after it has been re
   expect tab.downloads().map(it => it.text()) == [damaged, damaged]
 }
 
+test "every text that was ever unreadable can be downloaded, and no other" {
+  tab = open_tab("/")
+  add(tab, "An instrument", [("Tag", "A-1")])
+  tab.click("Records")
+  expect not tab.is_visible("Download the unreadable text")
+  tab.click("Close")
+
+  texts: List<Text> = [
+    written_by_hand.first_bytes(200),
+    written_by_hand.replace(`"against": 1`, `"against": 7`),
+    written_by_hand.replace("SC-2", "kg-1"),
+  ]
+
+  for count in 1..=texts.size {
+    tab.store(:unsent, "laboratory", texts[count - 1])
+    add(tab, "An instrument", [("Tag", "B-{count}")])
+    earlier = tab.downloads().size
+    tab.click("Records")
+    tab.click("Download the unreadable text")
+    tab.click("Close")
+    expect tab.downloads()[earlier..].map(it => it.text()) == texts[..count]
+  }
+}
+
+test "a tab that still shows the records can back them up, though the saved text is damaged" {
+  tab = open_tab("/")
+  open_file(tab, written_by_hand.bytes)
+  tab.store(:unsent, "laboratory", "damaged")
+  expect tab.has_text(css(".notice"), "couldn't be read")
+  expect not tab.has_text(css(".notice"), "example")
+  tab.click("Records")
+  tab.click("Download a backup")
+  expect json.decode<Lab>(tab.downloads()[0].text()) == json.decode<Lab>(written_by_hand)
+}
+
 // The proof that records read back takes the browser's own parser on trust.
 test "odd text, the largest id and the furthest dates survive a reload and a backup" {
   var lab = lab_from([])
