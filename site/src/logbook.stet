@@ -1,4 +1,5 @@
 // The records that the page is showing, which are saved in the browser.
+import json
 import storage
 import extra/undo
 import widgets/toasts
@@ -7,11 +8,13 @@ import ./rules/audit { Audit }
 import ./rules/lab { Lab, Refusal }
 import ./rules/records { Instrument, InstrumentId, Record }
 
+const storage_key = "laboratory"
+
 var history = undo.History<Lab>.new(max_steps: 100)
 
 // Once another tab has saved something, an undo here would erase it.
 live store = storage.slot(
-  "laboratory",
+  storage_key,
   example.laboratory(),
   area: :unsent,
   on.outside_change: @history.clear(),
@@ -29,6 +32,17 @@ pub fn tag(id: InstrumentId) -> Text { instrument(id).tag }
 
 pub fn instrument(id: InstrumentId) -> Instrument {
   @lab.instrument(id) else panic("a Lab has every instrument that its records name")
+}
+
+// Returns each saved text that couldn't be read. The slot sets one aside before it saves over it.
+pub fn unreadable_texts() -> List<Text> {
+  set_aside = Storage.keys(:unsent).filter(key => key.starts_with("{storage_key}.unread"))
+  var texts = set_aside.filter_map(key => Storage.get(:unsent, key))
+  if Storage.get(:unsent, storage_key) is some(text) and json.try_decode<Lab>(text) is none {
+    texts.push(text)
+  }
+
+  texts
 }
 
 // These two return false, and say why, if they're refused.

@@ -12,6 +12,7 @@ import ../today
 
 pub view BackupDialog(on.close) {
   var problem: Text? = none
+  var unreadable = logbook.unreadable_texts()
 
   fn switch_to(lab: Lab) {
     if await editor.start_over(lab) { await on.close() }
@@ -38,7 +39,10 @@ pub view BackupDialog(on.close) {
         "They're kept only in this browser. Download a backup to keep them safe, or to give them to a colleague."
       </p>
       <div class="choices">
-        <button on.click={download_backup()}>
+        <button
+          disabled={logbook.is_unreadable and logbook.is_example}
+          on.click={download_backup()}
+        >
           <Icon name={icons.download}/>"Download a backup"
         </button>
         <uploads.FileButton
@@ -53,6 +57,12 @@ pub view BackupDialog(on.close) {
           <Icon name={icons.atom}/>"Load the example"
         </button>
       </div>
+      if not @unreadable.is_empty() {
+        <p>
+          "Some saved records couldn't be read. Once their text is mended, it can be opened as a backup."
+        </p>
+        <button on.click={download_unreadable(@unreadable)}>"Download the unreadable text"</button>
+      }
       if @problem is some(message) { <p class="alert danger" role="alert">{message}</p> }
       <div class="row"><button class="end" on.click={on.close()}>"Close"</button></div>
     </div>
@@ -73,4 +83,8 @@ pub view UnsavedNotice() {
 
 fn download_backup() {
   Files.download(File([json.encode(logbook.lab)], "calibrations-{today.date}.json"))
+}
+
+fn download_unreadable(texts: [Text]) {
+  for i, text in texts { Files.download(File([text], "unreadable-{i + 1}.json")) }
 }

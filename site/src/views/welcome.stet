@@ -9,7 +9,9 @@ pub view ExampleNotice() {
   if logbook.is_unreadable {
     <div class="notice" role="alert">
       <span class="danger">
-        "The records saved in this browser couldn't be read, so this is the example. Open a backup to get yours back."
+        "The records saved in this browser couldn't be read"
+        if logbook.is_example { ", so this is the example" }
+        ". Under Records, you can download their text or open a backup."
       </span>
     </div>
   } else if logbook.is_example {
