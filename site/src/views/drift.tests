@@ -1,6 +1,6 @@
 import json
 import test_tabs { css, open_tab }
-import ../rules/fixtures { checked, drifted, lab_from, read_from, standard, transfer }
+import ../rules/fixtures { checked, drifted, gauge, lab_from, read_from, standard, transfer }
 
 with test_tabs
 
@@ -69,4 +69,23 @@ test "each finding has its own count, which goes past the first page, as its dow
   expect tab.is_visible("71 readings in doubt") and tab.count(css("article .row-link")) < 71
   tab.click("Download CSV")
   expect tab.downloads()[0].text().trim().lines().size == 1 + 71
+}
+
+// The limit is some ten times what this takes. Tracing each reading for each finding runs past it.
+test "years of findings don't freeze the screen" {
+  set_time_limit(30s)
+  var lab = lab_from([])
+  for day in 0..800 {
+    lab.save(:certificate(checked(standard, none, day, day)))
+    lab.save(:certificate(checked(transfer, standard, day, day)))
+    lab.save(:certificate(checked(gauge, transfer, day, day)))
+    lab.save(:reading(read_from(gauge, day)))
+    lab.save(:drift(drifted(transfer, day)))
+  }
+
+  tab = open_tab("/?show=drift")
+  tab.store(:unsent, "laboratory", json.encode(lab))
+
+  // Each finding puts its own day in doubt, and the day before.
+  expect tab.texts(css("aside .badge")) == List<Text>.filled(799, "2 in doubt") + ["1 in doubt"]
 }
