@@ -66,6 +66,19 @@ pub fn Audit.readings_in_doubt(self, spell: Spell) -> List<Reading> {
   @lab.readings.filter(reading => spell.taints(@chain(reading.use())))
 }
 
+// A spell, and how many readings it puts in doubt.
+pub data Tally { spell: Spell, count: Size }
+
+pub fn Audit.tallies(self) -> List<Tally> {
+  claim result.map(it => it.spell) == @spells
+  claim every tally in result { tally.count == @readings_in_doubt(tally.spell).size }
+
+  // Tracing is the slow part, so more findings mustn't mean more of it.
+  claim trace_up.calls.size <= @lab.readings.size
+
+  @spells.map(spell => Tally { spell, count: @readings_in_doubt(spell).size })
+}
+
 // The combined uncertainty at each of a chain's hops, in their order, and at the reading below
 // them.
 pub data Budget { at_hops: List<Int>, at_reading: Int }

@@ -9,7 +9,8 @@ import ./drift { DriftSheet }
 import ./labels { Blank, NotFound }
 
 pub view DriftScreen() {
-  live spells = logbook.audit.spells.sorted_by(it => it.drift.found_on).reversed()
+  live tallies = logbook.audit.tallies().sorted_by(it => it.spell.drift.found_on).reversed()
+  live spells = @tallies.map(it => it.spell)
   live open: Spell? = match places.open_id {
     some(id) => @spells.first_where(it => it.drift.id == DriftId(id))
     none => @spells.first()
@@ -31,8 +32,8 @@ pub view DriftScreen() {
       <aside aria-label="All findings">
         <h2>"Findings of drift"</h2>
         <ul class="list">
-          for spell in @spells key spell.drift.id {
-            <Finding spell={spell} is_open={@open == spell}/>
+          for tally in @tallies key tally.spell.drift.id {
+            <Finding spell={tally.spell} count={tally.count} is_open={@open == tally.spell}/>
           }
         </ul>
         <button on.click={editor.add_drift(none)}>"Report drift"</button>
@@ -41,16 +42,14 @@ pub view DriftScreen() {
   </div>
 }
 
-view Finding(spell: Spell, is_open: Bool) {
-  live count = logbook.audit.readings_in_doubt(spell).size
-
+view Finding(spell: Spell, count: Size, is_open: Bool) {
   <li>
     <a href={places.of_drift(spell.drift.id)} aria-current={if is_open { "true" }}>
       <div>
         <span class="tag">{logbook.tag(spell.drift.instrument)}</span>
         <small>"Found on {locale.date(spell.drift.found_on)}"</small>
       </div>
-      <span class="badge" class.warning={@count > 0}>"{@count} in doubt"</span>
+      <span class="badge" class.warning={count > 0}>"{count} in doubt"</span>
     </a>
   </li>
 }
