@@ -76,7 +76,13 @@ pub fn Audit.tallies(self) -> List<Tally> {
   // Tracing is the slow part, so more findings mustn't mean more of it.
   claim trace_up.calls.size <= @lab.readings.size
 
-  @spells.map(spell => Tally { spell, count: @readings_in_doubt(spell).size })
+  chains = @lab.readings.map(reading => @chain(reading.use()))
+  prove every spell in @spells {
+    chains.count(chain => spell.taints(chain))
+      == @lab.readings.filter(reading => spell.taints(@chain(reading.use()))).size
+  }
+
+  @spells.map(spell => Tally { spell, count: chains.count(chain => spell.taints(chain)) })
 }
 
 // The combined uncertainty at each of a chain's hops, in their order, and at the reading below
