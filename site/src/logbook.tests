@@ -121,3 +121,11 @@ test "changes that aren't saved go along to the page's other screens, with no qu
   tab.forward()
   expect tab.is_visible("Nothing has drifted") and tab.browser_messages().is_empty()
 }
+
+test "a backup has the records that the tab never heard of" {
+  tab = own_laboratory()
+  save_unheard(tab)
+  tab.click("Records")
+  tab.click("Download a backup")
+  expect tags_in(tab.downloads()[0].text()) == ["I-0", "I-1", "I-2", "I-3"]
+}
