@@ -129,3 +129,13 @@ test "a backup has the records that the tab never heard of" {
   tab.click("Download a backup")
   expect tags_in(tab.downloads()[0].text()) == ["I-0", "I-1", "I-2", "I-3"]
 }
+
+test "a tab that can't save, since another has, still downloads its own changes" {
+  tab = own_laboratory()
+  tab.set_storage_full(true)
+  add_instrument(tab, "B-1")
+  tab.set_storage_full(false)
+  add_instrument(open_tab("/"), "C-1")
+  tab.click("Download them now")
+  expect tags_in(tab.downloads()[0].text()) == ["A-1", "B-1"] and warns_of_loss(tab)
+}

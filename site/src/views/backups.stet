@@ -82,6 +82,7 @@ pub view UnsavedNotice() {
 }
 
 fn download_backup() {
+  logbook.catch_up()
   Files.download(File([json.encode(logbook.lab)], "calibrations-{today.date}.json"))
 }
 
