@@ -1,6 +1,7 @@
 import json
 import test_tabs { css, open_tab }
 import ../rules/fixtures { checked, drifted, gauge, lab_from, read_from, standard, transfer }
+import ./steps { fill }
 
 with test_tabs
 
@@ -49,6 +50,18 @@ test "the readings in doubt can be taken away as a spreadsheet" {
   lines = file.body.utf8_lossy().trim().lines()
   expect file.name == "in-doubt-SRG-2-2026-06-02.csv" and lines.size == 5
   expect lines[2] == "Collimator bake-out,6.4e-8,mbar,IG-7,2026-04-14,SRG-2 → IG-7"
+}
+
+// A spreadsheet leaves a cell alone if it starts with an apostrophe.
+test "a tag that looks like a number or a date isn't turned into one by a spreadsheet" {
+  tag = each("007", "1E5", "3-4")
+  tab = open_tab("/?show=instruments&id=11")
+  tab.click("Edit IG-7")
+  fill(tab, [("Tag", tag)])
+  tab.click("Drift")
+  tab.click("Download CSV")
+  expect tab.downloads()[0].text().lines()[2]
+    == "Collimator bake-out,6.4e-8,mbar,'{tag},2026-04-14,SRG-2 → {tag}"
 }
 
 // Day 0 is January 1, 1970. The standard's check of the 10th leans on its own use on the 5th.
