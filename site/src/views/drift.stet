@@ -154,7 +154,7 @@ view DoubtTable(spell: Spell, readings: List<Reading>) {
 }
 
 fn download_list(spell: Spell, readings: [Reading]) {
-  var sheet = csv.Writer.for_people(',')
+  var sheet = csv.Writer.for_people(',', [:words, :general, :words, :words, :general, :words])
   sheet.write_row(["Reading", "Value", "Unit", "Instrument", "Taken", "How the doubt reached it"])
   for reading in readings {
     (tag, day) = (logbook.tag(reading.instrument), "{reading.taken_on}")

@@ -60,8 +60,8 @@ test "a tag that looks like a number or a date isn't turned into one by a spread
   fill(tab, [("Tag", tag)])
   tab.click("Drift")
   tab.click("Download CSV")
-  expect tab.downloads()[0].text().lines()[2]
-    == "Collimator bake-out,6.4e-8,mbar,'{tag},2026-04-14,SRG-2 → {tag}"
+  expect csv.rows(tab.downloads()[0].text(), ',')[2]
+    == ["Collimator bake-out", "6.4e-8", "mbar", "'{tag}", "2026-04-14", "SRG-2 → {tag}"]
 }
 
 // Day 0 is January 1, 1970. The standard's check of the 10th leans on its own use on the 5th.
