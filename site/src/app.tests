@@ -1,5 +1,6 @@
 import json
 import test_tabs { css, open_blank_tab, open_tab }
+import ./example
 import ./rules/fixtures {
   FewDays, FewInstruments, Sketch, certificates_from, gauge, lab_from, read_from,
 }
@@ -12,6 +13,21 @@ test "every screen fits a phone" {
   for address in ["/", "/?show=instruments", "/?show=instruments&id=3", "/?show=drift"] {
     tab.visit(address)
     expect not tab.overflows_horizontally(css("html"))
+  }
+}
+
+test "long words and numbers don't push a screen off a phone" {
+  var text = json.encode(example.laboratory())
+  for word in ["SRG-2", "VG-214", "DCCT-R", "CAL-5", "gauge", "pressure", "mbar", "corroded"] {
+    text = text.replace(word, word + "x".repeat(60))
+  }
+
+  tab = open_tab("/")
+  tab.store(:unsent, "laboratory", text.replace("3.2e-9", "3.{"2".repeat(60)}"))
+  tab.resize(360, 740)
+  for query in ["", "id=2", "id=13", "show=instruments", "show=instruments&id=10", "show=drift"] {
+    tab.visit("/?{query}")
+    expect (query, tab.overflows_horizontally(css("html"))) == (query, false)
   }
 }
 
