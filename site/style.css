@@ -11,7 +11,7 @@
 h1, h2, .brand { font-family: var(--font-heading) }
 h1 { font-size: 2rem; line-height: 1.15 }
 h2 { font-size: 1.3rem }
-h1, h2, hgroup, dd, li { overflow-wrap: anywhere }
+h1, h2, hgroup, dd, li, p { overflow-wrap: anywhere }
 .brand { font-size: 1.2rem; line-height: 1.05 }
 .shell > header { padding-inline: 1rem }
 .tag { font-family: var(--font-tag); font-weight: 600 }
