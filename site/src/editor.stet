@@ -108,7 +108,7 @@ pub fn start_over(lab: Lab) -> Bool {
   if not logbook.is_example and logbook.lab != Lab() {
     is_sure = await dialog.confirm(
       "Replace all your records?",
-      detail: "You can undo this until you leave the page.",
+      detail: "You can undo this only until you leave the page, or another tab saves something. To keep them, download a backup first.",
       accept: "Replace",
       is_destructive: true,
     )

@@ -83,6 +83,7 @@ test "a person's own records are only replaced once they agree, and can be broug
   tab.click("Delete Arc 2 beam pipe pressure")
   tab.click("Records")
   tab.click("Start empty")
+  expect tab.screen().contains("or another tab saves something")
   tab.click("Cancel")
   tab.click("Close")
   expect tab.count(css("aside .row-link")) == 14
