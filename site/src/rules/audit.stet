@@ -23,7 +23,12 @@ pub fn Audit.new(take lab: Lab) -> Audit {
   Audit { spells: spells_of(lab.certificates, lab.drifts), lab }
 }
 
-pub fn Audit.chain(self, use: Use) -> Chain { trace_up(@lab.certificates, use) }
+pub fn Audit.chain(self, use: Use) -> Chain {
+  // The views get their chains here, so this has to stay true if it's ever given an index.
+  claim result == trace_up(@lab.certificates, use)
+
+  trace_up(@lab.certificates, use)
+}
 
 // A chain that's both broken and in doubt counts as broken, which is worse.
 pub fn Audit.standing(self, chain: Chain) -> Standing {
@@ -36,17 +41,29 @@ pub fn Audit.standing(self, chain: Chain) -> Standing {
   if @spells.any(spell => spell.taints(chain)) { :in_doubt } else { :traceable }
 }
 
-pub fn Audit.standing_at(self, use: Use) -> Standing { @standing(@chain(use)) }
+pub fn Audit.standing_at(self, use: Use) -> Standing {
+  claim result == @standing(trace_up(@lab.certificates, use))
+
+  @standing(@chain(use))
+}
 
 // The standing of what a check was made against, on the day of the check.
 pub fn Audit.standing_above(self, check: Certificate) -> Standing {
   claim (result == :traceable) == is_good(check, @lab.certificates, @spells)
+  claim (result == :broken)
+    == (check.against is some(better)
+      and trace_up(@lab.certificates, Use { instrument: better, day: check.checked_on }).gap
+        is not none)
 
   @standing_at(check.use_above() else return :traceable)
 }
 
 // Whether the instrument itself may have been off that day.
-pub fn Audit.doubts(self, use: Use) -> Bool { @spells.any(spell => spell.covers(use)) }
+pub fn Audit.doubts(self, use: Use) -> Bool {
+  claim result != every spell in @spells { not spell.covers(use) }
+
+  @spells.any(spell => spell.covers(use))
+}
 
 // Returns every reading that rests on the drifted instrument, however far up its chain that is.
 pub fn Audit.readings_in_doubt(self, spell: Spell) -> List<Reading> {

@@ -147,6 +147,9 @@ pub fn Chain.uses(self) -> List<Use> {
     result.has(use) == (@hops.any(hop => hop.use == use) or @gap?.use == use)
   }
 
+  claim result.size == @hops.size + Int(@gap is not none)
+  claim every i, hop in @hops { result[i] == hop.use }
+
   var found = @hops.map(hop => hop.use)
   if @gap is some(gap) { found.push(gap.use) }
   found
