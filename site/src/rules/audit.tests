@@ -1,3 +1,4 @@
+import time { DayNumber }
 import ./fixtures { checked, drifted, gauge, lab_from, read_from, standard, transfer, used }
 import ./records { Certificate, Instrument }
 
@@ -59,4 +60,23 @@ test "a reading is listed once, though its chain uses the drifted instrument twi
   audit = Audit(lab)
   expect audit.chain(used(gauge, 30)).uses().count(use => audit.doubts(use)) == 2
   expect audit.readings_in_doubt(audit.spells[0]) == [read_from(gauge, 30)]
+}
+
+// These are the open questions in README.md, as they're answered today. The gauge is certified from
+// day 10 to day 99, and found to have drifted on day 50.
+fn standings_with(recheck: Certificate, days: [DayNumber]) -> List<Standing> {
+  var lab = lab_from([checked(standard, none, 0, 99), checked(gauge, standard, 10, 99), recheck])
+  lab.save(:drift(drifted(gauge, 50)))
+  audit = Audit(lab)
+  days.map(day => audit.standing_at(used(gauge, day)))
+}
+
+test "a certificate from before a drift serves again once a shorter one has expired" {
+  expect standings_with(checked(gauge, standard, 55, 60), [54, 60, 61])
+    == [:in_doubt, :traceable, :traceable]
+}
+
+test "a check is taken to have passed, even on the eve of a finding or on its day" {
+  expect standings_with(checked(gauge, standard, 49, 99), [48, 49]) == [:traceable, :in_doubt]
+  expect standings_with(checked(gauge, standard, 50, 99), [50, 51]) == [:in_doubt, :traceable]
 }
