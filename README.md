@@ -9,6 +9,15 @@ It's written in Stet, whose pages are experimental, and has only been tried in C
     stet prove          # proves the claims
     stet release        # writes the site to site/dist
 
+## Open questions
+
+The brief doesn't settle these. In the first three, a reading can show as traceable when an engineer might not trust it.
+
+1. **Should a certificate from before a drift ever serve again?** A gauge is certified for a year, drifts, and is rechecked for just a month. When that month is up, the old certificate is the latest in force, so readings are traceable, with its uncertainty. Instead, a newer check or a finding could end the older certificate, and the chain would break.
+2. **Can a check fail?** Every check is taken to have passed. If the one that revealed a drift is entered, and the finding is dated a day later, it becomes the last good check and clears all the readings before it. Dated the same day, it clears those after. Instead, a check could say whether it passed.
+3. **Should a check count if it leans on its own instrument's past?** It does, as set out below. But if X had drifted before Y was checked against it, the two would agree, and X's readings before the 10th would be wrong and unlisted. Instead, the doubt could reach back to the 1st.
+4. **Should two tabs' changes be merged when one tab can't save?** They aren't, and that tab's can only be downloaded. Also, of two saves within about 5 ms, one can be lost. Both would need each record to be stored by itself, and a rule for conflicts.
+
 ## Using it
 
 The first visit shows a made-up accelerator laboratory. **Start your own** empties it.
@@ -22,6 +31,10 @@ The first visit shows a made-up accelerator laboratory. **Start your own** empti
 Undo (Ctrl+Z) goes back up to 100 changes, until the page is reloaded or another tab saves something.
 
 If the browser's storage is full, changes stay on the page, under a warning that offers to download them. Once there's room, the next change saves them all. But if another tab has saved meanwhile, its records are kept, and these can only be downloaded.
+
+The browser asks before the page is closed or reloaded with such changes, or with a form open. Escape asks before it discards what's in a form. A correction is refused if another tab has changed or deleted the record since its form opened, or changed a tag that it names.
+
+If the saved records can't be read, **Records** offers their text, to be mended and opened as a backup. That offer stays after they've been replaced.
 
 ## The rules
 
@@ -44,6 +57,7 @@ These are choices, which a laboratory might make differently.
 - A reading that's both broken and in doubt is marked broken, and is still in the drift's list.
 - **Uncertainties are relative, standard (k = 1) and independent,** so they combine as the root of the sum of their squares. Each is from 0 to 100 %, in steps of 0.001 ppm. That doesn't suit correlated errors, or a scale such as °C whose zero is arbitrary.
 - Totals are rounded up to three figures, and so is the ± in a reading's own unit. For that, a value of over 18 figures is first rounded up to 18.
+- "Valid for" ends on the day before the same date, or before the month's last day if it has no such date. So six months from August 31, 2026 run through February 27.
 - Today is the date where the reader is, and changes within a minute of midnight.
 - A date in the future gets a remark, but is accepted. An instrument can't be deleted while a record names it.
 
@@ -63,16 +77,18 @@ These hold for any records, of the functions in site/src/rules and figures.stet.
   - A use of a drifted instrument is in doubt exactly when no good check lies between it and the finding. The day of the finding always is. The last and next good checks are the nearest good ones on each side.
   - Those two rules refer to each other. They're settled by counting as good any checks that would all be good if they were believed, which leaves just one answer. Working it out always ends.
   - Another finding never takes a use out of doubt, and the order of the findings doesn't matter.
-  - A drift's list has exactly the readings whose chains have a use that it puts in doubt, each once. A reading is traceable exactly when its chain is whole and has no use in doubt.
+  - A drift's list has exactly the readings whose chains have a use that it puts in doubt, each once, and the finding's count is that list's size. Counting traces each reading at most once, however many findings there are.
+  - A reading is broken exactly when its chain is, and traceable exactly when its chain is whole and has no use in doubt.
 - **The records** (lab.stet).
-  - None names an instrument that isn't there, no two of a kind share an id, and no two instruments share a tag. A change is refused only for a missing instrument, a tag that's taken or an instrument that's still in use, and then it changes nothing.
+  - None names an instrument that isn't there, no two of a kind share an id, and no two instruments share a tag. A change is refused only for a missing instrument, a tag that's taken, an instrument that's still in use or a record that isn't as the caller last saw it, and then it changes nothing.
+  - A save overwrites only the version that it says it's replacing, and a correction never brings back a deleted record. That a form names the version that it opened with, and notices a changed tag, is only tested.
   - A correction keeps its place, a new record goes last, and the others stay as they were, in their order.
   - Saving or deleting a check leaves a chain's hops alone, unless its certificate covers one of that chain's uses, or did before.
-  - Every laboratory reads back from its JSON as it was. That takes the browser's parser on trust, and doesn't say that the browser keeps the text.
+  - Every laboratory reads back from its JSON as it was, and a backup is accepted only if it means a laboratory with no name unknown or repeated. That takes the browser's parser on trust, and doesn't say that the browser keeps the text.
 
 ## What's checked at run time
 
-A record's own limits are checked as it's entered or read back: an uncertainty is from 0 to 100 %, a value is a number, a tag or a subject isn't blank, and a check neither expires before it's made nor is against its own instrument. Saved text and backups are also refused if they repeat an id or a tag, or name a missing instrument.
+A record's own limits are checked as it's entered or read back: an uncertainty is from 0 to 100 %, a value is a number, a tag or a subject isn't blank, and a check neither expires before it's made nor is against its own instrument. Saved text and backups are also refused if they repeat an id or a tag, or name a missing instrument. In a backup that's written by hand, a check with no `against` at all makes a reference standard.
 
 ## What's only tested
 
@@ -80,9 +96,10 @@ A record's own limits are checked as it's entered or read back: an uncertainty i
 - The ± in a reading's own unit, against rounding by hand on generated values, and at the extremes.
 - Everything on the page: the charts, lists, forms, undo and backups. Page tests read back figures and positions, and compare them with answers worked out by hand.
 - Storage that's full or damaged, and two tabs at once, including one that missed the other's save. Two tabs that save within a few milliseconds can still lose one change, since a browser has no lock on this storage.
+- The questions that are asked before unsaved work is left. A phone may not ask at a reload.
 - Today's date, in zones behind and ahead of UTC, and across midnight.
 
-With 300 instruments, 2,400 certificates and 5,000 readings, saving or changing screens took under a second. That was measured once, and no test keeps it so.
+With 300 instruments, 2,400 certificates, 5,000 readings and 100 findings, deleting a reading or a finding, or changing screens, took under a second. That was measured by hand. The only test of speed is that 800 findings don't freeze the Drift screen.
 
 ## The code
 
