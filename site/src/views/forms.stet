@@ -1,7 +1,7 @@
 // The dialogs in which records are entered and corrected.
 import widgets/dialog
 import ../editor
-import ../entries { CheckEntry, DriftEntry, Entry, InstrumentEntry, ReadingEntry }
+import ../entries { CheckEntry, DriftEntry, InstrumentEntry, ReadingEntry }
 import ./form_fields { AmountField, DateField, InstrumentField, TextField }
 
 table Term  | label: Str | months: Int {
@@ -21,12 +21,13 @@ pub view OpenForm() {
   }
 }
 
-// It's an AlertDialog, so that a stray click outside doesn't lose what's been typed.
-view FormDialog(noun: Str, entry: Entry, children: view()) {
+// It's an AlertDialog, so that a stray click outside doesn't lose what's been typed. Each form's
+// handlers read its own var, since a parameter would only hold what was last drawn.
+view FormDialog(noun: Str, on.save, on.escape, children: view()) {
   title = if editor.open_form?.original is none { "New {noun}" } else { "Edit {noun}" }
 
-  <dialog.AlertDialog aria-label={title} on.close={editor.escape(entry)}>
-    <form on.submit={editor.submit(entry)} on.input={editor.forget_problem()}>
+  <dialog.AlertDialog aria-label={title} on.close={on.escape()}>
+    <form on.submit={on.save()} on.input={editor.forget_problem()}>
       <h2>{title}</h2>
       children()
       if editor.is_out_of_date {
@@ -45,7 +46,7 @@ view FormDialog(noun: Str, entry: Entry, children: view()) {
 view InstrumentForm(start: InstrumentEntry) {
   var entry = start
 
-  <FormDialog noun="instrument" entry={:instrument(@entry)}>
+  <FormDialog noun="instrument" on.save={editor.submit(:instrument(@entry))} on.escape={editor.escape(:instrument(@entry))}>
     <TextField label="Tag" field={:tag} placeholder="VG-214" text={edit @entry.tag}/>
     <label>
       "Description" <input placeholder="Cold cathode gauge, arc 2" value={edit @entry.name}/>
@@ -61,7 +62,7 @@ view CheckForm(start: CheckEntry) {
     editor.forget_problem()
   }
 
-  <FormDialog noun="check" entry={:check(@entry)}>
+  <FormDialog noun="check" on.save={editor.submit(:check(@entry))} on.escape={editor.escape(:check(@entry))}>
     <InstrumentField label="Instrument" field={:tag} tag={edit @entry.tag}/>
     <label>
       <input type="checkbox" checked={edit @entry.is_standard}/>
@@ -98,7 +99,7 @@ view CheckForm(start: CheckEntry) {
 view ReadingForm(start: ReadingEntry) {
   var entry = start
 
-  <FormDialog noun="reading" entry={:reading(@entry)}>
+  <FormDialog noun="reading" on.save={editor.submit(:reading(@entry))} on.escape={editor.escape(:reading(@entry))}>
     <TextField
       label="What was measured"
       field={:subject}
@@ -124,7 +125,7 @@ view ReadingForm(start: ReadingEntry) {
 view DriftForm(start: DriftEntry) {
   var entry = start
 
-  <FormDialog noun="finding of drift" entry={:drift(@entry)}>
+  <FormDialog noun="finding of drift" on.save={editor.submit(:drift(@entry))} on.escape={editor.escape(:drift(@entry))}>
     <InstrumentField label="Instrument" field={:tag} tag={edit @entry.tag}/>
     <DateField label="Found on" field={:day} day={edit @entry.day}/>
     <label>
