@@ -46,7 +46,11 @@ view FormDialog(noun: Str, on.save, on.escape, children: view()) {
 view InstrumentForm(start: InstrumentEntry) {
   var entry = start
 
-  <FormDialog noun="instrument" on.save={editor.submit(:instrument(@entry))} on.escape={editor.escape(:instrument(@entry))}>
+  <FormDialog
+    noun="instrument"
+    on.save={editor.submit(:instrument(@entry))}
+    on.escape={editor.escape(:instrument(@entry))}
+  >
     <TextField label="Tag" field={:tag} placeholder="VG-214" text={edit @entry.tag}/>
     <label>
       "Description" <input placeholder="Cold cathode gauge, arc 2" value={edit @entry.name}/>
@@ -62,7 +66,11 @@ view CheckForm(start: CheckEntry) {
     editor.forget_problem()
   }
 
-  <FormDialog noun="check" on.save={editor.submit(:check(@entry))} on.escape={editor.escape(:check(@entry))}>
+  <FormDialog
+    noun="check"
+    on.save={editor.submit(:check(@entry))}
+    on.escape={editor.escape(:check(@entry))}
+  >
     <InstrumentField label="Instrument" field={:tag} tag={edit @entry.tag}/>
     <label>
       <input type="checkbox" checked={edit @entry.is_standard}/>
@@ -99,7 +107,11 @@ view CheckForm(start: CheckEntry) {
 view ReadingForm(start: ReadingEntry) {
   var entry = start
 
-  <FormDialog noun="reading" on.save={editor.submit(:reading(@entry))} on.escape={editor.escape(:reading(@entry))}>
+  <FormDialog
+    noun="reading"
+    on.save={editor.submit(:reading(@entry))}
+    on.escape={editor.escape(:reading(@entry))}
+  >
     <TextField
       label="What was measured"
       field={:subject}
@@ -125,7 +137,11 @@ view ReadingForm(start: ReadingEntry) {
 view DriftForm(start: DriftEntry) {
   var entry = start
 
-  <FormDialog noun="finding of drift" on.save={editor.submit(:drift(@entry))} on.escape={editor.escape(:drift(@entry))}>
+  <FormDialog
+    noun="finding of drift"
+    on.save={editor.submit(:drift(@entry))}
+    on.escape={editor.escape(:drift(@entry))}
+  >
     <InstrumentField label="Instrument" field={:tag} tag={edit @entry.tag}/>
     <DateField label="Found on" field={:day} day={edit @entry.day}/>
     <label>
