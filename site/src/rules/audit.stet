@@ -37,8 +37,26 @@ pub fn Audit.standing(self, chain: Chain) -> Standing {
     == (chain.gap is none
       and every hop in chain.hops { not @spells.any(spell => spell.covers(hop.use)) })
 
+  // An engineer who sees Traceable looks no further, so this is what it must never hide.
+  claim if result == :traceable {
+    every hop in chain.hops { not fails_next_check(hop.use, @lab) }
+  }
+
   if chain.gap is not none { return :broken }
   if @spells.any(spell => spell.taints(chain)) { :in_doubt } else { :traceable }
+}
+
+// Whether the instrument's next check found it out of tolerance. One on the day of the use may have
+// come before it or after, so both that and the one that follows count.
+spec fn fails_next_check(use: Use, lab: Lab) -> Bool {
+  any check in lab.certificates {
+    check.was_out_of_tolerance
+      and check.instrument == use.instrument
+      and use.day <= check.checked_on
+      and not lab.certificates.any(
+        it => it.instrument == use.instrument and use.day < it.checked_on < check.checked_on
+      )
+  }
 }
 
 pub fn Audit.standing_at(self, use: Use) -> Standing {

@@ -20,7 +20,8 @@ pub data Instrument { key id: InstrumentId, tag: Words, name: Text }
 pub data Use { instrument: InstrumentId, day: Date }
 
 // The record of one check. `against` is the better instrument that was used for it. If that's none,
-// the certificate makes `instrument` a reference standard, where a chain ends.
+// the certificate makes `instrument` a reference standard, where a chain ends. If the instrument
+// `was_out_of_tolerance`, it was then adjusted, so the certificate serves like any other.
 pub data Certificate {
   key id: CertificateId,
   instrument: InstrumentId,
@@ -28,6 +29,7 @@ pub data Certificate {
   checked_on: Date,
   expires_on: Date,
   uncertainty: Uncertainty,
+  was_out_of_tolerance: Bool = false,
 } where checked_on <= expires_on and against != instrument
 
 // A certificate is in force from the day of its check to the end of the day on which it expires.
