@@ -125,7 +125,7 @@ fn show(record: Record) {
   match record {
     :instrument(it) => router.push(places.of_instrument(it.id))
     :reading(it) => router.push(places.of_reading(it.id))
-    :drift(it) => router.push(places.of_drift(it.id))
+    :drift(it) => router.push(places.of_finding(:drift(it.id)))
     :certificate(it) =>
       toasts.show("The check of {logbook.tag(it.instrument)} was added.", kind: :success)
   }

@@ -118,8 +118,8 @@ fn turning_days(lab: Lab, instrument: InstrumentId) -> List<Int> {
     days.push(check.expires_on.day_number() + 1)
   }
 
-  for drift in lab.drifts {
-    if drift.instrument == instrument { days.push(drift.found_on.day_number() + 1) }
+  for finding in lab.findings() {
+    if finding.instrument == instrument { days.push(finding.found_on.day_number() + 1) }
   }
 
   days

@@ -15,12 +15,12 @@ pub table Standing | label: Str {
 // A laboratory's records, with the spells of doubt that follow from them.
 pub type Audit { pub readonly lab: Lab, pub readonly spells: List<Spell> }
   // The spells are never out of date.
-  claim @spells == spells_of(@lab.certificates, @lab.drifts)
+  claim @spells == spells_of(@lab.certificates, @lab.findings())
 
 pub fn Audit.new(take lab: Lab) -> Audit {
-  claim result.lab == lab and result.spells == spells_of(lab.certificates, lab.drifts)
+  claim result.lab == lab and result.spells == spells_of(lab.certificates, lab.findings())
 
-  Audit { spells: spells_of(lab.certificates, lab.drifts), lab }
+  Audit { spells: spells_of(lab.certificates, lab.findings()), lab }
 }
 
 pub fn Audit.chain(self, use: Use) -> Chain {

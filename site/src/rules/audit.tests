@@ -76,7 +76,20 @@ test "a certificate from before a drift serves again once a shorter one has expi
     == [:in_doubt, :traceable, :traceable]
 }
 
-test "a check is taken to have passed, even on the eve of a finding or on its day" {
+test "a check passes unless it says otherwise, even on the eve of a finding or on its day" {
   expect standings_with(checked(gauge, standard, 49, 99), [48, 49]) == [:traceable, :in_doubt]
   expect standings_with(checked(gauge, standard, 50, 99), [50, 51]) == [:in_doubt, :traceable]
+}
+
+test "a check that was out of tolerance doubts the days up to its own, even a standard's" {
+  recheck = each(checked(gauge, standard, 30, 99), checked(gauge, none, 30, 99))
+  audit = Audit(lab_from([
+    checked(standard, none, 0, 99),
+    checked(gauge, standard, 10, 99),
+    checked(gauge, standard, 20, 99),
+    Certificate { ..recheck, was_out_of_tolerance: true },
+  ]))
+
+  expect [19, 20, 30, 31].map(day => audit.standing_at(used(gauge, day)))
+    == [:traceable, :in_doubt, :in_doubt, :traceable]
 }

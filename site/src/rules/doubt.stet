@@ -1,18 +1,18 @@
 // Works out what a finding of drift puts in doubt.
 import ./chain { Chain, trace_up }
-import ./records { Certificate, Drift, Use }
+import ./records { Certificate, Finding, Use }
 
 part proofs/doubt
 
 // The days on which a drifted instrument can't be trusted. With no `last_good` check they go back
 // for ever, and with no check to be `cleared_by` they haven't ended.
-pub data Spell { drift: Drift, last_good: Certificate?, cleared_by: Certificate? }
+pub data Spell { finding: Finding, last_good: Certificate?, cleared_by: Certificate? }
 
 // Dates have no time of day, so the days of the last good check and of the finding both count.
 pub fn Spell.covers(self, use: Use) -> Bool {
-  if use.instrument != @drift.instrument { return false }
+  if use.instrument != @finding.instrument { return false }
   if @last_good is some(check) and use.day < check.checked_on { return false }
-  use.day <= @drift.found_on or not (@cleared_by is some(check) and check.checked_on <= use.day)
+  use.day <= @finding.found_on or not (@cleared_by is some(check) and check.checked_on <= use.day)
 }
 
 // A chain is in doubt if any use along it is, including the one at which it breaks.
@@ -20,21 +20,21 @@ pub fn Spell.taints(self, chain: Chain) -> Bool {
   chain.hops.any(hop => @covers(hop.use)) or (chain.gap is some(gap) and @covers(gap.use))
 }
 
-// Returns a spell for each drift, which runs from one good check to the next.
+// Returns a spell for each finding, which runs from one good check to the next.
 //
 // A spell can spoil the check that another begins at. That one then reaches further back, and may
 // spoil more, so this goes round until no more checks are lost.
-pub fn spells_of(certificates: [Certificate], drifts: [Drift]) -> List<Spell> {
+pub fn spells_of(certificates: [Certificate], findings: [Finding]) -> List<Spell> {
   claim terminates
-  claim result.map(spell => spell.drift) == drifts
+  claim result.map(spell => spell.finding) == findings
 
   // No use of a drifted instrument escapes doubt, unless a good check lies between it and the
   // finding.
   claim every spell in result {
     every use: Use {
-      if use.instrument == spell.drift.instrument and not spell.covers(use) {
+      if use.instrument == spell.finding.instrument and not spell.covers(use) {
         any check in certificates {
-          separates(check, use, spell.drift) and is_good(check, certificates, result)
+          separates(check, use, spell.finding) and is_good(check, certificates, result)
         }
       }
     }
@@ -45,7 +45,7 @@ pub fn spells_of(certificates: [Certificate], drifts: [Drift]) -> List<Spell> {
     every check in certificates {
       if is_good(check, certificates, result) returns true {
         every use: Use {
-          not (separates(check, use, spell.drift) and spell.covers(use))
+          not (separates(check, use, spell.finding) and spell.covers(use))
         }
       }
     }
@@ -54,7 +54,7 @@ pub fn spells_of(certificates: [Certificate], drifts: [Drift]) -> List<Spell> {
   // Whatever the checks say, an instrument isn't trusted on the day that it's found to have
   // drifted.
   claim every spell in result {
-    spell.covers(Use { instrument: spell.drift.instrument, day: spell.drift.found_on })
+    spell.covers(Use { instrument: spell.finding.instrument, day: spell.finding.found_on })
   }
 
   // The two checks that the page names are good ones of that instrument, and the nearest to the
@@ -62,7 +62,7 @@ pub fn spells_of(certificates: [Certificate], drifts: [Drift]) -> List<Spell> {
   claim every spell in result {
     if spell.last_good is some(check) {
       certificates.has(check)
-        and is_before(check, spell.drift)
+        and is_before(check, spell.finding)
         and is_good(check, certificates, result)
     }
   }
@@ -70,7 +70,7 @@ pub fn spells_of(certificates: [Certificate], drifts: [Drift]) -> List<Spell> {
   claim every spell in result {
     if spell.cleared_by is some(check) {
       certificates.has(check)
-        and is_after(check, spell.drift)
+        and is_after(check, spell.finding)
         and is_good(check, certificates, result)
     }
   }
@@ -85,7 +85,7 @@ pub fn spells_of(certificates: [Certificate], drifts: [Drift]) -> List<Spell> {
   // good. The claims above hold whichever way that's settled, so this one settles it: checks that
   // would all be good if they were believed are good.
   claim every believed: List<Certificate> {
-    if stand_together(believed, certificates, drifts) {
+    if stand_together(believed, certificates, findings) {
       every check in believed { is_good(check, certificates, result) }
     }
   }
@@ -93,16 +93,17 @@ pub fn spells_of(certificates: [Certificate], drifts: [Drift]) -> List<Spell> {
   // So there's just one answer, since the right side here depends on the records alone.
   claim every spell in result {
     every use: Use {
-      spell.covers(use) == is_doubted(use, spell.drift, certificates, drifts)
+      spell.covers(use) == is_doubted(use, spell.finding, certificates, findings)
     }
   }
 
-  candidates = certificates.filter(it => drifts.any(drift => drift.instrument == it.instrument))
+  candidates =
+    certificates.filter(it => findings.any(finding => finding.instrument == it.instrument))
   var good = copy candidates
-  var spells = drifts.map(drift => spell_between(good, drift))
+  var spells = findings.map(finding => spell_between(good, finding))
   loop {
     decreases good.size
-    invariant spells.map(spell => spell.drift) == drifts
+    invariant spells.map(spell => spell.finding) == findings
     invariant every spell in spells { is_bounded_by(spell, good) }
     invariant every spell in spells { names_nearest(spell, good) }
     invariant every check in good { certificates.has(check) }
@@ -111,7 +112,7 @@ pub fn spells_of(certificates: [Certificate], drifts: [Drift]) -> List<Spell> {
     }
 
     invariant every believed: List<Certificate> {
-      if stand_together(believed, certificates, drifts) {
+      if stand_together(believed, certificates, findings) {
         every check in believed {
           if candidates.has(check) { good.has(check) }
         }
@@ -119,22 +120,22 @@ pub fn spells_of(certificates: [Certificate], drifts: [Drift]) -> List<Spell> {
     }
 
     prove every believed: List<Certificate> {
-      if stand_together(believed, certificates, drifts) {
+      if stand_together(believed, certificates, findings) {
         every check in believed {
           is_good(check, certificates, spells) returns _ and is_good(check, certificates, spells)
         }
       }
     } by {
-      none_falls_first(believed, certificates, drifts, good, spells)
+      none_falls_first(believed, certificates, findings, good, spells)
     }
 
     still_good = good.filter(check => is_good(check, certificates, spells))
     if still_good.size == good.size {
-      prove stand_together(good, certificates, drifts)
+      prove stand_together(good, certificates, findings)
       return spells
     }
 
-    wider = drifts.map(drift => spell_between(still_good, drift))
+    wider = findings.map(finding => spell_between(still_good, finding))
     proof doubt_only_grows(good, spells, still_good, wider)
     good = still_good
     spells = wider
@@ -145,19 +146,19 @@ pub fn spells_of(certificates: [Certificate], drifts: [Drift]) -> List<Spell> {
 // matter.
 pub proof fn findings_only_add_doubt(
   certificates: [Certificate],
-  drifts: [Drift],
-  more: [Drift],
+  findings: [Finding],
+  more: [Finding],
   use: Use,
 ) {
-  require every drift in drifts { more.has(drift) }
+  require every finding in findings { more.has(finding) }
 
-  claim if spells_of(certificates, drifts).any(spell => spell.covers(use)) {
+  claim if spells_of(certificates, findings).any(spell => spell.covers(use)) {
     spells_of(certificates, more).any(spell => spell.covers(use))
   }
 
   prove every believed: List<Certificate> {
     if stand_together(believed, certificates, more) {
-      stand_together(believed, certificates, drifts)
+      stand_together(believed, certificates, findings)
     }
   }
 }
@@ -165,8 +166,8 @@ pub proof fn findings_only_add_doubt(
 spec fn is_bounded_by(spell: Spell, good: [Certificate]) -> Bool {
   every use: Use {
     spell.covers(use)
-      == (use.instrument == spell.drift.instrument
-        and not good.any(check => separates(check, use, spell.drift)))
+      == (use.instrument == spell.finding.instrument
+        and not good.any(check => separates(check, use, spell.finding)))
   }
 }
 
@@ -185,53 +186,58 @@ pub fn is_good(check: Certificate, certificates: [Certificate], spells: [Spell])
 }
 
 // A check on the day of the finding is taken to be the recalibration that followed it.
-fn spell_between(good: [Certificate], drift: Drift) -> Spell {
-  claim result.drift == drift and is_bounded_by(result, good) and names_nearest(result, good)
+fn spell_between(good: [Certificate], finding: Finding) -> Spell {
+  claim result.finding == finding and is_bounded_by(result, good) and names_nearest(result, good)
 
-  own = good.filter(it => it.instrument == drift.instrument)
+  own = good.filter(it => it.instrument == finding.instrument)
   Spell {
-    drift,
-    last_good: own.filter(it => it.checked_on < drift.found_on).max_by(it => it.checked_on),
-    cleared_by: own.filter(it => it.checked_on >= drift.found_on).min_by(it => it.checked_on),
+    finding,
+    last_good: own.filter(it => it.checked_on < finding.found_on).max_by(it => it.checked_on),
+    cleared_by: own.filter(it => it.checked_on >= finding.found_on).min_by(it => it.checked_on),
   }
 }
 
 // Whether the check lies between the use and the finding, on either side of it.
-spec fn separates(check: Certificate, use: Use, drift: Drift) -> Bool {
-  passed_later = use.day < check.checked_on < drift.found_on
-  was_mended = drift.found_on <= check.checked_on <= use.day and drift.found_on < use.day
-  check.instrument == drift.instrument and (passed_later or was_mended)
+spec fn separates(check: Certificate, use: Use, finding: Finding) -> Bool {
+  passed_later = use.day < check.checked_on < finding.found_on
+  was_mended = finding.found_on <= check.checked_on <= use.day and finding.found_on < use.day
+  check.instrument == finding.instrument and (passed_later or was_mended)
 }
 
-spec fn is_before(check: Certificate, drift: Drift) -> Bool {
-  check.instrument == drift.instrument and check.checked_on < drift.found_on
+spec fn is_before(check: Certificate, finding: Finding) -> Bool {
+  check.instrument == finding.instrument and check.checked_on < finding.found_on
 }
 
-spec fn is_after(check: Certificate, drift: Drift) -> Bool {
-  check.instrument == drift.instrument and check.checked_on >= drift.found_on
+spec fn is_after(check: Certificate, finding: Finding) -> Bool {
+  check.instrument == finding.instrument and check.checked_on >= finding.found_on
 }
 
 // Whether the spell names this check, or one that's at least as near to the finding.
 spec fn stops_at(spell: Spell, check: Certificate) -> Bool {
-  if is_before(check, spell.drift) {
+  if is_before(check, spell.finding) {
     spell.last_good is some(named) and check.checked_on <= named.checked_on
-  } else if is_after(check, spell.drift) {
+  } else if is_after(check, spell.finding) {
     spell.cleared_by is some(named) and named.checked_on <= check.checked_on
   }
 }
 
 spec fn names_nearest(spell: Spell, good: [Certificate]) -> Bool {
-  (if spell.last_good is some(check) { good.has(check) and is_before(check, spell.drift) })
-    and (if spell.cleared_by is some(check) { good.has(check) and is_after(check, spell.drift) })
+  (if spell.last_good is some(check) { good.has(check) and is_before(check, spell.finding) })
+    and (if spell.cleared_by is some(check) { good.has(check) and is_after(check, spell.finding) })
     and every check in good { stops_at(spell, check) }
 }
 
 // A use of the drifted instrument is in doubt, unless some checks stand together, and one of them
 // lies between it and the finding.
-spec fn is_doubted(use: Use, drift: Drift, certificates: [Certificate], drifts: [Drift]) -> Bool {
-  use.instrument == drift.instrument and every believed: List<Certificate> {
-    if stand_together(believed, certificates, drifts) {
-      not believed.any(check => separates(check, use, drift))
+spec fn is_doubted(
+  use: Use,
+  finding: Finding,
+  certificates: [Certificate],
+  findings: [Finding],
+) -> Bool {
+  use.instrument == finding.instrument and every believed: List<Certificate> {
+    if stand_together(believed, certificates, findings) {
+      not believed.any(check => separates(check, use, finding))
     }
   }
 }
@@ -240,23 +246,23 @@ spec fn is_doubted(use: Use, drift: Drift, certificates: [Certificate], drifts: 
 spec fn stand_together(
   believed: [Certificate],
   certificates: [Certificate],
-  drifts: [Drift],
+  findings: [Finding],
 ) -> Bool {
   every check in believed {
     certificates.has(check)
       and if check.against is some(better) {
         use = Use { instrument: better, day: check.checked_on }
         trace_up(certificates, use) returns _
-          and is_clear(trace_up(certificates, use), believed, drifts)
+          and is_clear(trace_up(certificates, use), believed, findings)
       }
   }
 }
 
-spec fn is_clear(chain: Chain, believed: [Certificate], drifts: [Drift]) -> Bool {
+spec fn is_clear(chain: Chain, believed: [Certificate], findings: [Finding]) -> Bool {
   chain.gap is none and every hop in chain.hops {
-    every drift in drifts {
-      if hop.use.instrument == drift.instrument {
-        believed.any(check => separates(check, hop.use, drift))
+    every finding in findings {
+      if hop.use.instrument == finding.instrument {
+        believed.any(check => separates(check, hop.use, finding))
       }
     }
   }

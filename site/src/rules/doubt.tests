@@ -1,5 +1,5 @@
 import ./fixtures { checked, day, drifted, gauge, spare, standard, transfer, used }
-import ./records { InstrumentId }
+import ./records { Drift, InstrumentId }
 
 // The first and last of days 0 to 99 on which a reading from `instrument` would be in doubt.
 fn days_in_doubt(
@@ -7,7 +7,7 @@ fn days_in_doubt(
   drifts: [Drift],
   instrument: InstrumentId,
 ) -> (Int, Int)? {
-  spells = spells_of(certificates, drifts)
+  spells = spells_of(certificates, drifts.map(it => it.finding()))
   var days = List<Int>()
   for number in 0..100 {
     chain = trace_up(certificates, used(instrument, number))
@@ -61,7 +61,8 @@ test "a check whose chain is broken neither begins nor ends the doubt" {
 
 test "an instrument isn't cleared by one that it had spoiled" {
   certificates = history() + [checked(transfer, gauge, 51, 99)]
-  expect spells_of(certificates, [drifted(transfer, 50)])[0].cleared_by?.checked_on == day(60)
+  expect spells_of(certificates, [drifted(transfer, 50).finding()])[0].cleared_by?.checked_on
+    == day(60)
 }
 
 test "a check that leans on the drifted instrument's own past is still the last good one" {
@@ -72,7 +73,7 @@ test "a check that leans on the drifted instrument's own past is still the last 
   ]
 
   drifts = [drifted(standard, 20)]
-  expect spells_of(certificates, drifts)[0].last_good == certificates[2]
+  expect spells_of(certificates, [drifts[0].finding()])[0].last_good == certificates[2]
   expect days_in_doubt(certificates, drifts, standard) == (10, 99)
   expect days_in_doubt(certificates, drifts, transfer) is none
 }

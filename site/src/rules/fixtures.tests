@@ -57,6 +57,7 @@ pub data Sketch {
   against: FewInstruments,
   from: FewDays,
   lasts: FewDays,
+  was_out_of_tolerance: Bool,
 }
 
 pub fn certificates_from(sketches: [Sketch]) -> List<Certificate> {
@@ -67,7 +68,10 @@ pub fn certificates_from(sketches: [Sketch]) -> List<Certificate> {
       InstrumentId(it.against)
     }
 
-    checked(InstrumentId(it.instrument), against, it.from, it.from + it.lasts)
+    Certificate {
+      ..checked(InstrumentId(it.instrument), against, it.from, it.from + it.lasts),
+      was_out_of_tolerance: it.was_out_of_tolerance,
+    }
   })
 }
 

@@ -2,7 +2,7 @@
 import json { Json }
 import unicode
 import ./chain { Chain, in_force, same_hops, same_in_force, trace_up }
-import ./records { Certificate, Drift, Instrument, InstrumentId, Reading, Record, Use }
+import ./records { Certificate, Drift, Finding, Instrument, InstrumentId, Reading, Record, Use }
 
 part proofs/lab
 
@@ -63,6 +63,29 @@ pub fn Lab.is_in_use(self, id: InstrumentId) -> Bool {
   @certificates.any(it => it.instrument == id or it.against == id)
     or @readings.any(it => it.instrument == id)
     or @drifts.any(it => it.instrument == id)
+}
+
+// Returns the findings that were entered, and then those of checks that were out of tolerance.
+pub fn Lab.findings(self) -> List<Finding> {
+  claim every finding: Finding {
+    result.has(finding) == match finding.source {
+      :drift(id) => any drift in @drifts {
+        drift.id == id
+          and drift.instrument == finding.instrument
+          and drift.found_on == finding.found_on
+      }
+      :check(id) => any check in @certificates {
+        check.id == id
+          and check.was_out_of_tolerance
+          and check.instrument == finding.instrument
+          and check.checked_on == finding.found_on
+      }
+    }
+  }
+
+  claim result.all_distinct(it => it.source)
+
+  @drifts.map(it => it.finding()) + @certificates.filter_map(it => it.finding())
 }
 
 // Returns the record of the same kind and id, as it stands now.

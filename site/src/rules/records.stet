@@ -42,8 +42,24 @@ pub fn Certificate.covers(self, use: Use) -> Bool {
 // The better instrument was used on the day of the check. This is what shifts the date at each hop.
 pub fn Certificate.use_above(self) -> Use? { Use { instrument: try @against, day: @checked_on } }
 
-// A finding that an instrument had drifted, at some unknown time up to `found_on`.
+// A finding of drift that's entered as a record of its own.
 pub data Drift { key id: DriftId, instrument: InstrumentId, found_on: Date, note: Text = "" }
+
+// The record that a finding comes from.
+pub type Source = drift(DriftId) | check(CertificateId)
+
+// A finding that an instrument had drifted, at some unknown time up to `found_on`. It's never
+// saved, but worked out from its source, so it can't fall out of step with that.
+pub data Finding { key source: Source, instrument: InstrumentId, found_on: Date }
+
+pub fn Drift.finding(self) -> Finding {
+  Finding { source: :drift(@id), instrument: @instrument, found_on: @found_on }
+}
+
+pub fn Certificate.finding(self) -> Finding? {
+  if not @was_out_of_tolerance { return none }
+  Finding { source: :check(@id), instrument: @instrument, found_on: @checked_on }
+}
 
 // `uncertainty` is what the act of reading adds, such as noise or the resolution of a display.
 pub data Reading {

@@ -21,21 +21,22 @@ data Row { id: Int, subject: Text, value: Text, taken_on: Date, route: Text }
 Row is fields.Fields
 
 pub view DriftSheet(spell: Spell) {
-  live drift = spell.drift
+  live finding = spell.finding
+  live drift = logbook.lab.drifts.first_where(it => @finding.source == :drift(it.id))
   live readings = logbook.audit.readings_in_doubt(spell).sorted_by(it => it.taken_on)
 
   <article class="sheet">
     <header>
       <hgroup>
-        <h1>"{logbook.tag(@drift.instrument)} drifted"</h1>
-        <p><Tag id={@drift.instrument}/> " {logbook.instrument(@drift.instrument).name}"</p>
-        if not @drift.note.is_empty() { <p class="note">{@drift.note}</p> }
+        <h1>"{logbook.tag(@finding.instrument)} drifted"</h1>
+        <p><Tag id={@finding.instrument}/> " {logbook.instrument(@finding.instrument).name}"</p>
+        if @drift is some(drift) and not drift.note.is_empty() { <p class="note">{drift.note}</p> }
       </hgroup>
-      <RecordButtons record={:drift(@drift)} name="the finding"/>
+      if @drift is some(drift) { <RecordButtons record={:drift(drift)} name="the finding"/> }
     </header>
     <dl class="stats">
       <div><dt>"Last good check"</dt><dd>{day_of(spell.last_good) else "None"}</dd></div>
-      <div><dt>"Drift found"</dt><dd>{locale.date(@drift.found_on)}</dd></div>
+      <div><dt>"Drift found"</dt><dd>{locale.date(@finding.found_on)}</dd></div>
       <div><dt>"Next good check"</dt><dd>{day_of(spell.cleared_by) else "None yet"}</dd></div>
     </dl>
     <PassedOver spell={spell}/>
@@ -65,9 +66,9 @@ view PassedOver(spell: Spell) {
 // date.
 view Spread(spell: Spell, readings: List<Reading>) {
   live lanes =
-    lanes_above(logbook.lab, [spell.drift.instrument] + readings.map(it => it.instrument))
+    lanes_above(logbook.lab, [spell.finding.instrument] + readings.map(it => it.instrument))
   live axis =
-    Axis.around(logbook.lab, @lanes, [spell.drift.found_on] + readings.map(it => it.taken_on))
+    Axis.around(logbook.lab, @lanes, [spell.finding.found_on] + readings.map(it => it.taken_on))
   live frame = Frame { axis: @axis, lanes: @lanes }
 
   <section class="plot" aria-label="How the doubt spreads">
@@ -162,7 +163,7 @@ fn download_list(spell: Spell, readings: [Reading]) {
   }
 
   // Excel needs the byte-order mark to read UTF-8.
-  name = "in-doubt-{logbook.tag(spell.drift.instrument)}-{spell.drift.found_on}.csv"
+  name = "in-doubt-{logbook.tag(spell.finding.instrument)}-{spell.finding.found_on}.csv"
   Files.download(File(["\u{feff}{sheet.take_text()}"], name))
 }
 

@@ -33,9 +33,9 @@ pub view InstrumentSheet(instrument: Instrument) {
     <section>
       <h2>"Certificates"</h2>
       <CertificateTable id={instrument.id}/>
-      for drift in logbook.lab.drifts if drift.instrument == instrument.id {
-        <a href={places.of_drift(drift.id)}>
-          "Found to have drifted on {locale.date(drift.found_on)}"
+      for finding in logbook.lab.findings() if finding.instrument == instrument.id {
+        <a href={places.of_finding(finding.source)}>
+          "Found to have drifted on {locale.date(finding.found_on)}"
         </a>
       }
     </section>

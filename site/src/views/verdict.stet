@@ -20,13 +20,13 @@ pub view Verdict(chain: Chain) {
         </button>
       </div>
     }
-    for spell in logbook.audit.spells key spell.drift.id {
+    for spell in logbook.audit.spells key spell.finding.source {
       use = chain.uses().first_where(it => spell.covers(it)) else continue
       <div class="alert warning">
         <p>
           "The chain relies on {logbook.tag(use.instrument)} as it was on {locale.date(use.day)}, and "
-          <a href={places.of_drift(spell.drift.id)}>
-            "the drift found on {locale.date(spell.drift.found_on)}"
+          <a href={places.of_finding(spell.finding.source)}>
+            "the drift found on {locale.date(spell.finding.found_on)}"
           </a>
           " puts that day in doubt."
         </p>

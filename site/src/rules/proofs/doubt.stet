@@ -11,7 +11,9 @@ proof fn doubt_only_grows(
   require every check in fewer { good.has(check) }
   require spells.size == wider.size
   require every i, spell in spells {
-    spell.drift == wider[i].drift and is_bounded_by(spell, good) and is_bounded_by(wider[i], fewer)
+    spell.finding == wider[i].finding
+      and is_bounded_by(spell, good)
+      and is_bounded_by(wider[i], fewer)
   }
 
   claim every chain: Chain {
@@ -30,14 +32,14 @@ proof fn doubt_only_grows(
 proof fn none_falls_first(
   believed: [Certificate],
   certificates: [Certificate],
-  drifts: [Drift],
+  findings: [Finding],
   good: [Certificate],
   spells: [Spell],
 ) {
-  require stand_together(believed, certificates, drifts)
-  require every spell in spells { drifts.has(spell.drift) and is_bounded_by(spell, good) }
+  require stand_together(believed, certificates, findings)
+  require every spell in spells { findings.has(spell.finding) and is_bounded_by(spell, good) }
   require every check in believed {
-    if drifts.any(drift => drift.instrument == check.instrument) { good.has(check) }
+    if findings.any(finding => finding.instrument == check.instrument) { good.has(check) }
   }
 
   claim every check in believed {
@@ -45,7 +47,7 @@ proof fn none_falls_first(
   }
 
   prove every chain: Chain {
-    if is_clear(chain, believed, drifts) {
+    if is_clear(chain, believed, findings) {
       every spell in spells {
         every hop in chain.hops { not spell.covers(hop.use) }
       }
