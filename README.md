@@ -11,12 +11,11 @@ It's written in Stet, whose pages are experimental, and has only been tried in C
 
 ## Open questions
 
-The brief doesn't settle these. In the first three, a reading can show as traceable when an engineer might not trust it.
+The brief doesn't settle these. In the first two, a reading can show as traceable when an engineer might not trust it.
 
 1. **Should a certificate from before a drift ever serve again?** A gauge is certified for a year, drifts, and is rechecked for just a month. When that month is up, the old certificate is the latest in force, so readings are traceable, with its uncertainty. Instead, a newer check or a finding could end the older certificate, and the chain would break.
-2. **Can a check fail?** Every check is taken to have passed. If the one that revealed a drift is entered, and the finding is dated a day later, it becomes the last good check and clears all the readings before it. Dated the same day, it clears those after. Instead, a check could say whether it passed.
-3. **Should a check count if it leans on its own instrument's past?** It does, as set out below. But if X had drifted before Y was checked against it, the two would agree, and X's readings before the 10th would be wrong and unlisted. Instead, the doubt could reach back to the 1st.
-4. **Should two tabs' changes be merged when one tab can't save?** They aren't, and that tab's can only be downloaded. Also, of two saves within about 5 ms, one can be lost. Both would need each record to be stored by itself, and a rule for conflicts.
+2. **Should a check count if it leans on its own instrument's past?** It does, as set out below. But if X had drifted before Y was checked against it, the two would agree, and X's readings before the 10th would be wrong and unlisted. Instead, the doubt could reach back to the 1st.
+3. **Should two tabs' changes be merged when one tab can't save?** They aren't, and that tab's can only be downloaded. Also, of two saves within about 5 ms, one can be lost. Both would need each record to be stored by itself, and a rule for conflicts.
 
 ## Using it
 
@@ -26,6 +25,7 @@ The first visit shows a made-up accelerator laboratory. **Start your own** empti
 - **Instruments** has every certificate on one timeline, and a table of what's due. Open an instrument to correct its checks.
 - **Drift** lists the readings that each finding puts in doubt, and how it reached them. The list can be downloaded.
 - **Add** enters an instrument, a check, a reading or a finding of drift. For the top of a chain, add a check and tick "It was certified as a reference standard".
+- **If an instrument fails a check** and is adjusted, tick "It was found out of tolerance, and was adjusted" on that check. If it wasn't adjusted, it has no new certificate, so enter only a finding.
 - **Records** downloads or opens a backup. Otherwise everything is kept only in this browser.
 
 Undo (Ctrl+Z) goes back up to 100 changes, until the page is reloaded or another tab saves something.
@@ -42,6 +42,7 @@ If the saved records can't be read, **Records** offers their text, to be mended 
 2. An expired or missing certificate breaks the chain. A broken chain has no combined uncertainty.
 3. Combined uncertainty never shrinks on the way down to a reading.
 4. A drift puts in doubt every reading whose chain used that instrument since its last good check.
+5. A check that found its instrument out of tolerance is also a finding of drift, on its own day. That finding is changed only by changing the check, and one that's entered separately stays separate. The certificate serves as usual, so it can be a good check. In older records and backups, no check is ticked.
 
 ### Where the brief is silent
 

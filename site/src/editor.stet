@@ -90,6 +90,14 @@ pub fn submit(entry: Entry) {
   original = @open_form?.original
   if not logbook.save(record, original) { return }
   if original is none { show(record) }
+
+  // A check may be unticked from the sheet of its own finding, which then has nothing to show.
+  if record is :certificate(check)
+      and places.open_finding == :check(check.id)
+      and not check.was_out_of_tolerance {
+    router.replace(places.of_screen(:drift))
+  }
+
   close()
 }
 

@@ -25,6 +25,7 @@ pub data CheckEntry {
   day: Date?,
   expiry: Date? = none,
   uncertainty: Amount = Amount {},
+  was_out_of_tolerance: Bool = false,
 }
 
 pub data ReadingEntry {
@@ -75,8 +76,15 @@ fn CheckEntry.record(self, lab: Lab) -> Certificate {
     fail problem(:expiry, "It can't expire before the check was made.")
   }
 
-  uncertainty = @uncertainty.parse()
-  Certificate { id: @id, instrument, against, checked_on, expires_on, uncertainty }
+  Certificate {
+    id: @id,
+    instrument,
+    against,
+    checked_on,
+    expires_on,
+    uncertainty: @uncertainty.parse(),
+    was_out_of_tolerance: @was_out_of_tolerance,
+  }
 }
 
 fn ReadingEntry.record(self, lab: Lab) -> Reading {
@@ -122,6 +130,7 @@ pub fn entry_for(record: Record, lab: Lab) -> Entry {
       day: it.checked_on,
       expiry: it.expires_on,
       uncertainty: amount_for(it.uncertainty),
+      was_out_of_tolerance: it.was_out_of_tolerance,
     })
     :reading(it) => :reading(ReadingEntry {
       id: it.id,

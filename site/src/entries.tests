@@ -10,6 +10,10 @@ test "a form that's opened and saved leaves its record as it was" {
   lab = example.laboratory()
   records = lab.instruments.map(it => Record.instrument(it))
     + lab.certificates.map(it => Record.certificate(it))
+    + lab.certificates.map(it => Record.certificate(Certificate {
+      ..it,
+      was_out_of_tolerance: true,
+    }))
     + lab.readings.map(it => Record.reading(Reading { ..it, uncertainty: 1234 }))
     + lab.drifts.map(it => Record.drift(it))
 

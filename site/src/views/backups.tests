@@ -1,18 +1,12 @@
 import json
-import test_tabs { BrowserTab, css, open_tab }
+import test_tabs { css, open_tab }
 import time { Date }
 import ../rules/fixtures { gauge, lab_from, read_from }
 import ../rules/lab { Lab }
 import ../rules/records { Reading, ReadingId }
-import ./steps { add, fill }
+import ./steps { add, fill, open_file }
 
 with test_tabs
-
-fn open_file(tab: BrowserTab, bytes: [u8]) {
-  tab.add_file("lab.json", "application/json", bytes)
-  tab.click("Records")
-  tab.type(css("input[type=file]"), "lab.json")
-}
 
 test "a laboratory is built from nothing, and carried to another browser" {
   tab = open_tab("/")

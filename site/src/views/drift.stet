@@ -6,6 +6,7 @@ import icons { Icon }
 import locale
 import time { Date }
 import extra/data_table
+import ../editor
 import ../figures
 import ../logbook
 import ../places
@@ -23,6 +24,7 @@ Row is fields.Fields
 pub view DriftSheet(spell: Spell) {
   live finding = spell.finding
   live drift = logbook.lab.drifts.first_where(it => @finding.source == :drift(it.id))
+  live check = logbook.lab.certificates.first_where(it => @finding.source == :check(it.id))
   live readings = logbook.audit.readings_in_doubt(spell).sorted_by(it => it.taken_on)
 
   <article class="sheet">
@@ -31,7 +33,15 @@ pub view DriftSheet(spell: Spell) {
         <h1>"{logbook.tag(@finding.instrument)} drifted"</h1>
         <p><Tag id={@finding.instrument}/> " {logbook.instrument(@finding.instrument).name}"</p>
         if @drift is some(drift) and not drift.note.is_empty() { <p class="note">{drift.note}</p> }
+        if @check is not none {
+          <p class="note">
+            "A check found it out of tolerance, and it was adjusted. This finding changes only with that check."
+          </p>
+        }
       </hgroup>
+      if @check is some(check) {
+        <button on.click={editor.correct(:certificate(check))}>"Edit the check"</button>
+      }
       if @drift is some(drift) { <RecordButtons record={:drift(drift)} name="the finding"/> }
     </header>
     <dl class="stats">

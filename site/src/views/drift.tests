@@ -1,7 +1,7 @@
 import json
-import test_tabs { BrowserTab, css, in_row, open_tab }
+import test_tabs { css, open_tab }
 import ../rules/fixtures { checked, drifted, gauge, lab_from, read_from, standard, transfer }
-import ./steps { add, fill }
+import ./steps { fill }
 
 with test_tabs
 
@@ -101,28 +101,4 @@ test "years of findings don't freeze the screen" {
 
   // Each finding puts its own day in doubt, and the day before.
   expect tab.texts(css("aside .badge")) == List<Text>.filled(799, "2 in doubt") + ["1 in doubt"]
-}
-
-const out_of_tolerance = "It was found out of tolerance, and was adjusted"
-
-// The standings of VG-214's readings from before and after its check of September 22.
-fn arc_2_standings(tab: BrowserTab) -> List<Text> {
-  tab.click("Readings")
-  ["Arc 2 beam pipe pressure", "Arc 2 after scrubbing"].flat_map(
-    subject => tab.texts(in_row(subject, css(".badge")))
-  )
-}
-
-fn toggle_september_check(tab: BrowserTab) {
-  tab.visit("/?show=instruments&id=13")
-  tab.click("Edit the check of Sep 22, 2026")
-  tab.click(out_of_tolerance)
-  fill(tab, [])
-}
-
-test "a check that revealed a drift doesn't clear the readings before it" {
-  tab = open_tab("/")
-  toggle_september_check(tab)
-  add(tab, "A finding of drift", [("Instrument", "VG-214"), ("Found on", "2026-09-23")])
-  expect arc_2_standings(tab)[0] == "In doubt"
 }

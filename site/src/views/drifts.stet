@@ -46,7 +46,10 @@ view Finding(spell: Spell, count: Size, is_open: Bool) {
     <a href={places.of_finding(spell.finding.source)} aria-current={if is_open { "true" }}>
       <div>
         <span class="tag">{logbook.tag(spell.finding.instrument)}</span>
-        <small>"Found on {locale.date(spell.finding.found_on)}"</small>
+        <small>
+          if spell.finding.source is :check(_) { "Found by a check" } else { "Found" }
+          " on {locale.date(spell.finding.found_on)}"
+        </small>
       </div>
       <span class="badge" class.warning={count > 0}>"{count} in doubt"</span>
     </a>

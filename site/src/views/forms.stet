@@ -4,6 +4,8 @@ import ../editor
 import ../entries { CheckEntry, DriftEntry, InstrumentEntry, ReadingEntry }
 import ./form_fields { AmountField, DateField, InstrumentField, TextField }
 
+const out_of_tolerance = "It was found out of tolerance, and was adjusted"
+
 table Term  | label: Str | months: Int {
   half_year | "6 months" | 6
   year      | "1 year"   | 12
@@ -101,6 +103,15 @@ view CheckForm(start: CheckEntry) {
       hint="The relative standard uncertainty (k = 1) of this check alone."
       amount={edit @entry.uncertainty}
     />
+    <div>
+      <label>
+        <input type="checkbox" checked={edit @entry.was_out_of_tolerance}/>
+        {out_of_tolerance}
+      </label>
+      <small class="muted">
+        "That makes it a finding of drift too. If it failed and wasn't adjusted, it has no new certificate, so enter only a finding."
+      </small>
+    </div>
   </FormDialog>
 }
 
@@ -147,5 +158,8 @@ view DriftForm(start: DriftEntry) {
     <label>
       "What was found" <textarea placeholder="Optional" value={edit @entry.note}></textarea>
     </label>
+    <small class="muted">
+      "If a check found it, and it was adjusted, tick “{out_of_tolerance}” on that check instead."
+    </small>
   </FormDialog>
 }

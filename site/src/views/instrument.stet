@@ -36,6 +36,7 @@ pub view InstrumentSheet(instrument: Instrument) {
       for finding in logbook.lab.findings() if finding.instrument == instrument.id {
         <a href={places.of_finding(finding.source)}>
           "Found to have drifted on {locale.date(finding.found_on)}"
+          if finding.source is :check(_) { ", by a check" }
         </a>
       }
     </section>
@@ -68,7 +69,12 @@ view CertificateTable(id: InstrumentId) {
   <data_table.Table table={@table} label="Its certificates" empty="It has never been checked.">
     view cell(row, field) {
       match field {
-        "check.checked_on" => "{locale.date(row.check.checked_on)}"
+        "check.checked_on" => {
+          <span>{locale.date(row.check.checked_on)}</span>
+          if row.check.was_out_of_tolerance {
+            " " <span class="badge warning">"Out of tolerance"</span>
+          }
+        }
         "check.expires_on" => "{locale.date(row.check.expires_on)}"
         "against" => if row.check.against is some(better) {
           <Tag id={better}/>

@@ -1,5 +1,5 @@
 // Steps that several page tests take.
-import test_tabs { BrowserTab }
+import test_tabs { BrowserTab, css }
 
 // Fills in the form that's open, and saves it.
 pub fn fill(tab: BrowserTab, fields: [(Str, Str)]) {
@@ -12,4 +12,10 @@ pub fn add(tab: BrowserTab, kind: Str, fields: [(Str, Str)]) {
   tab.click("Add")
   tab.click(kind)
   fill(tab, fields)
+}
+
+pub fn open_file(tab: BrowserTab, bytes: [u8]) {
+  tab.add_file("lab.json", "application/json", bytes)
+  tab.click("Records")
+  tab.type(css("input[type=file]"), "lab.json")
 }
