@@ -1,7 +1,8 @@
 import json
 import test_tabs { css, open_tab }
 import ../rules/fixtures { checked, drifted, gauge, lab_from, read_from, standard, transfer }
-import ./steps { fill }
+import ./small_labs { check_of, listed, open_lab, results }
+import ./steps { add, fill }
 
 with test_tabs
 
@@ -101,4 +102,37 @@ test "years of findings don't freeze the screen" {
 
   // Each finding puts its own day in doubt, and the day before.
   expect tab.texts(css("aside .badge")) == List<Text>.filled(799, "2 in doubt") + ["1 in doubt"]
+}
+
+fn rechecked_for_a_month() -> List<Certificate> {
+  [
+    check_of("S", none, "01-01", "0.3"),
+    check_of("G", "S", "01-10", "0.4"),
+    check_of("G", "S", "03-05", "0.4", through: "04-04"),
+  ]
+}
+
+test "a certificate from before a drift doesn't vouch for the gauge again" {
+  tab = open_lab(rechecked_for_a_month(), [("G", "04-04"), ("G", "04-05")])
+  expect results(tab) == ["Traceable, 0.5 %", "Traceable, 0.5 %"]
+  add(tab, "A finding of drift", [("Instrument", "G"), ("Found on", "2026-03-01")])
+  expect tab.texts(css(".stats dd")) == ["Jan 10, 2026", "Mar 1, 2026", "Mar 5, 2026"]
+  expect listed(tab) == ["G 04-05"] and tab.texts(css("aside .badge")) == ["1 in doubt"]
+  expect results(tab) == ["Traceable, 0.5 %", "In doubt, 0.5 %"]
+  expect tab.texts(css(".story")).last()
+    == "Used on Apr 5, 2026, when it may have drifted. Checked against S on Jan 10, 2026, valid through Dec 31, 2026."
+}
+
+test "the doubt from an old certificate spreads downward, and outlasts the next check" {
+  tab = open_lab(
+    rechecked_for_a_month()
+      + [check_of("H", "G", "05-01", "1.2"), check_of("G", "S", "06-01", "0.4")],
+    [("G", "05-31"), ("G", "06-01"), ("H", "07-01")],
+  )
+
+  add(tab, "A finding of drift", [("Instrument", "G"), ("Found on", "2026-03-01")])
+  expect listed(tab) == ["G 05-31", "H 07-01"]
+  expect tab.texts(css("article td:last-child")) == ["Read from it directly", "G → H"]
+  expect tab.count(css(".spell")) == 2 and tab.count(css(".bar.is-in_doubt")) == 1
+  expect results(tab) == ["In doubt, 0.5 %", "Traceable, 0.5 %", "In doubt, 1.3 %"]
 }
