@@ -1,6 +1,6 @@
 // Puts the chain, the doubt and the uncertainty together, to say how far each reading can be
 // trusted.
-import ./chain { Chain, trace_up }
+import ./chain { Chain, Hop, trace_up }
 import ./doubt { Spell, is_good, spells_of }
 import ./lab { Lab }
 import ./records { Certificate, Reading, Use }
@@ -42,6 +42,10 @@ pub fn Audit.standing(self, chain: Chain) -> Standing {
     every hop in chain.hops { not fails_next_check(hop.use, @lab) }
   }
 
+  claim if result == :traceable {
+    every hop in chain.hops { not drifted_since_certified(hop, @lab) }
+  }
+
   if chain.gap is not none { return :broken }
   if @spells.any(spell => spell.taints(chain)) { :in_doubt } else { :traceable }
 }
@@ -57,6 +61,17 @@ spec fn fails_next_check(use: Use, lab: Lab) -> Bool {
         it => it.instrument == use.instrument and use.day < it.checked_on < check.checked_on
       )
   }
+}
+
+// Whether the instrument was found to have drifted after its certificate's day, and by its use.
+spec fn drifted_since_certified(hop: Hop, lab: Lab) -> Bool {
+  (instrument, since, until) = (hop.use.instrument, hop.certificate.checked_on, hop.use.day)
+  lab.drifts.any(it => it.instrument == instrument and since < it.found_on <= until)
+    or lab.certificates.any(
+      it => it.was_out_of_tolerance
+        and it.instrument == instrument
+        and since < it.checked_on <= until
+    )
 }
 
 pub fn Audit.standing_at(self, use: Use) -> Standing {
