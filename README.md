@@ -11,11 +11,10 @@ It's written in Stet, whose pages are experimental, and has only been tried in C
 
 ## Open questions
 
-The brief doesn't settle these. In the first two, a reading can show as traceable when an engineer might not trust it.
+The brief doesn't settle these. In the first, a reading can show as traceable when an engineer might not trust it.
 
-1. **Should a certificate from before a drift ever serve again?** A gauge is certified for a year, drifts, and is rechecked for just a month. When that month is up, the old certificate is the latest in force, so readings are traceable, with its uncertainty. Instead, a newer check or a finding could end the older certificate, and the chain would break.
-2. **Should a check count if it leans on its own instrument's past?** It does, as set out below. But if X had drifted before Y was checked against it, the two would agree, and X's readings before the 10th would be wrong and unlisted. Instead, the doubt could reach back to the 1st.
-3. **Should two tabs' changes be merged when one tab can't save?** They aren't, and that tab's can only be downloaded. Also, of two saves within about 5 ms, one can be lost. Both would need each record to be stored by itself, and a rule for conflicts.
+1. **Should a check count if it leans on its own instrument's past?** It does, as set out below. But if X had drifted before Y was checked against it, the two would agree, and X's readings before the 10th would be wrong and unlisted. Instead, the doubt could reach back to the 1st.
+2. **Should two tabs' changes be merged when one tab can't save?** They aren't, and that tab's can only be downloaded. Also, of two saves within about 5 ms, one can be lost. Both would need each record to be stored by itself, and a rule for conflicts.
 
 ## Using it
 
@@ -43,6 +42,7 @@ If the saved records can't be read, **Records** offers their text, to be mended 
 3. Combined uncertainty never shrinks on the way down to a reading.
 4. A drift puts in doubt every reading whose chain used that instrument since its last good check.
 5. A check that found its instrument out of tolerance is also a finding of drift, on its own day. That finding is changed only by changing the check, and one that's entered separately stays separate. The certificate serves as usual, so it can be a good check. In older records and backups, no check is ticked.
+6. After a finding, a use of that instrument is in doubt whenever its certificate dates from before the finding's day, even past the next good check. The chain still uses that certificate, with the same uncertainty.
 
 ### Where the brief is silent
 
@@ -53,7 +53,7 @@ These are choices, which a laboratory might make differently.
 - **Doubt doesn't end when the drift is found,** but at the instrument's next good check. A gauge that was checked against it meanwhile is in doubt for as long as that certificate is used.
 - **Dates have no time of day.** A certificate covers the day of its check and the day that it expires. The days of the last good check and of the finding are both in doubt. A check on the day of a finding is taken to be the recalibration, and clears the days after it.
 - **A reference standard has certificates too,** so it can expire or drift.
-- Of two checks on one day, the one entered last is used. An older certificate serves again if it outlasts a newer one.
+- Of two checks on one day, the one entered last is used. An older certificate serves again if it outlasts a newer one, though it's in doubt if a drift has been found since.
 - Instruments that vouch for each other on the same day break the chain.
 - A reading that's both broken and in doubt is marked broken, and is still in the drift's list.
 - **Uncertainties are relative, standard (k = 1) and independent,** so they combine as the root of the sum of their squares. Each is from 0 to 100 %, in steps of 0.001 ppm. That doesn't suit correlated errors, or a scale such as °C whose zero is arbitrary.

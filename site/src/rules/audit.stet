@@ -1,6 +1,6 @@
 // Puts the chain, the doubt and the uncertainty together, to say how far each reading can be
 // trusted.
-import ./chain { Chain, Hop, trace_up }
+import ./chain { Chain, Hop, in_force, trace_up }
 import ./doubt { Spell, is_good, spells_of }
 import ./lab { Lab }
 import ./records { Certificate, Reading, Use }
@@ -35,7 +35,7 @@ pub fn Audit.standing(self, chain: Chain) -> Standing {
   claim (result == :broken) == (chain.gap is not none)
   claim (result == :traceable)
     == (chain.gap is none
-      and every hop in chain.hops { not @spells.any(spell => spell.covers(hop.use)) })
+      and every hop in chain.hops { not @spells.any(spell => spell.doubts(hop)) })
 
   // An engineer who sees Traceable looks no further, so this is what it must never hide.
   claim if result == :traceable {
@@ -93,9 +93,32 @@ pub fn Audit.standing_above(self, check: Certificate) -> Standing {
 
 // Whether the instrument itself may have been off that day.
 pub fn Audit.doubts(self, use: Use) -> Bool {
-  claim result != every spell in @spells { not spell.covers(use) }
+  claim result != every spell in @spells {
+    match in_force(@lab.certificates, use) {
+      some(certificate) => not spell.doubts(Hop { use, certificate })
+      none => not spell.covers(use)
+    }
+  }
 
-  @spells.any(spell => spell.covers(use))
+  own = @spells.filter(spell => spell.finding.instrument == use.instrument)
+  if own.is_empty() { return false }
+  certificate = in_force(@lab.certificates, use) else return own.any(spell => spell.covers(use))
+  own.any(spell => spell.doubts(Hop { use, certificate }))
+}
+
+// Returns the certificates from before the finding that come back into force after its spell. That
+// can only happen on the day after another has expired.
+pub fn Audit.revived(self, spell: Spell) -> List<Certificate> {
+  var found = List<Certificate>()
+  for check in @lab.certificates {
+    if check.instrument != spell.finding.instrument { continue }
+    use = Use { instrument: check.instrument, day: check.expires_on.plus_days(1) else continue }
+    certificate = in_force(@lab.certificates, use) else continue
+    if spell.covers(use) or found.has(certificate) { continue }
+    if spell.outdates(Hop { use, certificate }) { found.push(certificate) }
+  }
+
+  found
 }
 
 // Returns every reading that rests on the drifted instrument, however far up its chain that is.
@@ -104,7 +127,7 @@ pub fn Audit.readings_in_doubt(self, spell: Spell) -> List<Reading> {
     spec chain =
       trace_up(@lab.certificates, Use { instrument: reading.instrument, day: reading.taken_on })
     result.has(reading)
-      == (chain.hops.any(hop => spell.covers(hop.use))
+      == (chain.hops.any(hop => spell.doubts(hop))
         or (chain.gap is some(gap) and spell.covers(gap.use)))
   }
 

@@ -1,5 +1,8 @@
 import time { DayNumber }
-import ./fixtures { checked, drifted, gauge, lab_from, read_from, standard, transfer, used }
+import ./fixtures {
+  FewDays, FewInstruments, Sketch, certificates_from, checked, drifted, gauge, lab_from, read_from,
+  standard, transfer, used,
+}
 import ./records { Certificate, Instrument }
 
 // The transfer standard is in doubt from day 30, and the gauge was checked against it on day 40.
@@ -62,8 +65,7 @@ test "a reading is listed once, though its chain uses the drifted instrument twi
   expect audit.readings_in_doubt(audit.spells[0]) == [read_from(gauge, 30)]
 }
 
-// These are the open questions in README.md, as they're answered today. The gauge is certified from
-// day 10 to day 99, and found to have drifted on day 50.
+// The gauge is certified from day 10 to day 99, and found to have drifted on day 50.
 fn standings_with(recheck: Certificate, days: [DayNumber]) -> List<Standing> {
   var lab = lab_from([checked(standard, none, 0, 99), checked(gauge, standard, 10, 99), recheck])
   lab.save(:drift(drifted(gauge, 50)))
@@ -71,9 +73,9 @@ fn standings_with(recheck: Certificate, days: [DayNumber]) -> List<Standing> {
   days.map(day => audit.standing_at(used(gauge, day)))
 }
 
-test "a certificate from before a drift serves again once a shorter one has expired" {
+test "a certificate from before a drift is in doubt once a shorter one has expired" {
   expect standings_with(checked(gauge, standard, 55, 60), [54, 60, 61])
-    == [:in_doubt, :traceable, :traceable]
+    == [:in_doubt, :traceable, :in_doubt]
 }
 
 test "a check passes unless it says otherwise, even on the eve of a finding or on its day" {
@@ -92,4 +94,19 @@ test "a check that was out of tolerance doubts the days up to its own, even a st
 
   expect [19, 20, 30, 31].map(day => audit.standing_at(used(gauge, day)))
     == [:traceable, :in_doubt, :in_doubt, :traceable]
+}
+
+test "the certificates that are named as revived are those that bring doubt back on some day" (
+  sketches: List<Sketch>,
+  findings: List<(FewInstruments, FewDays)>,
+) {
+  audit = Audit(lab_from(certificates_from(sketches), findings))
+  for spell in audit.spells {
+    hops = List
+      .filled_by(30, day => audit.chain(used(spell.finding.instrument, day)))
+      .filter_map(chain => chain.hops.first())
+      .filter(hop => spell.doubts(hop) and not spell.covers(hop.use))
+    expect audit.revived(spell).map(it => Int(it.id)).sorted()
+      == Set.of(hops.map(hop => Int(hop.certificate.id))).keys().sorted()
+  }
 }

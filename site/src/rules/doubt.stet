@@ -1,5 +1,5 @@
 // Works out what a finding of drift puts in doubt.
-import ./chain { Chain, trace_up }
+import ./chain { Chain, Hop, trace_up }
 import ./records { Certificate, Finding, Use }
 
 part proofs/doubt
@@ -15,9 +15,30 @@ pub fn Spell.covers(self, use: Use) -> Bool {
   use.day <= @finding.found_on or not (@cleared_by is some(check) and check.checked_on <= use.day)
 }
 
+// After a finding, a certificate from before its day vouches for nothing, even once the spell's own
+// days are over.
+pub fn Spell.outdates(self, hop: Hop) -> Bool {
+  hop.use.instrument == @finding.instrument
+    and hop.certificate.checked_on < @finding.found_on <= hop.use.day
+}
+
+pub fn Spell.doubts(self, hop: Hop) -> Bool {
+  claim result == (@covers(hop.use) or straddles(hop, @finding))
+
+  @covers(hop.use) or @outdates(hop)
+}
+
 // A chain is in doubt if any use along it is, including the one at which it breaks.
 pub fn Spell.taints(self, chain: Chain) -> Bool {
-  chain.hops.any(hop => @covers(hop.use)) or (chain.gap is some(gap) and @covers(gap.use))
+  chain.hops.any(hop => @doubts(hop)) or (chain.gap is some(gap) and @covers(gap.use))
+}
+
+// Returns the position, among the chain's uses, of the lowest one that this puts in doubt.
+pub fn Spell.lowest_doubt(self, chain: Chain) -> Size? {
+  claim (result is not none) == @taints(chain)
+
+  if not @taints(chain) { return none }
+  chain.hops.find_where(hop => @doubts(hop)) else chain.hops.size
 }
 
 // Returns a spell for each finding, which runs from one good check to the next.
@@ -40,7 +61,7 @@ pub fn spells_of(certificates: [Certificate], findings: [Finding]) -> List<Spell
     }
   }
 
-  // A use that does have such a check is never doubted.
+  // A use that does have such a check is outside the spell's days.
   claim every spell in result {
     every check in certificates {
       if is_good(check, certificates, result) returns true {
@@ -178,7 +199,7 @@ pub fn is_good(check: Certificate, certificates: [Certificate], spells: [Spell])
     spec chain = trace_up(certificates, Use { instrument: better, day: check.checked_on })
     result
       == (chain.gap is none
-        and every hop in chain.hops { not spells.any(spell => spell.covers(hop.use)) })
+        and every hop in chain.hops { not spells.any(spell => spell.doubts(hop)) })
   }
 
   above = trace_up(certificates, check.use_above() else return true)
@@ -202,6 +223,13 @@ spec fn separates(check: Certificate, use: Use, finding: Finding) -> Bool {
   passed_later = use.day < check.checked_on < finding.found_on
   was_mended = finding.found_on <= check.checked_on <= use.day and finding.found_on < use.day
   check.instrument == finding.instrument and (passed_later or was_mended)
+}
+
+// Whether the finding came after the day of the hop's certificate, and by the day of its use.
+spec fn straddles(hop: Hop, finding: Finding) -> Bool {
+  finding.instrument == hop.use.instrument
+    and finding.found_on > hop.certificate.checked_on
+    and finding.found_on <= hop.use.day
 }
 
 spec fn is_before(check: Certificate, finding: Finding) -> Bool {
@@ -262,7 +290,7 @@ spec fn is_clear(chain: Chain, believed: [Certificate], findings: [Finding]) -> 
   chain.gap is none and every hop in chain.hops {
     every finding in findings {
       if hop.use.instrument == finding.instrument {
-        believed.any(check => separates(check, hop.use, finding))
+        believed.any(check => separates(check, hop.use, finding)) and not straddles(hop, finding)
       }
     }
   }

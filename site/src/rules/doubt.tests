@@ -54,6 +54,18 @@ test "a check against an instrument that had drifted isn't a good one" {
   expect days_in_doubt(history(), [drifted(gauge, 70), drifted(transfer, 50)], gauge) == (20, 79)
 }
 
+test "a check against a certificate from before a drift isn't a good one" {
+  certificates = [
+    checked(standard, none, 0, 99),
+    checked(standard, none, 20, 30),
+    checked(gauge, standard, 25, 99),
+    checked(gauge, standard, 35, 99),
+  ]
+
+  expect days_in_doubt(certificates, [drifted(gauge, 50)], gauge) == (35, 99)
+  expect days_in_doubt(certificates, [drifted(gauge, 50), drifted(standard, 15)], gauge) == (25, 99)
+}
+
 test "a check whose chain is broken neither begins nor ends the doubt" {
   certificates = history() + [checked(transfer, spare, 45, 46), checked(transfer, spare, 55, 56)]
   expect days_in_doubt(certificates, [drifted(transfer, 50)], transfer) == (30, 59)

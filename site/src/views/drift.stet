@@ -50,12 +50,17 @@ pub view DriftSheet(spell: Spell) {
       <div><dt>"Next good check"</dt><dd>{day_of(spell.cleared_by) else "None yet"}</dd></div>
     </dl>
     <PassedOver spell={spell}/>
+    <Revived spell={spell}/>
     <Spread spell={spell} readings={@readings}/>
     <DoubtTable spell={spell} readings={@readings}/>
   </article>
 }
 
 fn day_of(check: Certificate?) -> Text? { locale.date((try check).checked_on) }
+
+fn days_of(checks: [Certificate]) -> Text {
+  checks.map(it => it.checked_on).sorted().map(day => locale.date(day)).join("; ")
+}
 
 // Without this, a spell that runs straight past a check would look like a mistake.
 view PassedOver(spell: Spell) {
@@ -65,9 +70,19 @@ view PassedOver(spell: Spell) {
   )
 
   if not @checks.is_empty() {
-    days = @checks.map(it => it.checked_on).sorted().map(day => locale.date(day)).join("; ")
     <p class="alert">
-      "A check isn't good if its own chain is broken or in doubt. That rules out: {days}."
+      "A check isn't good if its own chain is broken or in doubt. That rules out: {days_of(@checks)}."
+    </p>
+  }
+}
+
+// So would doubt that comes back after the next good check.
+view Revived(spell: Spell) {
+  live checks = logbook.audit.revived(spell)
+
+  if not @checks.is_empty() {
+    <p class="alert">
+      "A certificate from before the drift can't vouch for the instrument again. So the doubt comes back after the next good check, whenever one of these is in use: {days_of(@checks)}."
     </p>
   }
 }
@@ -179,8 +194,8 @@ fn download_list(spell: Spell, readings: [Reading]) {
 
 // Names the instruments from the one that drifted down to the one that was read.
 fn route(spell: Spell, reading: Reading) -> Text {
-  uses = logbook.audit.chain(reading.use()).uses()
-  top = uses.find_where(use => spell.covers(use)) else panic("the reading is in doubt")
+  chain = logbook.audit.chain(reading.use())
+  top = spell.lowest_doubt(chain) else panic("the reading is in doubt")
   if top == 0 { return "Read from it directly" }
-  uses[..top + 1].reversed().map(use => logbook.tag(use.instrument)).join(" → ")
+  chain.uses()[..top + 1].reversed().map(use => logbook.tag(use.instrument)).join(" → ")
 }

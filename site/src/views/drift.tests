@@ -118,7 +118,14 @@ test "a certificate from before a drift doesn't vouch for the gauge again" {
   add(tab, "A finding of drift", [("Instrument", "G"), ("Found on", "2026-03-01")])
   expect tab.texts(css(".stats dd")) == ["Jan 10, 2026", "Mar 1, 2026", "Mar 5, 2026"]
   expect listed(tab) == ["G 04-05"] and tab.texts(css("aside .badge")) == ["1 in doubt"]
+  expect tab.texts(css("article .alert")) == [
+    "A certificate from before the drift can't vouch for the instrument again. So the doubt comes back after the next good check, whenever one of these is in use: Jan 10, 2026.",
+  ]
+
   expect results(tab) == ["Traceable, 0.5 %", "In doubt, 0.5 %"]
+  expect tab.texts(css(".verdict p")) == [
+    "The chain relies on G as it was on Apr 5, 2026, and the drift found on Mar 1, 2026 puts that day in doubt. The certificate in use, of Jan 10, 2026, is from before that drift.",
+  ]
   expect tab.texts(css(".story")).last()
     == "Used on Apr 5, 2026, when it may have drifted. Checked against S on Jan 10, 2026, valid through Dec 31, 2026."
 }
@@ -135,4 +142,6 @@ test "the doubt from an old certificate spreads downward, and outlasts the next 
   expect tab.texts(css("article td:last-child")) == ["Read from it directly", "G → H"]
   expect tab.count(css(".spell")) == 2 and tab.count(css(".bar.is-in_doubt")) == 1
   expect results(tab) == ["In doubt, 0.5 %", "Traceable, 0.5 %", "In doubt, 1.3 %"]
+  expect tab.has_text(css(".verdict"), "G as it was on May 1, 2026")
+  expect tab.has_text(css(".verdict"), "The certificate in use, of Jan 10, 2026,")
 }

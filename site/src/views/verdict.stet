@@ -21,7 +21,8 @@ pub view Verdict(chain: Chain) {
       </div>
     }
     for spell in logbook.audit.spells key spell.finding.source {
-      use = chain.uses().first_where(it => spell.covers(it)) else continue
+      position = spell.lowest_doubt(chain) else continue
+      use = chain.uses()[position]
       <div class="alert warning">
         <p>
           "The chain relies on {logbook.tag(use.instrument)} as it was on {locale.date(use.day)}, and "
@@ -29,6 +30,9 @@ pub view Verdict(chain: Chain) {
             "the drift found on {locale.date(spell.finding.found_on)}"
           </a>
           " puts that day in doubt."
+          if not spell.covers(use) {
+            " The certificate in use, of {locale.date(chain.hops[position].certificate.checked_on)}, is from before that drift."
+          }
         </p>
       </div>
     }

@@ -49,7 +49,7 @@ proof fn none_falls_first(
   prove every chain: Chain {
     if is_clear(chain, believed, findings) {
       every spell in spells {
-        every hop in chain.hops { not spell.covers(hop.use) }
+        every hop in chain.hops { not spell.doubts(hop) }
       }
     }
   }
