@@ -145,3 +145,26 @@ test "the doubt from an old certificate spreads downward, and outlasts the next 
   expect tab.has_text(css(".verdict"), "G as it was on May 1, 2026")
   expect tab.has_text(css(".verdict"), "The certificate in use, of Jan 10, 2026,")
 }
+
+test "an instrument doesn't vouch for itself" {
+  tab = open_lab(
+    [
+      check_of("X", none, "01-01", "0.3"),
+      check_of("Y", "X", "01-05", "0.4"),
+      check_of("X", "Y", "01-10", "1.2"),
+    ],
+    [("X", "01-03"), ("Y", "01-07"), ("X", "01-12")],
+  )
+
+  expect results(tab) == ["Traceable, 0.3 %", "Traceable, 0.5 %", "Traceable, 1.3 %"]
+  tab.click(css("hgroup .tag"))
+  expect tab.texts(css("td .badge")) == ["Traceable", "Traceable"]
+
+  add(tab, "A finding of drift", [("Instrument", "X"), ("Found on", "2026-01-20")])
+  expect tab.texts(css(".stats dd")) == ["Jan 1, 2026", "Jan 20, 2026", "None yet"]
+  expect tab.texts(css("article .alert")) == [
+    "A check isn't good if the chain above it passes through the instrument being checked. That rules out: Jan 10, 2026.",
+  ]
+  expect listed(tab) == ["X 01-03", "Y 01-07", "X 01-12"]
+  expect results(tab) == ["In doubt, 0.3 %", "In doubt, 0.5 %", "In doubt, 1.3 %"]
+}
