@@ -1,5 +1,6 @@
 // Puts the chain, the doubt and the uncertainty together, to say how far each reading can be
 // trusted.
+import time { Date }
 import ./chain { Chain, Hop, in_force, trace_up }
 import ./doubt { Spell, is_good, spells_of }
 import ./lab { Lab }
@@ -46,6 +47,16 @@ pub fn Audit.standing(self, chain: Chain) -> Standing {
     every hop in chain.hops { not drifted_since_certified(hop, @lab) }
   }
 
+  claim if result == :traceable {
+    every hop in chain.hops {
+      every finding in @lab.findings() {
+        if finding.instrument == hop.use.instrument {
+          is_cleared_independently(hop.use, finding.found_on, @lab.certificates)
+        }
+      }
+    }
+  }
+
   if chain.gap is not none { return :broken }
   if @spells.any(spell => spell.taints(chain)) { :in_doubt } else { :traceable }
 }
@@ -72,6 +83,18 @@ spec fn drifted_since_certified(hop: Hop, lab: Lab) -> Bool {
         and it.instrument == instrument
         and since < it.checked_on <= until
     )
+}
+
+// Whether, between the use and the day of a finding, the instrument had a check that owed nothing
+// to the instrument itself.
+spec fn is_cleared_independently(use: Use, found_on: Date, certificates: [Certificate]) -> Bool {
+  any check in certificates {
+    check.instrument == use.instrument
+      and (use.day < check.checked_on < found_on or found_on <= check.checked_on <= use.day)
+      and if check.use_above() is some(above) {
+        every hop in trace_up(certificates, above).hops { hop.use.instrument != use.instrument }
+      }
+  }
 }
 
 pub fn Audit.standing_at(self, use: Use) -> Standing {
