@@ -9,13 +9,6 @@ It's written in Stet, whose pages are experimental, and has only been tried in C
     stet prove          # proves the claims
     stet release        # writes the site to site/dist
 
-## Open questions
-
-The brief doesn't settle these. In the first, a reading can show as traceable when an engineer might not trust it.
-
-1. **Should a check count if it leans on its own instrument's past?** It does, as set out below. But if X had drifted before Y was checked against it, the two would agree, and X's readings before the 10th would be wrong and unlisted. Instead, the doubt could reach back to the 1st.
-2. **Should two tabs' changes be merged when one tab can't save?** They aren't, and that tab's can only be downloaded. Also, of two saves within about 5 ms, one can be lost. Both would need each record to be stored by itself, and a rule for conflicts.
-
 ## Using it
 
 The first visit shows a made-up accelerator laboratory. **Start your own** empties it.
@@ -29,7 +22,7 @@ The first visit shows a made-up accelerator laboratory. **Start your own** empti
 
 Undo (Ctrl+Z) goes back up to 100 changes, until the page is reloaded or another tab saves something.
 
-If the browser's storage is full, changes stay on the page, under a warning that offers to download them. Once there's room, the next change saves them all. But if another tab has saved meanwhile, its records are kept, and these can only be downloaded.
+If the browser's storage is full, changes stay on the page, under a warning that offers to download them. Once there's room, the next change saves them all. But if another tab has saved meanwhile, its records are kept, and these can only be downloaded. Two tabs' changes are never merged, so of two saves within about 5 ms, one can be lost.
 
 The browser asks before the page is closed or reloaded with such changes, or with a form open. Escape asks before it discards what's in a form. A correction is refused if another tab has changed or deleted the record since its form opened, or changed a tag that it names.
 
@@ -43,13 +36,14 @@ If the saved records can't be read, **Records** offers their text, to be mended 
 4. A drift puts in doubt every reading whose chain used that instrument since its last good check.
 5. A check that found its instrument out of tolerance is also a finding of drift, on its own day. That finding is changed only by changing the check, and one that's entered separately stays separate. The certificate serves as usual, so it can be a good check. In older records and backups, no check is ticked.
 6. After a finding, a use of that instrument is in doubt whenever its certificate dates from before the finding's day, even past the next good check. The chain still uses that certificate, with the same uncertainty.
+7. A check is never good if the chain above it passes through the instrument being checked. It's still a certificate, so without a finding that changes nothing.
 
 ### Where the brief is silent
 
 These are choices, which a laboratory might make differently.
 
-- **A check is good** if its own chain is neither broken nor in doubt. So one drift can push another's last good check further back. The page names the checks that it passed over.
-- **A check may lean on its own instrument's past.** Say X is certified on January 1, Y is checked against X on the 5th, X against Y on the 10th, and X is found to have drifted on the 20th. The last good check is the 10th.
+- **A check is good** if its own chain is neither broken nor in doubt, and rule 7 allows it. So one drift can push another's last good check further back. The page names the checks that it passed over.
+- **Two instruments' checks may each lean on the other's past.** Say Z is checked against X, then X against Y, then Y against Z, and both X and Y are later found to have drifted. Neither of their checks passes through its own instrument, so both are good.
 - **Doubt doesn't end when the drift is found,** but at the instrument's next good check. A gauge that was checked against it meanwhile is in doubt for as long as that certificate is used.
 - **Dates have no time of day.** A certificate covers the day of its check and the day that it expires. The days of the last good check and of the finding are both in doubt. A check on the day of a finding is taken to be the recalibration, and clears the days after it.
 - **A reference standard has certificates too,** so it can expire or drift.

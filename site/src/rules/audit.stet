@@ -105,13 +105,30 @@ pub fn Audit.standing_at(self, use: Use) -> Standing {
 
 // The standing of what a check was made against, on the day of the check.
 pub fn Audit.standing_above(self, check: Certificate) -> Standing {
-  claim (result == :traceable) == is_good(check, @lab.certificates, @spells)
+  claim is_good(check, @lab.certificates, @spells)
+    == (result == :traceable and not @leans_on_itself(check))
+  claim if check.use_above() is some(above) {
+    result == @standing_at(above)
+  } else {
+    result == :traceable
+  }
+
   claim (result == :broken)
     == (check.against is some(better)
       and trace_up(@lab.certificates, Use { instrument: better, day: check.checked_on }).gap
         is not none)
 
   @standing_at(check.use_above() else return :traceable)
+}
+
+// Such a check is never a good one, but it's still a certificate.
+pub fn Audit.leans_on_itself(self, check: Certificate) -> Bool {
+  claim result
+    == (check.against is some(better)
+      and trace_up(@lab.certificates, Use { instrument: better, day: check.checked_on }).hops
+        .any(hop => hop.use.instrument == check.instrument))
+
+  @chain(check.use_above() else return false).passes_through(check.instrument)
 }
 
 // Whether the instrument itself may have been off that day.

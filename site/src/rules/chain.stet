@@ -1,5 +1,5 @@
 // Follows a use of an instrument up to a reference standard, as things stood that day.
-import ./records { Certificate, Use }
+import ./records { Certificate, InstrumentId, Use }
 
 part proofs/chain
 
@@ -153,4 +153,8 @@ pub fn Chain.uses(self) -> List<Use> {
   var found = @hops.map(hop => hop.use)
   if @gap is some(gap) { found.push(gap.use) }
   found
+}
+
+pub fn Chain.passes_through(self, instrument: InstrumentId) -> Bool {
+  @hops.any(hop => hop.use.instrument == instrument)
 }

@@ -102,9 +102,9 @@ pub fn spells_of(certificates: [Certificate], findings: [Finding]) -> List<Spell
     }
   }
 
-  // A check may lean on its own instrument's past, which is clear of doubt only if that check is
-  // good. The claims above hold whichever way that's settled, so this one settles it: checks that
-  // would all be good if they were believed are good.
+  // Two instruments' checks may each lean on a use of the other, which is clear of doubt only if
+  // the other's check is good. The claims above hold whichever way that's settled, so this one
+  // settles it: checks that would all be good if they were believed are good.
   claim every believed: List<Certificate> {
     if stand_together(believed, certificates, findings) {
       every check in believed { is_good(check, certificates, result) }
@@ -192,18 +192,22 @@ spec fn is_bounded_by(spell: Spell, good: [Certificate]) -> Bool {
   }
 }
 
-// A check is good if what it was made against traces to a standard, with nothing in doubt.
+// A check is good if what it was made against traces to a standard, with nothing in doubt. That
+// chain mustn't pass through the instrument being checked, whose drift it could have inherited.
 pub fn is_good(check: Certificate, certificates: [Certificate], spells: [Spell]) -> Bool {
   claim if check.against is none { result }
   claim if check.against is some(better) {
     spec chain = trace_up(certificates, Use { instrument: better, day: check.checked_on })
     result
-      == (chain.gap is none
-        and every hop in chain.hops { not spells.any(spell => spell.doubts(hop)) })
+      == (chain.gap is none and every hop in chain.hops {
+        hop.use.instrument != check.instrument and not spells.any(spell => spell.doubts(hop))
+      })
   }
 
   above = trace_up(certificates, check.use_above() else return true)
-  above.gap is none and not spells.any(spell => spell.taints(above))
+  above.gap is none
+    and not above.passes_through(check.instrument)
+    and not spells.any(spell => spell.taints(above))
 }
 
 // A check on the day of the finding is taken to be the recalibration that followed it.
@@ -282,6 +286,9 @@ spec fn stand_together(
         use = Use { instrument: better, day: check.checked_on }
         trace_up(certificates, use) returns _
           and is_clear(trace_up(certificates, use), believed, findings)
+          and every hop in trace_up(certificates, use).hops {
+            hop.use.instrument != check.instrument
+          }
       }
   }
 }

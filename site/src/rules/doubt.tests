@@ -77,7 +77,7 @@ test "an instrument isn't cleared by one that it had spoiled" {
     == day(60)
 }
 
-test "a check that leans on the drifted instrument's own past is still the last good one" {
+test "a check that leans on the drifted instrument's own past isn't the last good one" {
   certificates = [
     checked(standard, none, 1, 99),
     checked(transfer, standard, 5, 99),
@@ -85,7 +85,33 @@ test "a check that leans on the drifted instrument's own past is still the last 
   ]
 
   drifts = [drifted(standard, 20)]
-  expect spells_of(certificates, [drifts[0].finding()])[0].last_good == certificates[2]
-  expect days_in_doubt(certificates, drifts, standard) == (10, 99)
-  expect days_in_doubt(certificates, drifts, transfer) is none
+  expect spells_of(certificates, [drifts[0].finding()])[0].last_good == certificates[0]
+  expect days_in_doubt(certificates, drifts, standard) == (1, 99)
+  expect days_in_doubt(certificates, drifts, transfer) == (5, 99)
+}
+
+test "nor is it the next good one, however far up that is, and though that past is clear" {
+  certificates = [
+    checked(standard, none, 1, 99),
+    checked(transfer, standard, 5, 99),
+    checked(gauge, transfer, 6, 99),
+    checked(standard, none, 10, 99),
+    checked(standard, gauge, 30, 99),
+  ]
+
+  expect days_in_doubt(certificates, [drifted(standard, 20)], gauge) is none
+  expect days_in_doubt(certificates, [drifted(standard, 20)], standard) == (10, 99)
+}
+
+test "two checks that each lean on the other instrument's past are both good" {
+  certificates = [
+    checked(standard, none, 1, 99),
+    checked(transfer, none, 1, 99),
+    checked(spare, standard, 5, 99),
+    checked(standard, transfer, 10, 99),
+    checked(transfer, spare, 11, 99),
+  ]
+
+  findings = [drifted(standard, 20), drifted(transfer, 21)].map(it => it.finding())
+  expect spells_of(certificates, findings).map(it => it.last_good?.checked_on) == [day(10), day(11)]
 }

@@ -69,9 +69,17 @@ view PassedOver(spell: Spell) {
       and not is_good(check, logbook.lab.certificates, logbook.audit.spells)
   )
 
-  if not @checks.is_empty() {
+  live leaning = @checks.filter(it => logbook.audit.leans_on_itself(it))
+  live others = @checks.filter(it => not @leaning.has(it))
+
+  if not @others.is_empty() {
     <p class="alert">
-      "A check isn't good if its own chain is broken or in doubt. That rules out: {days_of(@checks)}."
+      "A check isn't good if its own chain is broken or in doubt. That rules out: {days_of(@others)}."
+    </p>
+  }
+  if not @leaning.is_empty() {
+    <p class="alert">
+      "A check isn't good if the chain above it passes through the instrument being checked. That rules out: {days_of(@leaning)}."
     </p>
   }
 }

@@ -65,7 +65,9 @@ test "a tag that looks like a number or a date isn't turned into one by a spread
     == ["Collimator bake-out", "6.4e-8", "mbar", "'{tag}", "2026-04-14", "SRG-2 → {tag}"]
 }
 
-// Day 0 is January 1, 1970. The standard's check of the 10th leans on its own use on the 5th.
+// Day 0 is January 1, 1970. The standard's check of the 10th leans on its own use on the 5th. That
+// use is in doubt, so nothing clears the transfer standard, on which the readings from the 10th
+// rest.
 test "each finding has its own count, which goes past the first page, as its download does" {
   var lab = lab_from([
     checked(standard, none, 0, 99),
@@ -78,11 +80,11 @@ test "each finding has its own count, which goes past the first page, as its dow
   for day in 0..80 { lab.save(:reading(read_from(standard, day))) }
   tab = open_tab("/?show=drift")
   tab.store(:unsent, "laboratory", json.encode(lab))
-  expect tab.texts(css(".stats dd")) == ["Jan 10, 1970", "Jan 20, 1970", "None yet"]
-  expect tab.texts(css("aside .badge")) == ["71 in doubt", "0 in doubt"]
-  expect tab.is_visible("71 readings in doubt") and tab.count(css("article .row-link")) < 71
+  expect tab.texts(css(".stats dd")) == ["Jan 1, 1970", "Jan 20, 1970", "None yet"]
+  expect tab.texts(css("aside .badge")) == ["80 in doubt", "71 in doubt"]
+  expect tab.is_visible("80 readings in doubt") and tab.count(css("article .row-link")) < 80
   tab.click("Download CSV")
-  expect tab.downloads()[0].text().trim().lines().size == 1 + 71
+  expect tab.downloads()[0].text().trim().lines().size == 1 + 80
 }
 
 // The limit is some ten times what this takes. Tracing each reading for each finding runs past it.
