@@ -4,10 +4,10 @@ A web page that traces a laboratory reading back to a reference standard, as thi
 
 It's written in Stet, whose pages are experimental, and has only been tried in Chromium. It has no server.
 
-    stet run --watch    # serves it at http://127.0.0.1:8080 (needs Node 22.15 or later)
-    stet test           # runs the tests, some of them in Chromium
-    stet prove          # proves the claims
-    stet release        # writes the site to site/dist
+    stet run --watch       # serves it at http://127.0.0.1:8080 (needs Node 22.15 or later)
+    stet test --scripts    # runs the tests, some of them in Chromium, and one in Python 3.10 or later
+    stet prove             # proves the claims
+    stet release           # writes the site to site/dist
 
 ## Using it
 
@@ -91,6 +91,7 @@ A record's own limits are checked as it's entered or read back: an uncertainty i
 - The ± in a reading's own unit, against rounding by hand on generated values, and at the extremes.
 - Everything on the page: the charts, lists, forms, undo and backups. Page tests read back figures and positions, and compare them with answers worked out by hand.
 - Storage that's full or damaged, and two tabs at once, including one that missed the other's save. Two tabs that save within a few milliseconds can still lose one change, since a browser has no lock on this storage.
+- That Save stores what a form holds at that instant, even a keystroke that hasn't been drawn yet. No page test can show that, so test/quick_submit.py tries each form in Chromium. The gate runs it.
 - The questions that are asked before unsaved work is left. A phone may not ask at a reload.
 - Today's date, in zones behind and ahead of UTC, and across midnight.
 
