@@ -7,6 +7,8 @@ import ./lab { Lab }
 import ./records { Certificate, Reading, Use }
 import ./uncertainty { Uncertainty, is_root, running_totals, square }
 
+part proofs/audit
+
 pub table Standing | label: Str {
   traceable        | "Traceable"
   in_doubt         | "In doubt"
@@ -16,7 +18,9 @@ pub table Standing | label: Str {
 // A laboratory's records, with the spells of doubt that follow from them.
 pub type Audit { pub readonly lab: Lab, pub readonly spells: List<Spell> }
   // The spells are never out of date.
-  claim @spells == spells_of(@lab.certificates, @lab.findings())
+  claim @lab.findings() returns _
+    and spells_of(@lab.certificates, @lab.findings()) returns _
+    and @spells == spells_of(@lab.certificates, @lab.findings())
 
 pub fn Audit.new(take lab: Lab) -> Audit {
   claim result.lab == lab and result.spells == spells_of(lab.certificates, lab.findings())
@@ -48,17 +52,20 @@ pub fn Audit.standing(self, chain: Chain) -> Standing {
   }
 
   claim if result == :traceable {
-    every hop in chain.hops {
-      every finding in @lab.findings() {
-        if finding.instrument == hop.use.instrument {
-          is_cleared_independently(hop.use, finding.found_on, @lab.certificates)
-        }
-      }
-    }
+    every hop in chain.hops { is_cleared_independently(hop.use, @lab) }
   }
 
   if chain.gap is not none { return :broken }
-  if @spells.any(spell => spell.taints(chain)) { :in_doubt } else { :traceable }
+  if @spells.any(spell => spell.taints(chain)) { return :in_doubt }
+  prove every hop in chain.hops {
+    not fails_next_check(hop.use, @lab)
+      and not drifted_since_certified(hop, @lab)
+      and is_cleared_independently(hop.use, @lab)
+  } by {
+    clear_of_every_finding(self, hop)
+  }
+
+  :traceable
 }
 
 // Whether the instrument's next check found it out of tolerance. One on the day of the use may have
@@ -85,15 +92,22 @@ spec fn drifted_since_certified(hop: Hop, lab: Lab) -> Bool {
     )
 }
 
-// Whether, between the use and the day of a finding, the instrument had a check that owed nothing
-// to the instrument itself.
-spec fn is_cleared_independently(use: Use, found_on: Date, certificates: [Certificate]) -> Bool {
-  any check in certificates {
-    check.instrument == use.instrument
-      and (use.day < check.checked_on < found_on or found_on <= check.checked_on <= use.day)
-      and if check.use_above() is some(above) {
-        every hop in trace_up(certificates, above).hops { hop.use.instrument != use.instrument }
+// Whether, between the use and each finding on its instrument, there's a check that owes nothing to
+// that instrument.
+spec fn is_cleared_independently(use: Use, lab: Lab) -> Bool {
+  every finding in lab.findings() {
+    if finding.instrument == use.instrument {
+      any check in lab.certificates {
+        check.instrument == use.instrument
+          and (use.day < check.checked_on < finding.found_on
+            or finding.found_on <= check.checked_on <= use.day)
+          and if check.use_above() is some(above) {
+            every hop in trace_up(lab.certificates, above).hops {
+              hop.use.instrument != use.instrument
+            }
+          }
       }
+    }
   }
 }
 
