@@ -1,8 +1,8 @@
 // Puts the chain, the doubt and the uncertainty together, to say how far each reading can be
 // trusted.
 import time { Date }
-import ./chain { Chain, Hop, in_force, trace_up }
-import ./doubt { Spell, is_good, spells_of }
+import ./chain { Chain, Hop, alike_chains, in_force, is_alike, run_alike, trace_up }
+import ./doubt { Spell, alike_checks_keep_doubt, is_good, spells_of }
 import ./lab { Lab }
 import ./records { Certificate, Reading, Use }
 import ./uncertainty { Uncertainty, is_root, running_totals, square }
@@ -264,4 +264,42 @@ pub fn budget_of(chain: Chain, own: Uncertainty) -> Budget? {
   }
 
   Budget { at_hops: downward[..count].reversed(), at_reading: downward[count] }
+}
+
+// Entering a finding or ticking a check's box never changes a chain or its uncertainty, and never
+// takes a reading out of doubt.
+pub proof fn reporting_drift_only_adds_doubt(was: Audit, now: Audit, start: Use, own: Uncertainty) {
+  require every drift in was.lab.drifts { now.lab.drifts.has(drift) }
+  require was.lab.certificates.size == now.lab.certificates.size
+  require every i, check in was.lab.certificates {
+    now.lab.certificates[i] == check
+      or now.lab.certificates[i] == Certificate { ..check, was_out_of_tolerance: true }
+  }
+
+  require every use: Use { trace_up(was.lab.certificates, use) returns _ }
+  require trace_up(now.lab.certificates, start) returns _
+
+  spec before = trace_up(was.lab.certificates, start)
+  spec after = trace_up(now.lab.certificates, start)
+  claim run_alike(before, after) and budget_of(before, own) == budget_of(after, own)
+  claim now.standing(after) == was.standing(before)
+    or (was.standing(before) == :traceable and now.standing(after) == :in_doubt)
+
+  // It stays in each list that it was in.
+  claim every spell in was.spells {
+    if spell.taints(before) {
+      now.spells.any(it => it.finding == spell.finding and it.taints(after))
+    }
+  }
+
+  alike_chains(was.lab.certificates, now.lab.certificates, start)
+  prove every finding in was.lab.findings() { now.lab.findings().has(finding) }
+  alike_checks_keep_doubt(
+    was.lab.certificates,
+    now.lab.certificates,
+    was.lab.findings(),
+    now.lab.findings(),
+  )
+  prove before.hops.map(hop => hop.certificate.uncertainty)
+    == after.hops.map(hop => hop.certificate.uncertainty)
 }

@@ -116,6 +116,22 @@ pub proof fn later_checks_change_nothing(was: [Certificate], now: [Certificate],
   }
 }
 
+// Whether the two are the same certificate, apart from the box for being out of tolerance.
+pub spec fn is_alike(one: Certificate, other: Certificate) -> Bool {
+  Certificate { ..one, was_out_of_tolerance: other.was_out_of_tolerance } == other
+}
+
+pub spec fn are_alike(was: [Certificate], now: [Certificate]) -> Bool {
+  was.size == now.size and every i, certificate in was { is_alike(certificate, now[i]) }
+}
+
+// Whether the chains have the same uses and certificates, apart from those boxes.
+pub spec fn run_alike(one: Chain, other: Chain) -> Bool {
+  one.gap?.use == other.gap?.use and one.hops.size == other.hops.size and every i, hop in one.hops {
+    hop.use == other.hops[i].use and is_alike(hop.certificate, other.hops[i].certificate)
+  }
+}
+
 // The use that needs a certificate once `count` hops have been made, or none at a standard.
 spec fn use_after(start: Use, hops: [Hop], count: Int) -> Use? {
   below = hops.get(count - 1) else return start

@@ -1,5 +1,5 @@
 // Works out what a finding of drift puts in doubt.
-import ./chain { Chain, Hop, trace_up }
+import ./chain { Chain, Hop, alike_chains, are_alike, is_alike, run_alike, trace_up }
 import ./records { Certificate, Finding, Use }
 
 part proofs/doubt

@@ -54,3 +54,85 @@ proof fn later_checks_cover_nothing(certificates: [Certificate], start: Use, use
     later_checks_cover_nothing(certificates[..certificates.size - 1], start, use)
   }
 }
+
+// Tracing never looks at the box for being out of tolerance.
+pub proof fn alike_chains(was: [Certificate], now: [Certificate], start: Use) {
+  require are_alike(was, now), was.all_distinct(it => it.id), now.all_distinct(it => it.id)
+  require trace_up(was, start) returns _, trace_up(now, start) returns _
+
+  claim run_alike(trace_up(was, start), trace_up(now, start))
+
+  prove every use: Use { both_alike(in_force(was, use), in_force(now, use)) } by {
+    picks_among_covering(was, use)
+    picks_among_covering(now, use)
+    newest_alike(was, now, use)
+  }
+
+  (one, other) = (trace_up(was, start).hops, trace_up(now, start).hops)
+  count = min(one.size, other.size)
+  hops_alike(was, now, start, one, other, count)
+
+  // If one chain comes back on itself here, so does the other.
+  prove every a in was {
+    every b in was {
+      if is_alike(a, b) { a == b }
+    }
+  }
+
+  prove every a in now {
+    every b in now {
+      if is_alike(a, b) { a == b }
+    }
+  }
+
+  prove every i in 0..count {
+    every use: Use {
+      (in_force(was, use) == one[i].certificate) == (in_force(now, use) == other[i].certificate)
+    }
+  }
+
+  prove one.size <= other.size
+  prove other.size <= one.size
+}
+
+proof fn hops_alike(
+  was: [Certificate],
+  now: [Certificate],
+  start: Use,
+  one: [Hop],
+  other: [Hop],
+  count: Int,
+) {
+  require 0 <= count <= min(one.size, other.size)
+  require every use: Use { both_alike(in_force(was, use), in_force(now, use)) }
+  require every i, hop in one {
+    use_after(start, one, i) == hop.use and in_force(was, hop.use) == hop.certificate
+  }
+
+  require every i, hop in other {
+    use_after(start, other, i) == hop.use and in_force(now, hop.use) == hop.certificate
+  }
+
+  claim every i in 0..count {
+    one[i].use == other[i].use and is_alike(one[i].certificate, other[i].certificate)
+  }
+
+  claim use_after(start, one, count) == use_after(start, other, count)
+
+  if count > 0 { hops_alike(was, now, start, one, other, count - 1) }
+}
+
+proof fn newest_alike(was: [Certificate], now: [Certificate], use: Use) {
+  require are_alike(was, now)
+
+  claim both_alike(
+    newest(was.filter(it => it.covers(use))),
+    newest(now.filter(it => it.covers(use))),
+  )
+
+  if not was.is_empty() { newest_alike(was[..was.size - 1], now[..now.size - 1], use) }
+}
+
+spec fn both_alike(one: Certificate?, other: Certificate?) -> Bool {
+  if one is some(a) and other is some(b) { is_alike(a, b) } else { one == other }
+}
