@@ -204,6 +204,8 @@ pub fn Audit.tallies(self) -> List<Tally> {
   claim trace_up.calls.size <= @lab.readings.size
 
   chains = @lab.readings.map(reading => @chain(reading.use()))
+
+  // Counting the chains is the same as counting their readings.
   prove every spell in @spells {
     chains.count(chain => spell.taints(chain))
       == @lab.readings.filter(reading => spell.taints(@chain(reading.use()))).size

@@ -9,9 +9,7 @@ proof fn clear_of_every_finding(audit: Audit, hop: Hop) {
   claim is_cleared_independently(hop.use, audit.lab)
 
   lab = audit.lab
-  prove audit.spells.map(it => it.finding) == lab.findings()
   prove every finding in lab.findings() { audit.spells.any(spell => spell.finding == finding) }
-  prove every drift in lab.drifts { lab.findings().has(drift.finding()) }
   prove every check in lab.certificates {
     if check.finding() is some(finding) { lab.findings().has(finding) }
   }

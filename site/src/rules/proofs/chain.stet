@@ -62,12 +62,6 @@ pub proof fn alike_chains(was: [Certificate], now: [Certificate], start: Use) {
 
   claim run_alike(trace_up(was, start), trace_up(now, start))
 
-  prove every use: Use { both_alike(in_force(was, use), in_force(now, use)) } by {
-    picks_among_covering(was, use)
-    picks_among_covering(now, use)
-    newest_alike(was, now, use)
-  }
-
   (one, other) = (trace_up(was, start).hops, trace_up(now, start).hops)
   count = min(one.size, other.size)
   hops_alike(was, now, start, one, other, count)
@@ -79,18 +73,13 @@ pub proof fn alike_chains(was: [Certificate], now: [Certificate], start: Use) {
     }
   }
 
-  prove every a in now {
-    every b in now {
-      if is_alike(a, b) { a == b }
-    }
-  }
-
   prove every i in 0..count {
     every use: Use {
       (in_force(was, use) == one[i].certificate) == (in_force(now, use) == other[i].certificate)
     }
   }
 
+  // So neither chain goes on past the other's end.
   prove one.size <= other.size
   prove other.size <= one.size
 }
@@ -120,17 +109,6 @@ proof fn hops_alike(
   claim use_after(start, one, count) == use_after(start, other, count)
 
   if count > 0 { hops_alike(was, now, start, one, other, count - 1) }
-}
-
-proof fn newest_alike(was: [Certificate], now: [Certificate], use: Use) {
-  require are_alike(was, now)
-
-  claim both_alike(
-    newest(was.filter(it => it.covers(use))),
-    newest(now.filter(it => it.covers(use))),
-  )
-
-  if not was.is_empty() { newest_alike(was[..was.size - 1], now[..now.size - 1], use) }
 }
 
 spec fn both_alike(one: Certificate?, other: Certificate?) -> Bool {
