@@ -68,12 +68,16 @@ These hold for any records, of the functions in site/src/rules and figures.stet.
 - **Uncertainty** (uncertainty.stet, audit.stet). The total at each hop, and at the reading, is the root of the sum of the squares of its own part and all those above, rounded up to a part per billion. No total is less than the one above it, or than what its own hop adds. There's a total exactly when the chain is whole.
 - **The figures** (rounding.stet, figures.stet). The text for a total, in % or ppm, is the least number of three figures that reaches it. So it's never understated, and rounding never makes it shrink on the way down. The ± in a reading's own unit uses the same rounding, but reading the value, multiplying and writing that text are only tested.
 - **Doubt** (doubt.stet, audit.stet).
-  - A check is good exactly when it certifies a standard, or the chain above it is whole and has no use in doubt.
-  - A use of a drifted instrument is in doubt exactly when no good check lies between it and the finding. The day of the finding always is. The last and next good checks are the nearest good ones on each side.
+  - The findings are exactly those that were entered, and one for each ticked check, on its day.
+  - A check is good exactly when it certifies a standard, or the chain above it is whole, has no use in doubt and doesn't pass through the instrument being checked.
+  - A use of a drifted instrument is in doubt exactly when no good check lies between it and the finding, or it's on or after the finding's day and its certificate is from before that day. The day of the finding always is. The last and next good checks are the nearest good ones on each side.
   - Those two rules refer to each other. They're settled by counting as good any checks that would all be good if they were believed, which leaves just one answer. Working it out always ends.
-  - Another finding never takes a use out of doubt, and the order of the findings doesn't matter.
+  - Entering a finding or ticking a check's box never changes a chain or its uncertainty, and never takes a reading out of doubt or off a finding's list. The order of the findings doesn't matter.
   - A drift's list has exactly the readings whose chains have a use that it puts in doubt, each once, and the finding's count is that list's size. Counting traces each reading at most once, however many findings there are.
   - A reading is broken exactly when its chain is, and traceable exactly when its chain is whole and has no use in doubt.
+  - No reading is traceable if its chain uses an instrument whose next check found it out of tolerance.
+  - No reading is traceable if a hop's instrument was found to have drifted after its certificate's day, and by the day it was used.
+  - No reading is traceable unless, between each use in its chain and each finding on that instrument, there's a check whose chain doesn't pass through that instrument.
 - **The records** (lab.stet).
   - None names an instrument that isn't there, no two of a kind share an id, and no two instruments share a tag. A change is refused only for a missing instrument, a tag that's taken, an instrument that's still in use or a record that isn't as the caller last saw it, and then it changes nothing.
   - A save overwrites only the version that it says it's replacing, and a correction never brings back a deleted record. That a form names the version that it opened with, and notices a changed tag, is only tested.
@@ -90,16 +94,18 @@ A record's own limits are checked as it's entered or read back: an uncertainty i
 - Reading what's typed in a form, and choosing between % and ppm.
 - The ± in a reading's own unit, against rounding by hand on generated values, and at the extremes.
 - Everything on the page: the charts, lists, forms, undo and backups. Page tests read back figures and positions, and compare them with answers worked out by hand.
+- The reasons that a sheet gives for doubt: which use it names, which checks were passed over, and which old certificates have come back into force.
+- That records and backups from before there was a box open with it unticked.
 - Storage that's full or damaged, and two tabs at once, including one that missed the other's save. Two tabs that save within a few milliseconds can still lose one change, since a browser has no lock on this storage.
 - That Save stores what a form holds at that instant, even a keystroke that hasn't been drawn yet. No page test can show that, so test/quick_submit.py tries each form in Chromium. The gate runs it.
 - The questions that are asked before unsaved work is left. A phone may not ask at a reload.
 - Today's date, in zones behind and ahead of UTC, and across midnight.
 
-With 300 instruments, 2,400 certificates, 5,000 readings and 100 findings, deleting a reading or a finding, or changing screens, took under a second. That was measured by hand. The only test of speed is that 800 findings don't freeze the Drift screen.
+With 300 instruments, 2,400 certificates, 5,000 readings and 100 findings, deleting a reading or a finding, or changing screens, took under a second, even with a tenth of the checks ticked. With all of them ticked, the Drift screen took 1.2 s. That was measured by hand. The only test of speed is that 800 findings don't freeze the Drift screen.
 
 ## The code
 
-site/src/rules has the rules, with no vars or views, and its proofs/ has their longer lemmas. site/src/views has the views, each beside its styles and tests. Between them, logbook.stet and editor.stet hold the state, and timeline.stet, entries.stet and figures.stet are plain functions for the chart, the forms and numbers.
+site/src/rules has the rules, with no vars or views, and its proofs/ has their longer lemmas. site/src/views has the views, each beside its styles and tests. Between them, logbook.stet and editor.stet hold the state, and timeline.stet, entries.stet and figures.stet are plain functions for the chart, the forms and numbers. test/ has the one script.
 
 It uses Stet's look, data_table, undo, dialog, toasts, tabs, menus, tooltips, shortcuts, combobox, uploads and icons. It leaves these:
 

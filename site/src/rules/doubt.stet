@@ -49,8 +49,8 @@ pub fn spells_of(certificates: [Certificate], findings: [Finding]) -> List<Spell
   claim terminates
   claim result.map(spell => spell.finding) == findings
 
-  // No use of a drifted instrument escapes doubt, unless a good check lies between it and the
-  // finding.
+  // No use of a drifted instrument is outside the spell's days, unless a good check lies between it
+  // and the finding.
   claim every spell in result {
     every use: Use {
       if use.instrument == spell.finding.instrument and not spell.covers(use) {
@@ -259,8 +259,8 @@ spec fn names_nearest(spell: Spell, good: [Certificate]) -> Bool {
     and every check in good { stops_at(spell, check) }
 }
 
-// A use of the drifted instrument is in doubt, unless some checks stand together, and one of them
-// lies between it and the finding.
+// A use of the drifted instrument is within the spell's days, unless some checks stand together,
+// and one of them lies between it and the finding.
 spec fn is_doubted(
   use: Use,
   finding: Finding,
