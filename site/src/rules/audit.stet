@@ -1,6 +1,5 @@
 // Puts the chain, the doubt and the uncertainty together, to say how far each reading can be
 // trusted.
-import time { Date }
 import ./chain { Chain, Hop, alike_chains, in_force, is_alike, run_alike, trace_up }
 import ./doubt { Spell, alike_checks_keep_doubt, is_good, spells_of }
 import ./lab { Lab }
