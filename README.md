@@ -9,16 +9,21 @@ It's written in Stet, whose pages are experimental, and has only been tried in C
     stet prove             # proves the claims
     stet release           # writes the site to site/dist
 
+## Open questions
+
+- **Is a row the same reading as a record, if the file has no Uncertainty column and the record has an uncertainty of its own?** It's taken to be, and is skipped. A drift's downloaded list has no such column, so importing it would otherwise add a twin with a smaller uncertainty. If the column is there, a blank means 0, and is compared like any number.
+- **Should a corrected reading be a problem, as a corrected check is?** It isn't, since an instrument can be read many times a day. So a row whose value was mended in the register comes in beside the old reading, which has to be deleted by hand.
+
 ## Using it
 
 The first visit shows a made-up accelerator laboratory. **Start your own** empties it.
 
 - **Readings.** Pick one to see its chain, and the uncertainty that each hop adds. Drag the slider under the chart to see the chain that it would have had on another day.
-- **Instruments** has every certificate on one timeline, and a table of what's due. Open an instrument to correct its checks.
-- **Drift** lists the readings that each finding puts in doubt, and how it reached them. The list can be downloaded.
+- **Instruments** has every certificate on one timeline, and a table of what's due. A search by tag or description narrows the timeline to the matches and the instruments above them. Open an instrument to correct its checks.
+- **Drift** lists the readings that each finding puts in doubt, and how it reached them. The list can be downloaded, and its chart is below it. Beyond 20 lanes, that chart and the Instruments timeline leave out the lines between instruments.
 - **Add** enters an instrument, a check, a reading or a finding of drift. For the top of a chain, add a check and tick "It was certified as a reference standard".
 - **If an instrument fails a check** and is adjusted, tick "It was found out of tolerance, and was adjusted" on that check. If it wasn't adjusted, it has no new certificate, so enter only a finding.
-- **Records** downloads or opens a backup. Otherwise everything is kept only in this browser.
+- **Records** imports a spreadsheet, and downloads or opens a backup. Otherwise everything is kept only in this browser.
 
 Undo (Ctrl+Z) goes back up to 100 changes, until the page is reloaded or another tab saves something.
 
@@ -27,6 +32,36 @@ If the browser's storage is full, changes stay on the page, under a warning that
 The browser asks before the page is closed or reloaded with such changes, or with a form open. Escape asks before it discards what's in a form. A correction is refused if another tab has changed or deleted the record since its form opened, or changed a tag that it names.
 
 If the saved records can't be read, **Records** offers their text, to be mended and opened as a backup. That offer stays after they've been replaced.
+
+## Importing a spreadsheet
+
+**Import a spreadsheet,** under Records or on the empty page, takes one CSV file in UTF-8, with commas or semicolons, and offers a sample of each kind. The header tells the kind. Columns match by name, in any order or case, and those in parentheses may be missing or blank. Other columns and empty rows are ignored.
+
+- Checks: Instrument, Against, Checked on, Valid through, Uncertainty, (k), (Out of tolerance), (Description).
+- Readings: Reading, Instrument, Taken, Value, (Unit), (Uncertainty).
+
+**Cells** follow the forms' rules, and these:
+
+- Against is a tag, or "Reference standard". A blank never makes a standard. Out of tolerance is yes or no. These words may be in any case.
+- An uncertainty needs its % or ppm. A check's is divided by k, which is 1 or more (1 if blank), and rounded up to 0.001 ppm.
+- Between semicolons, a decimal comma is read as a point.
+- Dates are like 2026-09-22, or have slashes or dots and end in a four-digit year. For those, you choose day first or month first, for each file, even if only one order fits.
+- An unknown tag in a check's Instrument column makes an instrument, with the first Description given for it. Any row may be against it. Other unknown tags are problems.
+
+**Repeats.** A row is skipped if the same check or reading is in the records or an earlier row, with values compared as numbers. Any other check that shares its instrument and day with a record or an earlier row is a problem. An import never alters an existing record.
+
+**Problems.** One problem stops the whole file. Each is listed with its column, its reason and its row as a spreadsheet numbers it.
+
+**The preview** names new instruments and ignored columns, and counts new checks, new findings, skipped rows, and new readings by standing. It lists each existing reading whose standing or displayed uncertainty would change. Nothing is saved until it's confirmed, and it's redone if another tab saves meanwhile. One Undo takes back the whole import.
+
+These are choices, where the ticket was silent:
+
+- Checks are the same if all but the Description is, after dividing by k. Readings are the same if their name, instrument, day, value, unit and uncertainty are. Case counts in a name or a unit, but not in a tag.
+- The displayed uncertainty is both figures on a reading's sheet: the relative one, and the ± in its own unit.
+- The forms' limits apply to an uncertainty as it's written, before it's divided. A k is cut off after 18 figures, which can only add to the uncertainty.
+- Whatever could be read in two ways is a problem: a column that's named twice, a header with all the columns of both kinds, a row with something past the header's last column, or "Reference standard" under Against when another instrument has that tag. A short row's missing cells are blank.
+- If a file isn't UTF-8, has a stray quote or is of neither kind, that's the only problem listed, since its cells can't be told. Otherwise problems are listed once any order of dates has been chosen. A row with a bad cell isn't compared with others until it's mended.
+- The apostrophe that a drift's download puts before a cell such as 007 is taken off again.
 
 ## The rules
 
@@ -37,13 +72,16 @@ If the saved records can't be read, **Records** offers their text, to be mended 
 5. A check that found its instrument out of tolerance is also a finding of drift, on its own day. That finding is changed only by changing the check, and one that's entered separately stays separate. The certificate serves as usual, so it can be a good check. In older records and backups, no check is ticked.
 6. After a finding, a use of that instrument is in doubt whenever its certificate dates from before the finding's day, even past the next good check. The chain still uses that certificate, with the same uncertainty.
 7. A check is never good if the chain above it passes through the instrument being checked. It's still a certificate, so without a finding that changes nothing.
+8. An import does exactly what its preview said, or nothing at all.
+9. Importing a file again changes nothing, and the order of its rows never changes a chain, an uncertainty or a standing.
+10. An imported record is traced and doubted just like a typed one, and its uncertainty is never understated.
 
 ### Where the brief is silent
 
 These are choices, which a laboratory might make differently.
 
 - **A check is good** if its own chain is neither broken nor in doubt, and rule 7 allows it. So one drift can push another's last good check further back. The page names the checks that it passed over.
-- **Two instruments' checks may each lean on the other's past.** Say Z is checked against X, then X against Y, then Y against Z, and both X and Y are later found to have drifted. Neither of their checks passes through its own instrument, so both are good.
+- **Two instruments' checks may each lean on the other's past.** Say Z is checked against X, then X against Y, then Y against Z, and both X and Y are later found to have drifted. Neither of their checks passes through its own instrument, so both are good. The owner has decided that this stays a limit.
 - **Doubt doesn't end when the drift is found,** but at the instrument's next good check. A gauge that was checked against it meanwhile is in doubt for as long as that certificate is used.
 - **Dates have no time of day.** A certificate covers the day of its check and the day that it expires. The days of the last good check and of the finding are both in doubt. A check on the day of a finding is taken to be the recalibration, and clears the days after it.
 - **A reference standard has certificates too,** so it can expire or drift.
