@@ -10,11 +10,15 @@ import ./labels { Tag }
 import ./ladder { describe }
 
 pub const lane_height = 56
+const most_joined_lanes = 20
 
 // Across the chart, positions are percentages, so that it fits any width. Down it, they're pixels.
 pub data Frame { axis: Axis, lanes: List<InstrumentId> }
 
 pub fn Frame.height(self) -> Int { @lanes.size * lane_height }
+
+// With this many lanes, the lines of many chains would merge into bands.
+pub fn Frame.is_crowded(self) -> Bool { @lanes.size > most_joined_lanes }
 
 pub fn Frame.y(self, instrument: InstrumentId) -> Int {
   lane = @lanes.find(instrument) else panic("whatever is drawn has a lane")
@@ -106,7 +110,7 @@ fn part_in(focus: Chain?, certificate: Certificate) -> Part {
 }
 
 // Each hop runs left from a use to the check that covers it, and then up to the better instrument.
-pub view Stairs(frame: Frame, chain: Chain, has_dates: Bool) {
+pub view Stairs(frame: Frame, chain: Chain, has_dates: Bool, has_risers: Bool = true) {
   <g class="stairs">
     for i, hop in chain.hops key i {
       (x, y) = (frame.axis.x(hop.certificate.checked_on), frame.y(hop.use.instrument))
@@ -115,7 +119,9 @@ pub view Stairs(frame: Frame, chain: Chain, has_dates: Bool) {
       <line class="is-{here.name}" x1="{frame.axis.x(hop.use.day)}%" x2="{x}%" y1={y} y2={y}/>
       if hop.certificate.use_above() is some(above) {
         top = frame.y(above.instrument)
-        <line class="is-{above_it.name}" x1="{x}%" x2="{x}%" y1={y} y2={top}/>
+        if has_risers {
+          <line class="is-{above_it.name}" x1="{x}%" x2="{x}%" y1={y} y2={top}/>
+        }
         <circle class="check is-{here.name}" cx="{x}%" cy={y} r="5"/>
         if has_dates {
           <Caption x={x} y={if top < y { y - 24 } else { y + 32 }} text={locale.date(above.day)}/>
@@ -134,15 +140,17 @@ pub view Stairs(frame: Frame, chain: Chain, has_dates: Bool) {
   </g>
 }
 
-// Joins every check to the instrument that it was made against.
+// Marks every check, and joins it to the instrument that it was made against if there's room.
 pub view Links(frame: Frame) {
   <g class="links">
     for check in logbook.lab.certificates {
       (x, y) = (frame.axis.x(check.checked_on), frame.y(check.instrument))
       <g class="is-{logbook.audit.standing_above(check).name}">
         if check.against is some(better) {
-          <line x1="{x}%" x2="{x}%" y1={y} y2={frame.y(better)}/>
-          <circle class="dot" cx="{x}%" cy={frame.y(better)} r="2.5"/>
+          if not frame.is_crowded() {
+            <line x1="{x}%" x2="{x}%" y1={y} y2={frame.y(better)}/>
+            <circle class="dot" cx="{x}%" cy={frame.y(better)} r="2.5"/>
+          }
           <circle class="check" cx="{x}%" cy={y} r="4"/>
         } else {
           <circle class="check" cx="{x}%" cy={y} r="7"/>
@@ -151,6 +159,14 @@ pub view Links(frame: Frame) {
       </g>
     }
   </g>
+}
+
+pub view CrowdedNote(frame: Frame) {
+  if frame.is_crowded() {
+    <small class="muted">
+      "Beyond {most_joined_lanes} instruments, the lines between them are left out."
+    </small>
+  }
 }
 
 // A caption goes on the left of its line, unless there's no room.

@@ -14,7 +14,7 @@ import ../rules/chain { Chain }
 import ../rules/doubt { Spell, is_good }
 import ../rules/records { Certificate, CertificateId, Reading, ReadingId, Use }
 import ../timeline { Axis, lanes_above }
-import ./chart { Chart, Frame, Legend, Stairs }
+import ./chart { Chart, CrowdedNote, Frame, Legend, Stairs }
 import ./labels { Tag }
 import ./record_buttons { RecordButtons }
 
@@ -51,8 +51,8 @@ pub view DriftSheet(spell: Spell) {
     </dl>
     <PassedOver spell={spell}/>
     <Revived spell={spell}/>
-    <Spread spell={spell} readings={@readings}/>
     <DoubtTable spell={spell} readings={@readings}/>
+    <Spread spell={spell} readings={@readings}/>
   </article>
 }
 
@@ -107,7 +107,12 @@ view Spread(spell: Spell, readings: List<Reading>) {
   <section class="plot" aria-label="How the doubt spreads">
     <Chart frame={@frame} label="The chains of the readings in doubt">
       for i, chain in longest_chains(readings) key i {
-        <Stairs frame={@frame} chain={chain} has_dates={false}/>
+        <Stairs
+          frame={@frame}
+          chain={chain}
+          has_dates={false}
+          has_risers={not @frame.is_crowded()}
+        />
       }
       // Outside a <g> of this view's own, these would be HTML links, and wouldn't be drawn.
       <g>
@@ -129,6 +134,7 @@ view Spread(spell: Spell, readings: List<Reading>) {
       </g>
     </Chart>
     <Legend has_focus={false}><li><span class="reading"></span>"Reading in doubt"</li></Legend>
+    <CrowdedNote frame={@frame}/>
   </section>
 }
 

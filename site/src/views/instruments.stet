@@ -12,7 +12,7 @@ import ../rules/audit { Standing, budget_of }
 import ../rules/records { Instrument, InstrumentId, Use }
 import ../timeline { Axis, lanes_above }
 import ../today
-import ./chart { Chart, Frame, Legend, Links }
+import ./chart { Chart, CrowdedNote, Frame, Legend, Links }
 import ./instrument { InstrumentSheet }
 import ./labels { Blank, NotFound, StandingBadge, standing_options }
 
@@ -105,6 +105,7 @@ view Timeline() {
 
   <div class="plot stack">
     <Legend has_focus={false}><li><span class="today"></span>"Today"</li></Legend>
+    <CrowdedNote frame={@frame}/>
     <Chart frame={@frame} label="Every instrument's certificates">
       <Links frame={@frame}/>
       <line class="today" x1="{@x}%" x2="{@x}%" y1="0" y2={@frame.height()}/>

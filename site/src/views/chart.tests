@@ -1,0 +1,53 @@
+import json
+import test_tabs { BrowserTab, css, open_tab }
+import ../rules/fixtures { checked, drifted, read_from, standard }
+import ../rules/lab { Lab }
+import ../rules/records { Instrument, Reading, ReadingId }
+
+with test_tabs
+
+// Each instrument but the first is checked against the one before it, and has a reading. The first
+// has drifted.
+fn open_lanes(count: Int, address: Str) -> BrowserTab {
+  var lab = Lab()
+  for i in 0..count {
+    id = InstrumentId(i)
+    lab.save(:instrument(Instrument { id, tag: "I-{i}", name: "" }))
+    lab.save(:certificate(checked(id, if i > 0 { InstrumentId(i - 1) } else { none }, i, 99)))
+    lab.save(:reading(Reading { ..read_from(id, 50), id: ReadingId(i) }))
+  }
+
+  lab.save(:drift(drifted(standard, 60)))
+  tab = open_tab(address)
+  tab.store(:unsent, "laboratory", json.encode(lab))
+  tab
+}
+
+const note = "Beyond 20 instruments, the lines between them are left out."
+
+test "beyond 20 lanes, the timeline keeps its checks, but not the lines between them" {
+  (lanes, lines) = each((20, 19), (21, 0))
+  tab = open_lanes(lanes, "/?show=instruments")
+  expect tab.count(css(".links line")) == lines and tab.count(css(".links .check")) == lanes
+  expect tab.count(css(".links .dot")) == lines + 1 and tab.is_visible(note) == (lines == 0)
+}
+
+// The chains have 1, 2, 3 and so on hops. Each hop has a line along its lane, and each but the top
+// one can have a line upward.
+test "beyond 20 lanes, a drift's chart keeps only the lines along them" {
+  (lanes, along, upward) = each((20, 210, 190), (21, 231, 0))
+  tab = open_lanes(lanes, "/?show=drift")
+  expect tab.count(css(".stairs line")) == along + upward
+  expect tab.count(css("circle.reading")) == lanes and tab.is_visible(note) == (upward == 0)
+}
+
+test "one reading's chain keeps all its lines, however long it is" {
+  expect open_lanes(21, "/").count(css(".stairs line")) == 21 + 20
+}
+
+test "a drift's list begins on the first screen, however tall its chart is" {
+  tab = open_lanes(each(12, 38), "/?show=drift")
+  tab.resize(1360, 900)
+  first = tab.bounding_boxes(css("article tbody tr"))[0]
+  expect first.y + first.height <= 900.0
+}
