@@ -140,10 +140,10 @@ pub view Stairs(frame: Frame, chain: Chain, has_dates: Bool, has_risers: Bool = 
   </g>
 }
 
-// Marks every check, and joins it to the instrument that it was made against if there's room.
+// Marks each check in the lanes, and joins it to what it was made against if there's room.
 pub view Links(frame: Frame) {
   <g class="links">
-    for check in logbook.lab.certificates {
+    for check in logbook.lab.certificates if frame.lanes.has(check.instrument) {
       (x, y) = (frame.axis.x(check.checked_on), frame.y(check.instrument))
       <g class="is-{logbook.audit.standing_above(check).name}">
         if check.against is some(better) {

@@ -51,3 +51,9 @@ test "a drift's list begins on the first screen, however tall its chart is" {
   first = tab.bounding_boxes(css("article tbody tr"))[0]
   expect first.y + first.height <= 900.0
 }
+
+test "a search that leaves few lanes brings their lines back" {
+  tab = open_lanes(21, "/?show=instruments")
+  tab.type("Search the timeline", "I-5")
+  expect tab.count(css(".links line")) == 5 and not tab.is_visible(note)
+}

@@ -1,7 +1,9 @@
 // Every instrument as it stands today, or the one that's open.
 import fields
 import locale
+import text_search
 import time { Date }
+import unicode
 import extra/data_table { DataTable }
 import widgets/tabs
 import ../editor
@@ -26,8 +28,9 @@ table Layout | label: Str {
 data Row { id: Int, tag: Text, name: Text, expires_on: Date?, combined: Int?, standing: Standing }
 Row is fields.Fields
 
-// This is kept out here, so that it's the same on coming back from an instrument.
+// These are kept out here, so that they're the same on coming back from an instrument.
 var layout = Layout.timeline
+var search = ""
 
 pub view InstrumentsScreen() {
   <div>
@@ -99,17 +102,30 @@ fn is_due(row: Row) -> Bool {
 }
 
 view Timeline() {
-  live lanes = lanes_above(logbook.lab, logbook.lab.instruments.map(it => it.id))
+  live wanted = unicode.trim(@search)
+  live matches =
+    logbook.lab.instruments.filter(it => text_search.contains("{it.tag} {it.name}", @wanted))
+  live lanes = lanes_above(logbook.lab, @matches.map(it => it.id))
   live frame = Frame { axis: Axis.around(logbook.lab, @lanes, [today.date]), lanes: @lanes }
   live x = @frame.axis.x(today.date)
 
   <div class="plot stack">
-    <Legend has_focus={false}><li><span class="today"></span>"Today"</li></Legend>
-    <CrowdedNote frame={@frame}/>
-    <Chart frame={@frame} label="Every instrument's certificates">
-      <Links frame={@frame}/>
-      <line class="today" x1="{@x}%" x2="{@x}%" y1="0" y2={@frame.height()}/>
-    </Chart>
+    <input
+      type="search"
+      aria-label="Search the timeline"
+      placeholder="Search by tag or description"
+      value={edit @search}
+    />
+    if @matches.is_empty() {
+      <p class="muted" role="status">"No instrument has that in its tag or description."</p>
+    } else {
+      <Legend has_focus={false}><li><span class="today"></span>"Today"</li></Legend>
+      <CrowdedNote frame={@frame}/>
+      <Chart frame={@frame} label="The instruments' certificates">
+        <Links frame={@frame}/>
+        <line class="today" x1="{@x}%" x2="{@x}%" y1="0" y2={@frame.height()}/>
+      </Chart>
+    }
   </div>
 }
 

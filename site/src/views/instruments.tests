@@ -44,3 +44,23 @@ test "the timeline joins each check to what it was made against" {
   expect ["x1", "y2"].map(name => tab.attribute(link, name) else "") == ["72.39%", "588"]
   expect tab.attribute(css("line.today"), "x1") == "93.8%"
 }
+
+// VG-214 has three checks, and IG-7 and SRG-2 have four each.
+test "a search keeps the matches and the instruments above them, with their lines" {
+  tab = open_tab("/?show=instruments")
+  tab.type("Search the timeline", each("cold", " vg-21 "))
+  expect tab.texts(css(".lanes .tag")) == ["SE-1", "SRG-2", "IG-7", "VG-214"]
+  expect tab.count(css(".links line")) == 11 and tab.count(css(".bar")) == 13
+  tab.click("IG-7")
+  tab.back()
+  expect tab.count(css(".lanes .tag")) == 4
+}
+
+test "a search that finds nothing says so, and can be cleared" {
+  tab = open_tab("/?show=instruments")
+  tab.type("Search the timeline", "voltmeter")
+  expect tab.is_visible("No instrument has that in its tag or description.")
+  expect tab.count(css(".lanes .tag")) == 0
+  tab.type("Search the timeline", "")
+  expect tab.count(css(".lanes .tag")) == 13
+}
