@@ -35,6 +35,8 @@ i { box-sizing: border-box; width: 22px; height: 12px; border-radius: 3px }
 .ring { width: 12px; border: 3px solid var(--tone); border-radius: 50% }
 .bullseye { width: 16px; height: 16px; padding: 2px; background: var(--tone) content-box }
 .used { border: 1px solid var(--tone); background: var(--tone-soft) }
+.unused { border: 1px solid color-mix(in srgb, var(--input) 55%, var(--card)); background: var(--secondary) }
+.slider { height: 8px; border-radius: 0; background: var(--tone); opacity: 0.55 }
 .too-late { border: 1px dashed var(--input) }
 .lapse { height: 0; border-top: 2px dotted var(--input); border-radius: 0 }
 

@@ -3,6 +3,7 @@ import locale
 import time { Date }
 import ../figures
 import ../logbook
+import ../rules/audit { Standing }
 import ../rules/chain { Chain }
 import ../rules/records { Certificate, InstrumentId }
 import ../timeline { Axis, Stretch }
@@ -185,6 +186,7 @@ pub view Legend(has_focus: Bool, children: view()) {
     <li><i class="ring is-traceable"></i>"Check"</li>
     if has_focus {
       <li><i class="used is-traceable"></i>"Certificate used"</li>
+      <li><i class="unused"></i>"Certificate not used"</li>
       <li><i class="too-late"></i>"Issued too late to count"</li>
     } else {
       <li><i class="used is-traceable"></i>"Certificate"</li>
@@ -193,5 +195,12 @@ pub view Legend(has_focus: Bool, children: view()) {
     }
     <li><i class="lapse"></i>"No certificate"</li>
     <li><i class="hatched"></i>"May have drifted"</li>
+  </ul>
+}
+
+pub view SliderLegend() {
+  <ul class="legend">
+    <li>"On the slider, a reading that day would be:"</li>
+    for standing in Standing.all { <li><i class="slider is-{standing.name}"></i>{standing.label}</li> }
   </ul>
 }

@@ -7,7 +7,7 @@ import ../rules/audit { budget_of }
 import ../rules/records { Use }
 import ../rules/uncertainty { Uncertainty }
 import ../timeline { Axis, lanes_above }
-import ./chart { Chart, Frame, Legend, Stairs, extent, lane_height }
+import ./chart { Chart, Frame, Legend, SliderLegend, Stairs, extent, lane_height }
 import ./labels { StandingBadge }
 import ./ladder { Ladder }
 
@@ -55,10 +55,8 @@ pub view Tracer(use: Use, own: Uncertainty?) {
         />
       </div>
     </div>
-    <footer>
-      if @day == use.day {
-        <Legend has_focus={true}/>
-      } else {
+    if @day != use.day {
+      <footer>
         <p class="what-if">
           <span>"If it were read on {locale.date(@day)}:"</span>
           <StandingBadge standing={@standing}/>
@@ -75,8 +73,10 @@ pub view Tracer(use: Use, own: Uncertainty?) {
         >
           "Back to {locale.date(use.day)}"
         </button>
-      }
-    </footer>
+      </footer>
+    }
+    <Legend has_focus={true}/>
+    <SliderLegend/>
   </section>
   <Ladder chain={@chain} day={@day} own={own}/>
 }

@@ -71,3 +71,12 @@ test "the bars and the slider's track cover the right days" {
   expect span_of(tab, ".part-used[y='185']") == ["69.01%", "24.74%"]
   expect span_of(tab, ".is-traceable + .track.is-broken") == ["65.27%", "3.74%"]
 }
+
+test "the legend explains the gray bars and the slider's colors, even while another day is tried" {
+  tab = open_tab("/")
+  slide_to(tab, each("2026-05-12", "2025-08-15"))
+  expect tab.texts(css(".legend li:has(.unused)")) == ["Certificate not used"]
+  expect ["traceable", "in_doubt", "broken"].flat_map(
+    name => tab.texts(css(".legend li:has(.slider.is-{name})"))
+  ) == ["Traceable", "In doubt", "Broken"]
+}
