@@ -84,7 +84,7 @@ pub fn absolute(reading: Reading, parts_per_billion: Int) -> Text {
   "{write_scaled(billionths.leading, billionths.zeros + power - 9)} {reading.unit}".trim()
 }
 
-const digits_in_an_int = 18
+pub const digits_in_an_int = 18
 
 // Returns a value's digits, and the power of ten to multiply them by. A float would lose some, and
 // could round down. Here, digits that don't fit are rounded up.

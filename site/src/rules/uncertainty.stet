@@ -24,6 +24,20 @@ pub fn running_totals(parts: [Uncertainty]) -> List<Int> {
   totals
 }
 
+// A coverage factor, k, which is 1 or more. A certificate often states k times the uncertainty.
+pub data Coverage { numerator: Int, denominator: Int } where 1 <= denominator <= numerator
+
+// Returns `stated` divided by k, and rounded up to a whole part per billion.
+pub fn standard_uncertainty(stated: Uncertainty, k: Coverage) -> Uncertainty {
+  claim (result - 1) * k.numerator < stated * k.denominator <= result * k.numerator
+
+  // Dividing never makes an uncertainty vanish, and a k of 1 leaves it alone.
+  claim (result == 0) == (stated == 0)
+  claim if k.numerator == k.denominator { result == stated }
+
+  stated.mul_div(k.denominator, k.numerator, :ceiling) else never
+}
+
 pub fn square(part: Uncertainty) -> Int { part * part }
 
 // Whether `root` is the least whole number whose square reaches `variance`.

@@ -1,0 +1,90 @@
+// Reads one cell of a spreadsheet, which has been trimmed. A number's decimal mark is a point.
+import decimal
+import time { Date }
+import unicode
+import ../figures { Scale, digits_in_an_int }
+import ../rules/records { Numeral }
+import ../rules/uncertainty { Coverage, Uncertainty }
+
+// Why a cell can't be read.
+pub data Misfit { reason: Text }
+
+pub table DateOrder | label: Str {
+  day_first         | "Day first"
+  month_first       | "Month first"
+}
+
+// A date such as 3/4/2026 or 03.04.2026, which doesn't say which number is the day.
+data OpenDate { first: Int, second: Int, year: Int }
+
+fn OpenDate.read(cell: Str) -> OpenDate? {
+  [first, second, year] = cell.split(if cell.has('/') { '/' } else { '.' }).list() else return none
+  if first.size > 2 or second.size > 2 or year.size != 4 { return none }
+  OpenDate {
+    first: try first.parse_digits(10),
+    second: try second.parse_digits(10),
+    year: try year.parse_digits(10),
+  }
+}
+
+// This holds even of 13/04/2026, which could be a slip in a file that has the month first.
+pub fn needs_order(cell: Str) -> Bool { OpenDate.read(cell) is not none }
+
+pub fn date(cell: Str, order: DateOrder?) -> Date {
+  // The page never guesses.
+  claim if order is none and succeeds { Date.parse(cell) == result }
+
+  open = OpenDate.read(cell) else return in_calendar(Date.parse(cell))
+    else fail misfit("Give a real date, such as 2026-09-22, 22.09.2026 or 9/22/2026.")
+
+  chosen = order else fail misfit("Choose whether the day or the month comes first.")
+  in_calendar(match chosen {
+    :day_first => Date.of(open.year, open.second, open.first)
+    :month_first => Date.of(open.year, open.first, open.second)
+  }) else fail misfit("There's no such date, with the {chosen.label.lower_ascii()}.")
+}
+
+// A form's date field has no year 0.
+fn in_calendar(day: Date?) -> Date? {
+  if day?.year == 0 { none } else { day }
+}
+
+pub fn uncertainty(cell: Str) -> Uncertainty {
+  lower = cell.lower_ascii()
+  for scale in Scale.all {
+    digits = lower.strip_suffix(scale.symbol) else continue
+    return scale.parse(unicode.trim(digits))
+      else fail misfit("Give a number such as 0.25 %, from 0 to 100 % and no finer than 0.001 ppm.")
+  }
+
+  fail misfit("Give a number with its % or ppm, such as 0.25 %.")
+}
+
+// Digits that don't fit are cut off. That makes k smaller, so it can only add to an uncertainty.
+pub fn coverage(cell: Str) -> Coverage {
+  if cell.is_empty() { return Coverage { numerator: 1, denominator: 1 } }
+  too_small = misfit("Give a number that's 1 or more, or leave it blank.")
+  written = decimal.split(cell) else fail too_small
+  (digits, power) = written.significant()
+  whole_digits = digits.size + power
+  if written.is_negative or whole_digits < 1 { fail too_small }
+  kept = digits.first_bytes(digits_in_an_int).pad_end(digits_in_an_int, '0')
+  Coverage {
+    numerator: kept.to_int() else panic("that many digits fit"),
+    denominator: Int(10).pow(max(digits_in_an_int - whole_digits, 0)),
+  }
+}
+
+pub fn value(cell: Str) -> Numeral {
+  Numeral.of(cell) else fail misfit("Give a number, such as 4.25 or 3.2e-9.")
+}
+
+pub fn is_yes(cell: Str) -> Bool {
+  match cell.lower_ascii() {
+    "yes" => true
+    "no" | "" => false
+    else => fail misfit("Give yes or no, or leave it blank.")
+  }
+}
+
+pub fn misfit(reason: Str) -> Misfit { Misfit { reason } }
