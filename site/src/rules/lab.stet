@@ -206,6 +206,33 @@ pub fn Lab.remove(edit self, record: Record) {
   }
 }
 
+// The new records of one import.
+pub data Batch {
+  instruments: List<Instrument> = [],
+  certificates: List<Certificate> = [],
+  readings: List<Reading> = [],
+}
+
+// Returns none if an id or a tag would be repeated, or an instrument would be missing.
+pub fn Lab.plus(self, batch: Batch) -> Lab? {
+  claim every lab: Lab { (result == lab) == lab.extends(self, batch) }
+
+  Lab.from_stand_in(Listing {
+    instruments: @instruments + batch.instruments,
+    certificates: @certificates + batch.certificates,
+    readings: @readings + batch.readings,
+    drifts: @drifts,
+  })
+}
+
+// Whether this has the records of `before`, unaltered and in their order, and then just the batch's.
+pub spec fn Lab.extends(self, before: Lab, batch: Batch) -> Bool {
+  @instruments == before.instruments + batch.instruments
+    and @certificates == before.certificates + batch.certificates
+    and @readings == before.readings + batch.readings
+    and @drifts == before.drifts
+}
+
 // This is what's kept in storage and in files. It may have been written by hand, so it only becomes
 // a Lab if its records hang together.
 pub data Listing {

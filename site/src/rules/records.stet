@@ -42,6 +42,10 @@ pub fn Certificate.covers(self, use: Use) -> Bool {
 // The better instrument was used on the day of the check. This is what shifts the date at each hop.
 pub fn Certificate.use_above(self) -> Use? { Use { instrument: try @against, day: @checked_on } }
 
+pub fn Certificate.shares_day_with(self, other: Certificate) -> Bool {
+  @instrument == other.instrument and @checked_on == other.checked_on
+}
+
 // A finding of drift that's entered as a record of its own.
 pub data Drift { key id: DriftId, instrument: InstrumentId, found_on: Date, note: Text = "" }
 

@@ -12,7 +12,7 @@ pub fn sift_checks(recorded: [Certificate], rows: [Certificate]) -> Sifted {
   claim every i, row in rows {
     spec earlier = recorded + rows[..i]
     result.clashes.has(i)
-      == (earlier.any(it => is_same_day(it, row)) and not earlier.any(it => is_same_check(it, row)))
+      == (earlier.any(it => it.shares_day_with(row)) and not earlier.any(it => is_same_check(it, row)))
   }
 
   claim every i in result.clashes { i < rows.size }
@@ -26,7 +26,7 @@ pub fn sift_checks(recorded: [Certificate], rows: [Certificate]) -> Sifted {
   }
 
   // Of two checks on one day, the one entered last is used, so an import never makes such a pair.
-  claim every check in result.fresh { not recorded.any(it => is_same_day(it, check)) }
+  claim every check in result.fresh { not recorded.any(it => it.shares_day_with(check)) }
   claim result.fresh.strictly_sorted(comes_before)
 
   var seen = Set.of(recorded.map(it => unnumbered(it)))
@@ -50,12 +50,8 @@ fn comes_before(one: Certificate, other: Certificate) -> Bool {
   (one.checked_on, Int(one.instrument)) < (other.checked_on, Int(other.instrument))
 }
 
-spec fn is_same_day(one: Certificate, other: Certificate) -> Bool {
-  one.instrument == other.instrument and one.checked_on == other.checked_on
-}
-
 spec fn is_same_check(one: Certificate, other: Certificate) -> Bool {
-  is_same_day(one, other)
+  one.shares_day_with(other)
     and one.against == other.against
     and one.expires_on == other.expires_on
     and one.uncertainty == other.uncertainty

@@ -1,0 +1,23 @@
+// Files that several tests import.
+pub const three_checks = """
+  Instrument,Description,Against,checked on,Valid through,Uncertainty,k,Cost
+  H,Ion gauge,g,2026-05-01,2026-12-31,2.4 %,2,90
+  G,Rotor gauge,S,2026-01-10,2026-12-31,4000 ppm,,120
+  S,Standard,Reference standard,2026-01-01,2026-12-31,0.6%,2,800
+  """
+
+pub const three_readings = "\u{feff}Reading;Instrument;Taken;Value;Unit\r\n"
+  + "Early;H;03.04.2026;2,50;µbar\r\n"
+  + "\"Arc; west\";H;01.07.2026;100;µbar\r\n"
+  + "Rotor;G;09.06.2026;100;µbar\r\n"
+
+pub const five_problems = """
+  Instrument,Against,Checked on,Valid through,Uncertainty
+  K,S,2026-02-01,2026-12-31,1 %
+
+  K,,2026-03-01,2026-12-31,1 %
+  K,SS,2026-04-01,2026-12-31,1 %
+  K,S,2026-02-30,2026-12-31,1 %
+  K,S,2026-05-01,2026-12-31,1
+  G,S,2026-01-10,2026-06-30,0.4 %
+  """

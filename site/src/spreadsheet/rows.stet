@@ -1,0 +1,223 @@
+// Turns a sheet's rows into new records, or lists all that's wrong with them.
+import unicode
+import ../rules/lab { Batch, Lab }
+import ../rules/records {
+  Certificate, CertificateId, Instrument, InstrumentId, Reading, ReadingId, Words,
+}
+import ../rules/repeats { sift_checks, sift_readings }
+import ../rules/uncertainty { Uncertainty, standard_uncertainty }
+import ./cells { DateOrder, Misfit, misfit }
+import ./sheet { Column, Problem, Row, Sheet }
+
+const standard_key = "reference standard"
+
+pub data Refused { problems: List<Problem> }
+
+// Instruments' ids, by the name keys of their tags.
+type Tags = Map<Text, InstrumentId>
+
+pub fn needs_order(sheet: Sheet) -> Bool {
+  sheet.rows.any(
+    row => [Column.checked_on, :valid_through, :taken].any(
+      column => row.cells.get(column) is some(cell) and cells.needs_order(cell)
+    )
+  )
+}
+
+// New records get the free ids from `first_id` on. Any row that makes no record is a repeat.
+pub fn batch_from(sheet: Sheet, lab: Lab, order: DateOrder?, first_id: Int) -> Batch fails Refused {
+  var problems = copy sheet.problems
+  batch = match sheet.kind {
+    :checks => new_checks(sheet, lab, order, first_id, edit problems)
+    :readings => new_readings(sheet, lab, order, first_id, edit problems)
+  }
+
+  if not problems.is_empty() { fail Refused { problems: problems.sorted_by(it => it.row) } }
+  batch
+}
+
+fn new_checks(
+  sheet: Sheet,
+  lab: Lab,
+  order: DateOrder?,
+  first_id: Int,
+  edit problems: List<Problem>,
+) -> Batch {
+  instruments = new_instruments(sheet, lab, first_id)
+  tags = tags_of(lab.instruments + instruments)
+  var checks = List<Certificate>(), numbers = List<Int>()
+  for row in sheet.rows {
+    checks.push(check_in(row, tags, order, edit problems) else continue)
+    numbers.push(row.number)
+  }
+
+  sifted = sift_checks(lab.certificates, checks)
+  for position in sifted.clashes {
+    check = checks[position]
+    first = checks.find_where(it => it.shares_day_with(check)) else panic("it's among them")
+    reason = if lab.certificates.any(it => it.shares_day_with(check)) {
+      "This instrument already has a different check of that day. To correct that one, open the instrument."
+    } else {
+      "Row {numbers[first]} has a different check of this instrument on that day."
+    }
+
+    problems.push(Column.checked_on.problem(numbers[position], reason))
+  }
+
+  var certificates = copy sifted.fresh
+  ids = free_ids(lab.certificates.map(it => Int(it.id)), first_id, certificates.size)
+  for i, id in ids { certificates[i].id = CertificateId(id) }
+  Batch { instruments, certificates }
+}
+
+fn new_instruments(sheet: Sheet, lab: Lab, first_id: Int) -> List<Instrument> {
+  known = tags_of(lab.instruments)
+  var found = Map<Text, Instrument>()
+  for row in sheet.rows {
+    tag = Words.of(row.cells.get(:instrument) else continue) else continue
+    key = unicode.name_key(tag)
+    if known.has(key) { continue }
+    edit instrument = found.get_or_insert(key, Instrument { id: InstrumentId(0), tag, name: "" })
+    if instrument.name.is_empty() { instrument.name = row.cells.get(:description) else "" }
+  }
+
+  // Ids go by tag, so that they don't depend on the order of the rows.
+  ids = free_ids(lab.instruments.map(it => Int(it.id)), first_id, found.size)
+  for i, key in found.keys().sorted() { found[key].id = InstrumentId(ids[i]) }
+  found.values()
+}
+
+fn check_in(row: Row, tags: Tags, order: DateOrder?, edit problems: List<Problem>) -> Certificate? {
+  instrument = read(row, :instrument, edit problems, cell => look_up(cell, tags))
+
+  // Without that column, there's no telling which tags the file brings in.
+  against = if row.cells.has(:instrument) {
+    read(row, :against, edit problems, cell => better_in(cell, instrument, tags))
+  } else {
+    none
+  }
+
+  checked_on = read(row, :checked_on, edit problems, cell => cells.date(cell, order))
+  expires_on = read(row, :valid_through, edit problems, cell => {
+    day = cells.date(cell, order)
+    if checked_on is some(first) and day < first {
+      fail misfit("It can't expire before the check was made.")
+    }
+
+    day
+  })
+
+  stated = read(row, :uncertainty, edit problems, cell => cells.uncertainty(cell))
+  k = read(row, :k, edit problems, cell => cells.coverage(cell))
+  was_out = read(row, :out_of_tolerance, edit problems, cell => cells.is_yes(cell))
+  Certificate {
+    id: CertificateId(0),
+    instrument: try instrument,
+    against: (try against).id,
+    checked_on: try checked_on,
+    expires_on: try expires_on,
+    uncertainty: standard_uncertainty(try stated, try k),
+    was_out_of_tolerance: try was_out,
+  }
+}
+
+// What a check was made against, which for a reference standard has no `id`.
+data Better { id: InstrumentId? }
+
+fn better_in(cell: Str, checked: InstrumentId?, tags: Tags) -> Better {
+  if cell.is_empty() { fail misfit("Give a tag, or “Reference standard”.") }
+  if unicode.name_key(cell) == standard_key {
+    if tags.get(standard_key) is some(namesake) and namesake != checked {
+      fail misfit(
+        "This could mean a standard, or the instrument that has this tag. Change that tag."
+      )
+    }
+
+    return Better { id: none }
+  }
+
+  id = look_up(cell, tags)
+  if id == checked {
+    fail misfit("An instrument can't be checked against itself.")
+  }
+
+  Better { id }
+}
+
+fn new_readings(
+  sheet: Sheet,
+  lab: Lab,
+  order: DateOrder?,
+  first_id: Int,
+  edit problems: List<Problem>,
+) -> Batch {
+  tags = tags_of(lab.instruments)
+  rows = sheet.rows.filter_map(row => reading_in(row, tags, order, edit problems))
+
+  // A drift's list has no such column, and mustn't bring in twins with less uncertainty.
+  var recorded = copy lab.readings
+  if not sheet.named.has(:uncertainty) {
+    for edit reading in recorded { reading.uncertainty = 0 }
+  }
+
+  var readings = sift_readings(recorded, rows)
+  ids = free_ids(lab.readings.map(it => Int(it.id)), first_id, readings.size)
+  for i, id in ids { readings[i].id = ReadingId(id) }
+  Batch { readings }
+}
+
+fn reading_in(row: Row, tags: Tags, order: DateOrder?, edit problems: List<Problem>) -> Reading? {
+  subject = read(row, :reading, edit problems, cell => subject_in(cell))
+  instrument = read(row, :instrument, edit problems, cell => look_up(cell, tags))
+  taken_on = read(row, :taken, edit problems, cell => cells.date(cell, order))
+  value = read(row, :value, edit problems, cell => cells.value(cell))
+  own = read(row, :uncertainty, edit problems, cell => own_uncertainty_in(cell))
+  Reading {
+    id: ReadingId(0),
+    instrument: try instrument,
+    taken_on: try taken_on,
+    subject: try subject,
+    value: try value,
+    unit: try row.cells.get(:unit),
+    uncertainty: try own,
+  }
+}
+
+fn subject_in(cell: Str) -> Words { Words.of(cell) else fail misfit("Say what was measured.") }
+
+fn own_uncertainty_in(cell: Str) -> Uncertainty {
+  if cell.is_empty() { 0 } else { cells.uncertainty(cell) }
+}
+
+// Returns none if there's a problem, either with the cell or with its column's header.
+fn read<T: Owned>(
+  row: Row,
+  column: Column,
+  edit problems: List<Problem>,
+  parse: fn(Str) -> T fails Misfit,
+) -> T? {
+  parse(try row.cells.get(column)) catch found {
+    problems.push(column.problem(row.number, found.reason))
+    return none
+  }
+}
+
+fn tags_of(instruments: [Instrument]) -> Tags {
+  Map.of(instruments, it => (unicode.name_key(it.tag), it.id))
+}
+
+fn look_up(cell: Str, tags: Tags) -> InstrumentId {
+  if cell.is_empty() { fail misfit("Give the instrument's tag.") }
+  tags.get(unicode.name_key(cell)) else fail misfit("No instrument is tagged {cell}.")
+}
+
+fn free_ids(taken: [Int], first: Int, count: Size) -> List<Int> {
+  in_use = Set.of(taken)
+  var ids = List<Int>(), next = first
+  while ids.size < count {
+    if not in_use.has(next) { ids.push(next) }
+    next += 1
+  }
+
+  ids
+}

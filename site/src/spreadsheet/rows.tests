@@ -1,0 +1,104 @@
+import ./files { five_problems, three_checks, three_readings }
+
+const checks_header =
+  "Instrument,Against,Checked on,Valid through,Uncertainty,k,Out of tolerance,Description\n"
+
+fn batch_of(text: Str, lab: Lab) -> Batch { batch_from(Sheet.read(text), lab, :day_first, 1) }
+
+fn imported(text: Str, lab: Lab = Lab()) -> Lab {
+  lab.plus(batch_of(text, lab)) else panic("a batch fits its laboratory")
+}
+
+fn problems_in(text: Str) -> List<Problem> {
+  lab = imported(three_checks)
+  _ = batch_from(Sheet.read(text), lab, :day_first, 1) catch Refused(refused) {
+    return refused.problems
+  }
+
+  []
+}
+
+fn faults_in(text: Str) -> List<Text> { problems_in(text).map(it => "{it.row} {it.column}") }
+
+test "a check may be against an instrument that a later row brings in" {
+  lab = imported(three_checks)
+  expect lab.instruments.map(it => "{it.tag} {it.name}")
+    == ["H Ion gauge", "G Rotor gauge", "S Standard"]
+  expect lab.certificates.map(it => it.uncertainty) == [3_000_000, 4_000_000, 12_000_000]
+  expect lab.certificates.map(it => it.against) == [none, lab.tagged("S")?.id, lab.tagged("G")?.id]
+}
+
+test "a new instrument gets the first description that's given, and an old one keeps its own" {
+  rows = [
+    "k,S,2026-02-01,2026-12-31,1 %",
+    "K,S,2026-02-01,2026-12-31,1 %,,,First",
+    "K,S,2026-02-02,2026-12-31,1 %,,,Second",
+    "g,S,2026-02-01,2026-12-31,1 %,,,Other",
+  ]
+  lab = imported(checks_header + rows.join("\n"), imported(three_checks))
+  expect lab.instruments.map(it => "{it.tag} {it.name}")
+    == ["H Ion gauge", "G Rotor gauge", "S Standard", "k First"]
+  expect lab.certificates.size == 6
+}
+
+test "readings keep their values as written, and a file is skipped the second time" {
+  lab = imported(three_readings, imported(three_checks))
+  expect lab.readings.map(it => "{it.subject} {it.taken_on} {it.value} {it.unit}")
+    == ["Early 2026-04-03 2.50 µbar", "Arc; west 2026-07-01 100 µbar", "Rotor 2026-06-09 100 µbar"]
+  again = each(
+    three_checks,
+    three_readings,
+    three_readings.replace("100", "1,0E+02"),
+    three_checks.replace("Rotor gauge", "Other"),
+    three_checks.replace("2.4 %,2", "12000 ppm,"),
+  )
+  expect batch_of(again, lab) == Batch {}
+}
+
+test "a reading's own uncertainty is compared only if the file has that column" {
+  (short, long) =
+    ("Reading,Instrument,Taken,Value\n", "Reading,Instrument,Taken,Value,Uncertainty\n")
+  lab = imported(long + "Arc,H,2026-06-01,1,0.5 %", imported(three_checks))
+  expect lab.readings.map(it => it.uncertainty) == [5_000_000]
+  expect batch_of(short + "Arc,H,2026-06-01,1", lab) == Batch {}
+  expect batch_of(long + "Arc,H,2026-06-01,1,", lab).readings.map(it => it.uncertainty) == [0]
+}
+
+test "every problem is listed, with its row and its column" {
+  expect faults_in(five_problems)
+    == ["4 Against", "5 Against", "6 Checked on", "7 Uncertainty", "8 Checked on"]
+  expect faults_in(checks_header + ",?,?,?,?,0.5,?") == [
+    "2 Instrument", "2 Against", "2 Checked on", "2 Valid through", "2 Uncertainty", "2 k",
+    "2 Out of tolerance",
+  ]
+  expect faults_in(checks_header + "G,g,2026-02-02,2026-02-01,1 %")
+    == ["2 Against", "2 Valid through"]
+  expect faults_in("Reading,Instrument,Taken,Value,Uncertainty\n,K,,high,1")
+    == ["2 Reading", "2 Instrument", "2 Taken", "2 Value", "2 Uncertainty"]
+}
+
+test "a column that's missing is one problem, and hides no other" {
+  expect faults_in("Instrument,Against,Checked on,Uncertainty\nG,S,2026-02-02,1")
+    == ["1 Valid through", "2 Uncertainty"]
+  expect faults_in("Against,Checked on,Valid through,Uncertainty\nK,2026-02-02,2026-02-02,1 %")
+    == ["1 Instrument"]
+}
+
+test "a check that differs from an earlier row's names that row" {
+  rows = "\nK,S,2026-02-01,2026-12-31,1 %\nk,S,1.2.2026,2026-12-31,1 %,,yes"
+  expect problems_in(checks_header + rows)
+    == [Column.checked_on.problem(4, "Row 3 has a different check of this instrument on that day.")]
+}
+
+test "a gauge isn't made a standard because another instrument is tagged that way" {
+  namesake = "Reference standard,REFERENCE STANDARD,2026-02-01,2026-12-31,1 %"
+  expect faults_in(checks_header + namesake).is_empty()
+  expect faults_in(checks_header + namesake + "\nK,Reference standard,2026-02-01,2026-12-31,1 %")
+    == ["3 Against"]
+}
+
+test "the order of dates is needed if any date cell leaves it open" {
+  expect needs_order(Sheet.read(three_readings)) and not needs_order(Sheet.read(three_checks))
+  expect needs_order(Sheet.read(three_checks.replace("2026-12-31", "31/12/2026")))
+  expect not needs_order(Sheet.read(three_checks.replace("800", "31/12/2026")))
+}
