@@ -1,4 +1,14 @@
-// Files that several tests import.
+// Files that several tests import, and a short way to import them.
+import ../rules/lab { Batch, Lab }
+import ./rows { batch_from }
+import ./sheet { Sheet }
+
+pub fn batch_of(text: Str, lab: Lab) -> Batch { batch_from(Sheet.read(text), lab, :day_first, 1) }
+
+pub fn imported(text: Str, lab: Lab = Lab()) -> Lab {
+  lab.plus(batch_of(text, lab)) else panic("a batch fits its laboratory")
+}
+
 pub const three_checks = """
   Instrument,Description,Against,checked on,Valid through,Uncertainty,k,Cost
   H,Ion gauge,g,2026-05-01,2026-12-31,2.4 %,2,90
@@ -10,6 +20,13 @@ pub const three_readings = "\u{feff}Reading;Instrument;Taken;Value;Unit\r\n"
   + "Early;H;03.04.2026;2,50;µbar\r\n"
   + "\"Arc; west\";H;01.07.2026;100;µbar\r\n"
   + "Rotor;G;09.06.2026;100;µbar\r\n"
+
+pub const three_more_checks = """
+  Instrument,Against,Checked on,Valid through,Uncertainty,Out of tolerance
+  G,S,2026-06-10,2026-12-31,0.4 %,Yes
+  H,S,2026-03-01,2026-04-30,0.4 %,no
+  H,S,2026-06-20,2026-12-31,0.4 %,
+  """
 
 pub const five_problems = """
   Instrument,Against,Checked on,Valid through,Uncertainty

@@ -1,13 +1,7 @@
-import ./files { five_problems, three_checks, three_readings }
+import ./files { batch_of, five_problems, imported, three_checks, three_readings }
 
 const checks_header =
   "Instrument,Against,Checked on,Valid through,Uncertainty,k,Out of tolerance,Description\n"
-
-fn batch_of(text: Str, lab: Lab) -> Batch { batch_from(Sheet.read(text), lab, :day_first, 1) }
-
-fn imported(text: Str, lab: Lab = Lab()) -> Lab {
-  lab.plus(batch_of(text, lab)) else panic("a batch fits its laboratory")
-}
 
 fn problems_in(text: Str) -> List<Problem> {
   lab = imported(three_checks)
