@@ -11,6 +11,7 @@ import ./places
 import ./views/backups { UnsavedNotice }
 import ./views/drifts { DriftScreen }
 import ./views/forms { OpenForm }
+import ./views/import_dialog { ImportDialog }
 import ./views/instruments { InstrumentsScreen }
 import ./views/readings { ReadingsScreen }
 import ./views/top_bar { TopBar }
@@ -62,6 +63,7 @@ view Page() {
       }
     </main>
     <OpenForm/>
+    <ImportDialog/>
     <dialog.ConfirmDialog/>
     <toasts.ToastList/>
     <tooltips.Tooltips/>

@@ -145,4 +145,4 @@ fn begin(take entry: Entry, original: Record? = none) {
 }
 
 // Ids are random, so that forms that are open in two tabs can't be given the same one.
-fn new_id() -> Int { Random.below(1 << 50) }
+pub fn new_id() -> Int { Random.below(1 << 50) }

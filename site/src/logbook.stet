@@ -7,6 +7,7 @@ import ./example
 import ./rules/audit { Audit }
 import ./rules/lab { Lab, Refusal }
 import ./rules/records { Instrument, InstrumentId, Record }
+import ./spreadsheet/preview { Preview }
 
 const storage_key = "laboratory"
 
@@ -45,9 +46,10 @@ pub fn unreadable_texts() -> List<Text> {
   texts
 }
 
-// These two return false, and say why, if they're refused.
+// These three return false, and say why, if they're refused.
 pub fn save(record: Record, replacing: Record?) -> Bool { change(it => it.save(record, replacing)) }
 pub fn remove(record: Record) -> Bool { change(it => it.remove(record)) }
+pub fn apply(preview: Preview) -> Bool { change(it => preview.apply(edit it)) }
 
 // Takes in anything that another tab saved while this one wasn't listening.
 pub fn catch_up() { @store.read_again() }
@@ -88,5 +90,6 @@ table explain(refusal: Refusal) -> Str {
   :unknown_instrument => "That instrument has been deleted."
   :tag_taken          => "Another instrument has that tag."
   :out_of_date        => "Another tab has changed this record."
+  :overtaken          => "Another tab has saved something, so nothing was imported."
   :still_in_use       => "An instrument can't be deleted while a check, a reading or a finding names it."
 }

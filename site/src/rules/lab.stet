@@ -26,7 +26,7 @@ pub type Lab {
   claim @readings.all_distinct(it => it.id)
   claim @drifts.all_distinct(it => it.id)
 
-pub type Refusal = unknown_instrument | tag_taken | still_in_use | out_of_date
+pub type Refusal = unknown_instrument | tag_taken | still_in_use | out_of_date | overtaken
 
 fn lists(instruments: [Instrument], id: InstrumentId) -> Bool { instruments.any(it => it.id == id) }
 
@@ -212,6 +212,8 @@ pub data Batch {
   certificates: List<Certificate> = [],
   readings: List<Reading> = [],
 }
+
+pub fn Batch.is_empty(self) -> Bool { self == Batch {} }
 
 // Returns none if an id or a tag would be repeated, or an instrument would be missing.
 pub fn Lab.plus(self, batch: Batch) -> Lab? {

@@ -62,7 +62,7 @@ pub fn Preview.apply(self, edit lab: Lab) {
   claim if fails { identical(lab, old lab) } else { lab == @after.lab }
   claim if succeeds { lab.extends(old lab, @batch) }
 
-  if lab != @before.lab { fail Refusal.out_of_date }
+  if lab != @before.lab { fail Refusal.overtaken }
   lab = copy @after.lab
 }
 

@@ -51,7 +51,7 @@ test "a preview can't be applied to any other records than its own" {
   var lab = with_readings()
   preview = preview_of(three_more_checks, lab)
   lab.remove(:reading(copy lab.readings[2]))
-  expect preview.apply(edit lab) fails Refusal.out_of_date
+  expect preview.apply(edit lab) fails Refusal.overtaken
   expect lab.certificates.size == 3
 
   lab = with_readings()

@@ -9,6 +9,7 @@ import ../example
 import ../logbook
 import ../rules/lab { Lab, read_backup }
 import ../today
+import ./import_dialog { ImportButton }
 
 pub view BackupDialog(on.close) {
   var problem: Text? = none
@@ -38,6 +39,7 @@ pub view BackupDialog(on.close) {
       <p>
         "They're kept only in this browser. Download a backup to keep them safe, or to give them to a colleague."
       </p>
+      <div class="choices"><ImportButton on.open={on.close()}/></div>
       <div class="choices">
         <button
           disabled={logbook.is_unreadable and logbook.is_example}

@@ -15,6 +15,7 @@ import ../rules/records { Instrument, InstrumentId, Use }
 import ../timeline { Axis, lanes_above }
 import ../today
 import ./chart { Chart, CrowdedNote, Frame, Legend, Links }
+import ./import_dialog { ImportButton }
 import ./instrument { InstrumentSheet }
 import ./labels { Blank, NotFound, StandingBadge, standing_options }
 
@@ -43,6 +44,7 @@ pub view InstrumentsScreen() {
     } else if logbook.lab.instruments.is_empty() {
       <Blank title="No instruments yet">
         <p>"Begin with a reference standard, and work down."</p>
+        <ImportButton/>
       </Blank>
     } else {
       <Overview/>

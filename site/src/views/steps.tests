@@ -1,5 +1,5 @@
 // Steps that several page tests take.
-import test_tabs { BrowserTab, css }
+import test_tabs { BrowserTab, css, open_tab }
 
 // Fills in the form that's open, and saves it.
 pub fn fill(tab: BrowserTab, fields: [(Str, Str)]) {
@@ -18,4 +18,29 @@ pub fn open_file(tab: BrowserTab, bytes: [u8]) {
   tab.add_file("lab.json", "application/json", bytes)
   tab.click("Records")
   tab.type(css("input[type=file]"), "lab.json")
+}
+
+pub fn choose_sheet(tab: BrowserTab, bytes: [u8]) {
+  tab.add_file("register.csv", "text/csv", bytes)
+  tab.click("Records")
+  tab.click(css("dialog button", text: "Import a spreadsheet"))
+  tab.type(css("input[type=file]"), "register.csv")
+}
+
+// Starts with an empty laboratory, and imports these files, with the day first.
+pub fn open_with(sheets: [Str]) -> BrowserTab {
+  tab = open_tab("/")
+  tab.click("Start your own")
+  for sheet in sheets {
+    choose_sheet(tab, sheet.bytes)
+    if tab.is_visible("Day first") { tab.click("Day first") }
+    tab.click("Import")
+  }
+
+  tab
+}
+
+// The figures in an import's preview.
+pub fn counts(tab: BrowserTab) -> List<Text> {
+  tab.texts(css("dialog dt, dialog dd")).chunks(2).map(pair => pair.join(" "))
 }

@@ -3,6 +3,7 @@ import ../editor
 import ../logbook
 import ../rules/lab { Lab }
 import ../today
+import ./import_dialog { ImportButton }
 import ./labels { Blank }
 
 pub view ExampleNotice() {
@@ -46,5 +47,7 @@ pub view FirstSteps() {
         <button disabled={is_bare} on.click={editor.add_reading(none)}>"Add reading"</button>
       </li>
     </ol>
+    <p>"If your checks and readings are in spreadsheets, there's no need to type them."</p>
+    <ImportButton/>
   </Blank>
 }

@@ -1,0 +1,121 @@
+import test_tabs { BrowserTab, css, open_tab }
+import ../spreadsheet/files { five_problems, three_checks, three_more_checks, three_readings }
+import ./small_labs { results }
+import ./steps { choose_sheet, counts, open_with }
+
+with test_tabs
+
+fn changes(tab: BrowserTab) -> List<Text> {
+  tab.texts(css("dialog .subject, dialog .outcome")).chunks(3).map(row => row.join(" | "))
+}
+
+fn adds(tab: BrowserTab, tag: Str) -> List<Text> {
+  tab.click("Instruments")
+  tab.click(tag)
+  tab.texts(css("td:nth-child(4)"))
+}
+
+test "checks are previewed from the empty page, and Cancel leaves it empty" {
+  tab = open_with([])
+  tab.click(each("Readings", "Instruments"))
+  tab.add_file("register.csv", "text/csv", three_checks.bytes)
+  tab.click("Import a spreadsheet")
+  expect tab.is_disabled("Import")
+  tab.type(css("input[type=file]"), "register.csv")
+  expect tab.texts(css(".names")) == ["3 new instruments: H, G, S", "1 ignored column: Cost"]
+  expect counts(tab) == ["New checks 3", "New findings 0", "Skipped rows 0"]
+  tab.click("Cancel")
+  tab.click("Instruments")
+  expect tab.is_visible("No instruments yet") and tab.count(css("dialog")) == 0
+}
+
+test "imported checks survive a reload" {
+  tab = open_with([three_checks])
+  expect tab.is_visible("Imported 3 checks. Undo takes it all back.")
+  tab.reload()
+  expect ["H", "G", "S"].flat_map(tag => adds(tab, tag)) == ["1.2 %", "0.4 %", "0.3 %"]
+}
+
+test "one Undo takes back the whole import" {
+  tab = open_with([three_checks])
+  tab.click("Instruments")
+  expect tab.texts(css(".lanes .tag")) == ["S", "G", "H"]
+  tab.click("Undo")
+  expect tab.is_visible("No instruments yet")
+}
+
+test "the order of day and month has to be chosen, for each file" {
+  tab = open_with([three_checks])
+  choose_sheet(tab, three_readings.bytes)
+  expect tab.is_disabled("Import") and counts(tab).is_empty()
+  tab.click("Month first")
+  expect counts(tab)
+    == ["New readings 3", "Traceable 1", "In doubt 0", "Broken 2", "Skipped rows 0"]
+  tab.click("Day first")
+  expect counts(tab)
+    == ["New readings 3", "Traceable 2", "In doubt 0", "Broken 1", "Skipped rows 0"]
+  tab.click("Import")
+  expect results(tab) == ["Broken", "Traceable, 0.5 %", "Traceable, 1.3 %"]
+  tab.click("Early")
+  expect tab.texts(css("h1 + p, .result strong")) == ["Read from H on Apr 3, 2026", "2.50 µbar"]
+
+  choose_sheet(tab, three_readings.bytes)
+  expect not tab.is_checked("Day first") and counts(tab).is_empty()
+}
+
+test "a file that's imported again has nothing to import" {
+  tab = open_with([three_checks, three_readings])
+  choose_sheet(tab, each(three_checks, three_readings).bytes)
+  if tab.is_visible("Day first") { tab.click("Day first") }
+  expect counts(tab) == ["Skipped rows 3"]
+  expect tab.is_visible("There's nothing to import.") and tab.is_disabled("Import")
+}
+
+test "a drift's own list is all skipped" {
+  tab = open_tab("/?show=drift")
+  tab.click("Download CSV")
+  choose_sheet(tab, tab.downloads()[0].body)
+  expect counts(tab) == ["Skipped rows 4"] and tab.is_disabled("Import")
+}
+
+test "the preview lists the readings that would change, and then they do" {
+  tab = open_with([three_checks, three_readings])
+  choose_sheet(tab, three_more_checks.bytes)
+  expect counts(tab) == ["New checks 3", "New findings 1", "Skipped rows 0"]
+  expect changes(tab) == [
+    "Early | Broken | Traceable ± 0.5 %",
+    "Arc; west | Traceable ± 1.3 % | Traceable ± 0.5 %",
+    "Rotor | Traceable ± 0.5 % | In doubt ± 0.5 %",
+  ]
+  tab.click("Import")
+  expect results(tab) == ["Traceable, 0.5 %", "In doubt, 0.5 %", "Traceable, 0.5 %"]
+}
+
+test "a file's problems are listed, and nothing is added" {
+  tab = open_with([three_checks])
+  choose_sheet(tab, five_problems.bytes)
+  expect tab.texts(css("dialog td")).chunks(3).map(row => row.join(" | ")) == [
+    "4 | Against | Give a tag, or “Reference standard”.",
+    "5 | Against | No instrument is tagged SS.",
+    "6 | Checked on | Give a real date, such as 2026-09-22, 22.09.2026 or 9/22/2026.",
+    "7 | Uncertainty | Give a number with its % or ppm, such as 0.25 %.",
+    "8 | Checked on | This instrument already has a different check of that day. To correct that one, open the instrument.",
+  ]
+  expect tab.is_disabled("Import")
+  tab.click("Cancel")
+  tab.click("Instruments")
+  expect tab.texts(css(".lanes .tag")) == ["S", "G", "H"]
+}
+
+test "a file with a column missing is refused, naming it" {
+  tab = open_with([])
+  choose_sheet(tab, three_checks.replace("Valid through", "Due").bytes)
+  expect tab.texts(css("dialog td"))
+    == ["1", "Valid through", "A file of checks needs this column."]
+}
+
+test "a file in Windows-1252 is refused, with advice" {
+  tab = open_with([three_checks])
+  choose_sheet(tab, three_readings.replace("\u{feff}", "").bytes.replace("µ", [0xb5]))
+  expect tab.has_text(css("dialog [role=alert]"), "Save it as UTF-8") and tab.is_disabled("Import")
+}
