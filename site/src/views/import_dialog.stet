@@ -1,4 +1,5 @@
 // The dialog in which a spreadsheet is chosen, previewed and imported.
+import browser
 import fields
 import icons { Icon }
 import uploads
@@ -7,6 +8,7 @@ import widgets/dialog
 import ../importer
 import ../spreadsheet/cells { DateOrder }
 import ../spreadsheet/preview { Preview }
+import ../spreadsheet/samples { sample }
 import ../spreadsheet/sheet { Kind, Problem, labels }
 import ./import_preview { PreviewSummary }
 
@@ -81,6 +83,12 @@ view Guide() {
         <h3>"A file of {kind.name}"</h3>
         <p>{labels(kind.required())}</p>
         <p class="muted">"Optional: {labels(kind.optional())}"</p>
+        <button
+          class="small"
+          on.click={Files.download(File([sample(kind)], "sample-{kind.name}.csv"))}
+        >
+          <Icon name={icons.download}/>"Sample of {kind.name}"
+        </button>
       </section>
     }
   </div>

@@ -119,3 +119,19 @@ test "a file in Windows-1252 is refused, with advice" {
   choose_sheet(tab, three_readings.replace("\u{feff}", "").bytes.replace("µ", [0xb5]))
   expect tab.has_text(css("dialog [role=alert]"), "Save it as UTF-8") and tab.is_disabled("Import")
 }
+
+test "each sample imports into an empty laboratory, the checks first" {
+  tab = open_with([])
+  tab.click("Import a spreadsheet")
+  tab.click("Sample of checks")
+  tab.click("Sample of readings")
+  tab.click("Cancel")
+  [checks, readings] = tab.downloads() else panic("there are two samples")
+  choose_sheet(tab, checks.body)
+  expect counts(tab) == ["New checks 4", "New findings 1", "Skipped rows 0"]
+  expect tab.texts(css(".names")) == ["3 new instruments: REF-10V, DMM-1, PRB-4"]
+  tab.click("Import")
+  choose_sheet(tab, readings.body)
+  expect counts(tab)
+    == ["New readings 3", "Traceable 2", "In doubt 1", "Broken 0", "Skipped rows 0"]
+}
