@@ -1,0 +1,95 @@
+import json
+import test_tabs { BrowserTab, css, open_tab, wait }
+import ./spreadsheet/files { three_checks, three_more_checks, three_readings }
+import ./views/small_labs { results }
+import ./views/steps { choose_sheet, counts, open_with }
+
+with test_tabs
+
+const redone = "The records have changed since you chose this file, so the preview has been redone."
+
+fn saved(tab: BrowserTab) -> Lab {
+  json.decode<Lab>(tab.stored(:unsent, "laboratory") else panic("something has been saved"))
+}
+
+fn previewing_more_checks() -> BrowserTab {
+  tab = open_with([three_checks, three_readings])
+  choose_sheet(tab, three_more_checks.bytes)
+  tab
+}
+
+test "the preview is redone when another tab saves, and what that tab deleted stays deleted" {
+  tab = previewing_more_checks()
+  expect tab.count(css(".subject")) == 3 and not tab.is_visible(redone)
+  open_tab("/").click("Delete Rotor")
+  expect tab.texts(css(".subject")) == ["Early", "Arc; west"] and tab.is_visible(redone)
+  tab.click("Import")
+  expect results(tab) == ["Traceable, 0.5 %", "Traceable, 0.5 %"]
+  tab.click("Undo")
+  expect results(tab) == ["Broken", "Traceable, 1.3 %"]
+}
+
+test "a save that the tab never heard of stops the import, until the new preview is confirmed" {
+  tab = previewing_more_checks()
+  var lab = saved(tab)
+  lab.remove(:reading(copy lab.readings[2]))
+  tab.store(:unsent, "laboratory", json.encode(lab), is_heard: false)
+  tab.click("Import")
+  expect saved(tab) == lab
+  expect tab.is_visible("Another tab has saved something, so nothing was imported.")
+  expect tab.texts(css(".subject")) == ["Early", "Arc; west"] and tab.is_visible(redone)
+  tab.click("Import")
+  expect saved(tab).certificates.size == 6 and saved(tab).readings == lab.readings
+}
+
+test "two tabs that preview the same file import it once" {
+  (tab, other) = (previewing_more_checks(), open_tab("/"))
+  choose_sheet(other, three_more_checks.bytes)
+  other.click("Import")
+  expect counts(tab) == ["Skipped rows 3"] and tab.is_disabled("Import")
+  expect saved(tab).certificates.size == 6
+}
+
+test "another tab's save can turn a preview into a problem" {
+  (tab, other) = (previewing_more_checks(), open_tab("/"))
+  choose_sheet(other, three_more_checks.replace("Yes", "No").bytes)
+  other.click("Import")
+  expect tab.texts(css("dialog td"))[..2] == ["2", "Checked on"] and tab.is_disabled("Import")
+}
+
+test "if storage is full, none of the import is saved, and all of it is on the page under a warning" {
+  tab = previewing_more_checks()
+  before = saved(tab)
+  wait(1m)
+  tab.set_storage_full(true)
+  tab.click("Import")
+  expect saved(tab) == before
+    and tab.count(css(".notice[role=alert]"), showing: "aren't saved") == 1
+  expect not tab.is_visible("Imported 3 checks. Undo takes it all back.")
+  expect results(tab) == ["Traceable, 0.5 %", "In doubt, 0.5 %", "Traceable, 0.5 %"]
+}
+
+test "the preview remarks on dates in the future, and on adding to the example" {
+  tab = open_tab("/")
+  choose_sheet(
+    tab,
+    "Reading,Instrument,Taken,Value\nA,IG-7,2027-03-01,1\nB,IG-7,2027-03-02,1".bytes,
+  )
+  expect tab.texts(css("dialog .alert")) == [
+    "Dated in the future: 1 row.",
+    "This would be added to the made-up example. To begin afresh, cancel and choose “Start your own”.",
+  ]
+}
+
+test "a preview and a list of problems fit a phone" {
+  tab = open_with([three_checks, three_readings.replace("Early", "x".repeat(60))])
+  tab.resize(360, 740)
+  choose_sheet(
+    tab,
+    three_more_checks.replace(
+      "H,S,2026-06",
+      each("{"K".repeat(60)},S,2026-06", "H,{"K".repeat(60)},2026-06"),
+    ).bytes,
+  )
+  expect not tab.overflows_horizontally(css("dialog"))
+}
