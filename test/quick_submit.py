@@ -4,34 +4,13 @@
 A page test can't, since it draws after every step. This opens the built site in Chromium, and in
 each form types a last character and submits in one go, so that nothing can be drawn in between.
 """
-import functools
-import http.server
-import json
-import os
-import shutil
-import signal
-import subprocess
 import sys
-import tempfile
-import threading
+
+from chromium import run_in_page
 
 # Runs in the page, and returns the records that it has saved.
 STEPS = """
-(async () => {
-  const until = async (what, find) => {
-    for (let tries = 0; tries < 1500; tries++) {
-      await new Promise(resume => setTimeout(resume, 20))
-      const found = find()
-      if (found) return found
-    }
-    throw new Error(`gave up waiting for ${what}: ${document.body.innerText}`)
-  }
-
-  const named = (selector, text) => until(text, () =>
-    [...document.querySelectorAll(selector)].find(it => it.textContent.trim() === text))
-  const click = async text => (await named("button, [role=menuitem]", text)).click()
   const field = async label => (await named("form label", label)).control
-  const drawn = () => new Promise(resume => requestAnimationFrame(() => setTimeout(resume)))
 
   const type = (input, text) => {
     input.value = text
@@ -65,82 +44,11 @@ STEPS = """
   await add("A finding of drift", [["Instrument", "IG-7"], ["What was found", "Bent"]])
   const key = Object.keys(localStorage).find(it => it.endsWith("/laboratory"))
   return JSON.parse(localStorage.getItem(key))
-})()
 """
 
 
-class Site(http.server.SimpleHTTPRequestHandler):
-    def log_message(self, *_):
-        pass
-
-
-class Chromium:
-    """Speaks the DevTools protocol, which Chromium reads on descriptor 3 and writes on 4."""
-
-    def __init__(self, profile):
-        program = os.environ.get("CHROME") or os.environ.get("CHROME_PATH") or next(
-            filter(shutil.which, ["chromium", "chromium-browser", "google-chrome"]), None
-        )
-        if not program:
-            sys.exit("Chromium wasn't found. Set CHROME_PATH.")
-
-        flags = ["--headless", "--remote-debugging-pipe", f"--user-data-dir={profile}"]
-        if os.geteuid() == 0:
-            flags.append("--no-sandbox")  # It won't start as root otherwise.
-
-        self.process = subprocess.Popen(
-            ["sh", "-c", 'exec "$@" 3<&0 4>&1 >/dev/null 2>&1', "sh", program, *flags],
-            stdin=subprocess.PIPE, stdout=subprocess.PIPE, start_new_session=True,
-        )
-
-    def receive(self, is_wanted):
-        while True:
-            text = b""
-            while (byte := self.process.stdout.read(1)) != b"\0":
-                text += byte or sys.exit("Chromium has stopped.")
-            if is_wanted(message := json.loads(text)):
-                return message
-
-    def call(self, method, session=None, **params):
-        request = {"id": 1, "method": method, "params": params}
-        if session:
-            request["sessionId"] = session
-        self.process.stdin.write(json.dumps(request).encode() + b"\0")
-        self.process.stdin.flush()
-        reply = self.receive(lambda message: "id" in message)
-        return reply["result"] if "result" in reply else sys.exit(f"{method}: {reply}")
-
-    def run(self, url, script):
-        target = self.call("Target.createTarget", url="about:blank")["targetId"]
-        tab = self.call("Target.attachToTarget", targetId=target, flatten=True)["sessionId"]
-        self.call("Page.enable", tab)
-        self.call("Page.navigate", tab, url=url)
-        self.receive(lambda message: message.get("method") == "Page.loadEventFired")
-        answer = self.call(
-            "Runtime.evaluate", tab, expression=script, awaitPromise=True, returnByValue=True
-        )
-        if "exceptionDetails" in answer:
-            sys.exit(answer["result"]["description"])
-        return answer["result"]["value"]
-
-    def close(self):
-        os.killpg(self.process.pid, signal.SIGKILL)
-        self.process.wait()
-
-
 def main():
-    signal.signal(signal.SIGALRM, lambda *_: sys.exit("The page took over two minutes."))
-    signal.alarm(120)
-    handler = functools.partial(Site, directory=os.environ["SITE"])
-    server = http.server.ThreadingHTTPServer(("127.0.0.1", 0), handler)
-    threading.Thread(target=server.serve_forever, daemon=True).start()
-    with tempfile.TemporaryDirectory(ignore_cleanup_errors=True) as profile:
-        browser = Chromium(profile)
-        try:
-            lab = browser.run(f"http://127.0.0.1:{server.server_port}/", STEPS)
-        finally:
-            browser.close()
-
+    lab = run_in_page(STEPS)
     saved = [
         lab["instruments"][0]["tag"],
         lab["certificates"][0]["uncertainty"],
