@@ -227,7 +227,8 @@ pub fn Lab.plus(self, batch: Batch) -> Lab? {
   })
 }
 
-// Whether this has the records of `before`, unaltered and in their order, and then just the batch's.
+// Whether this has the records of `before`, unaltered and in their order, and then just the
+// batch's.
 pub spec fn Lab.extends(self, before: Lab, batch: Batch) -> Bool {
   @instruments == before.instruments + batch.instruments
     and @certificates == before.certificates + batch.certificates

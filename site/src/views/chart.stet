@@ -201,6 +201,8 @@ pub view Legend(has_focus: Bool, children: view()) {
 pub view SliderLegend() {
   <ul class="legend">
     <li>"On the slider, a reading that day would be:"</li>
-    for standing in Standing.all { <li><i class="slider is-{standing.name}"></i>{standing.label}</li> }
+    for standing in Standing.all {
+      <li><i class="slider is-{standing.name}"></i>{standing.label}</li>
+    }
   </ul>
 }

@@ -36,7 +36,9 @@ pub view PreviewSummary(preview: Preview, rows: Size, ignored: List<Text>) {
   if not ignored.is_empty() {
     <p class="names"><b>"{ignored.size.with_noun("ignored column")}: "</b>{ignored.join(", ")}</p>
   }
-  if @ahead > 0 { <p class="alert">"Dated in the future: {@ahead.with_noun("row")}."</p> }
+  if @ahead > 0 {
+    <p class="alert">"Dated in the future: {@ahead.with_noun("row")}."</p>
+  }
   if @batch.is_empty() {
     <p class="alert" role="status">"There's nothing to import."</p>
   } else {
@@ -49,7 +51,9 @@ pub view PreviewSummary(preview: Preview, rows: Size, ignored: List<Text>) {
   }
 }
 
-view Count(label: Str, count: Int) { <div><dt>{label}</dt><dd>{count.with_commas()}</dd></div> }
+view Count(label: Str, count: Int) {
+  <div><dt>{label}</dt><dd>{count.with_commas()}</dd></div>
+}
 
 data Row { change: Change }
 Row is fields.Fields
@@ -61,7 +65,8 @@ view Changes(changes: List<Change>) {
     data_table.column("change.before.standing", "Before"),
     data_table.column("change.after.standing", "After"),
   ]
-  live table = data_table.table(@rows, row => "{Int(row.change.reading.id)}", @columns, is_paged: false)
+  live table =
+    data_table.table(@rows, row => "{Int(row.change.reading.id)}", @columns, is_paged: false)
 
   if changes.is_empty() {
     <p class="muted">"No existing reading would change."</p>
