@@ -9,13 +9,8 @@ pub data Sifted { fresh: List<Certificate>, clashes: List<Size> }
 
 pub fn sift_checks(recorded: [Certificate], rows: [Certificate]) -> Sifted {
   // A row clashes if an earlier check shares its instrument and day, and none is the same.
-  claim every i, row in rows {
-    spec earlier = recorded + rows[..i]
-    result.clashes.has(i)
-      == (earlier.any(it => it.shares_day_with(row)) and not earlier.any(it => is_same_check(it, row)))
-  }
-
-  claim every i in result.clashes { i < rows.size }
+  claim every i, row in rows { result.clashes.has(i) == is_clash(row, recorded, rows[..i]) }
+  claim every i in result.clashes { 0 <= i < rows.size }
 
   // Nothing is made up, and without a clash nothing is left out.
   claim every check in result.fresh { rows.any(row => unnumbered(row) == check) }
@@ -27,12 +22,35 @@ pub fn sift_checks(recorded: [Certificate], rows: [Certificate]) -> Sifted {
 
   // Of two checks on one day, the one entered last is used, so an import never makes such a pair.
   claim every check in result.fresh { not recorded.any(it => it.shares_day_with(check)) }
+  claim result.fresh.all_distinct(it => day_of(it))
   claim result.fresh.strictly_sorted(comes_before)
 
   var seen = Set.of(recorded.map(it => unnumbered(it)))
   var days = Set.of(recorded.map(it => day_of(it)))
   var fresh = List<Certificate>(), clashes = List<Size>()
   for i, row in rows {
+    invariant every check: Certificate {
+      seen.has(check)
+        == (recorded.any(it => unnumbered(it) == check)
+          or rows[..i].any(it => unnumbered(it) == check))
+    }
+
+    invariant every day: Use {
+      days.has(day)
+        == (recorded.any(it => day_of(it) == day) or rows[..i].any(it => day_of(it) == day))
+    }
+
+    invariant every j in clashes { j < i }
+    invariant every j in 0..i { clashes.has(j) == is_clash(rows[j], recorded, rows[..j]) }
+    invariant every check in fresh { rows[..i].any(it => unnumbered(it) == check) }
+    invariant every check in fresh { not recorded.any(it => it.shares_day_with(check)) }
+    invariant fresh.all_distinct(it => day_of(it))
+    invariant if clashes.is_empty() {
+      every done in rows[..i] {
+        fresh.has(unnumbered(done)) or recorded.any(it => is_same_check(it, done))
+      }
+    }
+
     if not seen.add(unnumbered(row)) { continue }
     if days.add(day_of(row)) { fresh.push(unnumbered(row)) } else { clashes.push(i) }
   }
@@ -42,12 +60,76 @@ pub fn sift_checks(recorded: [Certificate], rows: [Certificate]) -> Sifted {
   Sifted { fresh, clashes }
 }
 
+// Once a file's checks are in the records, with any ids, importing it again adds nothing.
+pub proof fn checks_come_in_once(was: [Certificate], now: [Certificate], rows: [Certificate]) {
+  require sift_checks(was, rows).clashes.is_empty()
+  require every check in was { now.has(check) }
+  require every check in sift_checks(was, rows).fresh { now.any(it => unnumbered(it) == check) }
+
+  claim sift_checks(now, rows).fresh.is_empty() and sift_checks(now, rows).clashes.is_empty()
+
+  again = sift_checks(now, rows)
+  prove every row in rows { now.any(it => is_same_check(it, row)) }
+  if again.clashes.first() is some(i) {
+    prove again.clashes.has(i) and 0 <= i < rows.size
+    prove is_clash(rows[i], now, rows[..i])
+  }
+
+  if again.fresh.first() is some(check) { prove false }
+}
+
+// The same rows in another order are accepted too, and add the very same list of checks. So they
+// give the same chains, uncertainties and standings.
+pub proof fn order_of_checks_changes_nothing(
+  recorded: [Certificate],
+  rows: [Certificate],
+  others: [Certificate],
+) {
+  require every row in rows { others.has(row) }
+  require every row in others { rows.has(row) }
+  require sift_checks(recorded, rows).clashes.is_empty()
+
+  claim sift_checks(recorded, others).clashes.is_empty()
+  claim sift_checks(recorded, others).fresh == sift_checks(recorded, rows).fresh
+
+  (one, other) = (sift_checks(recorded, rows), sift_checks(recorded, others))
+  prove every a in one.fresh {
+    every b in one.fresh {
+      if a.shares_day_with(b) { a == b }
+    }
+  }
+
+  prove every row in rows {
+    if not recorded.any(it => is_same_check(it, row)) {
+      not recorded.any(it => it.shares_day_with(row)) and every twin in rows {
+        if twin.shares_day_with(row) { is_same_check(twin, row) }
+      }
+    }
+  }
+
+  prove every i, row in others { not is_clash(row, recorded, others[..i]) }
+  if other.clashes.first() is some(i) {
+    prove other.clashes.has(i) and 0 <= i < others.size
+    prove is_clash(others[i], recorded, others[..i])
+  }
+
+  prove every check in one.fresh { other.fresh.has(check) }
+  prove every check in other.fresh { one.fresh.has(check) }
+  same_members_sorted(one.fresh, other.fresh, comes_before)
+}
+
 fn unnumbered(check: Certificate) -> Certificate { Certificate { ..check, id: CertificateId(0) } }
 
 fn day_of(check: Certificate) -> Use { Use { instrument: check.instrument, day: check.checked_on } }
 
 fn comes_before(one: Certificate, other: Certificate) -> Bool {
   (one.checked_on, Int(one.instrument)) < (other.checked_on, Int(other.instrument))
+}
+
+spec fn is_clash(row: Certificate, recorded: [Certificate], earlier: [Certificate]) -> Bool {
+  (recorded.any(it => it.shares_day_with(row)) or earlier.any(it => it.shares_day_with(row)))
+    and not recorded.any(it => is_same_check(it, row))
+    and not earlier.any(it => is_same_check(it, row))
 }
 
 spec fn is_same_check(one: Certificate, other: Certificate) -> Bool {
@@ -63,20 +145,56 @@ pub fn sift_readings(recorded: [Reading], rows: [Reading]) -> List<Reading> {
   // Nothing is made up or left out, and nothing comes in twice.
   claim every reading in result { rows.has(reading) }
   claim every row in rows {
-    result.any(it => is_same_reading(it, row)) != recorded.any(it => is_same_reading(it, row))
+    result.any(it => gist_of(it) == gist_of(row)) != recorded.any(it => gist_of(it) == gist_of(row))
   }
 
-  claim every later in 0..result.size {
-    every earlier in 0..later { not is_same_reading(result[earlier], result[later]) }
+  claim result.all_distinct(it => gist_of(it))
+
+  // A row is never skipped for a reading that differs in more than its id and its value's text.
+  claim every row in rows {
+    result.any(it => Reading { ..it, id: row.id, value: row.value } == row)
+      or recorded.any(it => Reading { ..it, id: row.id, value: row.value } == row)
   }
 
   var seen = Set.of(recorded.map(it => gist_of(it)))
   var fresh = List<Reading>()
-  for row in rows {
+  for i, row in rows {
+    invariant every gist: Gist {
+      seen.has(gist)
+        == (recorded.any(it => gist_of(it) == gist) or fresh.any(it => gist_of(it) == gist))
+    }
+
+    invariant every done in rows[..i] { gist_of(done) returns _ and seen.has(gist_of(done)) }
+    invariant every reading in fresh { not recorded.any(it => gist_of(it) == gist_of(reading)) }
+    invariant fresh.all_distinct(it => gist_of(it))
+
     if seen.add(gist_of(row)) { fresh.push(row) }
   }
 
   fresh
+}
+
+pub proof fn readings_come_in_once(was: [Reading], now: [Reading], rows: [Reading]) {
+  require every reading in was { now.has(reading) }
+  require every reading in sift_readings(was, rows) {
+    now.any(it => Reading { ..it, id: reading.id } == reading)
+  }
+
+  claim sift_readings(now, rows).is_empty()
+}
+
+// Only which spelling of a value is kept, and the readings' order, can depend on the rows' order.
+pub proof fn order_of_readings_changes_nothing(
+  recorded: [Reading],
+  rows: [Reading],
+  others: [Reading],
+) {
+  require every row in rows { others.has(row) }
+  require sift_readings(recorded, rows) returns _, sift_readings(recorded, others) returns _
+
+  claim every reading in sift_readings(recorded, rows) {
+    sift_readings(recorded, others).any(it => gist_of(it) == gist_of(reading))
+  }
 }
 
 // What a reading says, however its value is written.
@@ -99,13 +217,4 @@ fn number_of(value: Numeral) -> Number {
   written = decimal.split(value) else panic("a Numeral is a number")
   (digits, power) = written.significant()
   Number { is_negative: written.is_negative and not digits.is_empty(), digits, power }
-}
-
-spec fn is_same_reading(one: Reading, other: Reading) -> Bool {
-  one.instrument == other.instrument
-    and one.taken_on == other.taken_on
-    and one.subject == other.subject
-    and number_of(one.value) == number_of(other.value)
-    and one.unit == other.unit
-    and one.uncertainty == other.uncertainty
 }
