@@ -4,7 +4,7 @@ ol {
   gap: 1rem;
   width: 100%;
   max-width: 56rem;
-  margin: 1.5rem 0 0;
+  margin: 1.5rem 0;
   padding: 0;
   counter-reset: step;
 }
