@@ -78,6 +78,27 @@ test "a drift's own list is all skipped" {
   expect counts(tab) == ["Skipped rows 4"] and tab.is_disabled("Import")
 }
 
+test "a drift's list is skipped even with odd names, and a reading's own uncertainty" {
+  tab = open_with([
+    "Instrument,Against,Checked on,Valid through,Uncertainty,Out of tolerance\n007,Reference standard,2026-05-01,2026-12-31,1 %,yes",
+    "Reading,Instrument,Taken,Value,Unit,Uncertainty\n\"=1; \"\"a\"\", -b\",007,2026-04-01,-2.50,1/s,2 %",
+  ])
+
+  tab.click("Drift")
+  tab.click("Download CSV")
+  choose_sheet(tab, tab.downloads()[0].body)
+  expect counts(tab) == ["Skipped rows 1"]
+}
+
+test "the last of many problems can be scrolled to" {
+  tab = open_with([three_checks])
+  choose_sheet(tab, ("Reading,Instrument,Taken,Value\n" + "Arc,K,2026-06-01,1\n".repeat(500)).bytes)
+  expect tab.has_text(css("dialog [role=alert]"), "500 problems")
+  tab.scroll_by(css("dialog .data-table"), 0.0, 100_000.0)
+  expect tab.texts(css("dialog td")).chunks(3).last()?.join(" | ")
+    == "501 | Instrument | No instrument is tagged K."
+}
+
 test "the preview lists the readings that would change, and then they do" {
   tab = open_with([three_checks, three_readings])
   choose_sheet(tab, three_more_checks.bytes)
@@ -105,6 +126,15 @@ test "a file's problems are listed, and nothing is added" {
   tab.click("Cancel")
   tab.click("Instruments")
   expect tab.texts(css(".lanes .tag")) == ["S", "G", "H"]
+}
+
+test "a file that's been mended can be chosen again, under the same name" {
+  tab = open_with([three_checks])
+  choose_sheet(tab, five_problems.bytes)
+  expect tab.value(css("input[type=file]")) == ""
+  tab.add_file("register.csv", "text/csv", five_problems.lines()[..2].join("\n").bytes)
+  tab.type(css("input[type=file]"), "register.csv")
+  expect counts(tab) == ["New checks 1", "New findings 0", "Skipped rows 0"]
 }
 
 test "a file with a column missing is refused, naming it" {
