@@ -5,7 +5,7 @@ A web page that traces a laboratory reading back to a reference standard, as thi
 It's written in Stet, whose pages are experimental, and has only been tried in Chromium. It has no server.
 
     stet run --watch       # serves it at http://127.0.0.1:8080 (needs Node 22.15 or later)
-    stet test --scripts    # runs the tests, some of them in Chromium, and one in Python 3.10 or later
+    stet test --scripts    # runs the tests, some of them in Chromium, and two in Python 3.10 or later
     stet prove             # proves the claims
     stet release           # writes the site to site/dist
 
@@ -52,7 +52,7 @@ If the saved records can't be read, **Records** offers their text, to be mended 
 
 **Problems.** One problem stops the whole file. Each is listed with its column, its reason and its row as a spreadsheet numbers it.
 
-**The preview** names new instruments and ignored columns, and counts new checks, new findings, skipped rows, and new readings by standing. It lists each existing reading whose standing or displayed uncertainty would change. Nothing is saved until it's confirmed, and it's redone if another tab saves meanwhile. One Undo takes back the whole import.
+**The preview** names new instruments and ignored columns, and counts new checks, new findings, skipped rows, and new readings by standing. It remarks on dates in the future, and on adding to the example. It lists each existing reading whose standing or displayed uncertainty would change. Nothing is saved until it's confirmed, and it's redone if another tab saves meanwhile. One Undo takes back the whole import. If storage is full, all of it stays on the page under the usual warning, and none of it is saved.
 
 These are choices, where the ticket was silent:
 
@@ -96,7 +96,7 @@ These are choices, which a laboratory might make differently.
 
 ## What's proved
 
-These hold for any records, of the functions in site/src/rules and figures.stet. They're about calls that return, so they don't rule out a panic. No proof says that a view calls the right function, or draws its answer.
+These hold for any records, of the functions in site/src/rules, figures.stet and site/src/spreadsheet. They're about calls that return, so they don't rule out a panic. No proof says that a view calls the right function, or draws its answer.
 
 - **The chain** (chain.stet).
   - Every hop's certificate is that instrument's, was in force on the day, and is the latest that was. Of two from one day, it's the one entered last. No hop is skipped or repeated, and none was checked after the reading.
@@ -122,16 +122,25 @@ These hold for any records, of the functions in site/src/rules and figures.stet.
   - A correction keeps its place, a new record goes last, and the others stay as they were, in their order.
   - Saving or deleting a check leaves a chain's hops alone, unless its certificate covers one of that chain's uses, or did before.
   - Every laboratory reads back from its JSON as it was, and a backup is accepted only if it means a laboratory with no name unknown or repeated. That takes the browser's parser on trust, and doesn't say that the browser keeps the text.
+- **An import** (repeats.stet, preview.stet, lab.stet). These begin with rows that have been made into records. Reading the file, looking up its tags and giving out ids are only tested.
+  - Confirming a preview adds exactly its new records, after the old ones, which stay as they were. It's refused exactly when the records aren't those that the preview was made from, and then nothing changes.
+  - The preview's standings for new readings, and its count of new findings, are those that the records will then have. It lists an existing reading exactly when its standing or either figure for its uncertainty would differ, so none stops being traceable unlisted. That a reading's sheet shows those same figures is only tested.
+  - A check is a problem exactly when a record or an earlier row shares its instrument and day, and none is the same. If none is a problem, every row's check comes in once, unless it's in the records already. An import never puts a second check on an instrument's day.
+  - Every row's reading comes in once, unless it's in the records already. A row is never skipped for a reading of another name, instrument, day, unit or uncertainty. Comparing values as numbers is only tested, and so is leaving uncertainties out of it for a file with no such column.
+  - Once they're in, the same rows add nothing. In any other order they're accepted too, and add the very same list of checks, and the same readings but for their order and how a value is written.
+  - Dividing by k gives the least whole part per billion that isn't too small, so it never turns an uncertainty into 0. Reading the two numbers is only tested.
+  - Until an order is chosen, no date is accepted but one like 2026-09-22.
 
 ## What's checked at run time
 
-A record's own limits are checked as it's entered or read back: an uncertainty is from 0 to 100 %, a value is a number, a tag or a subject isn't blank, and a check neither expires before it's made nor is against its own instrument. Saved text and backups are also refused if they repeat an id or a tag, or name a missing instrument. In a backup that's written by hand, a check with no `against` at all makes a reference standard.
+A record's own limits are checked as it's entered or read back: an uncertainty is from 0 to 100 %, a value is a number, a tag or a subject isn't blank, and a check neither expires before it's made nor is against its own instrument. Saved text and backups are also refused if they repeat an id or a tag, or name a missing instrument. In a backup that's written by hand, a check with no `against` at all makes a reference standard. Before each preview, an import's new records are checked for the same repeats and missing instruments.
 
 ## What's only tested
 
 - Reading what's typed in a form, and choosing between % and ppm.
+- Reading a spreadsheet: its header, cells, tags and problems. Generated files are compared with typing their rows into the forms, and are imported again and in other orders. The files in the tests were written by hand or by this page, and none by Excel.
 - The ± in a reading's own unit, against rounding by hand on generated values, and at the extremes.
-- Everything on the page: the charts, lists, forms, undo and backups. Page tests read back figures and positions, and compare them with answers worked out by hand.
+- Everything on the page: the charts, lists, forms, previews, undo and backups. Page tests read back figures and positions, and compare them with answers worked out by hand.
 - The reasons that a sheet gives for doubt: which use it names, which checks were passed over, and which old certificates have come back into force.
 - That records and backups from before there was a box open with it unticked.
 - Storage that's full or damaged, and two tabs at once, including one that missed the other's save. Two tabs that save within a few milliseconds can still lose one change, since a browser has no lock on this storage.
@@ -139,11 +148,13 @@ A record's own limits are checked as it's entered or read back: an uncertainty i
 - The questions that are asked before unsaved work is left. A phone may not ask at a reload.
 - Today's date, in zones behind and ahead of UTC, and across midnight.
 
-With 300 instruments, 2,400 certificates, 5,000 readings and 100 findings, deleting a reading or a finding, or changing screens, took under a second, even with a tenth of the checks ticked. With all of them ticked, the Drift screen took 1.2 s. That was measured by hand. The only test of speed is that 800 findings don't freeze the Drift screen.
+With 300 instruments, 2,400 certificates, 5,000 readings and 100 findings, deleting a reading or a finding, or changing screens, took under a second, even with a tenth of the checks ticked. With all of them ticked, the Drift screen took 1.2 s. That was measured by hand. A page test sees that 800 findings don't freeze the Drift screen.
+
+test/large_import.py imports 2,500 checks of 300 instruments, 5,000 readings, a failed check and then a grown register, and fails if a preview or an import takes five seconds. The slowest took 1.1 s. With every instrument in a chain of 38, it took 3.1 s, measured by hand.
 
 ## The code
 
-site/src/rules has the rules, with no vars or views, and its proofs/ has their longer lemmas. site/src/views has the views, each beside its styles and tests. Between them, logbook.stet and editor.stet hold the state, and timeline.stet, entries.stet and figures.stet are plain functions for the chart, the forms and numbers. test/ has the one script.
+site/src/rules has the rules, with no vars or views, and its proofs/ has their longer lemmas. site/src/spreadsheet takes a file from its text to a preview, also with no vars or views. site/src/views has the views, each beside its styles and tests. Between them, logbook.stet, editor.stet and importer.stet hold the state, and timeline.stet, entries.stet and figures.stet are plain functions for the chart, the forms and numbers. test/ has two scripts, and the Chromium driver that they share.
 
 It uses Stet's look, data_table, undo, dialog, toasts, tabs, menus, tooltips, shortcuts, combobox, uploads and icons. It leaves these:
 
