@@ -11,8 +11,7 @@ It's written in Stet, whose pages are experimental, and has only been tried in C
 
 ## Open questions
 
-- **Is a row the same reading as a record, if the file has no Uncertainty column and the record has an uncertainty of its own?** It's taken to be, and is skipped. A drift's downloaded list has no such column, so importing it would otherwise add a twin with a smaller uncertainty. If the column is there, a blank means 0, and is compared like any number.
-- **Should a corrected reading be a problem, as a corrected check is?** It isn't, since an instrument can be read many times a day. So a row whose value was mended in the register comes in beside the old reading, which has to be deleted by hand.
+- **Should an extension that's granted after its certificate has expired cover the days in between?** It doesn't. On those days the certificate had expired and nobody had extended it, so by rules 1 and 2 a reading or a check made then stays broken. The extension counts from the day it's granted, and its form says which days that leaves out. If it was really granted in time and only entered late, give the day it was granted.
 
 ## Using it
 
@@ -23,6 +22,7 @@ The first visit shows a made-up accelerator laboratory. **Start your own** empti
 - **Drift** lists the readings that each finding puts in doubt, and how it reached them. The list can be downloaded, and its chart is below it. Beyond 20 lanes, that chart and the Instruments timeline leave out the lines between instruments.
 - **Add** enters an instrument, a check, a reading or a finding of drift. For the top of a chain, add a check and tick "It was certified as a reference standard".
 - **If an instrument fails a check** and is adjusted, tick "It was found out of tolerance, and was adjusted" on that check. If it wasn't adjusted, it has no new certificate, so enter only a finding.
+- **If an instrument can't be spared when it's due,** open it and press **Extend** on its certificate.
 - **Records** imports a spreadsheet, and downloads or opens a backup. Otherwise everything is kept only in this browser.
 
 Undo (Ctrl+Z) goes back up to 100 changes, until the page is reloaded or another tab saves something.
@@ -32,6 +32,25 @@ If the browser's storage is full, changes stay on the page, under a warning that
 The browser asks before the page is closed or reloaded with such changes, or with a form open. Escape asks before it discards what's in a form. A correction is refused if another tab has changed or deleted the record since its form opened, or changed a tag that it names.
 
 If the saved records can't be read, **Records** offers their text, to be mended and opened as a backup. That offer stays after they've been replaced.
+
+## Extending a certificate
+
+An extension has three parts:
+
+- **Granted on** starts as today, and can't be before the check.
+- **Extended through** must be after the certificate's own last day, and can't be before Granted on.
+- **Reason** can't be blank.
+
+The instrument can then stay in use on that certificate through the new day, for readings and for checking others. What's due, the timeline and the slider follow, and a newer check takes over as usual. The instrument's sheet shows the certificate's own last day, with the extension's two dates and its reason. So does a hop that needs the extension, and no other. On the charts, the added stretch is dotted.
+
+A certificate has one extension at most, which can be corrected or removed. Correcting the check keeps its extension, and is refused if the dates would no longer fit. Deleting the check deletes both. Extensions are saved, backed up and undone like anything else. Older records and backups have none, and spreadsheets have no column for one.
+
+These are choices, where the ticket was silent:
+
+- An extension that's dated in the future gets a remark, and doesn't change what's due until that day.
+- An extension isn't a check, so it never begins or ends a drift's doubt as a good check does. After a finding, an older certificate is in doubt however it's extended.
+- An extended certificate serves again if it outlasts a newer one, as any other does.
+- A spreadsheet's Valid through is the certificate's own last day. So a row still repeats a check that has since been extended, and one with the extended day there is a problem.
 
 ## Importing a spreadsheet
 
@@ -49,6 +68,8 @@ If the saved records can't be read, **Records** offers their text, to be mended 
 - An unknown tag in a check's Instrument column makes an instrument, with the first Description given for it. Any row may be against it. Other unknown tags are problems.
 
 **Repeats.** A row is skipped if the same check or reading is in the records or an earlier row, with values compared as numbers. Any other check that shares its instrument and day with a record or an earlier row is a problem. An import never alters an existing record.
+
+If a file of readings has no Uncertainty column, a row matches a reading whatever that reading's own uncertainty is. If the column is there, a blank means 0, and is compared like any number. A corrected reading isn't a problem: it comes in beside the old one, which has to be deleted by hand.
 
 **Problems.** One problem stops the whole file. Each is listed with its column, its reason and its row as a spreadsheet numbers it.
 
@@ -75,6 +96,9 @@ These are choices, where the ticket was silent:
 8. An import does exactly what its preview said, or nothing at all.
 9. Importing a file again changes nothing, and the order of its rows never changes a chain, an uncertainty or a standing.
 10. An imported record is traced and doubted just like a typed one, and its uncertainty is never understated.
+11. An extension keeps its certificate in force through the new day, but covers no day before it was granted.
+12. An extension never changes the uncertainty that its certificate adds.
+13. Removing an extension leaves every chain, uncertainty and standing as if it had never been entered.
 
 ### Where the brief is silent
 
