@@ -113,9 +113,7 @@ fn Axis.stretches<T: Equal + Owned>(
 fn turning_days(lab: Lab, instrument: InstrumentId) -> List<Int> {
   var days = List<Int>()
   for check in lab.certificates {
-    if check.instrument != instrument { continue }
-    days.push(check.checked_on.day_number())
-    days.push(check.expires_on.day_number() + 1)
+    if check.instrument == instrument { days.extend(check.turning_days()) }
   }
 
   for finding in lab.findings() {

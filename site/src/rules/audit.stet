@@ -1,5 +1,6 @@
 // Puts the chain, the doubt and the uncertainty together, to say how far each reading can be
 // trusted.
+import time { Date, DayNumber }
 import ./chain { Chain, Hop, alike_chains, in_force, is_alike, run_alike, trace_up }
 import ./doubt { Spell, alike_checks_keep_doubt, is_good, spells_of }
 import ./lab { Lab }
@@ -160,12 +161,13 @@ pub fn Audit.doubts(self, use: Use) -> Bool {
 }
 
 // Returns the certificates from before the finding that come back into force after its spell. That
-// can only happen on the day after another has expired.
+// can only happen on the day after another has run out, or when an extension is granted.
 pub fn Audit.revived(self, spell: Spell) -> List<Certificate> {
   var found = List<Certificate>()
-  for check in @lab.certificates {
-    if check.instrument != spell.finding.instrument { continue }
-    use = Use { instrument: check.instrument, day: check.expires_on.plus_days(1) else continue }
+  instrument = spell.finding.instrument
+  checks = @lab.certificates.filter(it => it.instrument == instrument)
+  for number in checks.flat_map(it => it.turning_days()) {
+    use = Use { instrument, day: Date.from_day_number(DayNumber.of(number) else continue) }
     certificate = in_force(@lab.certificates, use) else continue
     if spell.covers(use) or found.has(certificate) { continue }
     if spell.outdates(Hop { use, certificate }) { found.push(certificate) }

@@ -1,7 +1,7 @@
 import time { DayNumber }
 import ./fixtures {
-  FewDays, FewInstruments, Sketch, certificates_from, checked, drifted, gauge, lab_from, read_from,
-  standard, transfer, used,
+  FewDays, FewInstruments, Sketch, certificates_from, checked, drifted, extended, gauge, lab_from,
+  read_from, standard, transfer, used,
 }
 import ./records { Certificate, Instrument }
 
@@ -78,6 +78,24 @@ test "a certificate from before a drift is in doubt once a shorter one has expir
     == [:in_doubt, :traceable, :in_doubt]
 }
 
+test "an extension doesn't lift a drift's doubt, nor pass for a good check" {
+  certificates = [
+    checked(standard, none, 0, 99),
+    extended(checked(gauge, standard, 10, 30), 25, 90),
+  ]
+  audit = Audit(lab_from(certificates, [(2, 12)]))
+  expect [10, 24, 25, 31, 90].all(day => audit.standing_at(used(gauge, day)) == :in_doubt)
+  expect audit.standing_at(used(gauge, 91)) == :broken
+}
+
+test "a certificate from before a drift is in doubt when a late extension brings it back" {
+  older = extended(checked(standard, none, 0, 20), 40, 50)
+  audit = Audit(lab_from([older, checked(standard, none, 12, 30)], [(0, 10)]))
+  expect [30, 39, 40].map(day => audit.standing_at(used(standard, day)))
+    == [:traceable, :broken, :in_doubt]
+  expect audit.revived(audit.spells[0]) == [older]
+}
+
 test "a check passes unless it says otherwise, even on the eve of a finding or on its day" {
   expect standings_with(checked(gauge, standard, 49, 99), [48, 49]) == [:traceable, :in_doubt]
   expect standings_with(checked(gauge, standard, 50, 99), [50, 51]) == [:in_doubt, :traceable]
@@ -103,7 +121,7 @@ test "the certificates that are named as revived are those that bring doubt back
   audit = Audit(lab_from(certificates_from(sketches), findings))
   for spell in audit.spells {
     hops = List
-      .filled_by(30, day => audit.chain(used(spell.finding.instrument, day)))
+      .filled_by(40, day => audit.chain(used(spell.finding.instrument, day)))
       .filter_map(chain => chain.hops.first())
       .filter(hop => spell.doubts(hop) and not spell.covers(hop.use))
     expect audit.revived(spell).map(it => Int(it.id)).sorted()

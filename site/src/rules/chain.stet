@@ -49,7 +49,7 @@ pub fn trace_up(certificates: [Certificate], start: Use) -> Chain {
   claim every hop in result.hops {
     certificates.has(hop.certificate)
       and hop.certificate.instrument == hop.use.instrument
-      and hop.certificate.checked_on <= hop.use.day <= hop.certificate.expires_on
+      and hop.certificate.checked_on <= hop.use.day <= hop.certificate.last_day_as_of(hop.use.day)
       and is_latest(hop.certificate, hop.use, certificates)
   }
 
@@ -74,6 +74,15 @@ pub fn trace_up(certificates: [Certificate], start: Use) -> Chain {
 
   // However long the chain is, nothing that was checked after the start can vouch for it.
   claim every hop in result.hops { hop.certificate.checked_on <= start.day }
+
+  // Nor can an extension that was only granted afterwards, or one that had itself run out.
+  claim every hop in result.hops {
+    if hop.use.day > hop.certificate.expires_on {
+      hop.certificate.extension is some(given)
+        and given.granted_on <= hop.use.day <= given.through
+        and given.granted_on <= start.day
+    }
+  }
 
   var hops = List<Hop>(), use = start
   loop {
@@ -146,15 +155,18 @@ spec fn is_explained(gap: Gap, certificates: [Certificate]) -> Bool {
     certificates.filter(it => it.instrument == gap.use.instrument and it.checked_on <= gap.use.day)
   match gap.reason {
     :missing => earlier.is_empty()
-    :expired(named) => earlier.has(named)
-      and every other in earlier { other.expires_on <= named.expires_on < gap.use.day }
+    :expired(named) => earlier.has(named) and every other in earlier {
+      other.last_day_as_of(gap.use.day) <= named.last_day_as_of(gap.use.day) < gap.use.day
+    }
     :circular => earlier.any(it => it.checked_on == gap.use.day)
   }
 }
 
 fn why_uncovered(certificates: [Certificate], use: Use) -> Reason {
-  lapsed = certificates.filter(it => it.instrument == use.instrument and it.expires_on < use.day)
-  :expired(lapsed.max_by(it => it.expires_on) else return :missing)
+  lapsed = certificates.filter(
+    it => it.instrument == use.instrument and it.last_day_as_of(use.day) < use.day
+  )
+  :expired(lapsed.max_by(it => it.last_day_as_of(use.day)) else return :missing)
 }
 
 // Every use that the chain is known to rest on, going upward, including the one where it breaks.

@@ -1,5 +1,6 @@
+import time { Date }
 import ./fixtures {
-  FewDays, Sketch, certificates_from, checked, day, gauge, standard, transfer, used,
+  FewDays, Sketch, certificates_from, checked, day, extended, gauge, standard, transfer, used,
 }
 
 test "the date shifts back at each hop, past certificates that came later" {
@@ -71,4 +72,62 @@ test "a chain is the same as it was before any later check" (sketches: List<Sket
   certificates = certificates_from(sketches)
   known_then = certificates.filter(it => it.checked_on <= day(at))
   expect trace_up(certificates, used(gauge, at)) == trace_up(known_then, used(gauge, at))
+}
+
+test "an extended certificate serves through its new day, for checking others too" {
+  longer = extended(checked(standard, none, 10, 20), 15, 30)
+  certificates = [longer, checked(gauge, standard, 30, 99), checked(transfer, standard, 31, 99)]
+  expect trace_up(certificates, used(gauge, 50)).gap is none
+  expect trace_up(certificates, used(transfer, 50)).gap
+    == Gap { use: used(standard, 31), reason: :expired(longer) }
+}
+
+test "an extension that's granted late covers no day before that" {
+  certificates = [extended(checked(standard, none, 10, 20), 25, 30)]
+  expect [20, 21, 24, 25, 30, 31].map(at => in_force(certificates, used(standard, at)) is not none)
+    == [true, false, false, true, true, false]
+}
+
+test "a newer check takes over from an extension, until it runs out itself" {
+  (older, newer) =
+    (extended(checked(standard, none, 0, 20), 15, 50), checked(standard, none, 25, 40))
+  expect [24, 25, 40, 41].filter_map(at => in_force([newer, older], used(standard, at)))
+    == [older, newer, newer, older]
+}
+
+test "the certificate that's called expired is the last that had run out by that day" {
+  (older, newer) =
+    (extended(checked(standard, none, 0, 10), 30, 40), checked(standard, none, 5, 20))
+  expect trace_up([older, newer], used(standard, 29)).gap?.reason == Reason.expired(newer)
+  expect trace_up([older, newer], used(standard, 41)).gap?.reason == Reason.expired(older)
+}
+
+// Before there were extensions, an engineer overwrote the expiry date on the day that one was
+// granted.
+fn overwritten(certificates: [Certificate], today: Date) -> List<Certificate> {
+  certificates.map(check => {
+    var plain = Certificate { ..check, extension: none }
+    if check.extension is some(given) and given.granted_on <= today {
+      plain.expires_on = given.through
+    }
+
+    plain
+  })
+}
+
+test "each use gets the certificate that overwritten dates would have given it that day" (
+  sketches: List<Sketch>,
+) {
+  certificates = certificates_from(sketches)
+  for number in 0..40 {
+    chain = trace_up(certificates, used(gauge, number))
+    for hop in chain.hops {
+      expect in_force(overwritten(certificates, hop.use.day), hop.use)
+        == overwritten([hop.certificate], hop.use.day)[0]
+    }
+
+    if chain.gap is some(gap) and gap.reason is not :circular {
+      expect in_force(overwritten(certificates, gap.use.day), gap.use) is none
+    }
+  }
 }

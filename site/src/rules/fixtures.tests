@@ -2,7 +2,8 @@
 import time { Date, DayNumber }
 import ./lab { Lab }
 import ./records {
-  Certificate, CertificateId, Drift, DriftId, Instrument, InstrumentId, Reading, ReadingId, Use,
+  Certificate, CertificateId, Drift, DriftId, Extension, Instrument, InstrumentId, Reading,
+  ReadingId, Use,
 }
 
 pub const standard = InstrumentId(0)
@@ -32,6 +33,13 @@ pub fn checked(
   }
 }
 
+pub fn extended(check: Certificate, granted_on: DayNumber, through: DayNumber) -> Certificate {
+  Certificate {
+    ..check,
+    extension: Extension { granted_on: day(granted_on), through: day(through), reason: "In a run" },
+  }
+}
+
 pub fn drifted(instrument: InstrumentId, found_on: DayNumber) -> Drift {
   Drift { id: DriftId(found_on), instrument, found_on: day(found_on) }
 }
@@ -58,7 +66,11 @@ pub data Sketch {
   from: FewDays,
   lasts: FewDays,
   was_out_of_tolerance: Bool,
+  extension: ExtensionSketch?,
 }
+
+// It may be granted before its certificate expires, or after.
+pub data ExtensionSketch { granted_after: FewDays, adds: FewDays }
 
 pub fn certificates_from(sketches: [Sketch]) -> List<Certificate> {
   sketches.map(it => {
@@ -68,10 +80,14 @@ pub fn certificates_from(sketches: [Sketch]) -> List<Certificate> {
       InstrumentId(it.against)
     }
 
-    Certificate {
+    check = Certificate {
       ..checked(InstrumentId(it.instrument), against, it.from, it.from + it.lasts),
       was_out_of_tolerance: it.was_out_of_tolerance,
     }
+
+    given = it.extension else return check
+    granted_on = it.from + given.granted_after
+    extended(check, granted_on, max(granted_on, it.from + it.lasts + 1) + given.adds)
   })
 }
 

@@ -1,4 +1,4 @@
-import ./fixtures { checked, drifted, gauge, read_from, spare, standard }
+import ./fixtures { checked, drifted, extended, gauge, read_from, spare, standard }
 
 fn two_instruments() -> Lab {
   var lab = Lab()
@@ -68,4 +68,19 @@ test "saved text that repeats an id or a tag is refused" {
   text = json.encode(lab)
   expect json.try_decode<Lab>(text.replace(`"id":9`, `"id":8`)) is none
   expect json.try_decode<Lab>(text.replace("STD-1", "g-1")) is none
+}
+
+test "saved text is refused if an extension has no reason, or doesn't fit its check" {
+  var lab = two_instruments()
+  lab.save(:certificate(extended(checked(gauge, standard, 10, 20), 25, 29)))
+  text = json.encode(lab)
+  expect read_backup(text) == lab
+  (right, wrong) = each(
+    ("In a run", " "),
+    ("1970-01-26", "1970-01-10"),  // Granted before the check
+    ("1970-01-26", "1970-01-31"),  // Granted after it ends
+    ("1970-01-21", "1970-01-30"),  // Adding no day
+  )
+
+  expect read_backup(text.replace(right, wrong)) is none
 }

@@ -19,9 +19,13 @@ pub data Instrument { key id: InstrumentId, tag: Words, name: Text }
 // One use of an instrument, to take a reading or to check another instrument.
 pub data Use { instrument: InstrumentId, day: Date }
 
+// Leave to go on using a certificate after its own last day.
+pub data Extension { granted_on: Date, through: Date, reason: Words } where granted_on <= through
+
 // The record of one check. `against` is the better instrument that was used for it. If that's none,
 // the certificate makes `instrument` a reference standard, where a chain ends. If the instrument
 // `was_out_of_tolerance`, it was then adjusted, so the certificate serves like any other.
+// `expires_on` is its own last day, whatever its `extension` says.
 pub data Certificate {
   key id: CertificateId,
   instrument: InstrumentId,
@@ -30,13 +34,42 @@ pub data Certificate {
   expires_on: Date,
   uncertainty: Uncertainty,
   was_out_of_tolerance: Bool = false,
-} where checked_on <= expires_on and against != instrument
+  extension: Extension? = none,
+}
+  where checked_on <= expires_on
+    and against != instrument
+    and fits(extension, checked_on, expires_on)
 
-// A certificate is in force from the day of its check to the end of the day on which it expires.
+fn fits(extension: Extension?, checked_on: Date, expires_on: Date) -> Bool {
+  given = extension else return true
+  checked_on <= given.granted_on and expires_on < given.through
+}
+
+// Its last day as things stood on `day`, when an extension may not have been granted yet.
+pub fn Certificate.last_day_as_of(self, day: Date) -> Date {
+  if @extension is some(given) and given.granted_on <= day { given.through } else { @expires_on }
+}
+
+// A certificate is in force from the day of its check to the end of its last day. If it expired
+// before it was extended, it wasn't in force in between.
 pub fn Certificate.covers(self, use: Use) -> Bool {
-  claim result != (@instrument != use.instrument or use.day < @checked_on or use.day > @expires_on)
+  claim result
+    == (@instrument == use.instrument
+      and (@checked_on <= use.day <= @expires_on
+        or (@extension is some(given) and given.granted_on <= use.day <= given.through)))
 
-  @instrument == use.instrument and @checked_on <= use.day <= @expires_on
+  @instrument == use.instrument and @checked_on <= use.day <= @last_day_as_of(use.day)
+}
+
+// Returns the numbers of the days on which it may come into force, or go out of it.
+pub fn Certificate.turning_days(self) -> List<Int> {
+  var days: List<Int> = [@checked_on.day_number(), @expires_on.day_number() + 1]
+  if @extension is some(given) {
+    days.push(given.granted_on.day_number())
+    days.push(given.through.day_number() + 1)
+  }
+
+  days
 }
 
 // The better instrument was used on the day of the check. This is what shifts the date at each hop.
