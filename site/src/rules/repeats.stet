@@ -13,10 +13,10 @@ pub fn sift_checks(recorded: [Certificate], rows: [Certificate]) -> Sifted {
   claim every i in result.clashes { 0 <= i < rows.size }
 
   // Nothing is made up, and without a clash nothing is left out.
-  claim every check in result.fresh { rows.any(row => unnumbered(row) == check) }
+  claim every check in result.fresh { rows.any(row => as_row(row) == check) }
   claim if result.clashes.is_empty() {
     every row in rows {
-      result.fresh.has(unnumbered(row)) != recorded.any(it => is_same_check(it, row))
+      result.fresh.has(as_row(row)) != recorded.any(it => is_same_check(it, row))
     }
   }
 
@@ -25,14 +25,13 @@ pub fn sift_checks(recorded: [Certificate], rows: [Certificate]) -> Sifted {
   claim result.fresh.all_distinct(it => day_of(it))
   claim result.fresh.strictly_sorted(comes_before)
 
-  var seen = Set.of(recorded.map(it => unnumbered(it)))
+  var seen = Set.of(recorded.map(it => as_row(it)))
   var days = Set.of(recorded.map(it => day_of(it)))
   var fresh = List<Certificate>(), clashes = List<Size>()
   for i, row in rows {
     invariant every check: Certificate {
       seen.has(check)
-        == (recorded.any(it => unnumbered(it) == check)
-          or rows[..i].any(it => unnumbered(it) == check))
+        == (recorded.any(it => as_row(it) == check) or rows[..i].any(it => as_row(it) == check))
     }
 
     invariant every day: Use {
@@ -42,17 +41,17 @@ pub fn sift_checks(recorded: [Certificate], rows: [Certificate]) -> Sifted {
 
     invariant every j in clashes { j < i }
     invariant every j in 0..i { clashes.has(j) == is_clash(rows[j], recorded, rows[..j]) }
-    invariant every check in fresh { rows[..i].any(it => unnumbered(it) == check) }
+    invariant every check in fresh { rows[..i].any(it => as_row(it) == check) }
     invariant every check in fresh { not recorded.any(it => it.shares_day_with(check)) }
     invariant fresh.all_distinct(it => day_of(it))
     invariant if clashes.is_empty() {
       every done in rows[..i] {
-        fresh.has(unnumbered(done)) or recorded.any(it => is_same_check(it, done))
+        fresh.has(as_row(done)) or recorded.any(it => is_same_check(it, done))
       }
     }
 
-    if not seen.add(unnumbered(row)) { continue }
-    if days.add(day_of(row)) { fresh.push(unnumbered(row)) } else { clashes.push(i) }
+    if not seen.add(as_row(row)) { continue }
+    if days.add(day_of(row)) { fresh.push(as_row(row)) } else { clashes.push(i) }
   }
 
   // Sorting leaves no trace of the rows' order.
@@ -64,7 +63,7 @@ pub fn sift_checks(recorded: [Certificate], rows: [Certificate]) -> Sifted {
 pub proof fn checks_come_in_once(was: [Certificate], now: [Certificate], rows: [Certificate]) {
   require sift_checks(was, rows).clashes.is_empty()
   require every check in was { now.has(check) }
-  require every check in sift_checks(was, rows).fresh { now.any(it => unnumbered(it) == check) }
+  require every check in sift_checks(was, rows).fresh { now.any(it => as_row(it) == check) }
 
   claim sift_checks(now, rows).fresh.is_empty() and sift_checks(now, rows).clashes.is_empty()
 
@@ -98,7 +97,10 @@ pub proof fn order_of_checks_changes_nothing(
   same_members_sorted(one.fresh, other.fresh, comes_before)
 }
 
-fn unnumbered(check: Certificate) -> Certificate { Certificate { ..check, id: CertificateId(0) } }
+// A spreadsheet has no column for an extension, so a row still repeats a check that has one.
+fn as_row(check: Certificate) -> Certificate {
+  Certificate { ..check, id: CertificateId(0), extension: none }
+}
 
 fn day_of(check: Certificate) -> Use { Use { instrument: check.instrument, day: check.checked_on } }
 

@@ -1,11 +1,20 @@
-import ./fixtures { Sketch, certificates_from, checked, gauge, read_from, standard, transfer }
+import ./fixtures {
+  Sketch, certificates_from, checked, extended, gauge, read_from, standard, transfer,
+}
 import ./records { ReadingId }
 
 test "a check that's in the records or an earlier row is skipped, whatever its id" {
   (old_one, new_one) = (checked(gauge, standard, 5, 9), checked(gauge, standard, 6, 9))
   sifted =
     sift_checks([old_one], [new_one, Certificate { ..old_one, id: CertificateId(7) }, new_one])
-  expect sifted == Sifted { fresh: [unnumbered(new_one)], clashes: [] }
+  expect sifted == Sifted { fresh: [as_row(new_one)], clashes: [] }
+}
+
+test "a row repeats a check that has since been extended, but only with its own last day" {
+  row = checked(gauge, standard, 5, 9)
+  recorded = [extended(row, 8, 20)]
+  expect sift_checks(recorded, [row]) == Sifted { fresh: [], clashes: [] }
+  expect sift_checks(recorded, [checked(gauge, standard, 5, 20)]).clashes == [0]
 }
 
 test "any other check of that instrument and day clashes" {

@@ -58,7 +58,10 @@ fn type_checks(take lab: Lab, rows: [CheckRow]) -> Lab? {
 
     record = entry.record(lab) catch _ { return none }
     :certificate(new) = record else panic("it's a check")
-    if lab.certificates.any(it => Certificate { ..it, id: new.id } == new) { continue }
+    if lab.certificates.any(it => Certificate { ..it, id: new.id, extension: none } == new) {
+      continue
+    }
+
     if lab.certificates.any(
       it => (it.instrument, it.checked_on) == (new.instrument, new.checked_on)
     ) {
