@@ -4,8 +4,8 @@ import unicode
 import ./figures { Scale }
 import ./rules/lab { Lab }
 import ./rules/records {
-  Certificate, CertificateId, Drift, DriftId, Instrument, InstrumentId, Numeral, Reading, ReadingId,
-  Record, Words,
+  Certificate, CertificateId, Drift, DriftId, Extension, Instrument, InstrumentId, Numeral, Reading,
+  ReadingId, Record, Words,
 }
 import ./rules/uncertainty { Uncertainty }
 
@@ -17,6 +17,7 @@ pub data Amount { digits: Text = "", scale: Scale = :percent }
 pub data InstrumentEntry { id: InstrumentId, tag: Text = "", name: Text = "" }
 pub data DriftEntry { id: DriftId, tag: Text, day: Date?, note: Text = "" }
 
+// The form has no field for the `extension`, and only keeps it.
 pub data CheckEntry {
   id: CertificateId,
   tag: Text,
@@ -26,6 +27,7 @@ pub data CheckEntry {
   expiry: Date? = none,
   uncertainty: Amount = Amount {},
   was_out_of_tolerance: Bool = false,
+  extension: Extension? = none,
 }
 
 pub data ReadingEntry {
@@ -64,6 +66,8 @@ fn InstrumentEntry.record(self, lab: Lab) -> Instrument {
 }
 
 fn CheckEntry.record(self, lab: Lab) -> Certificate {
+  claim if succeeds { result.extension == @extension }
+
   instrument = look_up(lab, @tag, :tag)
   against: InstrumentId? = if @is_standard { none } else { look_up(lab, @against, :against) }
   if against == instrument {
@@ -76,6 +80,19 @@ fn CheckEntry.record(self, lab: Lab) -> Certificate {
     fail problem(:expiry, "It can't expire before the check was made.")
   }
 
+  if @extension is some(given) {
+    if given.granted_on < checked_on {
+      fail problem(
+        :day,
+        "It can't be after its extension was granted. Correct or remove that first.",
+      )
+    }
+
+    if given.through <= expires_on {
+      fail problem(:expiry, "It must be before its extension ends. Correct or remove that first.")
+    }
+  }
+
   Certificate {
     id: @id,
     instrument,
@@ -84,6 +101,7 @@ fn CheckEntry.record(self, lab: Lab) -> Certificate {
     expires_on,
     uncertainty: @uncertainty.parse(),
     was_out_of_tolerance: @was_out_of_tolerance,
+    extension: @extension,
   }
 }
 
@@ -131,6 +149,7 @@ pub fn entry_for(record: Record, lab: Lab) -> Entry {
       expiry: it.expires_on,
       uncertainty: amount_for(it.uncertainty),
       was_out_of_tolerance: it.was_out_of_tolerance,
+      extension: it.extension,
     })
     :reading(it) => :reading(ReadingEntry {
       id: it.id,

@@ -1,5 +1,5 @@
 import ./example
-import ./rules/fixtures { day }
+import ./rules/fixtures { day, extended }
 
 fn field_at_fault(entry: Entry) -> Field? {
   _ = entry.record(example.laboratory()) catch found { return found.field }
@@ -14,6 +14,7 @@ test "a form that's opened and saved leaves its record as it was" {
       ..it,
       was_out_of_tolerance: true,
     }))
+    + lab.certificates.map(it => Record.certificate(extended(it, 30_000, 30_001)))
     + lab.readings.map(it => Record.reading(Reading { ..it, uncertainty: 1234 }))
     + lab.drifts.map(it => Record.drift(it))
 
@@ -39,6 +40,22 @@ test "each mistake in a check is blamed on its own field" {
   expect field_at_fault(:check(CheckEntry { ..good, expiry: none })) == Field.expiry
   expect field_at_fault(:check(CheckEntry { ..good, expiry: day(4) })) == Field.expiry
   expect field_at_fault(:check(CheckEntry { ..good, uncertainty: Amount {} })) == Field.uncertainty
+}
+
+test "a corrected check has to fit its extension" {
+  good = CheckEntry {
+    id: CertificateId(99),
+    tag: "HP-9",
+    against: "NMR-3",
+    day: day(10),
+    expiry: day(19),
+    uncertainty: Amount { digits: "1" },
+    extension: Extension { granted_on: day(10), through: day(20), reason: "In a run" },
+  }
+
+  expect field_at_fault(:check(good)) is none
+  expect field_at_fault(:check(CheckEntry { ..good, day: day(11) })) == Field.day
+  expect field_at_fault(:check(CheckEntry { ..good, expiry: day(20) })) == Field.expiry
 }
 
 test "a reading needs a subject and a finite number, but no uncertainty of its own" {
