@@ -4,13 +4,14 @@ import time { Date }
 import widgets/dialog
 import widgets/toasts
 import ./entries {
-  Amount, CheckEntry, DriftEntry, Entry, InstrumentEntry, Problem, ReadingEntry, entry_for, tag_of,
+  Amount, CheckEntry, DriftEntry, Entry, ExtensionEntry, InstrumentEntry, Problem, ReadingEntry,
+  entry_for, tag_of,
 }
 import ./figures { Scale }
 import ./logbook
 import ./places
 import ./rules/lab { Lab }
-import ./rules/records { CertificateId, DriftId, InstrumentId, ReadingId, Record }
+import ./rules/records { Certificate, CertificateId, DriftId, InstrumentId, ReadingId, Record }
 import ./today
 
 // `entry` is what the form held when it opened. If it's a correction, that came from `original`.
@@ -21,10 +22,12 @@ pub var problem: Problem? = none
 
 pub live is_out_of_date = @open_form is some(form) and form.is_behind(logbook.lab)
 
-// A form names instruments by their tags, so it also falls behind if one of those is changed.
+// Every form but an extension's names instruments by their tags, so it also falls behind if one of
+// those is changed.
 fn Form.is_behind(self, lab: Lab) -> Bool {
   original = @original else return false
-  lab.version_of(original) != original or entry_for(original, lab) != @entry
+  lab.version_of(original) != original
+    or (@entry is not :extension(_) and entry_for(original, lab) != @entry)
 }
 
 pub fn add_instrument() {
@@ -56,6 +59,24 @@ pub fn add_drift(instrument: InstrumentId?) {
 }
 
 pub fn correct(record: Record) { begin(entry_for(record, logbook.lab), original: record) }
+
+// Opens the form for the check's extension, whether or not it has one yet.
+pub fn extend(check: Certificate) {
+  entry = ExtensionEntry {
+    check,
+    granted_on: check.extension?.granted_on else today.date,
+    through: check.extension?.through,
+    reason: check.extension?.reason else "",
+  }
+
+  begin(:extension(entry), original: :certificate(check))
+}
+
+pub fn remove_extension(check: Certificate) {
+  if logbook.save(:certificate(check.unextended()), :certificate(check)) {
+    toasts.show("Removed the extension. Undo brings it back.")
+  }
+}
 
 pub fn close() { @open_form = none }
 

@@ -117,6 +117,17 @@ test "however a form is left, what was typed stays or the person is asked" {
   }
 }
 
+test "Escape asks before it throws away an extension, once something is typed" {
+  tab = open_tab("/?show=instruments&id=7")
+  tab.click("Extend the certificate of Jan 14, 2025")
+  tab.press("escape")
+  tab.click("Extend the certificate of Jan 14, 2025")
+  tab.type("Reason", "In a run")
+  tab.press("escape")
+  tab.click("Keep editing")
+  expect tab.value("Reason") == "In a run"
+}
+
 test "nothing is asked when there's nothing to lose" {
   tab = open_tab("/")
   add(tab, "An instrument", [("Tag", "A-1")])

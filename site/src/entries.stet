@@ -9,7 +9,7 @@ import ./rules/records {
 }
 import ./rules/uncertainty { Uncertainty }
 
-pub type Field = tag | against | day | expiry | uncertainty | subject | value
+pub type Field = tag | against | day | expiry | uncertainty | subject | value | reason
 pub data Problem { field: Field, message: Text }
 
 pub data Amount { digits: Text = "", scale: Scale = :percent }
@@ -30,6 +30,9 @@ pub data CheckEntry {
   extension: Extension? = none,
 }
 
+// An extension is saved as a correction of its `check`.
+pub data ExtensionEntry { check: Certificate, granted_on: Date?, through: Date?, reason: Text }
+
 pub data ReadingEntry {
   id: ReadingId,
   tag: Text,
@@ -43,6 +46,7 @@ pub data ReadingEntry {
 pub type Entry =
   | instrument(InstrumentEntry)
   | check(CheckEntry)
+  | extension(ExtensionEntry)
   | reading(ReadingEntry)
   | drift(DriftEntry)
 
@@ -51,6 +55,7 @@ pub fn Entry.record(self, lab: Lab) -> Record {
   match self {
     :instrument(entry) => :instrument(entry.record(lab))
     :check(entry) => :certificate(entry.record(lab))
+    :extension(entry) => :certificate(entry.record())
     :reading(entry) => :reading(entry.record(lab))
     :drift(entry) => :drift(entry.record(lab))
   }
@@ -103,6 +108,22 @@ fn CheckEntry.record(self, lab: Lab) -> Certificate {
     was_out_of_tolerance: @was_out_of_tolerance,
     extension: @extension,
   }
+}
+
+fn ExtensionEntry.record(self) -> Certificate {
+  granted_on = @granted_on else fail problem(:day, "Give the date on which it was granted.")
+  if granted_on < @check.checked_on {
+    fail problem(:day, "It can't be granted before the check was made.")
+  }
+
+  through = @through else fail problem(:expiry, "Give the new last day on which it's valid.")
+  if through <= @check.expires_on {
+    fail problem(:expiry, "It must be after the certificate's own last day.")
+  }
+
+  if through < granted_on { fail problem(:expiry, "It can't end before it was granted.") }
+  reason = Words.of(unicode.trim(@reason)) else fail problem(:reason, "Say why it was extended.")
+  Certificate { ..@check, extension: Extension { granted_on, through, reason } }
 }
 
 fn ReadingEntry.record(self, lab: Lab) -> Reading {

@@ -1,5 +1,5 @@
 import ./example
-import ./rules/fixtures { day, extended }
+import ./rules/fixtures { checked, day, extended, gauge, standard }
 
 fn field_at_fault(entry: Entry) -> Field? {
   _ = entry.record(example.laboratory()) catch found { return found.field }
@@ -56,6 +56,23 @@ test "a corrected check has to fit its extension" {
   expect field_at_fault(:check(good)) is none
   expect field_at_fault(:check(CheckEntry { ..good, day: day(11) })) == Field.day
   expect field_at_fault(:check(CheckEntry { ..good, expiry: day(20) })) == Field.expiry
+}
+
+test "each mistake in an extension is blamed on its own field" {
+  check = checked(gauge, standard, 10, 20)
+  good = ExtensionEntry { check, granted_on: day(10), through: day(21), reason: " In a run " }
+  expect good.record() == extended(check, 10, 21)
+  (entry, field): (ExtensionEntry, Field?) = each(
+    (ExtensionEntry { ..good, granted_on: none }, some(Field.day)),
+    (ExtensionEntry { ..good, granted_on: day(9) }, some(Field.day)),
+    (ExtensionEntry { ..good, granted_on: day(21) }, none),
+    (ExtensionEntry { ..good, granted_on: day(22) }, some(Field.expiry)),
+    (ExtensionEntry { ..good, through: none }, some(Field.expiry)),
+    (ExtensionEntry { ..good, through: day(20) }, some(Field.expiry)),
+    (ExtensionEntry { ..good, reason: " \u{a0}" }, some(Field.reason)),
+  )
+
+  expect field_at_fault(:extension(entry)) == field
 }
 
 test "a reading needs a subject and a finite number, but no uncertainty of its own" {

@@ -45,6 +45,8 @@ fn fits(extension: Extension?, checked_on: Date, expires_on: Date) -> Bool {
   checked_on <= given.granted_on and expires_on < given.through
 }
 
+pub fn Certificate.unextended(self) -> Certificate { Certificate { ..self, extension: none } }
+
 // Its last day as things stood on `day`, when an extension may not have been granted yet.
 pub fn Certificate.last_day_as_of(self, day: Date) -> Date {
   if @extension is some(given) and given.granted_on <= day { given.through } else { @expires_on }

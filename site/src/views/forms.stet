@@ -1,7 +1,9 @@
 // The dialogs in which records are entered and corrected.
+import locale
+import time
 import widgets/dialog
 import ../editor
-import ../entries { CheckEntry, DriftEntry, InstrumentEntry, ReadingEntry }
+import ../entries { CheckEntry, DriftEntry, ExtensionEntry, InstrumentEntry, ReadingEntry }
 import ./form_fields { AmountField, DateField, InstrumentField, TextField }
 
 const out_of_tolerance = "It was found out of tolerance, and was adjusted"
@@ -18,6 +20,7 @@ pub view OpenForm() {
   match open.entry {
     :instrument(start) => <InstrumentForm start={start}/>
     :check(start) => <CheckForm start={start}/>
+    :extension(start) => <ExtensionForm start={start}/>
     :reading(start) => <ReadingForm start={start}/>
     :drift(start) => <DriftForm start={start}/>
   }
@@ -25,8 +28,8 @@ pub view OpenForm() {
 
 // It's an AlertDialog, so that a stray click outside doesn't lose what's been typed. Each form's
 // handlers read its own var, since a parameter would only hold what was last drawn.
-view FormDialog(noun: Str, on.save, on.escape, children: view()) {
-  title = if editor.open_form?.original is none { "New {noun}" } else { "Edit {noun}" }
+view FormDialog(noun: Str, heading: Str? = none, on.save, on.escape, children: view()) {
+  title = heading else if editor.open_form?.original is none { "New {noun}" } else { "Edit {noun}" }
 
   <dialog.AlertDialog aria-label={title} on.close={on.escape()}>
     <form on.submit={on.save()} on.input={editor.forget_problem()}>
@@ -112,6 +115,38 @@ view CheckForm(start: CheckEntry) {
         "That makes it a finding of drift too. If it failed and wasn't adjusted, it has no new certificate, so enter only a finding."
       </small>
     </div>
+  </FormDialog>
+}
+
+view ExtensionForm(start: ExtensionEntry) {
+  var entry = start
+
+  live check = start.check
+
+  <FormDialog
+    noun="check"
+    heading={if @check.extension is none { "Extend certificate" } else { "Edit extension" }}
+    on.save={editor.submit(:extension(@entry))}
+    on.escape={editor.escape(:extension(@entry))}
+  >
+    <p class="muted">
+      "The certificate of {locale.date(@check.checked_on)} is itself valid through {locale.date(@check.expires_on)}."
+    </p>
+    <div class="pair">
+      <DateField label="Granted on" field={:day} day={edit @entry.granted_on}/>
+      <DateField label="Extended through" field={:expiry} day={edit @entry.through}/>
+    </div>
+    if @entry.granted_on is some(day) and time.days_between(@check.expires_on, day) > 1 {
+      <p class="alert warning" role="status">
+        "It won't cover the days between {locale.date(@check.expires_on)} and {locale.date(day)}, when the certificate had expired and hadn't been extended yet."
+      </p>
+    }
+    <TextField
+      label="Reason"
+      field={:reason}
+      placeholder="In the tunnel during a run"
+      text={edit @entry.reason}
+    />
   </FormDialog>
 }
 

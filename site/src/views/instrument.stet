@@ -1,5 +1,6 @@
 // The sheet for one instrument, with its certificates and the chain that it has today.
 import fields
+import icons { Icon }
 import locale
 import extra/data_table
 import ../editor
@@ -54,6 +55,7 @@ view CertificateTable(id: InstrumentId) {
   live columns = [
     data_table.column("check.checked_on", "Checked"),
     data_table.column("check.expires_on", "Expires"),
+    data_table.column("extension", "Extension", cell_class: "wrap", has_data: false),
     data_table.column("against", "Against", has_data: false),
     data_table.column("check.uncertainty", "Adds"),
     data_table.column("standing", "Chain above it"),
@@ -76,6 +78,7 @@ view CertificateTable(id: InstrumentId) {
           }
         }
         "check.expires_on" => "{locale.date(row.check.expires_on)}"
+        "extension" => <ExtensionCell check={row.check}/>
         "against" => if row.check.against is some(better) {
           <Tag id={better}/>
         } else {
@@ -91,4 +94,37 @@ view CertificateTable(id: InstrumentId) {
     }
   </data_table.Table>
   if @rows.size > 10 { <data_table.Footer table={@table}/> }
+}
+
+view ExtensionCell(check: Certificate) {
+  name = "the certificate of {locale.date(check.checked_on)}"
+
+  if check.extension is some(given) {
+    <div class="extension">
+      <div>
+        <span>"Through {locale.date(given.through)}"</span>
+        <small class="muted">"Granted on {locale.date(given.granted_on)}: “{given.reason}”"</small>
+      </div>
+      <button
+        class="ghost icon"
+        aria-label="Edit the extension of {name}"
+        data-tip="Edit the extension"
+        on.click={editor.extend(check)}
+      >
+        <Icon name={icons.pencil}/>
+      </button>
+      <button
+        class="ghost icon"
+        aria-label="Remove the extension of {name}"
+        data-tip="Remove the extension"
+        on.click={editor.remove_extension(check)}
+      >
+        <Icon name={icons.x}/>
+      </button>
+    </div>
+  } else {
+    <button class="small" aria-label="Extend {name}" on.click={editor.extend(check)}>
+      "Extend"
+    </button>
+  }
 }

@@ -1,0 +1,179 @@
+// Extending the example's certificates. In a page test, today is March 1, 2027.
+import json
+import test_tabs { BrowserTab, css, open_tab }
+import ../example
+import ../rules/lab { Lab }
+import ./steps { fill, open_file }
+
+with test_tabs
+
+const hall_probe = "the certificate of Jan 14, 2025"
+const mapping = "Granted on Jan 5, 2026: “Mapping campaign”"
+
+fn open_instrument(tab: BrowserTab, tag: Str) {
+  tab.click("Instruments")
+  tab.click(tag)
+}
+
+fn extend(tab: BrowserTab, tag: Str, checked_on: Str, granted_on: Str, through: Str) {
+  open_instrument(tab, tag)
+  tab.click("Extend the certificate of {checked_on}")
+  fill(tab, [
+    ("Granted on", granted_on),
+    ("Extended through", through),
+    ("Reason", "Mapping campaign"),
+  ])
+}
+
+fn with_hall_probe_extended() -> BrowserTab {
+  tab = open_tab("/")
+  extend(tab, "HP-9", "Jan 14, 2025", "2026-01-05", "2026-03-31")
+  tab
+}
+
+// Opens a reading, and returns its uncertainty and standing.
+fn result_of(tab: BrowserTab, subject: Str) -> List<Text> {
+  tab.click("Readings")
+  tab.click(subject)
+  tab.texts(css(".ladder li:last-child .total")) + tab.texts(css(".result .badge"))
+}
+
+fn extension_shown(tab: BrowserTab) -> List<Text> { tab.texts(css(".extension > div > *")) }
+
+test "the sheet has the certificate's own last day, beside its one extension" {
+  tab = with_hall_probe_extended()
+  expect tab.texts(css("td"))[1] == "Jan 13, 2026"
+  expect extension_shown(tab) == ["Through Mar 31, 2026", mapping]
+  expect not tab.is_visible("Extend {hall_probe}")
+}
+
+test "an extension mends the chains of the instruments below, for as long as it reaches" {
+  tab = open_tab("/")
+  expect result_of(tab, "Dipole current at flat top") == ["Broken"]
+  extend(tab, "CAL-5", "Jan 22, 2024", "2025-01-10", "2025-04-13")
+  expect result_of(tab, "Dipole current at flat top") == ["± 2.39 ppm", "Traceable"]
+
+  open_instrument(tab, "CAL-5")
+  tab.click("Edit the extension of the certificate of Jan 22, 2024")
+  expect ["Granted on", "Extended through", "Reason"].map(it => tab.value(it))
+    == ["2025-01-10", "2025-04-13", "Mapping campaign"]
+  fill(tab, [("Extended through", "2025-03-10")])
+  expect result_of(tab, "Dipole current at flat top") == ["Broken"]
+}
+
+test "a newer check takes over from an extension" {
+  tab = open_tab("/")
+  extend(tab, "VG-214", "Oct 7, 2025", "2026-09-01", "2026-12-31")
+  expect extension_shown(tab)[0] == "Through Dec 31, 2026"
+  expect result_of(tab, "Arc 2 after scrubbing") == ["± 7.15 %", "Traceable"]
+  expect tab.texts(css(".stairs text"))[0] == "Sep 22, 2026"
+}
+
+test "an extension is refused at the field that's wrong, and nothing is saved" {
+  (label, text, message) = each(
+    ("Granted on", "2025-01-13", "It can't be granted before the check was made."),
+    ("Extended through", "2026-01-13", "It must be after the certificate's own last day."),
+    ("Reason", "   ", "Say why it was extended."),
+  )
+
+  tab = open_tab("/?show=instruments&id=7")
+  tab.click("Extend {hall_probe}")
+  fill(tab, [
+    ("Granted on", "2026-01-05"),
+    ("Extended through", "2026-03-31"),
+    ("Reason", "Mapping campaign"),
+    (label, text),
+  ])
+  expect tab.texts(css("form [role=alert]")) == [message] and tab.is_focused(label)
+  expect tab.stored(:unsent, "laboratory") is none
+}
+
+test "the form starts with today, and says which days a late extension leaves out" {
+  tab = open_tab("/?show=instruments&id=7")
+  tab.click("Extend {hall_probe}")
+  expect tab.value("Granted on") == "2027-03-01"
+  expect tab.has_text(css("form .alert"), "the days between Jan 13, 2026 and Mar 1, 2027")
+  tab.type("Granted on", "2026-01-14")
+  expect tab.count(css("form .alert")) == 0
+  tab.type("Granted on", "2026-01-15")
+  expect tab.count(css("form .alert")) == 1
+}
+
+test "correcting the check keeps its extension, and is refused if that would no longer fit" {
+  tab = with_hall_probe_extended()
+  tab.click("Edit the check of Jan 14, 2025")
+  fill(tab, [("Valid through", "2026-04-30")])
+  expect tab.texts(css("form [role=alert]"))
+    == ["It must be before its extension ends. Correct or remove that first."]
+  fill(tab, [("Valid through", "2026-01-13"), ("Uncertainty it adds", "12")])
+  expect extension_shown(tab) == ["Through Mar 31, 2026", mapping]
+  expect result_of(tab, "Kicker fringe field") == ["± 13.1 ppm", "Traceable"]
+}
+
+test "an extension survives a reload and a backup" {
+  tab = with_hall_probe_extended()
+  tab.reload()
+  expect extension_shown(tab) == ["Through Mar 31, 2026", mapping]
+  tab.click("Records")
+  tab.click("Download a backup")
+
+  other = open_tab("/", browser: "colleague")
+  open_file(other, tab.downloads()[0].body)
+  expect result_of(other, "Kicker fringe field") == ["± 80.2 ppm", "Traceable"]
+  open_instrument(other, "HP-9")
+  expect extension_shown(other) == ["Through Mar 31, 2026", mapping]
+}
+
+test "removing an extension leaves the records as they were, and one Undo brings it back" {
+  tab = with_hall_probe_extended()
+  tab.click("Remove the extension of {hall_probe}")
+  expect tab.is_visible("Extend {hall_probe}")
+  expect json.try_decode<Lab>(tab.stored(:unsent, "laboratory") else "") == example.laboratory()
+  expect result_of(tab, "Kicker fringe field") == ["Broken"]
+  expect tab.has_text(css(".verdict"), "Its certificate had expired on Jan 13, 2026.")
+  tab.click("Undo")
+  expect result_of(tab, "Kicker fringe field") == ["± 80.2 ppm", "Traceable"]
+}
+
+test "deleting the check deletes its extension, and one Undo brings back both" {
+  tab = with_hall_probe_extended()
+  tab.click("Delete the check of Jan 14, 2025")
+  expect not (tab.stored(:unsent, "laboratory") else "Mapping").contains("Mapping")
+  tab.click("Undo")
+  expect extension_shown(tab) == ["Through Mar 31, 2026", mapping]
+}
+
+test "a form that was left open doesn't overwrite or drop another tab's extension" {
+  one = open_tab("/?show=instruments&id=7")
+  (button, fields): (Str, List<(Str, Str)>) = each(
+    (
+      "Extend the certificate of Jan 14, 2025",
+      [("Extended through", "2027-12-31"), ("Reason", "Other")],
+    ),
+    ("Edit the check of Jan 14, 2025", [("Uncertainty it adds", "12")]),
+  )
+
+  one.click(button)
+  other = with_hall_probe_extended()
+  fill(one, fields)
+  expect one.has_text(css("form [role=alert]"), "Another tab has changed")
+  expect extension_shown(other) == ["Through Mar 31, 2026", mapping]
+}
+
+test "an extension's form doesn't bring back what another tab has deleted" {
+  tab = open_tab("/?show=instruments&id=7")
+  tab.click("Extend {hall_probe}")
+  open_tab("/").click("Start your own")
+  fill(tab, [("Extended through", "2027-12-31"), ("Reason", "In a run")])
+  expect tab.has_text(css("form [role=alert]"), "Another tab has changed")
+  expect json.try_decode<Lab>(tab.stored(:unsent, "laboratory") else "") == Lab()
+}
+
+test "removing an extension doesn't take back a correction that its tab never heard of" {
+  tab = with_hall_probe_extended()
+  corrected = (tab.stored(:unsent, "laboratory") else "").replace("2026-03-31", "2026-04-30")
+  tab.store(:unsent, "laboratory", corrected, is_heard: false)
+  tab.click("Remove the extension of {hall_probe}")
+  expect tab.stored(:unsent, "laboratory") == corrected
+  expect tab.is_visible("Another tab has changed this record.")
+}
