@@ -1,9 +1,14 @@
 // Follows a use of an instrument up to a reference standard, as things stood that day.
-import ./records { Certificate, InstrumentId, Use }
+import ./records { Certificate, Extension, InstrumentId, Use }
 
 part proofs/chain
 
 pub data Hop { use: Use, certificate: Certificate }
+
+// Returns the certificate's extension, unless the use is within the certificate's own days.
+pub fn Hop.needed_extension(self) -> Extension? {
+  if @use.day > @certificate.expires_on { @certificate.extension } else { none }
+}
 
 pub type Reason =
   | expired(Certificate)  // This is the one that ran out last.

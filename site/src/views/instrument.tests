@@ -3,7 +3,7 @@ import json
 import test_tabs { BrowserTab, css, open_tab }
 import ../example
 import ../rules/lab { Lab }
-import ./steps { fill, open_file }
+import ./steps { add, choose_sheet, fill, open_file }
 
 with test_tabs
 
@@ -45,6 +45,85 @@ test "the sheet has the certificate's own last day, beside its one extension" {
   expect tab.texts(css("td"))[1] == "Jan 13, 2026"
   expect extension_shown(tab) == ["Through Mar 31, 2026", mapping]
   expect not tab.is_visible("Extend {hall_probe}")
+}
+
+// Every reading's sheet, from its value down to the foot of its chain.
+fn all_sheets(tab: BrowserTab) -> List<List<Text>> {
+  example.laboratory().readings.map(reading => {
+    tab.click("Readings")
+    tab.click(reading.subject)
+    tab.texts(css("h1, .result, .verdict, .ladder li"))
+  })
+}
+
+test "an extension is named by the hop that needs it, and no other reading changes" {
+  tab = with_hall_probe_extended()
+  (before, after) = (all_sheets(open_tab("/", browser: "colleague")), all_sheets(tab))
+  expect after.filter(it => not before.has(it)).map(it => it[0]) == ["Kicker fringe field"]
+  expect result_of(tab, "Kicker fringe field") == ["± 80.2 ppm", "Traceable"]
+  expect tab.texts(css(".story"))[2]
+    == "Used on Mar 17, 2026. Checked against NMR-3 on Jan 14, 2025, valid through Jan 13, 2026. Extended on Jan 5, 2026 through Mar 31, 2026, for “Mapping campaign”."
+  expect tab.texts(css(".adds"))[2] == "adds 80 ppm"
+}
+
+fn read_hall_probe(tab: BrowserTab, day: Str) -> List<Text> {
+  add(tab, "A reading", [
+    ("What was measured", "Field"),
+    ("Instrument", "HP-9"),
+    ("Taken on", day),
+    ("Value", "1"),
+  ])
+  tab.texts(css(".result .badge"))
+}
+
+test "an extension is needed from the day after the certificate's own last, through its own" {
+  tab = with_hall_probe_extended()
+  for (day, is_needed) in [("2026-01-13", false), ("2026-01-14", true), ("2026-03-31", true)] {
+    expect read_hall_probe(tab, day) == ["Traceable"]
+    expect tab.has_text(css(".ladder"), "Extended") == is_needed
+  }
+
+  expect read_hall_probe(tab, "2026-04-01") == ["Broken"]
+  expect tab.texts(css(".story"))
+    == ["Used on Apr 1, 2026. Its certificate had expired on Mar 31, 2026."]
+}
+
+test "an extension that's granted late doesn't mend a reading from before that day" {
+  tab = open_tab("/")
+  extend(tab, "HP-9", "Jan 14, 2025", "2026-03-18", "2026-03-31")
+  expect result_of(tab, "Kicker fringe field") == ["Broken"]
+  expect tab.texts(css(".story")) == [
+    "Used on Mar 17, 2026. Its certificate had expired on Jan 13, 2026. It wasn't extended until Mar 18, 2026.",
+  ]
+  expect read_hall_probe(tab, "2026-03-18") == ["Traceable"]
+}
+
+test "what's due follows an extension, from the day it's granted" {
+  (granted_on, due, through) =
+    each(("2027-03-01", "2", "Jul 31, 2027"), ("2027-03-02", "3", "Apr 26, 2027"))
+  tab = open_tab("/")
+  extend(tab, "DCCT-R", "Apr 27, 2026", granted_on, "2027-07-31")
+  tab.click("Instruments")
+  expect tab.texts(css(".stats dd")) == ["10", "1", "2", due]
+  tab.click("Table")
+  expect tab.texts(css("td"))
+    .chunks(5)
+    .map(row => row.join(" | "))
+    .has("DCCT-R | Reference current transducer | {through} | ± 1.25 ppm | Traceable")
+}
+
+test "a register that has the extended check can still be imported" {
+  tab = with_hall_probe_extended()
+  register = """
+    Instrument,Against,Checked on,Valid through,Uncertainty
+    HP-9,NMR-3,2025-01-14,2026-01-13,80 ppm
+    HP-9,NMR-3,2026-04-01,2027-03-31,70 ppm
+    """
+
+  choose_sheet(tab, register.bytes)
+  tab.click("Import")
+  expect tab.count(css("tbody tr")) == 2
+  expect extension_shown(tab) == ["Through Mar 31, 2026", mapping]
 }
 
 test "an extension mends the chains of the instruments below, for as long as it reaches" {

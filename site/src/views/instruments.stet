@@ -93,7 +93,7 @@ fn row_for(instrument: Instrument) -> Row {
     id: Int(instrument.id),
     tag: instrument.tag,
     name: instrument.name,
-    expires_on: chain.hops.first()?.certificate.expires_on,
+    expires_on: chain.hops.first()?.certificate.last_day_as_of(today.date),
     combined: budget_of(chain, 0)?.at_reading,
     standing: logbook.audit.standing(chain),
   }

@@ -5,7 +5,7 @@ import ../figures
 import ../logbook
 import ../rules/audit { budget_of }
 import ../rules/chain { Chain, Gap, Hop }
-import ../rules/records { Certificate, Use }
+import ../rules/records { Certificate, Extension, Use }
 import ../rules/uncertainty { Uncertainty }
 import ./labels { Tag }
 
@@ -57,6 +57,7 @@ view HopStory(hop: Hop) {
       "Used on {locale.date(hop.use.day)}"
       if logbook.audit.doubts(hop.use) { <b class="warning">", when it may have drifted"</b> }
       ". {describe(hop.certificate)}"
+      if hop.needed_extension() is some(given) { " {describe_extension(given)}" }
     </p>
   </div>
 }
@@ -70,6 +71,10 @@ pub fn describe(certificate: Certificate) -> Text {
   "{source} on {locale.date(certificate.checked_on)}, valid through {locale.date(certificate.expires_on)}."
 }
 
+pub fn describe_extension(given: Extension) -> Text {
+  "Extended on {locale.date(given.granted_on)} through {locale.date(given.through)}, for “{given.reason}”."
+}
+
 view GapRung(gap: Gap) {
   <li class="is-broken">
     <div>
@@ -81,7 +86,15 @@ view GapRung(gap: Gap) {
 
 pub fn explain(gap: Gap) -> Text {
   match gap.reason {
-    :expired(certificate) => "Its certificate had expired on {locale.date(certificate.expires_on)}."
+    :expired(certificate) => {
+      last_day = certificate.last_day_as_of(gap.use.day)
+      expired = "Its certificate had expired on {locale.date(last_day)}."
+      if certificate.extension is some(given) and given.granted_on > gap.use.day {
+        return "{expired} It wasn't extended until {locale.date(given.granted_on)}."
+      }
+
+      expired
+    }
     :missing => "It had never been checked."
     :circular => "The checks of that day go round in a circle, and never reach a standard."
   }
