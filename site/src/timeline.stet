@@ -1,7 +1,7 @@
 // Lays out the chart, which has a lane for each instrument and time running to the right.
 import time { Date, DayNumber }
 import ./rules/audit { Audit, Standing }
-import ./rules/chain { in_force }
+import ./rules/chain { Hop, in_force }
 import ./rules/lab { Lab }
 import ./rules/records { Certificate, InstrumentId, Use }
 
@@ -74,6 +74,14 @@ pub data Stretch<T> { from: Date, to: Date, value: T }
 
 pub fn Axis.certificates(self, lab: Lab, instrument: InstrumentId) -> List<Stretch<Certificate?>> {
   @stretches(lab, instrument, use => in_force(lab.certificates, use))
+}
+
+// The days on which a certificate serves only because it was extended.
+pub fn Axis.extensions(self, lab: Lab, instrument: InstrumentId) -> List<Stretch<Certificate?>> {
+  @stretches(lab, instrument, use => {
+    certificate = try in_force(lab.certificates, use)
+    Hop { use, certificate }.needed_extension().map(_ => certificate)
+  }).filter(it => it.value is not none)
 }
 
 pub fn Axis.doubts(self, audit: Audit, instrument: InstrumentId) -> List<Stretch<Bool>> {

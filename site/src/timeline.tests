@@ -17,6 +17,13 @@ test "the stretches agree with the rules on every day" (
   expect day_by_day(axis.standings(audit, gauge)) == uses.map(use => audit.standing_at(use))
   expect day_by_day(axis.certificates(audit.lab, gauge))
     == uses.map(use => in_force(audit.lab.certificates, use))
+  expect axis.extensions(audit.lab, gauge).flat_map(it => it.from.through(it.to))
+    == uses
+      .map(use => use.day)
+      .filter(
+        day => in_force(audit.lab.certificates, Use { instrument: gauge, day }) is some(check)
+          and check.expires_on < day
+      )
   expect axis.doubts(audit, gauge).flat_map(it => it.from.through(it.to))
     == uses.filter(use => audit.doubts(use)).map(use => use.day)
 }

@@ -17,6 +17,8 @@ ul, li { margin: 0; padding: 0; list-style: none }
 .part-unused { fill: var(--secondary); stroke: color-mix(in srgb, var(--input) 55%, var(--card)) }
 .part-too_late { fill: var(--card); stroke: var(--input); stroke-dasharray: 4 3 }
 pattern rect { fill: var(--warning-mark); opacity: 0.45 }
+pattern circle { fill: var(--muted-foreground) }
+.extension { fill: url(#dots); stroke: var(--input) }
 .spell { fill: url(#hatch); stroke: var(--warning-mark); pointer-events: none }
 
 .stairs, .links { pointer-events: none }
@@ -39,6 +41,11 @@ i { box-sizing: border-box; width: 22px; height: 12px; border-radius: 3px }
 .slider { height: 8px; border-radius: 0; background: var(--tone); opacity: 0.55 }
 .too-late { border: 1px dashed var(--input) }
 .lapse { height: 0; border-top: 2px dotted var(--input); border-radius: 0 }
+
+.dotted {
+  border: 1px solid var(--input);
+  background: radial-gradient(var(--muted-foreground) 1px, transparent 1.4px) 0 0 / 5px 5px;
+}
 
 .hatched {
   border: 1px solid var(--warning-mark);

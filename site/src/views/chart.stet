@@ -8,7 +8,7 @@ import ../rules/chain { Chain }
 import ../rules/records { Certificate, InstrumentId }
 import ../timeline { Axis, Stretch }
 import ./labels { Tag }
-import ./ladder { describe }
+import ./ladder { describe, describe_extension }
 
 pub const lane_height = 56
 const most_joined_lanes = 20
@@ -53,6 +53,9 @@ pub view Chart(frame: Frame, label: Str, focus: Chain? = none, children: view())
       >
         <rect width="2.5" height="7"/>
       </pattern>
+      <pattern id="dots" width="5" height="5" patternUnits="userSpaceOnUse">
+        <circle cx="2.5" cy="2.5" r="1.1"/>
+      </pattern>
       for i, tick in @ticks key i {
         x = frame.axis.x(tick)
         <line class="rule" x1="{x}%" x2="{x}%" y1="0" y2={frame.height()}/>
@@ -71,6 +74,7 @@ fn tick_label(tick: Date, is_first: Bool) -> Text {
 view Lane(frame: Frame, id: InstrumentId, focus: Chain?) {
   live y = frame.y(id)
   live certificates = frame.axis.certificates(logbook.lab, id)
+  live extensions = frame.axis.extensions(logbook.lab, id)
   live doubts = frame.axis.doubts(logbook.audit, id)
 
   <g>
@@ -86,6 +90,20 @@ view Lane(frame: Frame, id: InstrumentId, focus: Chain?) {
         height="22"
         rx="5"
         data-tip="{describe(certificate)} It adds {figures.exact(certificate.uncertainty)}."
+      />
+    }
+    for i, stretch in @extensions key i {
+      certificate = stretch.value else continue
+      given = certificate.extension else continue
+      (x, width) = extent(frame.axis, stretch)
+      <rect
+        class="extension"
+        x="{x}%"
+        width="{width}%"
+        y={@y - 11}
+        height="22"
+        rx="5"
+        data-tip="{describe(certificate)} {describe_extension(given)}"
       />
     }
     for i, stretch in @doubts key i {
@@ -193,6 +211,7 @@ pub view Legend(has_focus: Bool, children: view()) {
       <li><i class="used is-in_doubt"></i>"From a doubtful check"</li>
       <li><i class="used is-broken"></i>"From a broken chain"</li>
     }
+    <li><i class="dotted"></i>"Added by an extension"</li>
     <li><i class="lapse"></i>"No certificate"</li>
     <li><i class="hatched"></i>"May have drifted"</li>
   </ul>

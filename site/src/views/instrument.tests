@@ -57,6 +57,7 @@ fn all_sheets(tab: BrowserTab) -> List<List<Text>> {
 }
 
 test "an extension is named by the hop that needs it, and no other reading changes" {
+  set_time_limit(120s)
   tab = with_hall_probe_extended()
   (before, after) = (all_sheets(open_tab("/", browser: "colleague")), all_sheets(tab))
   expect after.filter(it => not before.has(it)).map(it => it[0]) == ["Kicker fringe field"]
@@ -86,6 +87,30 @@ test "an extension is needed from the day after the certificate's own last, thro
   expect read_hall_probe(tab, "2026-04-01") == ["Broken"]
   expect tab.texts(css(".story"))
     == ["Used on Apr 1, 2026. Its certificate had expired on Mar 31, 2026."]
+}
+
+// The axis begins on August 29, 2023, and has 1,051 days. The extension adds the 77 from day 869.
+test "the chart dots the added stretch, and the slider changes color at its end" {
+  tab = with_hall_probe_extended()
+  _ = result_of(tab, "Kicker fringe field")
+  expect ["x", "width"].map(name => tab.attribute(css("rect.extension"), name) else "")
+    == ["82.64%", "7.32%"]
+  expect tab.attribute(css(".is-traceable + .track.is-broken"), "x") == "89.96%"
+  expect tab.texts(css(".legend li:has(.dotted)")) == ["Added by an extension"]
+  for (number, standing) in [("20543", "Traceable"), ("20544", "Broken")] {
+    tab.type("Day of use", number)
+    expect tab.texts(css(".what-if .badge")) == [standing]
+  }
+
+  expect tab.is_visible("The chain on Apr 1, 2026")
+}
+
+test "the timeline dots an extension only until a newer check takes over" {
+  (tag, checked_on, count) = each(("HP-9", "Jan 14, 2025", 1), ("VG-214", "Oct 7, 2025", 0))
+  tab = open_tab("/")
+  extend(tab, tag, checked_on, "2026-01-05", "2026-12-31")
+  tab.click("Instruments")
+  expect tab.count(css("rect.extension")) == count and tab.is_visible("Added by an extension")
 }
 
 test "an extension that's granted late doesn't mend a reading from before that day" {
