@@ -18,9 +18,7 @@ STEPS = """
   }
 
   // The last field's last character is the one that's never drawn.
-  const add = async (kind, fields) => {
-    await click("Add")
-    await click(kind)
+  const submit = async (kind, fields) => {
     const [lastLabel, lastText] = fields.pop()
     for (const [label, text] of fields) type(await field(label), text)
     const input = await field(lastLabel)
@@ -31,17 +29,26 @@ STEPS = """
     await until(`the form for ${kind} to close`, () => !document.querySelector("form"))
   }
 
+  const add = async (kind, fields) => {
+    await click("Add")
+    await click(kind)
+    await submit(kind, fields)
+  }
+
   await click("Start your own")
   await named("h1", "Nothing to trace yet")
   await add("An instrument", [["Tag", "VG-214"]])
   await add("An instrument", [["Tag", "IG-7"], ["Description", "Gauge"]])
   await add("An instrument", [["Tag", "SE-1"], ["Description", "Standard"]])
   await add("A check", [
-    ["Instrument", "IG-7"], ["Checked against", "SE-1"], ["Valid through", "9999-12-31"],
+    ["Instrument", "IG-7"], ["Checked against", "SE-1"], ["Valid through", "9999-12-30"],
     ["Uncertainty it adds", "12"],
   ])
   await add("A reading", [["What was measured", "Arc"], ["Instrument", "IG-7"], ["Value", "34"]])
   await add("A finding of drift", [["Instrument", "IG-7"], ["What was found", "Bent"]])
+  ;(await named("hgroup a", "IG-7")).click()
+  await click("Extend")
+  await submit("an extension", [["Extended through", "9999-12-31"], ["Reason", "In a run"]])
   const key = Object.keys(localStorage).find(it => it.endsWith("/laboratory"))
   return JSON.parse(localStorage.getItem(key))
 """
@@ -54,8 +61,9 @@ def main():
         lab["certificates"][0]["uncertainty"],
         lab["readings"][0]["value"],
         lab["drifts"][0]["note"],
+        lab["certificates"][0]["extension"]["reason"],
     ]
-    typed = ["VG-214", 120_000_000, "34", "Bent"]
+    typed = ["VG-214", 120_000_000, "34", "Bent", "In a run"]
     if saved != typed:
         sys.exit(f"The forms held {typed}, but saved {saved}.")
 

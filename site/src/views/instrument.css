@@ -1,4 +1,3 @@
-.extension { display: flex; align-items: center }
-.extension > div { max-width: 20rem; margin-inline-end: 0.5rem; overflow-wrap: anywhere }
-.extension button { flex: none }
+.extension { display: flex; flex-wrap: wrap; align-items: center }
+.extension > div { flex: 1 1 10rem; max-width: 20rem; margin-inline-end: 0.5rem; overflow-wrap: anywhere }
 small { display: block }

@@ -281,3 +281,13 @@ test "removing an extension doesn't take back a correction that its tab never he
   expect tab.stored(:unsent, "laboratory") == corrected
   expect tab.is_visible("Another tab has changed this record.")
 }
+
+test "an extension with a long reason and the furthest date fits a phone" {
+  tab = open_tab("/?show=instruments&id=7")
+  tab.resize(360, 740)
+  tab.click("Extend {hall_probe}")
+  fill(tab, [("Extended through", "9999-12-31"), ("Reason", "x".repeat(200))])
+  expect tab.has_text(css(".ladder"), "Extended on Mar 1, 2027 through Dec 31, 9999")
+  expect not tab.overflows_horizontally(css("html"))
+  expect tab.bounding_boxes(css(".extension > *")).all(box => box.x + box.width <= 360.0)
+}
