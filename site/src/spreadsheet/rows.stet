@@ -64,9 +64,13 @@ fn new_checks(
     problems.push(Column.checked_on.problem(numbers[position], reason))
   }
 
+  // If any code wrote to a certificate's field, tracing would have to copy each one that it finds.
   var certificates = copy sifted.fresh
   ids = free_ids(lab.certificates.map(it => Int(it.id)), first_id, certificates.size)
-  for i, id in ids { certificates[i].id = CertificateId(id) }
+  for i, id in ids {
+    certificates[i] = Certificate { ..certificates[i], id: CertificateId(id) }
+  }
+
   Batch { instruments, certificates }
 }
 
