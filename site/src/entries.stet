@@ -111,6 +111,25 @@ fn CheckEntry.record(self, lab: Lab) -> Certificate {
 }
 
 fn ExtensionEntry.record(self) -> Certificate {
+  claim succeeds
+    == (@granted_on is some(first)
+      and @through is some(last)
+      and @check.checked_on <= first <= last
+      and @check.expires_on < last
+      and not unicode.trim(@reason).is_blank())
+
+  claim if succeeds {
+    result.extension is some(given)
+      and given.granted_on == @granted_on
+      and given.through == @through
+      and given.reason == unicode.trim(@reason)
+  }
+
+  // Nothing else about the check changes, least of all the uncertainty that it adds.
+  claim if succeeds {
+    result.uncertainty == @check.uncertainty and result.unextended() == @check.unextended()
+  }
+
   granted_on = @granted_on else fail problem(:day, "Give the date on which it was granted.")
   if granted_on < @check.checked_on {
     fail problem(:day, "It can't be granted before the check was made.")

@@ -7,6 +7,10 @@ pub data Hop { use: Use, certificate: Certificate }
 
 // Returns the certificate's extension, unless the use is within the certificate's own days.
 pub fn Hop.needed_extension(self) -> Extension? {
+  claim if @certificate.covers(@use) { (result is none) == @certificate.unextended().covers(@use) }
+
+  claim if result is not none { result == @certificate.extension }
+
   if @use.day > @certificate.expires_on { @certificate.extension } else { none }
 }
 

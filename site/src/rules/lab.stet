@@ -206,6 +206,24 @@ pub fn Lab.remove(edit self, record: Record) {
   }
 }
 
+// Removing an extension leaves the very records that there were without it, in the same order.
+// Every chain, uncertainty and standing is worked out from those alone.
+pub proof fn removing_an_extension_leaves_no_trace(
+  lab: Lab,
+  check: Certificate,
+  extended: Certificate,
+) {
+  require lab.certificates.has(check), check.extension is none, extended.unextended() == check
+
+  claim extended_and_back(lab, check, extended) returns after and after == lab
+}
+
+fn extended_and_back(take lab: Lab, check: Certificate, extended: Certificate) -> Lab {
+  lab.save(:certificate(extended), replacing: :certificate(check))
+  lab.save(:certificate(extended.unextended()), replacing: :certificate(extended))
+  lab
+}
+
 // The new records of one import.
 pub data Batch {
   instruments: List<Instrument> = [],

@@ -45,7 +45,11 @@ fn fits(extension: Extension?, checked_on: Date, expires_on: Date) -> Bool {
   checked_on <= given.granted_on and expires_on < given.through
 }
 
-pub fn Certificate.unextended(self) -> Certificate { Certificate { ..self, extension: none } }
+pub fn Certificate.unextended(self) -> Certificate {
+  claim result.extension is none and Certificate { ..result, extension: @extension } == self
+
+  Certificate { ..self, extension: none }
+}
 
 // Its last day as things stood on `day`, when an extension may not have been granted yet.
 pub fn Certificate.last_day_as_of(self, day: Date) -> Date {
