@@ -67,6 +67,18 @@ pub fn Certificate.covers(self, use: Use) -> Bool {
   @instrument == use.instrument and @checked_on <= use.day <= @last_day_as_of(use.day)
 }
 
+// A certificate is said to have expired on the last day that it was really in force.
+pub proof fn expires_when_last_in_force(check: Certificate, day: Date) {
+  spec last = check.last_day_as_of(day)
+  claim if last < day {
+    check.covers(Use { instrument: check.instrument, day: last }) and every later: Date {
+      if last < later <= day {
+        not check.covers(Use { instrument: check.instrument, day: later })
+      }
+    }
+  }
+}
+
 // Returns the numbers of the days on which it may come into force, or go out of it.
 pub fn Certificate.turning_days(self) -> List<Int> {
   var days: List<Int> = [@checked_on.day_number(), @expires_on.day_number() + 1]
