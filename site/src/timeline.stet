@@ -78,6 +78,11 @@ pub fn Axis.certificates(self, lab: Lab, instrument: InstrumentId) -> List<Stret
 
 // The days on which a certificate serves only because it was extended.
 pub fn Axis.extensions(self, lab: Lab, instrument: InstrumentId) -> List<Stretch<Certificate?>> {
+  // Most lanes have none, and a timeline may have hundreds.
+  if not lab.certificates.any(it => it.extension is not none and it.instrument == instrument) {
+    return []
+  }
+
   @stretches(lab, instrument, use => {
     certificate = try in_force(lab.certificates, use)
     Hop { use, certificate }.needed_extension().map(_ => certificate)
