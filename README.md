@@ -77,7 +77,7 @@ If a file of readings has no Uncertainty column, a row matches a reading whateve
 
 These are choices, where the ticket was silent:
 
-- Checks are the same if all but the Description is, after dividing by k. Readings are the same if their name, instrument, day, value, unit and uncertainty are. Case counts in a name or a unit, but not in a tag.
+- Checks are the same if all but the Description and any extension is, after dividing by k. Readings are the same if their name, instrument, day, value, unit and uncertainty are. Case counts in a name or a unit, but not in a tag.
 - The displayed uncertainty is both figures on a reading's sheet: the relative one, and the ± in its own unit.
 - The forms' limits apply to an uncertainty as it's written, before it's divided. A k is cut off after 18 figures, which can only add to the uncertainty.
 - Whatever could be read in two ways is a problem: a column that's named twice, a header with all the columns of both kinds, a row with something past the header's last column, or "Reference standard" under Against when another instrument has that tag. A short row's missing cells are blank.
@@ -120,13 +120,20 @@ These are choices, which a laboratory might make differently.
 
 ## What's proved
 
-These hold for any records, of the functions in site/src/rules, figures.stet and site/src/spreadsheet. They're about calls that return, so they don't rule out a panic. No proof says that a view calls the right function, or draws its answer.
+These hold for any records, of the functions in site/src/rules, figures.stet, entries.stet and site/src/spreadsheet. They're about calls that return, so they don't rule out a panic. No proof says that a view calls the right function, or draws its answer.
 
 - **The chain** (chain.stet).
   - Every hop's certificate is that instrument's, was in force on the day, and is the latest that was. Of two from one day, it's the one entered last. No hop is skipped or repeated, and none was checked after the reading.
   - The chain either reaches a standard, or breaks where nothing was in force or where it comes back on itself. Tracing always ends.
   - A certificate is called missing only if the instrument had never been checked by then. One that's called expired is the last that ran out.
   - Entering, correcting or deleting checks of later dates never changes a reading's hops. It can change whether they're in doubt.
+- **Extensions** (records.stet, chain.stet, entries.stet, lab.stet).
+  - A certificate is in force exactly on its own days, and from the day its extension was granted through the day that ends. All that's proved of chains, uncertainty and doubt holds with extensions too.
+  - No hop goes past its certificate's own last day, except on an extension that had been granted by then and hadn't run out. So none rests on one that was granted after the reading.
+  - A hop is said to need an extension exactly when its certificate wouldn't cover it without. An expired certificate's last day is the last on which it was really in force.
+  - The form accepts an extension exactly when its dates fit and it has a reason. The result has those dates and that reason, and is otherwise the same check, with the same uncertainty.
+  - A check's form gives back the extension that it was opened with. That it's opened with the check's own, and refuses just the dates that don't fit, is only tested.
+  - Saving an extension and then removing it leaves the very same records, in the same order. Chains, uncertainties and standings are worked out from those alone. Removing one changes nothing else about its check, so corrections made in between stay.
 - **Uncertainty** (uncertainty.stet, audit.stet). The total at each hop, and at the reading, is the root of the sum of the squares of its own part and all those above, rounded up to a part per billion. No total is less than the one above it, or than what its own hop adds. There's a total exactly when the chain is whole.
 - **The figures** (rounding.stet, figures.stet). The text for a total, in % or ppm, is the least number of three figures that reaches it. So it's never understated, and rounding never makes it shrink on the way down. The ± in a reading's own unit uses the same rounding, but reading the value, multiplying and writing that text are only tested.
 - **Doubt** (doubt.stet, audit.stet).
@@ -157,16 +164,17 @@ These hold for any records, of the functions in site/src/rules, figures.stet and
 
 ## What's checked at run time
 
-A record's own limits are checked as it's entered or read back: an uncertainty is from 0 to 100 %, a value is a number, a tag or a subject isn't blank, and a check neither expires before it's made nor is against its own instrument. Saved text and backups are also refused if they repeat an id or a tag, or name a missing instrument. In a backup that's written by hand, a check with no `against` at all makes a reference standard. Before each preview, an import's new records are checked for the same repeats and missing instruments.
+A record's own limits are checked as it's entered or read back: an uncertainty is from 0 to 100 %, a value is a number, a tag, a subject or a reason isn't blank, a check neither expires before it's made nor is against its own instrument, and an extension's dates fit its check. Saved text and backups are also refused if they repeat an id or a tag, or name a missing instrument. In a backup that's written by hand, a check with no `against` at all makes a reference standard. Before each preview, an import's new records are checked for the same repeats and missing instruments.
 
 ## What's only tested
 
-- Reading what's typed in a form, and choosing between % and ppm.
+- Reading what's typed in the other forms, and choosing between % and ppm.
 - Reading a spreadsheet: its header, cells, tags and problems. Generated files are compared with typing their rows into the forms, and are imported again and in other orders. The files in the tests were written by hand or by this page, and none by Excel.
 - The ± in a reading's own unit, against rounding by hand on generated values, and at the extremes.
 - Everything on the page: the charts, lists, forms, previews, undo and backups. Page tests read back figures and positions, and compare them with answers worked out by hand.
 - The reasons that a sheet gives for doubt: which use it names, which checks were passed over, and which old certificates have come back into force.
-- That records and backups from before there was a box open with it unticked.
+- That records and backups from before there was a box open with it unticked, and with no extensions.
+- What's due, and which days the charts dot. On generated records, the dotted days are compared with the rules day by day, and each hop with what overwriting the expiry date would have given.
 - Storage that's full or damaged, and two tabs at once, including one that missed the other's save. Two tabs that save within a few milliseconds can still lose one change, since a browser has no lock on this storage.
 - That Save stores what a form holds at that instant, even a keystroke that hasn't been drawn yet. No page test can show that, so test/quick_submit.py tries each form in Chromium. The gate runs it.
 - The questions that are asked before unsaved work is left. A phone may not ask at a reload.
@@ -174,7 +182,9 @@ A record's own limits are checked as it's entered or read back: an uncertainty i
 
 With 300 instruments, 2,400 certificates, 5,000 readings and 100 findings, deleting a reading or a finding, or changing screens, took under a second, even with a tenth of the checks ticked. With all of them ticked, the Drift screen took 1.2 s. That was measured by hand. A page test sees that 800 findings don't freeze the Drift screen.
 
-test/large_import.py imports 2,500 checks of 300 instruments, 5,000 readings, a failed check and then a grown register, and fails if a preview or an import takes five seconds. The slowest took 1.1 s. With every instrument in a chain of 38, it took 3.1 s, measured by hand.
+test/large_import.py imports 2,500 checks of 300 instruments, 5,000 readings, a failed check and then a grown register, and fails if a preview or an import takes five seconds. The slowest took about 1.5 s. With every instrument in a chain of 38, it took 3.1 s, measured by hand before there were extensions.
+
+With all 2,500 of those checks extended, adding or removing an extension took 0.2 s, and the slowest screen 1.8 s, also measured by hand.
 
 ## The code
 
