@@ -12,7 +12,7 @@ fn changes(tab: BrowserTab) -> List<Text> {
 fn adds(tab: BrowserTab, tag: Str) -> List<Text> {
   tab.click("Instruments")
   tab.click(tag)
-  tab.texts(css("td:nth-child(4)"))
+  tab.texts(css("td:nth-child(5)"))
 }
 
 test "checks are previewed from the empty page, and Cancel leaves it empty" {
