@@ -48,7 +48,7 @@ A certificate has one extension at most, which can be corrected or removed. Corr
 These are choices, where the ticket was silent:
 
 - An extension that's dated in the future gets a remark, and doesn't change what's due until that day.
-- An extension isn't a check, so it never begins or ends a drift's doubt as a good check does. After a finding, an older certificate is in doubt however it's extended.
+- An extension isn't a check, so it never begins or ends a drift's doubt as a good check does. After a finding, an older certificate is in doubt however it's extended. But extending a better instrument can make a check against it good, which can take readings out of doubt.
 - An extended certificate serves again if it outlasts a newer one, as any other does.
 - A spreadsheet's Valid through is the certificate's own last day. So a row still repeats a check that has since been extended, and one with the extended day there is a problem.
 
@@ -120,7 +120,7 @@ These are choices, which a laboratory might make differently.
 
 ## What's proved
 
-These hold for any records, of the functions in site/src/rules, figures.stet, entries.stet and site/src/spreadsheet. They're about calls that return, so they don't rule out a panic. No proof says that a view calls the right function, or draws its answer.
+These hold for any records. They're proved of the functions that work out the answers, in the files named below. That the page calls the right one, and draws or stores its answer, is only tested. The proofs don't rule out a panic, which is an error that stops a step before it has an answer.
 
 - **The chain** (chain.stet).
   - Every hop's certificate is that instrument's, was in force on the day, and is the latest that was. Of two from one day, it's the one entered last. No hop is skipped or repeated, and none was checked after the reading.
@@ -128,21 +128,21 @@ These hold for any records, of the functions in site/src/rules, figures.stet, en
   - A certificate is called missing only if the instrument had never been checked by then. One that's called expired is the last that ran out.
   - Entering, correcting or deleting checks of later dates never changes a reading's hops. It can change whether they're in doubt.
 - **Extensions** (records.stet, chain.stet, entries.stet, lab.stet).
-  - A certificate is in force exactly on its own days, and from the day its extension was granted through the day that ends. All that's proved of chains, uncertainty and doubt holds with extensions too.
+  - A certificate is in force on its own days, and from its extension's Granted on to its Extended through, and on no other day. All that's proved of chains, uncertainty and doubt holds with extensions too.
   - No hop goes past its certificate's own last day, except on an extension that had been granted by then and hadn't run out. So none rests on one that was granted after the reading.
-  - A hop is said to need an extension exactly when its certificate wouldn't cover it without. An expired certificate's last day is the last on which it was really in force.
+  - A hop names an extension exactly when its certificate wouldn't cover it otherwise. The day given for an expiry is the last on which that certificate was really in force.
   - The form accepts an extension exactly when its dates fit and it has a reason. The result has those dates and that reason, and is otherwise the same check, with the same uncertainty.
-  - A check's form gives back the extension that it was opened with. That it's opened with the check's own, and refuses just the dates that don't fit, is only tested.
+  - Correcting a check keeps the extension that its form was given. Giving the form the right one, and refusing just the dates that don't fit, are only tested.
   - Saving an extension and then removing it leaves the very same records, in the same order. Chains, uncertainties and standings are worked out from those alone. Removing one changes nothing else about its check, so corrections made in between stay.
 - **Uncertainty** (uncertainty.stet, audit.stet). The total at each hop, and at the reading, is the root of the sum of the squares of its own part and all those above, rounded up to a part per billion. No total is less than the one above it, or than what its own hop adds. There's a total exactly when the chain is whole.
-- **The figures** (rounding.stet, figures.stet). The text for a total, in % or ppm, is the least number of three figures that reaches it. So it's never understated, and rounding never makes it shrink on the way down. The ± in a reading's own unit uses the same rounding, but reading the value, multiplying and writing that text are only tested.
+- **The figures** (rounding.stet, figures.stet). A total in % or ppm is rounded up to three figures, and no further. So it's never understated, and rounding never makes it shrink on the way down. The ± in a reading's own unit uses the same rounding, but reading the value, multiplying and writing that text are only tested.
 - **Doubt** (doubt.stet, audit.stet).
   - The findings are exactly those that were entered, and one for each ticked check, on its day.
   - A check is good exactly when it certifies a standard, or the chain above it is whole, has no use in doubt and doesn't pass through the instrument being checked.
-  - A use of a drifted instrument is in doubt exactly when no good check lies between it and the finding, or it's on or after the finding's day and its certificate is from before that day. The day of the finding always is. The last and next good checks are the nearest good ones on each side.
-  - Those two rules refer to each other. They're settled by counting as good any checks that would all be good if they were believed, which leaves just one answer. Working it out always ends.
+  - A use of a drifted instrument is in doubt in just two cases. Either no good check lies between it and the finding, or it's on or after the finding's day and relies on a certificate from before that day. The day of the finding is always in doubt. The last and next good checks are the nearest good ones on each side.
+  - Those two rules refer to each other, but have just one answer: checks that would be good if they could rely on one another all count as good. Working it out always ends.
   - Entering a finding or ticking a check's box never changes a chain or its uncertainty, and never takes a reading out of doubt or off a finding's list. The order of the findings doesn't matter.
-  - A drift's list has exactly the readings whose chains have a use that it puts in doubt, each once, and the finding's count is that list's size. Counting traces each reading at most once, however many findings there are.
+  - A drift's list has exactly the readings whose chains have a use that it puts in doubt, each once, and the finding's count is that list's size. A broken chain counts only up to its break, so a drift above the break doesn't list that reading. Counting traces each reading at most once, however many findings there are.
   - A reading is broken exactly when its chain is, and traceable exactly when its chain is whole and has no use in doubt.
   - No reading is traceable if its chain uses an instrument whose next check found it out of tolerance.
   - No reading is traceable if a hop's instrument was found to have drifted after its certificate's day, and by the day it was used.
@@ -152,15 +152,17 @@ These hold for any records, of the functions in site/src/rules, figures.stet, en
   - A save overwrites only the version that it says it's replacing, and a correction never brings back a deleted record. That a form names the version that it opened with, and notices a changed tag, is only tested.
   - A correction keeps its place, a new record goes last, and the others stay as they were, in their order.
   - Saving or deleting a check leaves a chain's hops alone, unless its certificate covers one of that chain's uses, or did before.
-  - Every laboratory reads back from its JSON as it was, and a backup is accepted only if it means a laboratory with no name unknown or repeated. That takes the browser's parser on trust, and doesn't say that the browser keeps the text.
-- **An import** (repeats.stet, preview.stet, lab.stet). These begin with rows that have been made into records. Reading the file, looking up its tags and giving out ids are only tested.
+  - The records read back from their saved text, or from a backup, just as they were. A backup with a misspelled or repeated field is refused. This takes the browser's JSON parser on trust.
+  - None of this says that the browser keeps the text. Storage, Undo and two tabs at once are only tested.
+- **An import** (repeats.stet, preview.stet, lab.stet, uncertainty.stet, cells.stet). What's proved is which rows are new, and what confirming a preview does. The steps from the file to the preview are only tested: reading its cells, looking up tags, giving out ids, stopping at a problem, and passing each new row on with its figures unchanged.
   - Confirming a preview adds exactly its new records, after the old ones, which stay as they were. It's refused exactly when the records aren't those that the preview was made from, and then nothing changes.
-  - The preview's standings for new readings, and its count of new findings, are those that the records will then have. It lists an existing reading exactly when its standing or either figure for its uncertainty would differ, so none stops being traceable unlisted. That a reading's sheet shows those same figures is only tested.
+  - The preview's standings for new readings, and its count of new findings, are those that the records will then have.
+  - No existing reading stops being traceable unless the preview lists it. It lists a reading exactly when the standing or uncertainty that it works out would change. That those match the reading's sheet is only tested, and only for readings with no uncertainty of their own.
   - A check is a problem exactly when a record or an earlier row shares its instrument and day, and none is the same. If none is a problem, every row's check comes in once, unless it's in the records already. An import never puts a second check on an instrument's day.
   - Every row's reading comes in once, unless it's in the records already. A row is never skipped for a reading of another name, instrument, day, unit or uncertainty. Comparing values as numbers is only tested, and so is leaving uncertainties out of it for a file with no such column.
-  - Once they're in, the same rows add nothing. In any other order they're accepted too, and add the very same list of checks, and the same readings but for their order and how a value is written.
-  - Dividing by k gives the least whole part per billion that isn't too small, so it never turns an uncertainty into 0. Reading the two numbers is only tested.
-  - Until an order is chosen, no date is accepted but one like 2026-09-22.
+  - Once they're in, the same rows add nothing. In another order they add the same checks and readings. Only the readings' order can differ, and which spelling of a repeated value is kept, such as 2.5 or 2.50.
+  - Dividing by k rounds up to 0.001 ppm, and no further, so it never understates an uncertainty or turns one into 0.
+  - Until day first or month first is chosen, no date is accepted but one like 2026-09-22.
 
 ## What's checked at run time
 
