@@ -1,0 +1,66 @@
+// Files that could be misread, each imported into the example, and what comes of mending them.
+import test_tabs { BrowserTab, css, in_row, open_tab }
+import ./steps { choose_sheet }
+
+with test_tabs
+
+const checks_header = "Instrument,Against,Checked on,Valid through,Uncertainty"
+const failed_check = "NMR-3,RB-1,2026-03-01,2027-02-28,5 ppm,yes"
+
+fn previewing(text: Str) -> BrowserTab {
+  tab = open_tab("/")
+  choose_sheet(tab, text.bytes)
+  tab
+}
+
+// Each is a row, a column and a reason.
+fn expect_problems(tab: BrowserTab, problems: [Text]) {
+  expect tab.texts(css("dialog td")).chunks(3).map(row => row.join(" | ")) == problems
+  expect tab.is_disabled("Import") and tab.stored(:unsent, "laboratory") is none
+}
+
+// The standings of the two readings that `failed_check` bears on.
+fn standings(tab: BrowserTab) -> List<Text> {
+  ["Spectrometer field", "Undulator peak field"].flat_map(
+    subject => tab.texts(in_row(subject, css("aside .badge")))
+  )
+}
+
+// A reading's standing and its combined uncertainty.
+fn result_of(tab: BrowserTab, subject: Str) -> List<Text> {
+  tab.click(css("aside a", text: subject))
+  tab.texts(css(".result .badge, .ladder li:last-child .total"))
+}
+
+test "a failed check doesn't come in as a pass under a column that's nearly named" {
+  name = each("Out of tolerance?", "OUT-OF-TOLERANCE", "In tolerance")
+  expect_problems(previewing("{checks_header},{name}\n{failed_check}"), [
+    "1 | {name} | The file has no “Out of tolerance” column. Rename this one if that's what it holds, or else add the missing column.",
+  ])
+}
+
+test "beside the Out of tolerance column, another about tolerance is ignored" {
+  (more, ignored): (Str, List<Text>) =
+    each(("", List<Text>()), (",Tolerance", ["1 ignored column: Tolerance"]))
+  tab = previewing("{checks_header},Out of tolerance{more}\n{failed_check}")
+  expect tab.texts(css(".names")) == ignored and standings(tab) == ["Traceable", "Traceable"]
+  tab.click("Import")
+  expect standings(tab) == ["In doubt", "In doubt"]
+}
+
+fn reading_under(column: Str, cell: Str) -> Text {
+  "Reading,Instrument,Taken,Value,Unit,{column}\nA,NMR-3,2026-10-14,1.5,T,{cell}"
+}
+
+test "a reading doesn't lose its uncertainty under a column that's nearly named" {
+  expect_problems(previewing(reading_under("Uncertainty (%)", "2")), [
+    "1 | Uncertainty (%) | The file has no “Uncertainty” column. Rename this one if that's what it holds, or else add the missing column.",
+  ])
+}
+
+test "a reading's Uncertainty counts, and its Cost doesn't" {
+  (column, cell, total) = each(("Uncertainty", "2 %", "± 2.01 %"), ("Cost", "2", "± 5.01 ppm"))
+  tab = previewing(reading_under(column, cell))
+  tab.click("Import")
+  expect result_of(tab, "A") == ["Traceable", total]
+}
