@@ -59,6 +59,8 @@ These are choices, where the ticket was silent:
 - Checks: Instrument, Against, Checked on, Valid through, Uncertainty, (k), (Out of tolerance), (Description).
 - Readings: Reading, Instrument, Taken, Value, (Unit), (Uncertainty).
 
+If a file of checks has no Out of tolerance column, any column with "tolerance" in its name, in any case, is a problem. So is one with "uncertainty" in its name, in a file of readings with no Uncertainty column. Rename it, or add the missing column. A column such as "Pass/Fail" is ignored like any other, so its failed checks come in as passes.
+
 **Cells** follow the forms' rules, and these:
 
 - Against is a tag, or "Reference standard". A blank never makes a standard. Out of tolerance is yes or no. These words may be in any case.

@@ -3,8 +3,7 @@ import ./files { batch_of, five_problems, imported, three_checks, three_readings
 const checks_header =
   "Instrument,Against,Checked on,Valid through,Uncertainty,k,Out of tolerance,Description\n"
 
-fn problems_in(text: Str) -> List<Problem> {
-  lab = imported(three_checks)
+fn problems_in(text: Str, lab: Lab = imported(three_checks)) -> List<Problem> {
   _ = batch_from(Sheet.read(text), lab, :day_first, 1) catch Refused(refused) {
     return refused.problems
   }
@@ -76,6 +75,13 @@ test "a column that's missing is one problem, and hides no other" {
     == ["1 Valid through", "2 Uncertainty"]
   expect faults_in("Against,Checked on,Valid through,Uncertainty\nK,2026-02-02,2026-02-02,1 %")
     == ["1 Instrument"]
+}
+
+test "under a column that's nearly named, a failed check isn't also said to clash with its record" {
+  header = "Instrument,Against,Checked on,Valid through,Uncertainty,Out of tolerance"
+  row = "G,S,2026-06-10,2026-12-31,0.4 %,yes"
+  lab = imported("{header}\n{row}", imported(three_checks))
+  expect problems_in("{header}?\n{row}", lab).map(it => it.column) == ["Out of tolerance?"]
 }
 
 test "a check that differs from an earlier row's names that row" {

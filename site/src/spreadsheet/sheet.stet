@@ -35,6 +35,16 @@ pub fn Kind.optional(self) -> List<Column> {
 
 fn Kind.has(self, column: Column) -> Bool { @required().has(column) or @optional().has(column) }
 
+// Whether a column of this name may have been meant as this optional one. Ignoring it would then
+// turn a failed check into a pass, or understate a reading's uncertainty.
+fn Column.may_be_meant_by(self, name: Str) -> Bool {
+  match self {
+    :out_of_tolerance => unicode.fold_simple(name).contains("tolerance")
+    :uncertainty => unicode.fold_simple(name).contains("uncertainty")
+    else => false
+  }
+}
+
 // `row` is as a spreadsheet numbers it. `column` is empty if no one column is at fault.
 pub data Problem { row: Int, column: Text, reason: Text }
 
@@ -74,6 +84,11 @@ pub fn Sheet.read(text: Str) -> Sheet {
       problems.push(column.problem(header.number, "More than one column has this name."))
     } else if kind.required().has(column) and not named.has(column) {
       problems.push(column.problem(header.number, "A file of {kind.name} needs this column."))
+    } else if not named.has(column) and header.cells.any(name => column.may_be_meant_by(name)) {
+      reason = "The file has no “{column.label}” column. Rename this one if that's what it holds, or else add the missing column."
+      for name in header.cells.filter(it => column.may_be_meant_by(it)) {
+        problems.push(Problem { row: header.number, column: name, reason })
+      }
     } else {
       places[column] = columns.find(column)
     }
