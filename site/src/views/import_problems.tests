@@ -1,6 +1,6 @@
 // Files that could be misread, each imported into the example, and what comes of mending them.
 import test_tabs { BrowserTab, css, in_row, open_tab }
-import ./steps { choose_sheet }
+import ./steps { choose_sheet, counts }
 
 with test_tabs
 
@@ -63,4 +63,42 @@ test "a reading's Uncertainty counts, and its Cost doesn't" {
   tab = previewing(reading_under(column, cell))
   tab.click("Import")
   expect result_of(tab, "A") == ["Traceable", total]
+}
+
+fn probe_check(uncertainty: Str, separator: Str) -> Text {
+  "{checks_header}\nHP-9,NMR-3,2026-01-10,2026-12-31,".replace(",", separator) + uncertainty
+}
+
+test "between semicolons, 1.200 ppm isn't taken for 1.2 ppm" {
+  expect_problems(previewing(probe_check("1.200 ppm", ";")), [
+    "2 | Uncertainty | 1.200 could be read in two ways. Write 1200 if its point separates thousands, or 1,200 if it's a decimal point.",
+  ])
+}
+
+test "an uncertainty that can only be read in one way comes in" {
+  (cell, separator, total) = each(
+    ("1200 ppm", ";", "± 0.121 %"),
+    ("1,200 ppm", ";", "± 5.15 ppm"),
+    ("1.2 ppm", ";", "± 5.15 ppm"),
+    ("1.2000 ppm", ";", "± 5.15 ppm"),
+    ("0.125 ppm", ";", "± 5.01 ppm"),
+    ("1.200 ppm", ",", "± 5.15 ppm"),
+  )
+
+  tab = previewing(probe_check(cell, separator))
+  tab.click("Import")
+  expect result_of(tab, "Kicker fringe field") == ["Traceable", total]
+}
+
+fn readings_of(values: [Str]) -> Text {
+  "Reading;Instrument;Taken;Value\n" + values.map(it => "A;NMR-3;2026-10-14;{it}").join("\n")
+}
+
+test "between semicolons, a value that could be read in two ways stops the whole file" {
+  clear: List<Str> = ["5400.012", "0.862", "5,400", "1.100e-9"]
+  expect counts(previewing(readings_of(clear)))[0] == "New readings 4"
+  expect_problems(previewing(readings_of(clear + ["5.400", "-757.204"])), [
+    "6 | Value | 5.400 could be read in two ways. Write 5400 if its point separates thousands, or 5,400 if it's a decimal point.",
+    "7 | Value | -757.204 could be read in two ways. Write -757204 if its point separates thousands, or -757,204 if it's a decimal point.",
+  ])
 }
