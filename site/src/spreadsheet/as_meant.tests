@@ -76,3 +76,64 @@ test "a reading comes in with no uncertainty only if nothing about uncertainty g
     expect faults_in(file) == names.map(name => "1 {name}")
   }
 }
+
+table Sign | text: Str {
+  unsigned | ""
+  plus     | "+"
+  minus    | "-"
+}
+
+type Digit = Int where 0 <= it <= 9
+type Digits = List<Digit> where 1 <= it.size <= 4
+
+fn spelled(digits: Digits) -> Text { digits.map(it => "{it}").join("") }
+
+fn reading_with(value: Str, uncertainty: Str, separator: Str = ";") -> List<Text> {
+  [
+    "Reading;Instrument;Taken;Value;Uncertainty".replace(";", separator),
+    "Arc;I-1;2026-03-01;{value};{uncertainty}".replace(";", separator),
+  ]
+}
+
+type Thousands = Int where 1000 <= it <= 9_999_999
+
+test "a number with points between its thousands never comes in, in any column" (whole: Thousands) {
+  number = each("", "+") + Int(whole).with_commas().replace(",", ".")
+  stated = number + each(" ppm", "ppm", "\u{a0}PPM", " %", "%")
+  expect faults_in(reading_with(number, "")) == ["2 Value"]
+  expect faults_in(reading_with("1", stated)) == ["2 Uncertainty"]
+  expect faults_in([
+    "Instrument;Against;Checked on;Valid through;Uncertainty",
+    "I-1;I-0;2026-03-01;2027-02-28;{stated}",
+  ]) == ["2 Uncertainty"]
+}
+
+test "a value comes in as it's written, unless that's how a whole number could be written" (
+  sign: Sign,
+  before: Digits,
+  after: Digits,
+) {
+  digits = "{spelled(before)}.{spelled(after)}{each("", "e-9", "E2")}"
+  could_be_whole = digits.replace(".", "").to_int() is some(whole)
+    and whole.with_commas().replace(",", ".") == digits
+
+  value = "{sign.text}{digits}"
+  for file in [reading_with(value, "", separator: ","), reading_with(value.replace(".", ","), "")] {
+    expect batch_in(file).readings.map(it => it.value) == [value]
+  }
+
+  if could_be_whole {
+    expect faults_in(reading_with(value, "")) == ["2 Value"]
+  } else {
+    expect batch_in(reading_with(value, "")).readings.map(it => it.value) == [value]
+  }
+}
+
+test "nobody means thousands in a k" {
+  file: List<Text> = [
+    "Instrument;Against;Checked on;Valid through;Uncertainty;k",
+    "I-1;I-0;2026-03-01;2027-02-28;98 ppm;1.960",
+  ]
+
+  expect batch_in(file).certificates.map(it => it.uncertainty) == [50_000]
+}
