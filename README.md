@@ -65,7 +65,8 @@ If a file of checks has no Out of tolerance column, any column with "tolerance" 
 
 - Against is a tag, or "Reference standard". A blank never makes a standard. Out of tolerance is yes or no. These words may be in any case.
 - An uncertainty needs its % or ppm. A check's is divided by k, which is 1 or more (1 if blank), and rounded up to 0.001 ppm.
-- Between semicolons, a decimal comma is read as a point.
+- Between semicolons, a decimal comma is read as a point, so `1,200` is 1.2.
+- There, a Value or an Uncertainty such as `1.200` is a problem, since its point may separate thousands. That's any number that, sign aside, is one to three digits not starting with 0, a point, and exactly three digits. Write `1200` or `1,200`. In a k, or between commas, a point is always a decimal point.
 - Dates are like 2026-09-22, or have slashes or dots and end in a four-digit year. For those, you choose day first or month first, for each file, even if only one order fits.
 - An unknown tag in a check's Instrument column makes an instrument, with the first Description given for it. Any row may be against it. Other unknown tags are problems.
 

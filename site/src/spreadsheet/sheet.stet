@@ -48,7 +48,8 @@ fn Column.may_be_meant_by(self, name: Str) -> Bool {
 // `row` is as a spreadsheet numbers it. `column` is empty if no one column is at fault.
 pub data Problem { row: Int, column: Text, reason: Text }
 
-// `cells` has every column of the sheet's kind, apart from one that's at fault in the header.
+// `cells` has every column of the sheet's kind, apart from one that the sheet has a problem with,
+// in the header or in this row.
 pub data Row { number: Int, cells: Map<Column, Text> }
 
 pub data Sheet {
@@ -94,11 +95,12 @@ pub fn Sheet.read(text: Str) -> Sheet {
     }
   }
 
+  rows = lines.map(line => line.row(places, edit problems, has_decimal_comma: separator == ';'))
   Sheet {
     kind,
     named,
     ignored: ignored_names(kind, header, lines),
-    rows: lines.map(line => line.row(places, has_decimal_comma: separator == ';')),
+    rows,
     problems: problems + lines.filter_map(line => line.overrun(header.cells.size)),
   }
 }
@@ -163,10 +165,27 @@ fn ignored_names(kind: Kind, header: Line, lines: [Line]) -> List<Text> {
 // A row may leave off its last cells.
 fn Line.cell(self, place: Size) -> Str { @cells.get(place) else "" }
 
-fn Line.row(self, places: Map<Column, Size?>, has_decimal_comma: Bool) -> Row {
+fn Line.row(
+  self,
+  places: Map<Column, Size?>,
+  edit problems: List<Problem>,
+  has_decimal_comma: Bool,
+) -> Row {
   var cells = Map<Column, Text>()
   for column, place in places {
     cell = if place is some(at) { @cell(at) } else { "" }
+    if has_decimal_comma
+        and column is :value | :uncertainty
+        and ambiguous_number(cell) is some(number) {
+      problems.push(
+        column.problem(
+          @number,
+          "{number} could be read in two ways. Write {number.replace(".", "")} if its point separates thousands, or {number.replace(".", ",")} if it's a decimal point.",
+        )
+      )
+      continue
+    }
+
     cells[column] = if column.is_number and has_decimal_comma {
       cell.replace(",", ".")
     } else {
@@ -175,6 +194,17 @@ fn Line.row(self, places: Map<Column, Size?>, has_decimal_comma: Bool) -> Row {
   }
 
   Row { number: @number, cells }
+}
+
+// Returns the number that the cell begins with, if its point could be separating thousands, as that
+// of 1.200 does where the decimal mark is a comma.
+fn ambiguous_number(cell: Str) -> Str? {
+  (number, _) =
+    unicode.split_prefix_where(cell, c => c is '0'..='9' | '+' | '-' | '.' | ',' | 'e' | 'E')
+  unsigned = number.strip_prefix("-") else number.strip_prefix("+") else number
+  (before, some(after)) = unsigned.cut('.') else return none
+  is_grouped = 1 <= before.size <= 3 and not before.starts_with("0") and after.size == 3
+  if is_grouped and "{before}{after}".parse_digits(10) is not none { number } else { none }
 }
 
 // Between commas, a value of 2,5 would otherwise be read as 2.
