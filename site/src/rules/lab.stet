@@ -3,6 +3,7 @@ import json { Json }
 import unicode
 import ./chain { Chain, in_force, same_hops, same_in_force, trace_up }
 import ./records { Certificate, Drift, Finding, Instrument, InstrumentId, Reading, Record, Use }
+import ./tags { likeness }
 
 part proofs/lab
 
@@ -111,6 +112,8 @@ pub fn Lab.save(edit self, record: Record, replacing: Record? = none) {
   }
 
   claim if replacing is some(seen) and not (old self).holds(seen) { fails }
+
+  claim @has_no_new_twin(old self)
 
   claim succeeds == ((old self).accepts(record) and (old self).version_of(record) == replacing)
   claim if fails { identical(self, old self) } else { @holds(record) }
@@ -236,6 +239,7 @@ pub fn Batch.is_empty(self) -> Bool { self == Batch {} }
 // Returns none if an id or a tag would be repeated, or an instrument would be missing.
 pub fn Lab.plus(self, batch: Batch) -> Lab? {
   claim every lab: Lab { (result == lab) == lab.extends(self, batch) }
+  claim if result is some(lab) { lab.has_no_new_twin(self) }
 
   Lab.from_stand_in(Listing {
     instruments: @instruments + batch.instruments,
@@ -252,6 +256,25 @@ pub spec fn Lab.extends(self, before: Lab, batch: Batch) -> Bool {
     and @certificates == before.certificates + batch.certificates
     and @readings == before.readings + batch.readings
     and @drifts == before.drifts
+}
+
+// Whether two instruments' tags look alike only if both had those tags `before`. A Lab can't claim
+// to have no twins at all, since older records may.
+spec fn Lab.has_no_new_twin(self, before: Lab) -> Bool {
+  every one in @instruments {
+    every other in @instruments {
+      if one.id != other.id and likeness(one.tag) == likeness(other.tag) {
+        before.has_same_tag(one) and before.has_same_tag(other)
+      }
+    }
+  }
+}
+
+// Whether this instrument is here, with this tag. A form trims a tag, which doesn't change it.
+fn Lab.has_same_tag(self, instrument: Instrument) -> Bool {
+  @instruments.any(
+    it => it.id == instrument.id and unicode.trim(it.tag) == unicode.trim(instrument.tag)
+  )
 }
 
 // This is what's kept in storage and in files. It may have been written by hand, so it only becomes

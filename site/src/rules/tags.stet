@@ -1,0 +1,39 @@
+// Tells when two tags would be taken for each other, as a pasted one and a typed one may be.
+import unicode
+
+// The ways in which two tags can differ and still look alike. Letters from different alphabets
+// aren't among them.
+pub table Nuance | phrase: Str {
+  case           | "in case"
+  dash           | "in the kind of dash"
+  space          | "in the kind of space"
+  invisible      | "by invisible characters"
+}
+
+// Two tags look alike if this is the same for both.
+pub fn likeness(tag: Str) -> Text { without(Nuance.all, tag) }
+
+fn without(nuances: [Nuance], tag: Str) -> Text {
+  var plain = ""
+  for c in tag.chars {
+    if is_dash(c) and nuances.has(:dash) {
+      plain.push('-')
+    } else if c.is_space() and nuances.has(:space) {
+      plain.push(' ')
+    } else if not (is_invisible(c) and nuances.has(:invisible)) {
+      plain.push_char(c)
+    }
+  }
+
+  if nuances.has(:case) { unicode.name_key(plain) } else { unicode.nfc(unicode.trim(plain)) }
+}
+
+// Unicode files the minus signs, the hyphen bullet and the swung dash under other categories.
+fn is_dash(c: Char) -> Bool {
+  unicode.category(c) == :dash_punctuation
+    or c is '\u{2212}' | '\u{2d7}' | '\u{207b}' | '\u{208b}' | '\u{2043}' | '\u{2053}'
+}
+
+fn is_invisible(c: Char) -> Bool {
+  unicode.is_default_ignorable(c) or (unicode.category(c) == :control and not c.is_space())
+}

@@ -1,0 +1,57 @@
+// Each row is one thing that a person sees in a tag, with some ways of spelling it.
+const spellings: List<List<Text>> = [
+  ["n", "N"],
+  ["é", "É", "e\u{301}"],
+  ["\u{41d}", "\u{43d}"],  // It's Cyrillic, and so not the H that it looks like.
+  ["H", "h"],
+  ["3"],
+  ["0"],
+  ["_"],
+  ["-", "\u{2010}", "\u{2011}", "\u{2012}", "\u{2013}", "\u{2014}", "\u{2212}", "\u{ff0d}"],
+  [" ", "\u{a0}", "\u{2009}", "\u{202f}", "\u{3000}", "\t", "\n"],
+]
+
+const unseen: List<Text> = [
+  "",
+  "\u{200b}",
+  "\u{200d}",
+  "\u{200e}",
+  "\u{2060}",
+  "\u{ad}",
+  "\u{feff}",
+  "\u{fe0f}",
+  "\u{1}",
+]
+
+type Shape = Int where 0 <= it <= 8
+pub data Glyph { shape: Shape, spelling: u8, followed_by: u8 }
+
+// Space at either end doesn't count, so there's a letter at each.
+pub fn tag_from(glyphs: [Glyph]) -> Text {
+  middle = glyphs.map(it => {
+    ways = spellings[it.shape]
+    ways[Int(it.spelling) % ways.size] + unseen[Int(it.followed_by) % unseen.size]
+  })
+
+  "T{middle.join("")}T"
+}
+
+test "tags look alike exactly when a person sees the same things in them" (
+  pairs: List<(Glyph, Glyph)>,
+) {
+  (one, other) = (pairs.map(it => it.0), pairs.map(it => it.1))
+  respelled = pairs.map(it => Glyph { ..it.1, shape: it.0.shape })
+  expect likeness(tag_from(one)) == likeness(tag_from(respelled))
+  expect (likeness(tag_from(one)) == likeness(tag_from(other)))
+    == (one.map(it => it.shape) == other.map(it => it.shape))
+}
+
+test "whatever Unicode calls a dash is one" {
+  ranges = unicode.property_ranges("Dash") else panic("that's a property")
+  for range in ranges.chunks(2) {
+    for code in range[0]..=range[1] { expect likeness("A{Char(code)}1") == "a-1" }
+  }
+}
+
+expect likeness("\u{200b} NMR-3 \u{200b}") == likeness("NMR-3")
+expect ["NMR3", "NMR 3", "NMR-30", "NMR--3"].all(tag => likeness(tag) != likeness("NMR-3"))
