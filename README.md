@@ -33,6 +33,18 @@ The browser asks before the page is closed or reloaded with such changes, or wit
 
 If the saved records can't be read, **Records** offers their text, to be mended and opened as a backup. That offer stays after they've been replaced.
 
+## Tags
+
+A new or changed tag is refused, in the form and in an import, if it differs from another instrument's only in case, in the kind of dash or space, or by invisible characters. So are two such new tags in one file. The reason names the other instrument, and says how they differ. Look-alike letters from other alphabets make a different tag.
+
+Older records and backups that have such twins still open. Either twin can be corrected while it keeps its tag, and a row that spells either tag goes to that instrument.
+
+These are choices, where the ticket was silent:
+
+- A cell that differs from a tag only in case isn't a new tag. It names that instrument, even one that the same file brings in.
+- A minus sign is a kind of dash, and a tab or a line break is a kind of space. A soft hyphen or a control character is invisible.
+- The number of dashes or spaces counts, so a tag with two in a row differs from one with one.
+
 ## Extending a certificate
 
 An extension has three parts:
@@ -68,7 +80,7 @@ If a file of checks has no Out of tolerance column, any column with "tolerance" 
 - Between semicolons, a decimal comma is read as a point, so `1,200` is 1.2.
 - There, a Value or an Uncertainty such as `1.200` is a problem, since its point may separate thousands. That's any number that, sign aside, is one to three digits not starting with 0, a point, and exactly three digits. Write `1200` or `1,200`. In a k, or between commas, a point is always a decimal point.
 - Dates are like 2026-09-22, or have slashes or dots and end in a four-digit year. For those, you choose day first or month first, for each file, even if only one order fits.
-- An unknown tag in a check's Instrument column makes an instrument, with the first Description given for it. Any row may be against it. Other unknown tags are problems.
+- An unknown tag in a check's Instrument column makes an instrument, with the first Description given for it, unless it looks like another tag. Any row may be against it. Other unknown tags are problems.
 
 **Repeats.** A row is skipped if the same check or reading is in the records or an earlier row, with values compared as numbers. Any other check that shares its instrument and day with a record or an earlier row is a problem. An import never alters an existing record.
 

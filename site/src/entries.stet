@@ -7,6 +7,7 @@ import ./rules/records {
   Certificate, CertificateId, Drift, DriftId, Extension, Instrument, InstrumentId, Numeral, Reading,
   ReadingId, Record, Words,
 }
+import ./rules/tags { twin_reason }
 import ./rules/uncertainty { Uncertainty }
 
 pub type Field = tag | against | day | expiry | uncertainty | subject | value | reason
@@ -63,11 +64,9 @@ pub fn Entry.record(self, lab: Lab) -> Record {
 
 fn InstrumentEntry.record(self, lab: Lab) -> Instrument {
   tag = Words.of(unicode.trim(@tag)) else fail problem(:tag, "Give it a tag, such as VG-214.")
-  if lab.tagged(tag) is some(other) and other.id != @id {
-    fail problem(:tag, "There's already an instrument tagged {other.tag}.")
-  }
-
-  Instrument { id: @id, tag, name: unicode.trim(@name) }
+  instrument = Instrument { id: @id, tag, name: unicode.trim(@name) }
+  if lab.rival_of(instrument) is some(other) { fail problem(:tag, twin_reason(tag, other.tag)) }
+  instrument
 }
 
 fn CheckEntry.record(self, lab: Lab) -> Certificate {

@@ -55,6 +55,18 @@ pub fn Lab.tagged(self, tag: Str) -> Instrument? {
   @instruments.first_where(it => unicode.name_key(it.tag) == wanted)
 }
 
+// Returns another instrument whose tag stops this one from being saved. Twins that are already here
+// can be corrected, so long as they keep their tags.
+pub fn Lab.rival_of(self, instrument: Instrument) -> Instrument? {
+  claim (result is none) == @accepts(:instrument(instrument))
+  claim if result is some(other) { @instruments.has(other) and other.id != instrument.id }
+
+  if @tagged(instrument.tag) is some(other) and other.id != instrument.id { return other }
+  if @has_same_tag(instrument) { return none }
+  wanted = likeness(instrument.tag)
+  @instruments.first_where(it => it.id != instrument.id and likeness(it.tag) == wanted)
+}
+
 pub fn Lab.is_in_use(self, id: InstrumentId) -> Bool {
   claim result
     != ((every check in @certificates { check.instrument != id and check.against != id })
@@ -154,7 +166,7 @@ pub fn Lab.save(edit self, record: Record, replacing: Record? = none) {
   if @version_of(record) != replacing { fail Refusal.out_of_date }
   match record {
     :instrument(new) => {
-      if @tagged(new.tag) is some(other) and other.id != new.id { fail Refusal.tag_taken }
+      if @rival_of(new) is not none { fail Refusal.tag_taken }
       put(edit @instruments, new, it => it.id == new.id)
     }
     :certificate(new) => {
@@ -236,11 +248,16 @@ pub data Batch {
 
 pub fn Batch.is_empty(self) -> Bool { self == Batch {} }
 
-// Returns none if an id or a tag would be repeated, or an instrument would be missing.
+// Returns none if an id would be repeated, a new tag would look like another, or an instrument
+// would be missing.
 pub fn Lab.plus(self, batch: Batch) -> Lab? {
-  claim every lab: Lab { (result == lab) == lab.extends(self, batch) }
-  claim if result is some(lab) { lab.has_no_new_twin(self) }
+  claim every lab: Lab {
+    (result == lab) == (lab.extends(self, batch) and lab.has_no_new_twin(self))
+  }
 
+  taken = Set.of(@instruments.map(it => likeness(it.tag)))
+  wanted = batch.instruments.map(it => likeness(it.tag))
+  if wanted.any(it => taken.has(it)) or not all_differ(wanted) { return none }
   Lab.from_stand_in(Listing {
     instruments: @instruments + batch.instruments,
     certificates: @certificates + batch.certificates,
@@ -387,6 +404,9 @@ spec fn touches(changed: Certificate, was: [Certificate], use: Use) -> Bool {
 spec fn Lab.accepts(self, record: Record) -> Bool {
   match record {
     :instrument(it) => (@tagged(it.tag)?.id else it.id) == it.id
+      and (@has_same_tag(it) or every other in @instruments {
+        other.id == it.id or likeness(other.tag) != likeness(it.tag)
+      })
     :certificate(it) =>
       lists(@instruments, it.instrument) and lists(@instruments, it.against else it.instrument)
     :reading(it) => lists(@instruments, it.instrument)

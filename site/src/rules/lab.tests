@@ -24,6 +24,38 @@ test "two instruments can't share a tag, in any case" {
   expect lab.save(:instrument(Instrument { id: spare, tag: "g-1", name: "" })) fails :tag_taken
 }
 
+test "no instrument can be given a tag that looks like another's, by a save or an import" {
+  var lab = two_instruments()
+  twin = Instrument { id: spare, tag: "g\u{2013}1", name: "" }
+  expect lab.save(:instrument(twin)) fails :tag_taken
+  expect lab.plus(Batch { instruments: [twin] }) is none
+
+  seen = Record.instrument(lab.instruments[0])
+  expect lab.save(
+    :instrument(Instrument { ..twin, id: standard }),
+    replacing: seen,
+  ) fails :tag_taken
+
+  // An instrument is no twin of itself.
+  lab.save(
+    :instrument(Instrument { ..twin, id: gauge }),
+    replacing: :instrument(copy lab.instruments[1]),
+  )
+}
+
+test "twins in saved text stay, and can be corrected until a tag changes" {
+  var lab = json.decode<Lab>(json.encode(two_instruments()).replace("STD-1", " G\u{2011}1"))
+  seen = Record.instrument(lab.instruments[0])
+  corrected = Instrument { id: standard, tag: "G\u{2011}1", name: "Standard" }
+  expect lab.save(
+    :instrument(Instrument { ..corrected, tag: "g\u{2011}1" }),
+    replacing: seen,
+  ) fails :tag_taken
+  lab.save(:instrument(corrected), replacing: seen)
+  expect lab.plus(Batch { instruments: [Instrument { id: spare, tag: "S-1", name: "" }] })
+    is not none
+}
+
 test "a record can't name an instrument that isn't there" {
   var lab = two_instruments()
   record: Record = each(

@@ -13,6 +13,18 @@ pub table Nuance | phrase: Str {
 // Two tags look alike if this is the same for both.
 pub fn likeness(tag: Str) -> Text { without(Nuance.all, tag) }
 
+// Why `tag` is refused, given an `other` that looks like it. `opening` says where that one is.
+pub fn twin_reason(tag: Str, other: Str, opening: Str = "There's already") -> Text {
+  differences = Nuance.all.filter(nuance => {
+    rest = Nuance.all.filter(it => it != nuance)
+    without(rest, tag) != without(rest, other)
+  })
+
+  taken = "{opening} an instrument tagged {other}."
+  if differences.is_empty() { return taken }
+  "{taken} This tag differs from it only {differences.map(it => it.phrase).join(" and ")}."
+}
+
 fn without(nuances: [Nuance], tag: Str) -> Text {
   var plain = ""
   for c in tag.chars {

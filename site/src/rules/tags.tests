@@ -55,3 +55,16 @@ test "whatever Unicode calls a dash is one" {
 
 expect likeness("\u{200b} NMR-3 \u{200b}") == likeness("NMR-3")
 expect ["NMR3", "NMR 3", "NMR-30", "NMR--3"].all(tag => likeness(tag) != likeness("NMR-3"))
+
+fn how(tag: Str, other: Str) -> Text {
+  twin_reason(tag, other).replace("There's already an instrument tagged {other}.", "").trim()
+}
+
+test how {
+  "É 1-A", "E\u{301} 1-A"          => ""
+  "pt 1-a", "PT 1-A"               => "This tag differs from it only in case."
+  "PT 1\u{2212}A", "PT 1\u{2011}A" => "This tag differs from it only in the kind of dash."
+  "PT 1-A", "PT\u{a0}1-A"          => "This tag differs from it only in the kind of space."
+  "PT 1-A", "PT 1-A \u{200b}"      => "This tag differs from it only by invisible characters."
+  "p\u{ad}t 1\u{2013}a", "PT 1-A"  => "This tag differs from it only in case and in the kind of dash and by invisible characters."
+}

@@ -1,9 +1,11 @@
 // Draws files that say something in a slightly odd way. Each has to come in as it was meant, or be
 // refused at the cell that's odd.
 import random
+import unicode
 import ../rules/fixtures { lab_from }
 import ../rules/lab { Batch }
-import ./files { batch_of }
+import ../rules/tags { Glyph, tag_from }
+import ./files { batch_of, imported }
 import ./rows { Refused }
 
 // The records have I-0 to I-3.
@@ -136,4 +138,24 @@ test "nobody means thousands in a k" {
   ]
 
   expect batch_in(file).certificates.map(it => it.uncertainty) == [50_000]
+}
+
+fn standards_tagged(tags: [Text]) -> List<Text> {
+  rows = tags.map(tag => "\"{tag}\",Reference standard,2026-03-01,2027-02-28,5 ppm")
+  ["Instrument,Against,Checked on,Valid through,Uncertainty"] + rows
+}
+
+test "a tag that's spelled in two ways never makes two instruments, in one file or in two" (
+  pairs: List<(Glyph, Glyph)>,
+) {
+  one = tag_from(pairs.map(it => it.0))
+  other = tag_from(pairs.map(it => Glyph { ..it.1, shape: it.0.shape }))
+  lab = imported(standards_tagged([one]).join("\n"))
+  if unicode.name_key(one) == unicode.name_key(other) {
+    expect batch_in(standards_tagged([one, other])).instruments.map(it => it.tag) == [one]
+    expect batch_of(standards_tagged([other]).join("\n"), lab).is_empty()
+  } else {
+    expect faults_in(standards_tagged([one, other, one])) == ["3 Instrument"]
+    expect batch_of(standards_tagged([other]).join("\n"), lab) fails Refused { .. }
+  }
 }

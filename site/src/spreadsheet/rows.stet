@@ -5,6 +5,7 @@ import ../rules/records {
   Certificate, CertificateId, Instrument, InstrumentId, Reading, ReadingId, Words,
 }
 import ../rules/repeats { sift_checks, sift_readings }
+import ../rules/tags { likeness, twin_reason }
 import ../rules/uncertainty { Uncertainty, standard_uncertainty }
 import ./cells { DateOrder, Misfit, misfit }
 import ./sheet { Column, Problem, Row, Sheet }
@@ -13,8 +14,11 @@ const standard_key = "reference standard"
 
 pub data Refused { problems: List<Problem> }
 
-// Instruments' ids, by the name keys of their tags.
-type Tags = Map<Text, InstrumentId>
+// `ids` are by the name keys of instruments' tags, and `holders` by their likenesses.
+data Tags { ids: Map<Text, InstrumentId>, holders: Map<Text, Holder> }
+
+// `row` is the one that brings the tag in, unless it's in the records.
+data Holder { tag: Text, row: Int? }
 
 pub fn needs_order(sheet: Sheet) -> Bool {
   sheet.rows.any(
@@ -43,8 +47,8 @@ fn new_checks(
   first_id: Int,
   edit problems: List<Problem>,
 ) -> Batch {
-  instruments = new_instruments(sheet, lab, first_id)
-  tags = tags_of(lab.instruments + instruments)
+  var tags = tags_of(lab.instruments)
+  instruments = new_instruments(sheet, lab, first_id, edit tags)
   var checks = List<Certificate>(), numbers = List<Int>()
   for row in sheet.rows {
     checks.push(check_in(row, tags, order, edit problems) else continue)
@@ -74,20 +78,29 @@ fn new_checks(
   Batch { instruments, certificates }
 }
 
-fn new_instruments(sheet: Sheet, lab: Lab, first_id: Int) -> List<Instrument> {
-  known = tags_of(lab.instruments)
+// Adds them to `tags` too. A tag that only looks like another is left out, so looking it up fails.
+fn new_instruments(sheet: Sheet, lab: Lab, first_id: Int, edit tags: Tags) -> List<Instrument> {
   var found = Map<Text, Instrument>()
   for row in sheet.rows {
     tag = Words.of(row.cells.get(:instrument) else continue) else continue
     key = unicode.name_key(tag)
-    if known.has(key) { continue }
+    if tags.ids.has(key) { continue }
+    if not found.has(key) {
+      if tags.holders.has(likeness(tag)) { continue }
+      tags.holders[likeness(tag)] = Holder { tag, row: row.number }
+    }
+
     edit instrument = found.get_or_insert(key, Instrument { id: InstrumentId(0), tag, name: "" })
     if instrument.name.is_empty() { instrument.name = row.cells.get(:description) else "" }
   }
 
   // Ids go by tag, so that they don't depend on the order of the rows.
   ids = free_ids(lab.instruments.map(it => Int(it.id)), first_id, found.size)
-  for i, key in found.keys().sorted() { found[key].id = InstrumentId(ids[i]) }
+  for i, key in found.keys().sorted() {
+    found[key].id = InstrumentId(ids[i])
+    tags.ids[key] = InstrumentId(ids[i])
+  }
+
   found.values()
 }
 
@@ -131,7 +144,7 @@ data Better { id: InstrumentId? }
 fn better_in(cell: Str, checked: InstrumentId?, tags: Tags) -> Better {
   if cell.is_empty() { fail misfit("Give a tag, or “Reference standard”.") }
   if unicode.name_key(cell) == standard_key {
-    if tags.get(standard_key) is some(namesake) and namesake != checked {
+    if tags.ids.get(standard_key) is some(namesake) and namesake != checked {
       fail misfit(
         "This could mean a standard, or the instrument that has this tag. Change that tag."
       )
@@ -207,12 +220,20 @@ fn read<T: Owned>(
 }
 
 fn tags_of(instruments: [Instrument]) -> Tags {
-  Map.of(instruments, it => (unicode.name_key(it.tag), it.id))
+  Tags {
+    ids: Map.of(instruments, it => (unicode.name_key(it.tag), it.id)),
+    holders: Map.of(instruments, it => (likeness(it.tag), Holder { tag: it.tag, row: none })),
+  }
 }
 
 fn look_up(cell: Str, tags: Tags) -> InstrumentId {
   if cell.is_empty() { fail misfit("Give the instrument's tag.") }
-  tags.get(unicode.name_key(cell)) else fail misfit("No instrument is tagged {cell}.")
+  if tags.ids.get(unicode.name_key(cell)) is some(id) { return id }
+  holder = tags.holders.get(likeness(cell)) else fail misfit("No instrument is tagged {cell}.")
+  fail misfit(match holder.row {
+    some(number) => twin_reason(cell, holder.tag, opening: "Row {number} brings in")
+    none => twin_reason(cell, holder.tag)
+  })
 }
 
 fn free_ids(taken: [Int], first: Int, count: Size) -> List<Int> {

@@ -90,6 +90,17 @@ test "a check that differs from an earlier row's names that row" {
     == [Column.checked_on.problem(4, "Row 3 has a different check of this instrument on that day.")]
 }
 
+test "a tag that only looks like a known one is explained, in any column" {
+  file = each(
+    checks_header + "H,G\u{200b},2026-02-01,2026-12-31,1 %",
+    "Reading,Instrument,Taken,Value\nArc,G\u{200b},2026-06-01,1",
+  )
+
+  expect problems_in(file).map(it => it.reason) == [
+    "There's already an instrument tagged G. This tag differs from it only by invisible characters.",
+  ]
+}
+
 test "a gauge isn't made a standard because another instrument is tagged that way" {
   namesake = "Reference standard,REFERENCE STANDARD,2026-02-01,2026-12-31,1 %"
   expect faults_in(checks_header + namesake).is_empty()
