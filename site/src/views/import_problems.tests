@@ -2,6 +2,7 @@
 import json
 import test_tabs { BrowserTab, css, in_row, open_tab }
 import ../example
+import ../spreadsheet/files { imported }
 import ./steps { add, choose_sheet, counts, fill, open_file }
 
 with test_tabs
@@ -160,4 +161,39 @@ test "a backup with twin tags opens, and either twin can be corrected and import
   tab.click("Import")
   tab.click("Drift")
   expect tab.texts(css("aside li .tag, aside li .badge"))[2..] == [tag, findings]
+}
+
+const year_too_early = "Give the year in full. It can't be before 1000."
+
+test "a check of the year 26 is a problem, however its date is written" {
+  tab = previewing(failed_check_of("NMR-3").replace("2026-03-01", each("0026-03-01", "3/1/0026")))
+  if tab.is_visible("Month first") { tab.click("Month first") }
+  expect_problems(tab, ["2 | Checked on | {year_too_early}"])
+}
+
+test "a reading can be from the year 1000, but no earlier" {
+  file = "Reading,Instrument,Taken,Value\nA,NMR-3,1000-01-01,1"
+  expect_problems(previewing(file.replace("1000-01-01", "0999-12-31")), [
+    "2 | Taken | {year_too_early}",
+  ])
+  tab = previewing(file)
+  tab.click("Import")
+  expect result_of(tab, "A") == ["Broken"]
+}
+
+test "a backup with twin tags and a check of the year 26 opens, and the year can be corrected" {
+  lab = imported(failed_check_of("NMR-3"), example.laboratory())
+  tab = open_tab("/")
+  open_file(
+    tab,
+    json.encode(lab).replace("HP-10", "NMR\u{2011}3").replace("2026-03-01", "0026-03-01").bytes,
+  )
+  tab.reload()
+  expect standings(tab) == ["Traceable", "Traceable"]
+
+  tab.visit("/?show=instruments&id=6")
+  tab.click("Edit the check of Mar 1, 26")
+  fill(tab, [("Checked on", "2026-03-01")])
+  tab.click("Readings")
+  expect standings(tab) == ["In doubt", "In doubt"]
 }
