@@ -1,6 +1,7 @@
 // Draws files that say something in a slightly odd way. Each has to come in as it was meant, or be
 // refused at the cell that's odd.
 import random
+import time { Date }
 import unicode
 import ../rules/fixtures { lab_from }
 import ../rules/lab { Batch }
@@ -157,5 +158,26 @@ test "a tag that's spelled in two ways never makes two instruments, in one file 
   } else {
     expect faults_in(standards_tagged([one, other, one])) == ["3 Instrument"]
     expect batch_of(standards_tagged([other]).join("\n"), lab) fails Refused { .. }
+  }
+}
+
+type Year = Int where 0 <= it <= 2100
+
+test "in every date column, a year comes in exactly if it has four figures" (year: Year) {
+  digits = Int(year).zero_pad(4)
+  cell = each("{digits}-03-01", "1/3/{digits}", "01.03.{digits}")
+  checks: List<Text> = [
+    "Instrument,Against,Checked on,Valid through,Uncertainty",
+    "I-1,I-0,{cell},{cell},5 ppm",
+  ]
+
+  readings: List<Text> = ["Reading,Instrument,Taken,Value", "Arc,I-1,{cell},1"]
+  if digits.starts_with("0") {
+    expect faults_in(checks) + faults_in(readings) == ["2 Checked on", "2 Valid through", "2 Taken"]
+  } else {
+    check = batch_in(checks).certificates[0]
+    for day in [check.checked_on, check.expires_on, batch_in(readings).readings[0].taken_on] {
+      expect day == Date.of(year, 3, 1)
+    }
   }
 }

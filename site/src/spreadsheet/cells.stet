@@ -34,6 +34,9 @@ pub fn date(cell: Str, order: DateOrder?) -> Date {
   // The page never guesses.
   claim if order is none and succeeds { Date.parse(cell) == result }
 
+  // A year such as 0026 is shown as 26, and would pass for 2026.
+  claim if succeeds { result.year >= 1000 }
+
   open = OpenDate.read(cell) else return in_calendar(Date.parse(cell))
     else fail misfit("Give a real date, such as 2026-09-22, 22.09.2026 or 9/22/2026.")
 
