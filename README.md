@@ -80,6 +80,7 @@ If a file of checks has no Out of tolerance column, any column with "tolerance" 
 - Between semicolons, a decimal comma is read as a point, so `1,200` is 1.2.
 - There, a Value or an Uncertainty such as `1.200` is a problem, since its point may separate thousands. That's any number that, sign aside, is one to three digits not starting with 0, a point, and exactly three digits. Write `1200` or `1,200`. In a k, or between commas, a point is always a decimal point.
 - Dates are like 2026-09-22, or have slashes or dots and end in a four-digit year. For those, you choose day first or month first, for each file, even if only one order fits.
+- A year before 1000 is a problem, as it is in the forms. Older records and backups that have one still open, and it can be corrected.
 - An unknown tag in a check's Instrument column makes an instrument, with the first Description given for it, unless it looks like another tag. Any row may be against it. Other unknown tags are problems.
 
 **Repeats.** A row is skipped if the same check or reading is in the records or an earlier row, with values compared as numbers. Any other check that shares its instrument and day with a record or an earlier row is a problem. An import never alters an existing record.

@@ -37,19 +37,25 @@ pub fn date(cell: Str, order: DateOrder?) -> Date {
   // A year such as 0026 is shown as 26, and would pass for 2026.
   claim if succeeds { result.year >= 1000 }
 
-  open = OpenDate.read(cell) else return in_calendar(Date.parse(cell))
+  day = date_of_any_year(cell, order)
+  if day.year < 1000 {
+    fail misfit("Give the year in full. It can't be before 1000.")
+  }
+
+  day
+}
+
+fn date_of_any_year(cell: Str, order: DateOrder?) -> Date {
+  open = OpenDate.read(cell) else return Date.parse(cell)
     else fail misfit("Give a real date, such as 2026-09-22, 22.09.2026 or 9/22/2026.")
 
   chosen = order else fail misfit("Choose whether the day or the month comes first.")
-  in_calendar(match chosen {
+  day = match chosen {
     :day_first => Date.of(open.year, open.second, open.first)
     :month_first => Date.of(open.year, open.first, open.second)
-  }) else fail misfit("There's no such date, with the {chosen.label.lower_ascii()}.")
-}
+  }
 
-// A form's date field has no year 0.
-fn in_calendar(day: Date?) -> Date? {
-  if day?.year == 0 { none } else { day }
+  day else fail misfit("There's no such date, with the {chosen.label.lower_ascii()}.")
 }
 
 pub fn uncertainty(cell: Str) -> Uncertainty {

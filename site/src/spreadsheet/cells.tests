@@ -42,12 +42,18 @@ test "an uncertainty is the least that k brings up to the stated one" (
 }
 
 test "a date is read in the order that's chosen, unless its year comes first" (day: Date) {
-  if day.year == 0 { return }
   (mark, width, year) = (each("/", "."), each(1, 2), day.year.zero_pad(4))
   (d, m) = (Int(day.day).zero_pad(width), Int(day.month).zero_pad(width))
+  expect needs_order("{d}{mark}{m}{mark}{year}") and not needs_order("{day}")
+  if day.year < 1000 {
+    expect date("{d}{mark}{m}{mark}{year}", :day_first) fails Misfit { .. }
+    expect date("{m}{mark}{d}{mark}{year}", :month_first) fails Misfit { .. }
+    expect date("{day}", none) fails Misfit { .. }
+    return
+  }
+
   expect date("{d}{mark}{m}{mark}{year}", :day_first) == day
   expect date("{m}{mark}{d}{mark}{year}", :month_first) == day
-  expect needs_order("{d}{mark}{m}{mark}{year}") and not needs_order("{day}")
   expect date("{day}", none) == day and date("{day}", :day_first) == day
 }
 
