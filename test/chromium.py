@@ -24,6 +24,44 @@ const named = (selector, text) => until(text, () =>
   [...document.querySelectorAll(selector)].find(it => it.textContent.trim() === text))
 const click = async text => (await named("button, [role=menuitem]", text)).click()
 const drawn = () => new Promise(resume => requestAnimationFrame(() => setTimeout(resume)))
+const texts = selector => [...document.querySelectorAll(selector)].map(it => it.textContent.trim())
+const field = async label => (await named("form label", label)).control
+
+const type = (input, text) => {
+  input.value = text
+  input.dispatchEvent(new InputEvent("input", { bubbles: true }))
+}
+
+const seconds = {}
+const timed = async (name, step) => {
+  const start = performance.now()
+  await step()
+  await drawn()
+  seconds[name] = Math.round(performance.now() - start) / 1000
+}
+
+const visit = (screen, selector) => timed(screen, async () => {
+  (await named("nav a", screen)).click()
+  await until(screen, () => document.querySelector(selector))
+})
+
+const preview = async (name, text) => {
+  await click("Records")
+  ;(await named("dialog button", "Import a spreadsheet")).click()
+  const input = await until("the chooser", () => document.querySelector(".import input[type=file]"))
+  const chosen = new DataTransfer()
+  chosen.items.add(new File([text], "register.csv"))
+  await timed(`preview of ${name}`, async () => {
+    input.files = chosen.files
+    input.dispatchEvent(new Event("change", { bubbles: true }))
+    await until("the preview", () => document.querySelector("dialog .stats"))
+  })
+}
+
+const confirmImport = name => timed(`import of ${name}`, async () => {
+  await click("Import")
+  await until("the dialog to close", () => !document.querySelector("dialog"))
+})
 """
 
 

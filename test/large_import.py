@@ -10,39 +10,13 @@ MOST_SECONDS = 5
 CHECKS_HEADER = "Instrument,Against,Checked on,Valid through,Uncertainty,k,Out of tolerance"
 
 STEPS = """
-  const seconds = {}, previews = {}, changed = {}
-  const texts = selector => [...document.querySelectorAll(selector)].map(it => it.textContent.trim())
-
-  const timed = async (name, step) => {
-    const start = performance.now()
-    await step()
-    await drawn()
-    seconds[name] = Math.round(performance.now() - start) / 1000
-  }
-
-  const visit = (screen, selector) => timed(screen, async () => {
-    (await named("nav a", screen)).click()
-    await until(screen, () => document.querySelector(selector))
-  })
+  const previews = {}, changed = {}
 
   const bringIn = async name => {
-    await click("Records")
-    ;(await named("dialog button", "Import a spreadsheet")).click()
-    const input = await until("the chooser", () => document.querySelector(".import input[type=file]"))
-    const chosen = new DataTransfer()
-    chosen.items.add(new File([files[name]], "register.csv"))
-    await timed(`preview of ${name}`, async () => {
-      input.files = chosen.files
-      input.dispatchEvent(new Event("change", { bubbles: true }))
-      await until("the preview", () => document.querySelector("dialog .stats"))
-    })
-
+    await preview(name, files[name])
     previews[name] = texts("dialog dd").join(" | ")
     changed[name] = parseInt(texts("dialog h3")[0])
-    await timed(`import of ${name}`, async () => {
-      await click("Import")
-      await until("the dialog to close", () => !document.querySelector("dialog"))
-    })
+    await confirmImport(name)
   }
 
   await click("Start your own")

@@ -10,13 +10,6 @@ from chromium import run_in_page
 
 # Runs in the page, and returns the records that it has saved.
 STEPS = """
-  const field = async label => (await named("form label", label)).control
-
-  const type = (input, text) => {
-    input.value = text
-    input.dispatchEvent(new InputEvent("input", { bubbles: true }))
-  }
-
   // The last field's last character is the one that's never drawn.
   const submit = async (kind, fields) => {
     const [lastLabel, lastText] = fields.pop()
