@@ -1,6 +1,6 @@
 import json
 import test_tabs { BrowserTab, css, open_tab }
-import ../rules/fixtures { checked, drifted, read_from, standard }
+import ../rules/fixtures { checked, drifted, lab_from, read_from, standard }
 import ../rules/lab { Lab }
 import ../rules/records { Instrument, Reading, ReadingId }
 
@@ -39,6 +39,34 @@ test "beyond 20 lanes, a drift's chart keeps only the lines along them" {
   tab = open_lanes(lanes, "/?show=drift")
   expect tab.count(css(".stairs line")) == along + upward
   expect tab.count(css("circle.reading")) == lanes and tab.is_visible(note) == (upward == 0)
+}
+
+type RingSize = Int where 2 <= it <= 4
+type Days = Int where 1 <= it <= 30
+
+// A standard is certified, and then each day the next instrument in a ring is checked against the
+// one before it, and read. So the chains have 2, 3, 4 and so on hops, but between them there are
+// just two for each day: the reading's own use, and the use that its instrument was checked
+// against.
+test "what a screen draws grows with the records, and not with all their chains' lengths" (
+  size: RingSize,
+  days: Days,
+) {
+  var lab = lab_from([checked(standard, none, 0, 99)])
+  lab.save(:drift(drifted(standard, 60)))
+  for day in 1..=days {
+    id = InstrumentId(day % size)
+    lab.save(:certificate(checked(id, InstrumentId((day - 1) % size), day, 99)))
+    lab.save(:reading(read_from(id, day)))
+  }
+
+  tab = open_tab("/?show=drift")
+  tab.store(:unsent, "laboratory", json.encode(lab))
+  expect tab.count(css("circle.reading")) == days and tab.count(css(".stairs .check")) == 2 * days
+  for screen in ["readings", "instruments", "drift"] {
+    tab.visit("/?show={screen}")
+    expect tab.count(css(".chart line, .chart circle, .chart rect")) <= 30 + 10 * days
+  }
 }
 
 test "one reading's chain keeps all its lines, however long it is" {
