@@ -1,7 +1,7 @@
 // Lays out the chart, which has a lane for each instrument and time running to the right.
 import time { Date, DayNumber }
 import ./rules/audit { Audit, Standing }
-import ./rules/chain { Hop, in_force }
+import ./rules/chain { Chain, Gap, Hop, in_force }
 import ./rules/lab { Lab }
 import ./rules/records { Certificate, InstrumentId, Use }
 
@@ -67,6 +67,25 @@ pub fn lanes_above(lab: Lab, wanted: [InstrumentId]) -> List<InstrumentId> {
   }
 
   lanes
+}
+
+// What's drawn of a chain, which may be only some of its hops.
+pub data Flight { hops: List<Hop>, gap: Gap? }
+
+// Chains share their upper hops, and drawing a hop means tracing it. So each is left to the last
+// chain that has it, whose stairs would cover the others' anyway.
+pub fn flights_of(chains: [Chain]) -> List<Flight> {
+  var flights = List<Flight>(), drawn = Set<Hop>()
+  for chain in reverse chains {
+    var hops = List<Hop>()
+    for hop in chain.hops {
+      if drawn.add(hop) { hops.push(hop) }
+    }
+
+    flights.push(Flight { hops, gap: chain.gap })
+  }
+
+  flights.reversed()
 }
 
 // A run of days on which something stays the same. It includes both its ends.

@@ -55,3 +55,17 @@ expect Axis { first: 10, last: 70 }.ticks() == [day(31), day(59)]
 
 expect Axis { first: 10, last: 1400 }.ticks().map(it => "{it}")
   == ["1971-01-01", "1972-01-01", "1973-01-01"]
+
+test "between them, the flights have each hop once, and every gap" (
+  sketches: List<Sketch>,
+  starts: List<(FewInstruments, FewDays)>,
+) {
+  audit = Audit(lab_from(certificates_from(sketches)))
+  chains = starts.map(((id, number)) => audit.chain(used(InstrumentId(id), number)))
+  flights = flights_of(chains)
+  expect flights.map(it => it.gap) == chains.map(it => it.gap)
+
+  // Drawing every chain in full would leave the same hops on top, in the same order.
+  all = chains.flat_map(it => it.hops)
+  expect flights.flat_map(it => it.hops) == Set.of(all.reversed()).keys().reversed()
+}

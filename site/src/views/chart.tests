@@ -32,26 +32,21 @@ test "beyond 20 lanes, the timeline keeps its checks, but not the lines between 
   expect tab.count(css(".links .dot")) == lines + 1 and tab.is_visible(note) == (lines == 0)
 }
 
-// The chains have 1, 2, 3 and so on hops. Each hop has a line along its lane, and each but the top
-// one can have a line upward.
+// Each lane has a hop for its reading, and each but the last has one for the check below it. A hop
+// has a line along its lane, and each but the top lane's two can have a line upward.
 test "beyond 20 lanes, a drift's chart keeps only the lines along them" {
-  (lanes, along, upward) = each((20, 210, 190), (21, 231, 0))
+  (lanes, along, upward) = each((20, 39, 37), (21, 41, 0))
   tab = open_lanes(lanes, "/?show=drift")
   expect tab.count(css(".stairs line")) == along + upward
   expect tab.count(css("circle.reading")) == lanes and tab.is_visible(note) == (upward == 0)
 }
 
-type RingSize = Int where 2 <= it <= 4
-type Days = Int where 1 <= it <= 30
-
 // A standard is certified, and then each day the next instrument in a ring is checked against the
 // one before it, and read. So the chains have 2, 3, 4 and so on hops, but between them there are
 // just two for each day: the reading's own use, and the use that its instrument was checked
 // against.
-test "what a screen draws grows with the records, and not with all their chains' lengths" (
-  size: RingSize,
-  days: Days,
-) {
+test "what a screen draws grows with the records, and not with all their chains' lengths" {
+  (size, days) = (each(2, 4), each(2, 30))
   var lab = lab_from([checked(standard, none, 0, 99)])
   lab.save(:drift(drifted(standard, 60)))
   for day in 1..=days {

@@ -13,7 +13,7 @@ import ../places
 import ../rules/chain { Chain }
 import ../rules/doubt { Spell, is_good }
 import ../rules/records { Certificate, CertificateId, Reading, ReadingId, Use }
-import ../timeline { Axis, lanes_above }
+import ../timeline { Axis, flights_of, lanes_above }
 import ./chart { Chart, CrowdedNote, Frame, Legend, Stairs }
 import ./labels { Tag }
 import ./record_buttons { RecordButtons }
@@ -106,10 +106,10 @@ view Spread(spell: Spell, readings: List<Reading>) {
 
   <section class="plot" aria-label="How the doubt spreads">
     <Chart frame={@frame} label="The chains of the readings in doubt">
-      for i, chain in longest_chains(readings) key i {
+      for i, flight in flights_of(longest_chains(readings)) key i {
         <Stairs
           frame={@frame}
-          chain={chain}
+          flight={flight}
           has_dates={false}
           has_risers={not @frame.is_crowded()}
         />
