@@ -3,6 +3,7 @@
 import time { Date, DayNumber }
 import ./chain { Chain, Hop, alike_chains, in_force, is_alike, run_alike, trace_up }
 import ./doubt { Spell, alike_checks_keep_doubt, is_good, spells_of }
+import ./index { Index }
 import ./lab { Lab }
 import ./records { Certificate, Reading, Use }
 import ./uncertainty { Uncertainty, is_root, running_totals, square }
@@ -16,7 +17,8 @@ pub table Standing | label: Str {
 }
 
 // A laboratory's records, with the spells of doubt that follow from them.
-pub type Audit { pub readonly lab: Lab, pub readonly spells: List<Spell> }
+pub type Audit { pub readonly lab: Lab, pub readonly spells: List<Spell>, index: Index }
+  claim @index.certificates == @lab.certificates
   // The spells are never out of date.
   claim @lab.findings() returns _
     and spells_of(@lab.certificates, @lab.findings()) returns _
@@ -25,14 +27,14 @@ pub type Audit { pub readonly lab: Lab, pub readonly spells: List<Spell> }
 pub fn Audit.new(take lab: Lab) -> Audit {
   claim result.lab == lab and result.spells == spells_of(lab.certificates, lab.findings())
 
-  Audit { spells: spells_of(lab.certificates, lab.findings()), lab }
+  Audit { spells: spells_of(lab.certificates, lab.findings()), index: Index(lab.certificates), lab }
 }
 
 pub fn Audit.chain(self, use: Use) -> Chain {
-  // The views get their chains here, so this has to stay true if it's ever given an index.
+  // The views get their chains here, and the index changes none of them.
   claim result == trace_up(@lab.certificates, use)
 
-  trace_up(@lab.certificates, use)
+  @index.trace(use)
 }
 
 // A chain that's both broken and in doubt counts as broken, which is worse.
@@ -202,7 +204,7 @@ pub fn Audit.tallies(self) -> List<Tally> {
   claim every tally in result { tally.count == @readings_in_doubt(tally.spell).size }
 
   // Tracing is the slow part, so more findings mustn't mean more of it.
-  claim trace_up.calls.size <= @lab.readings.size
+  claim Index.trace.calls.size + trace_up.calls.size <= @lab.readings.size
 
   chains = @lab.readings.map(reading => @chain(reading.use()))
 

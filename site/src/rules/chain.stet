@@ -80,6 +80,9 @@ pub fn trace_up(certificates: [Certificate], start: Use) -> Chain {
   }
 
   claim if result.gap is some(gap) { is_explained(gap, certificates) }
+  claim if result.gap is some(gap) and gap.reason is not :circular {
+    gap.reason == why_uncovered(certificates, gap.use)
+  }
 
   // However long the chain is, nothing that was checked after the start can vouch for it.
   claim every hop in result.hops { hop.certificate.checked_on <= start.day }
@@ -171,7 +174,7 @@ spec fn is_explained(gap: Gap, certificates: [Certificate]) -> Bool {
   }
 }
 
-fn why_uncovered(certificates: [Certificate], use: Use) -> Reason {
+pub fn why_uncovered(certificates: [Certificate], use: Use) -> Reason {
   lapsed = certificates.filter(
     it => it.instrument == use.instrument and it.last_day_as_of(use.day) < use.day
   )
