@@ -93,3 +93,12 @@ test "a preview and a list of problems fit a phone" {
   )
   expect not tab.overflows_horizontally(css("dialog"))
 }
+
+test "a problem shows all of a long column's name" {
+  name = "Was the instrument found to be out of tolerance when it came in for this check?"
+  tab = open_with([three_checks])
+  tab.resize(each(360, 1360), 740)
+  choose_sheet(tab, three_more_checks.replace("Out of tolerance", name).bytes)
+  expect not tab.overflows_horizontally(css("dialog"))
+  expect not tab.overflows_horizontally(css("dialog td", text: name))
+}

@@ -132,7 +132,7 @@ view Problems(problems: List<Problem>) {
 
   live columns = [
     data_table.column("row", "Row"),
-    data_table.column("column", "Column"),
+    data_table.column("column", "Column", cell_class: "wrap"),
     data_table.column("reason", "Problem", cell_class: "wrap"),
   ]
   live table = data_table.table(@rows, row => "{row.id}", @columns, is_paged: false)
