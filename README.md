@@ -9,10 +9,6 @@ It's written in Stet, whose pages are experimental, and has only been tried in C
     stet prove             # proves the claims
     stet release           # writes the site to site/dist
 
-## Open questions
-
-- **Should an extension that's granted after its certificate has expired cover the days in between?** It doesn't. On those days the certificate had expired and nobody had extended it, so by rules 1 and 2 a reading or a check made then stays broken. The extension counts from the day it's granted, and its form says which days that leaves out. If it was really granted in time and only entered late, give the day it was granted.
-
 ## Using it
 
 The first visit shows a made-up accelerator laboratory. **Start your own** empties it.
@@ -55,7 +51,9 @@ An extension has three parts:
 
 The instrument can then stay in use on that certificate through the new day, for readings and for checking others. What's due, the timeline and the slider follow, and a newer check takes over as usual. The instrument's sheet shows the certificate's own last day, with the extension's two dates and its reason. So does a hop that needs the extension, and no other. On the charts, the added stretch is dotted.
 
-A certificate has one extension at most, which can be corrected or removed. Correcting the check keeps its extension, and is refused if the dates would no longer fit. Deleting the check deletes both. Extensions are saved, backed up and undone like anything else. Older records and backups have none, and spreadsheets have no column for one.
+An extension that's granted after its certificate has expired doesn't cover the days in between, so a reading or a check made then stays broken. Its form says which days those are. If it was really granted in time and only entered late, give the day it was granted.
+
+A certificate keeps one extension, which can be corrected or removed. So a second grant overwrites the first, and keeps its Granted on unless that's changed too. Correcting the check keeps its extension, and is refused if the dates would no longer fit. Deleting the check deletes both. Extensions are saved, backed up and undone like anything else. Older records and backups have none, and spreadsheets have no column for one.
 
 These are choices, where the ticket was silent:
 
