@@ -5,7 +5,7 @@ A web page that traces a laboratory reading back to a reference standard, as thi
 It's written in Stet, whose pages are experimental, and has only been tried in Chromium. It has no server.
 
     stet run --watch       # serves it at http://127.0.0.1:8080 (needs Node 22.15 or later)
-    stet test --scripts    # runs the tests, some of them in Chromium, and two in Python 3.10 or later
+    stet test --scripts    # runs the tests, some of them in Chromium, and three in Python 3.10 or later
     stet prove             # proves the claims
     stet release           # writes the site to site/dist
 
@@ -136,11 +136,12 @@ These are choices, which a laboratory might make differently.
 
 These hold for any records. They're proved of the functions that work out the answers, in the files named below. That the page calls the right one, and draws or stores its answer, is only tested. The proofs don't rule out a panic, which is an error that stops a step before it has an answer.
 
-- **The chain** (chain.stet).
+- **The chain** (chain.stet, index.stet).
   - Every hop's certificate is that instrument's, was in force on the day, and is the latest that was. Of two from one day, it's the one entered last. No hop is skipped or repeated, and none was checked after the reading.
   - The chain either reaches a standard, or breaks where nothing was in force or where it comes back on itself. Tracing always ends.
   - A certificate is called missing only if the instrument had never been checked by then. One that's called expired is the last that ran out.
   - Entering, correcting or deleting checks of later dates never changes a reading's hops. It can change whether they're in doubt.
+  - The index that the screens use gives that very chain, and searches the certificates for just its first hop and the reason for a break.
 - **Extensions** (records.stet, chain.stet, entries.stet, lab.stet).
   - A certificate is in force on its own days, and from its extension's Granted on to its Extended through, and on no other day. All that's proved of chains, uncertainty and doubt holds with extensions too.
   - No hop goes past its certificate's own last day, except on an extension that had been granted by then and hadn't run out. So none rests on one that was granted after the reading.
@@ -162,7 +163,8 @@ These hold for any records. They're proved of the functions that work out the an
   - No reading is traceable if a hop's instrument was found to have drifted after its certificate's day, and by the day it was used.
   - No reading is traceable unless, between each use in its chain and each finding on that instrument, there's a check whose chain doesn't pass through that instrument.
 - **The records** (lab.stet).
-  - None names an instrument that isn't there, no two of a kind share an id, and no two instruments share a tag. A change is refused only for a missing instrument, a tag that's taken, an instrument that's still in use or a record that isn't as the caller last saw it, and then it changes nothing.
+  - None names an instrument that isn't there, no two of a kind share an id, and no two instruments share a tag. A change is refused only for a missing instrument, a tag that's taken or looks like another, an instrument that's still in use or a record that isn't as the caller last saw it, and then it changes nothing.
+  - After a save or an import, two instruments' tags look alike only if both had those tags before. Which tags look alike, and the reason that's given, are only tested.
   - A save overwrites only the version that it says it's replacing, and a correction never brings back a deleted record. That a form names the version that it opened with, and notices a changed tag, is only tested.
   - A correction keeps its place, a new record goes last, and the others stay as they were, in their order.
   - Saving or deleting a check leaves a chain's hops alone, unless its certificate covers one of that chain's uses, or did before.
@@ -177,19 +179,21 @@ These hold for any records. They're proved of the functions that work out the an
   - Once they're in, the same rows add nothing. In another order they add the same checks and readings. Only the readings' order can differ, and which spelling of a repeated value is kept, such as 2.5 or 2.50.
   - Dividing by k rounds up to 0.001 ppm, and no further, so it never understates an uncertainty or turns one into 0.
   - Until day first or month first is chosen, no date is accepted but one like 2026-09-22.
+  - No cell is read as a date before the year 1000. That every date column is read that way is only tested.
 
 ## What's checked at run time
 
-A record's own limits are checked as it's entered or read back: an uncertainty is from 0 to 100 %, a value is a number, a tag, a subject or a reason isn't blank, a check neither expires before it's made nor is against its own instrument, and an extension's dates fit its check. Saved text and backups are also refused if they repeat an id or a tag, or name a missing instrument. In a backup that's written by hand, a check with no `against` at all makes a reference standard. Before each preview, an import's new records are checked for the same repeats and missing instruments.
+A record's own limits are checked as it's entered or read back: an uncertainty is from 0 to 100 %, a value is a number, a tag, a subject or a reason isn't blank, a check neither expires before it's made nor is against its own instrument, and an extension's dates fit its check. Saved text and backups are also refused if they repeat an id or a tag, or name a missing instrument. In a backup that's written by hand, a check with no `against` at all makes a reference standard. Before each preview, an import's new records are checked for the same repeats and missing instruments, and for tags that look like others.
 
 ## What's only tested
 
 - Reading what's typed in the other forms, and choosing between % and ppm.
-- Reading a spreadsheet: its header, cells, tags and problems. Generated files are compared with typing their rows into the forms, and are imported again and in other orders. The files in the tests were written by hand or by this page, and none by Excel.
+- Reading a spreadsheet: its header, cells, tags and problems. Generated files are compared with typing their rows into the forms, and are imported again and in other orders. Others have columns that are nearly named, numbers such as 1.200, tags spelled in two ways and early years. The files in the tests were written by hand or by this page, and none by Excel.
 - The ± in a reading's own unit, against rounding by hand on generated values, and at the extremes.
 - Everything on the page: the charts, lists, forms, previews, undo and backups. Page tests read back figures and positions, and compare them with answers worked out by hand.
 - The reasons that a sheet gives for doubt: which use it names, which checks were passed over, and which old certificates have come back into force.
 - That records and backups from before there was a box open with it unticked, and with no extensions.
+- That a drift's chart draws each hop once, and that records with twin tags or a year such as 0026 can be corrected.
 - What's due, and which days the charts dot. On generated records, the dotted days are compared with the rules day by day, and each hop with what overwriting the expiry date would have given.
 - Storage that's full or damaged, and two tabs at once, including one that missed the other's save. Two tabs that save within a few milliseconds can still lose one change, since a browser has no lock on this storage.
 - That Save stores what a form holds at that instant, even a keystroke that hasn't been drawn yet. No page test can show that, so test/quick_submit.py tries each form in Chromium. The gate runs it.
@@ -198,13 +202,15 @@ A record's own limits are checked as it's entered or read back: an uncertainty i
 
 With 300 instruments, 2,400 certificates, 5,000 readings and 100 findings, deleting a reading or a finding, or changing screens, took under a second, even with a tenth of the checks ticked. With all of them ticked, the Drift screen took 1.2 s. That was measured by hand. A page test sees that 800 findings don't freeze the Drift screen.
 
-test/large_import.py imports 2,500 checks of 300 instruments, 5,000 readings, a failed check and then a grown register, and fails if a preview or an import takes five seconds. The slowest took about 1.5 s. With every instrument in a chain of 38, it took 3.1 s, measured by hand before there were extensions.
+test/large_import.py imports 2,500 checks of 300 instruments, 5,000 readings, a failed check and then a grown register, and fails if a preview or an import takes five seconds. The slowest took about 1 s. With every instrument in a chain of 38, it took 3.1 s, measured by hand before there were extensions.
 
 With all 2,500 of those checks extended, adding or removing an extension took 0.2 s, and the slowest screen 1.8 s, also measured by hand.
 
+test/long_chains.py has two instruments checked against each other in turn, every day, and times saving a finding and going back to Drift. It fails if either takes five seconds with one year of checks, or fifteen with three. The slower took 0.8 s and 2 s. With all three years in one chain it took 8 s, and with ten gauges checked daily for five years, Drift and Instruments each took about 10 s, both measured by hand.
+
 ## The code
 
-site/src/rules has the rules, with no vars or views, and its proofs/ has their longer lemmas. site/src/spreadsheet takes a file from its text to a preview, also with no vars or views. site/src/views has the views, each beside its styles and tests. Between them, logbook.stet, editor.stet and importer.stet hold the state, and timeline.stet, entries.stet and figures.stet are plain functions for the chart, the forms and numbers. test/ has two scripts, and the Chromium driver that they share.
+site/src/rules has the rules, with no vars or views, and its proofs/ has their longer lemmas. site/src/spreadsheet takes a file from its text to a preview, also with no vars or views. site/src/views has the views, each beside its styles and tests. Between them, logbook.stet, editor.stet and importer.stet hold the state, and timeline.stet, entries.stet and figures.stet are plain functions for the chart, the forms and numbers. test/ has three scripts, and the Chromium driver that they share.
 
 It uses Stet's look, data_table, undo, dialog, toasts, tabs, menus, tooltips, shortcuts, combobox, uploads and icons. It leaves these:
 
