@@ -141,7 +141,7 @@ These hold for any records. They're proved of the functions that work out the an
   - The chain either reaches a standard, or breaks where nothing was in force or where it comes back on itself. Tracing always ends.
   - A certificate is called missing only if the instrument had never been checked by then. One that's called expired is the last that ran out.
   - Entering, correcting or deleting checks of later dates never changes a reading's hops. It can change whether they're in doubt.
-  - The index that the screens use gives that very chain, and searches the certificates for just its first hop and the reason for a break.
+  - The index that the screens use gives that very chain, and always ends too. It searches for the certificate in force only at the first hop.
 - **Extensions** (records.stet, chain.stet, entries.stet, lab.stet).
   - A certificate is in force on its own days, and from its extension's Granted on to its Extended through, and on no other day. All that's proved of chains, uncertainty and doubt holds with extensions too.
   - No hop goes past its certificate's own last day, except on an extension that had been granted by then and hadn't run out. So none rests on one that was granted after the reading.

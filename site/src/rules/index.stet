@@ -54,6 +54,7 @@ proof fn only_own_count(certificates: [Certificate], use: Use) {
 }
 
 pub fn Index.trace(self, start: Use) -> Chain {
+  claim terminates
   claim result == trace_up(@certificates, start)
 
   // However long the chain is, only its first hop takes a search.
@@ -61,6 +62,7 @@ pub fn Index.trace(self, start: Use) -> Chain {
 
   var hops = List<Hop>(), use = start, found = in_force(@certificates, start)
   loop {
+    decreases @certificates.count(it => not hops.any(hop => hop.certificate == it))
     invariant if trace_up(@certificates, start) returns whole { goes_on_to(whole, hops, use) }
     invariant found == in_force(@certificates, use)
     invariant every hop in hops { use.day <= hop.certificate.checked_on }
