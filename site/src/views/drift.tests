@@ -170,3 +170,17 @@ test "an instrument doesn't vouch for itself" {
   expect listed(tab) == ["X 01-03", "Y 01-07", "X 01-12"]
   expect results(tab) == ["In doubt, 0.3 %", "In doubt, 0.5 %", "In doubt, 1.3 %"]
 }
+
+// HP-9 was checked against NMR-3 during the doubt, but that certificate had expired by the reading.
+test "a reading whose chain breaks below the drift isn't in its list" {
+  tab = open_tab("/")
+  add(tab, "A finding of drift", [("Instrument", "NMR-3"), ("Found on", "2025-02-01")])
+  expect tab.texts(css(".stats dd")) == ["May 21, 2024", "Feb 1, 2025", "May 11, 2026"]
+  expect listed(tab) == ["Spectrometer field", "Undulator peak field"]
+  tab.click("Readings")
+  tab.click("Kicker fringe field")
+  expect tab.texts(css(".result .badge")) == ["Broken"]
+  expect tab.texts(css(".verdict p")) == [
+    "The chain breaks at HP-9, which was used on Mar 17, 2026. Its certificate had expired on Jan 13, 2026.",
+  ]
+}

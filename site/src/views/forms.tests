@@ -112,3 +112,27 @@ test "a date far in the future gets a remark, and can still be drawn" {
   expect tab.texts(css(".story"))
     == ["Used on Dec 31, 9999. Its certificate had expired on Sep 21, 2027."]
 }
+
+test "a term ends on the day before the same date, or before the last of a month that has none" {
+  (term, checked_on, through) = each(
+    ("6 months", "2026-08-31", "2027-02-27"),
+    ("1 year", "2024-02-29", "2025-02-27"),
+    ("2 years", "2026-03-01", "2028-02-29"),
+  )
+
+  tab = open_tab("/")
+  tab.click("Add")
+  tab.click("A check")
+  tab.type("Checked on", checked_on)
+  tab.click(term)
+  expect tab.value("Valid through") == through
+}
+
+test "a tag with two spaces in a row differs from one with one" {
+  tab = open_tab("/")
+  add(tab, "An instrument", [("Tag", "PT 1")])
+  add(tab, "An instrument", [("Tag", "PT  1")])
+  expect tab.count(css("form")) == 0
+  tab.click("Instruments")
+  expect tab.count(css(".lanes .tag")) == 15
+}
