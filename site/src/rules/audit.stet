@@ -271,6 +271,19 @@ pub fn budget_of(chain: Chain, own: Uncertainty) -> Budget? {
   Budget { at_hops: downward[..count].reversed(), at_reading: downward[count] }
 }
 
+// All that follows from one use of an instrument.
+pub data Assessment { chain: Chain, standing: Standing, budget: Budget? }
+
+// `own` is what the use itself adds, if it's a reading.
+pub fn Audit.assess(self, use: Use, own: Uncertainty) -> Assessment {
+  claim result.chain == trace_up(@lab.certificates, use)
+  claim result.standing == @standing(result.chain)
+  claim result.budget == budget_of(result.chain, own)
+
+  chain = @chain(use)
+  Assessment { standing: @standing(chain), budget: budget_of(chain, own), chain }
+}
+
 // Entering a finding or ticking a check's box never changes a chain or its uncertainty, and never
 // takes a reading out of doubt.
 pub proof fn reporting_drift_only_adds_doubt(was: Audit, now: Audit, start: Use, own: Uncertainty) {

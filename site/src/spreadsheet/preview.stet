@@ -1,15 +1,9 @@
 // Says what an import would do, and is the only way to do it.
-import ../figures
-import ../rules/audit { Audit, Standing, budget_of }
-import ../rules/chain { Chain }
+import ../outcome { Outcome, outcome_of, shown }
+import ../rules/audit { Audit, Standing }
 import ../rules/lab { Batch, Lab, Refusal }
 import ../rules/records { Reading }
 
-// The two ways in which a reading's sheet gives its combined uncertainty.
-pub data Figures { relative: Text, absolute: Text }
-
-// What a reading's sheet shows. A broken chain has no figures.
-pub data Outcome { standing: Standing, figures: Figures? }
 pub data Change { reading: Reading, before: Outcome, after: Outcome }
 
 // `standings` are those of the batch's readings, and `changes` are to the readings already there.
@@ -67,22 +61,6 @@ pub fn Preview.apply(self, edit lab: Lab) {
 }
 
 fn change_in(reading: Reading, was: Audit, now: Audit) -> Change? {
-  before = outcome(reading, was, was.chain(reading.use()))
-  after = outcome(reading, now, now.chain(reading.use()))
+  (before, after) = (outcome_of(was, reading), outcome_of(now, reading))
   if before == after { none } else { Change { reading, before, after } }
-}
-
-fn outcome(reading: Reading, audit: Audit, chain: Chain) -> Outcome {
-  total = budget_of(chain, reading.uncertainty)?.at_reading
-  Outcome {
-    standing: audit.standing(chain),
-    figures: total.map(it => Figures {
-      relative: figures.rounded(it),
-      absolute: figures.absolute(reading, it),
-    }),
-  }
-}
-
-spec fn shown(audit: Audit, reading: Reading) -> Outcome {
-  outcome(reading, audit, audit.chain(reading.use()))
 }

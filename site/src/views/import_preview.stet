@@ -3,8 +3,9 @@ import fields
 import locale
 import extra/data_table
 import ../logbook
+import ../outcome { Outcome }
 import ../rules/audit { Standing }
-import ../spreadsheet/preview { Change, Outcome, Preview }
+import ../spreadsheet/preview { Change, Preview }
 import ../today
 import ./labels { StandingBadge }
 

@@ -10,7 +10,7 @@ import ../editor
 import ../figures
 import ../logbook
 import ../places
-import ../rules/audit { Standing, budget_of }
+import ../rules/audit { Standing }
 import ../rules/records { Instrument, InstrumentId, Use }
 import ../timeline { Axis, lanes_above }
 import ../today
@@ -88,14 +88,14 @@ view Overview() {
 }
 
 fn row_for(instrument: Instrument) -> Row {
-  chain = logbook.audit.chain(Use { instrument: instrument.id, day: today.date })
+  found = logbook.audit.assess(Use { instrument: instrument.id, day: today.date }, 0)
   Row {
     id: Int(instrument.id),
     tag: instrument.tag,
     name: instrument.name,
-    expires_on: chain.hops.first()?.certificate.last_day_as_of(today.date),
-    combined: budget_of(chain, 0)?.at_reading,
-    standing: logbook.audit.standing(chain),
+    expires_on: found.chain.hops.first()?.certificate.last_day_as_of(today.date),
+    combined: found.budget?.at_reading,
+    standing: found.standing,
   }
 }
 

@@ -3,15 +3,16 @@ import locale
 import time { Date }
 import ../figures
 import ../logbook
-import ../rules/audit { budget_of }
-import ../rules/chain { Chain, Gap, Hop }
+import ../rules/audit { Assessment }
+import ../rules/chain { Gap, Hop }
 import ../rules/records { Certificate, Extension, Use }
 import ../rules/uncertainty { Uncertainty }
 import ./labels { Tag }
 
 // `own` is what the reading at the foot of the chain adds, if there's one.
-pub view Ladder(chain: Chain, day: Date, own: Uncertainty?) {
-  live budget = budget_of(chain, own else 0)
+pub view Ladder(assessment: Assessment, day: Date, own: Uncertainty?) {
+  live chain = assessment.chain
+  live budget = assessment.budget
 
   <section>
     <hgroup>
@@ -25,8 +26,8 @@ pub view Ladder(chain: Chain, day: Date, own: Uncertainty?) {
       </p>
     </hgroup>
     <ol class="ladder">
-      if chain.gap is some(gap) { <GapRung gap={gap}/> }
-      for i, hop in reverse chain.hops key i {
+      if @chain.gap is some(gap) { <GapRung gap={gap}/> }
+      for i, hop in reverse @chain.hops key i {
         <li class="is-{logbook.audit.standing_at(hop.use).name}">
           <HopStory hop={hop}/>
           <Figures
@@ -37,7 +38,7 @@ pub view Ladder(chain: Chain, day: Date, own: Uncertainty?) {
         </li>
       }
       if own is some(adds) {
-        <li class="is-{logbook.audit.standing(chain).name}">
+        <li class="is-{assessment.standing.name}">
           <div><h3>"The reading"</h3><p>"Its own noise and resolution"</p></div>
           <Figures adds={adds} total={@budget?.at_reading} most={@budget?.at_reading}/>
         </li>

@@ -2,7 +2,7 @@
 import locale
 import ../figures
 import ../logbook
-import ../rules/audit { budget_of }
+import ../outcome { outcome_of }
 import ../rules/records { Reading }
 import ./labels { StandingBadge, Tag }
 import ./record_buttons { RecordButtons }
@@ -10,7 +10,7 @@ import ./tracer { Tracer }
 import ./verdict { Verdict }
 
 pub view ReadingSheet(reading: Reading) {
-  live chain = logbook.audit.chain(reading.use())
+  live outcome = outcome_of(logbook.audit, reading)
 
   <article class="sheet">
     <button class="link to-list" on.click={Window.scroll_to("readings")}>"All readings ↓"</button>
@@ -23,14 +23,14 @@ pub view ReadingSheet(reading: Reading) {
     </header>
     <p class="result">
       <strong>{figures.value_of(reading)}</strong>
-      if budget_of(@chain, reading.uncertainty)?.at_reading is some(total) {
-        <span>"± {figures.absolute(reading, total)} ({figures.rounded(total)})"</span>
+      if @outcome.figures is some(combined) {
+        <span>"± {combined.absolute} ({combined.relative})"</span>
       } else {
         <span>"± unknown"</span>
       }
-      <StandingBadge standing={logbook.audit.standing(@chain)}/>
+      <StandingBadge standing={@outcome.standing}/>
     </p>
-    <Verdict chain={@chain}/>
+    <Verdict chain={logbook.audit.chain(reading.use())}/>
     <Tracer key={reading.use()} use={reading.use()} own={reading.uncertainty}/>
   </article>
 }

@@ -3,7 +3,6 @@ import locale
 import time { Date }
 import ../figures
 import ../logbook
-import ../rules/audit { budget_of }
 import ../rules/records { Use }
 import ../rules/uncertainty { Uncertainty }
 import ../timeline { Axis, Flight, lanes_above }
@@ -20,8 +19,9 @@ pub view Tracer(use: Use, own: Uncertainty?) {
   live axis = Axis.around(logbook.lab, @lanes, [use.day])
   live frame = Frame { axis: @axis, lanes: @lanes }
   live day = Date.from_day_number((@tried else use.day.day_number()).clamp(@axis.first, @axis.last))
-  live chain = logbook.audit.chain(Use { ..use, day: @day })
-  live standing = logbook.audit.standing(@chain)
+  live assessment = logbook.audit.assess(Use { ..use, day: @day }, own else 0)
+  live chain = @assessment.chain
+  live standing = @assessment.standing
   live standings = @axis.standings(logbook.audit, use.instrument)
 
   <section class="plot is-{@standing.name}" aria-label="Timeline">
@@ -64,7 +64,7 @@ pub view Tracer(use: Use, own: Uncertainty?) {
         <p class="what-if">
           <span>"If it were read on {locale.date(@day)}:"</span>
           <StandingBadge standing={@standing}/>
-          if budget_of(@chain, own else 0) is some(budget) {
+          if @assessment.budget is some(budget) {
             <b>"± {figures.rounded(budget.at_reading)}"</b>
           }
         </p>
@@ -82,5 +82,5 @@ pub view Tracer(use: Use, own: Uncertainty?) {
     <Legend has_focus={true}/>
     <SliderLegend/>
   </section>
-  <Ladder chain={@chain} day={@day} own={own}/>
+  <Ladder assessment={@assessment} day={@day} own={own}/>
 }
