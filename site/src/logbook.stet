@@ -88,7 +88,7 @@ fn change(make_change: pure fn(edit Lab) fails Refusal) -> Bool {
 
 table explain(refusal: Refusal) -> Str {
   :unknown_instrument => "That instrument has been deleted."
-  :tag_taken          => "Another instrument has that tag, or one that looks like it."
+  :tag_has_rival      => "Another instrument has that tag, or one that looks like it."
   :out_of_date        => "Another tab has changed this record."
   :overtaken          => "Another tab has saved something, so nothing was imported."
   :still_in_use       => "An instrument can't be deleted while a check, a reading or a finding names it."

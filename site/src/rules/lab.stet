@@ -1,9 +1,8 @@
 // All of a laboratory's records, and the only ways to change them.
 import json { Json }
-import unicode
 import ./chain { Chain, in_force, same_hops, same_in_force, trace_up }
 import ./records { Certificate, Drift, Finding, Instrument, InstrumentId, Reading, Record, Use }
-import ./tags { likeness }
+import ./tags { is_unchanged, likeness, tag_key }
 
 part proofs/lab
 
@@ -22,12 +21,13 @@ pub type Lab {
   claim every drift in @drifts { lists(@instruments, drift.instrument) }
   // No two records of a kind share an id, and no two instruments share a tag.
   claim @instruments.all_distinct(it => it.id)
-  claim @instruments.all_distinct(it => unicode.name_key(it.tag))
+  claim @instruments.all_distinct(it => tag_key(it.tag))
   claim @certificates.all_distinct(it => it.id)
   claim @readings.all_distinct(it => it.id)
   claim @drifts.all_distinct(it => it.id)
 
-pub type Refusal = unknown_instrument | tag_taken | still_in_use | out_of_date | overtaken
+// A tag has a rival if another instrument has it, or has one that looks like it.
+pub type Refusal = unknown_instrument | tag_has_rival | still_in_use | out_of_date | overtaken
 
 fn lists(instruments: [Instrument], id: InstrumentId) -> Bool { instruments.any(it => it.id == id) }
 
@@ -46,13 +46,13 @@ pub fn Lab.instrument(self, id: InstrumentId) -> Instrument? {
 
 pub fn Lab.tagged(self, tag: Str) -> Instrument? {
   claim every instrument in @instruments {
-    (result == instrument) == (unicode.name_key(instrument.tag) == unicode.name_key(tag))
+    (result == instrument) == (tag_key(instrument.tag) == tag_key(tag))
   }
 
   claim if result is some(found) { @instruments.has(found) }
 
-  wanted = unicode.name_key(tag)
-  @instruments.first_where(it => unicode.name_key(it.tag) == wanted)
+  wanted = tag_key(tag)
+  @instruments.first_where(it => tag_key(it.tag) == wanted)
 }
 
 // Returns another instrument whose tag stops this one from being saved. Twins that are already here
@@ -62,7 +62,7 @@ pub fn Lab.rival_of(self, instrument: Instrument) -> Instrument? {
   claim if result is some(other) { @instruments.has(other) and other.id != instrument.id }
 
   if @tagged(instrument.tag) is some(other) and other.id != instrument.id { return other }
-  if @has_same_tag(instrument) { return none }
+  if @has_unchanged_tag(instrument) { return none }
   wanted = likeness(instrument.tag)
   @instruments.first_where(it => it.id != instrument.id and likeness(it.tag) == wanted)
 }
@@ -166,7 +166,7 @@ pub fn Lab.save(edit self, record: Record, replacing: Record? = none) {
   if @version_of(record) != replacing { fail Refusal.out_of_date }
   match record {
     :instrument(new) => {
-      if @rival_of(new) is not none { fail Refusal.tag_taken }
+      if @rival_of(new) is not none { fail Refusal.tag_has_rival }
       put(edit @instruments, new, it => it.id == new.id)
     }
     :certificate(new) => {
@@ -281,17 +281,15 @@ spec fn Lab.has_no_new_twin(self, before: Lab) -> Bool {
   every one in @instruments {
     every other in @instruments {
       if one.id != other.id and likeness(one.tag) == likeness(other.tag) {
-        before.has_same_tag(one) and before.has_same_tag(other)
+        before.has_unchanged_tag(one) and before.has_unchanged_tag(other)
       }
     }
   }
 }
 
-// Whether this instrument is here, with this tag. A form trims a tag, which doesn't change it.
-fn Lab.has_same_tag(self, instrument: Instrument) -> Bool {
-  @instruments.any(
-    it => it.id == instrument.id and unicode.trim(it.tag) == unicode.trim(instrument.tag)
-  )
+// Whether this instrument is already here, with this tag.
+fn Lab.has_unchanged_tag(self, instrument: Instrument) -> Bool {
+  @instruments.any(it => it.id == instrument.id and is_unchanged(it.tag, instrument.tag))
 }
 
 // This is what's kept in storage and in files. It may have been written by hand, so it only becomes
@@ -334,7 +332,7 @@ pub Lab is StandIn {
       and drifts.all(it => known.has(it.instrument))
 
     none_repeats = known.size == instruments.size
-      and all_differ(instruments.map(it => unicode.name_key(it.tag)))
+      and all_differ(instruments.map(it => tag_key(it.tag)))
       and all_differ(certificates.map(it => it.id))
       and all_differ(readings.map(it => it.id))
       and all_differ(drifts.map(it => it.id))
@@ -404,7 +402,7 @@ spec fn touches(changed: Certificate, was: [Certificate], use: Use) -> Bool {
 spec fn Lab.accepts(self, record: Record) -> Bool {
   match record {
     :instrument(it) => (@tagged(it.tag)?.id else it.id) == it.id
-      and (@has_same_tag(it) or every other in @instruments {
+      and (@has_unchanged_tag(it) or every other in @instruments {
         other.id == it.id or likeness(other.tag) != likeness(it.tag)
       })
     :certificate(it) =>

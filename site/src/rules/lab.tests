@@ -21,20 +21,20 @@ test "saving a record again corrects it in place" {
 
 test "two instruments can't share a tag, in any case" {
   var lab = two_instruments()
-  expect lab.save(:instrument(Instrument { id: spare, tag: "g-1", name: "" })) fails :tag_taken
+  expect lab.save(:instrument(Instrument { id: spare, tag: "g-1", name: "" })) fails :tag_has_rival
 }
 
 test "no instrument can be given a tag that looks like another's, by a save or an import" {
   var lab = two_instruments()
   twin = Instrument { id: spare, tag: "g\u{2013}1", name: "" }
-  expect lab.save(:instrument(twin)) fails :tag_taken
+  expect lab.save(:instrument(twin)) fails :tag_has_rival
   expect lab.plus(Batch { instruments: [twin] }) is none
 
   seen = Record.instrument(lab.instruments[0])
   expect lab.save(
     :instrument(Instrument { ..twin, id: standard }),
     replacing: seen,
-  ) fails :tag_taken
+  ) fails :tag_has_rival
 
   // An instrument is no twin of itself.
   lab.save(
@@ -50,7 +50,7 @@ test "twins in saved text stay, and can be corrected until a tag changes" {
   expect lab.save(
     :instrument(Instrument { ..corrected, tag: "g\u{2011}1" }),
     replacing: seen,
-  ) fails :tag_taken
+  ) fails :tag_has_rival
   lab.save(:instrument(corrected), replacing: seen)
   expect lab.plus(Batch { instruments: [Instrument { id: spare, tag: "S-1", name: "" }] })
     is not none

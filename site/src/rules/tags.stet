@@ -1,5 +1,16 @@
-// Tells when two tags would be taken for each other, as a pasted one and a typed one may be.
+// The three ways in which tags are compared, from the strictest to the loosest.
 import unicode
+
+// Whether a correction leaves a tag as it was. A form trims a tag, which doesn't count as a change.
+pub fn is_unchanged(was: Str, now: Str) -> Bool { unicode.trim(was) == unicode.trim(now) }
+
+// Two tags name the same instrument if this is the same for both, as it is for nmr-3 and NMR-3.
+// It's what a form or a cell is looked up by, and no two instruments ever share it.
+pub fn tag_key(tag: Str) -> Text { unicode.name_key(tag) }
+
+// Two tags look alike if this is the same for both, as a pasted one and a typed one may. Such tags
+// are twins. A new twin is refused, but older records may have some.
+pub fn likeness(tag: Str) -> Text { without(Nuance.all, tag) }
 
 // The ways in which two tags can differ and still look alike. Letters from different alphabets
 // aren't among them.
@@ -9,9 +20,6 @@ pub table Nuance | phrase: Str {
   space          | "in the kind of space"
   invisible      | "by invisible characters"
 }
-
-// Two tags look alike if this is the same for both.
-pub fn likeness(tag: Str) -> Text { without(Nuance.all, tag) }
 
 // Why `tag` is refused, given an `other` that looks like it. `opening` says where that one is.
 pub fn twin_reason(tag: Str, other: Str, opening: Str = "There's already") -> Text {
@@ -37,7 +45,7 @@ fn without(nuances: [Nuance], tag: Str) -> Text {
     }
   }
 
-  if nuances.has(:case) { unicode.name_key(plain) } else { unicode.nfc(unicode.trim(plain)) }
+  if nuances.has(:case) { tag_key(plain) } else { unicode.nfc(unicode.trim(plain)) }
 }
 
 // Unicode files the minus signs, the hyphen bullet and the swung dash under other categories.

@@ -56,6 +56,19 @@ test "whatever Unicode calls a dash is one" {
 expect likeness("\u{200b} NMR-3 \u{200b}") == likeness("NMR-3")
 expect ["NMR3", "NMR 3", "NMR-30", "NMR--3"].all(tag => likeness(tag) != likeness("NMR-3"))
 
+// Whether the tag is unchanged, names the same instrument, and looks alike.
+fn comparisons(one: Str, other: Str) -> List<Bool> {
+  [is_unchanged(one, other), tag_key(one) == tag_key(other), likeness(one) == likeness(other)]
+}
+
+test comparisons {
+  "PT 1", " PT 1 "    => [true, true, true]
+  "PT 1", "pt 1"      => [false, true, true]
+  "É 1", "e\u{301} 1" => [false, true, true]
+  "PT 1", "PT\u{a0}1" => [false, false, true]
+  "PT 1", "PT  1"     => [false, false, false]
+}
+
 fn how(tag: Str, other: Str) -> Text {
   twin_reason(tag, other).replace("There's already an instrument tagged {other}.", "").trim()
 }

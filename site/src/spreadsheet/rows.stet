@@ -1,11 +1,10 @@
 // Turns a sheet's rows into new records, or lists all that's wrong with them.
-import unicode
 import ../rules/lab { Batch, Lab }
 import ../rules/records {
   Certificate, CertificateId, Instrument, InstrumentId, Reading, ReadingId, Words,
 }
 import ../rules/repeats { sift_checks, sift_readings }
-import ../rules/tags { likeness, twin_reason }
+import ../rules/tags { likeness, tag_key, twin_reason }
 import ../rules/uncertainty { Uncertainty, standard_uncertainty }
 import ./cells { DateOrder, Misfit, misfit }
 import ./sheet { Column, Problem, Row, Sheet }
@@ -83,7 +82,7 @@ fn new_instruments(sheet: Sheet, lab: Lab, first_id: Int, edit tags: Tags) -> Li
   var found = Map<Text, Instrument>()
   for row in sheet.rows {
     tag = Words.of(row.cells.get(:instrument) else continue) else continue
-    key = unicode.name_key(tag)
+    key = tag_key(tag)
     if tags.ids.has(key) { continue }
     if not found.has(key) {
       if tags.holders.has(likeness(tag)) { continue }
@@ -143,7 +142,7 @@ data Better { id: InstrumentId? }
 
 fn better_in(cell: Str, checked: InstrumentId?, tags: Tags) -> Better {
   if cell.is_empty() { fail misfit("Give a tag, or “Reference standard”.") }
-  if unicode.name_key(cell) == standard_key {
+  if tag_key(cell) == standard_key {
     if tags.ids.get(standard_key) is some(namesake) and namesake != checked {
       fail misfit(
         "This could mean a standard, or the instrument that has this tag. Change that tag."
@@ -221,14 +220,14 @@ fn read<T: Owned>(
 
 fn tags_of(instruments: [Instrument]) -> Tags {
   Tags {
-    ids: Map.of(instruments, it => (unicode.name_key(it.tag), it.id)),
+    ids: Map.of(instruments, it => (tag_key(it.tag), it.id)),
     holders: Map.of(instruments, it => (likeness(it.tag), Holder { tag: it.tag, row: none })),
   }
 }
 
 fn look_up(cell: Str, tags: Tags) -> InstrumentId {
   if cell.is_empty() { fail misfit("Give the instrument's tag.") }
-  if tags.ids.get(unicode.name_key(cell)) is some(id) { return id }
+  if tags.ids.get(tag_key(cell)) is some(id) { return id }
   holder = tags.holders.get(likeness(cell)) else fail misfit("No instrument is tagged {cell}.")
   fail misfit(match holder.row {
     some(number) => twin_reason(cell, holder.tag, opening: "Row {number} brings in")
