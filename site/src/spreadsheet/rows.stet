@@ -1,23 +1,17 @@
 // Turns a sheet's rows into new records, or lists all that's wrong with them.
 import ../rules/lab { Batch, Lab }
-import ../rules/records {
-  Certificate, CertificateId, Instrument, InstrumentId, Reading, ReadingId, Words,
-}
+import ../rules/records { Certificate, CertificateId, InstrumentId, Reading, ReadingId, Words }
 import ../rules/repeats { sift_checks, sift_readings }
-import ../rules/tags { likeness, tag_key, twin_reason }
+import ../rules/tags { tag_key }
 import ../rules/uncertainty { Uncertainty, standard_uncertainty }
 import ./cells { DateOrder, Misfit, misfit }
+import ./ids { free_ids }
+import ./roster { Roster }
 import ./sheet { Column, Problem, Row, Sheet }
 
 const standard_key = "reference standard"
 
 pub data Refused { problems: List<Problem> }
-
-// `ids` are by the name keys of instruments' tags, and `holders` by their likenesses.
-data Tags { ids: Map<Text, InstrumentId>, holders: Map<Text, Holder> }
-
-// `row` is the one that brings the tag in, unless it's in the records.
-data Holder { tag: Text, row: Int? }
 
 pub fn needs_order(sheet: Sheet) -> Bool {
   sheet.rows.any(
@@ -46,11 +40,10 @@ fn new_checks(
   first_id: Int,
   edit problems: List<Problem>,
 ) -> Batch {
-  var tags = tags_of(lab.instruments)
-  instruments = new_instruments(sheet, lab, first_id, edit tags)
+  roster = Roster.for_checks(lab.instruments, sheet.rows, first_id)
   var checks = List<Certificate>(), numbers = List<Int>()
   for row in sheet.rows {
-    checks.push(check_in(row, tags, order, edit problems) else continue)
+    checks.push(check_in(row, roster, order, edit problems) else continue)
     numbers.push(row.number)
   }
 
@@ -74,41 +67,20 @@ fn new_checks(
     certificates[i] = Certificate { ..certificates[i], id: CertificateId(id) }
   }
 
-  Batch { instruments, certificates }
+  Batch { instruments: roster.new_instruments, certificates }
 }
 
-// Adds them to `tags` too. A tag that only looks like another is left out, so looking it up fails.
-fn new_instruments(sheet: Sheet, lab: Lab, first_id: Int, edit tags: Tags) -> List<Instrument> {
-  var found = Map<Text, Instrument>()
-  for row in sheet.rows {
-    tag = Words.of(row.cells.get(:instrument) else continue) else continue
-    key = tag_key(tag)
-    if tags.ids.has(key) { continue }
-    if not found.has(key) {
-      if tags.holders.has(likeness(tag)) { continue }
-      tags.holders[likeness(tag)] = Holder { tag, row: row.number }
-    }
-
-    edit instrument = found.get_or_insert(key, Instrument { id: InstrumentId(0), tag, name: "" })
-    if instrument.name.is_empty() { instrument.name = row.cells.get(:description) else "" }
-  }
-
-  // Ids go by tag, so that they don't depend on the order of the rows.
-  ids = free_ids(lab.instruments.map(it => Int(it.id)), first_id, found.size)
-  for i, key in found.keys().sorted() {
-    found[key].id = InstrumentId(ids[i])
-    tags.ids[key] = InstrumentId(ids[i])
-  }
-
-  found.values()
-}
-
-fn check_in(row: Row, tags: Tags, order: DateOrder?, edit problems: List<Problem>) -> Certificate? {
-  instrument = read(row, :instrument, edit problems, cell => look_up(cell, tags))
+fn check_in(
+  row: Row,
+  roster: Roster,
+  order: DateOrder?,
+  edit problems: List<Problem>,
+) -> Certificate? {
+  instrument = read(row, :instrument, edit problems, cell => roster.look_up(cell))
 
   // Without that column, there's no telling which tags the file brings in.
   against = if row.cells.has(:instrument) {
-    read(row, :against, edit problems, cell => better_in(cell, instrument, tags))
+    read(row, :against, edit problems, cell => better_in(cell, instrument, roster))
   } else {
     none
   }
@@ -140,10 +112,10 @@ fn check_in(row: Row, tags: Tags, order: DateOrder?, edit problems: List<Problem
 // What a check was made against, which for a reference standard has no `id`.
 data Better { id: InstrumentId? }
 
-fn better_in(cell: Str, checked: InstrumentId?, tags: Tags) -> Better {
+fn better_in(cell: Str, checked: InstrumentId?, roster: Roster) -> Better {
   if cell.is_empty() { fail misfit("Give a tag, or “Reference standard”.") }
   if tag_key(cell) == standard_key {
-    if tags.ids.get(standard_key) is some(namesake) and namesake != checked {
+    if roster.tagged(cell) is some(namesake) and namesake != checked {
       fail misfit(
         "This could mean a standard, or the instrument that has this tag. Change that tag."
       )
@@ -152,7 +124,7 @@ fn better_in(cell: Str, checked: InstrumentId?, tags: Tags) -> Better {
     return Better { id: none }
   }
 
-  id = look_up(cell, tags)
+  id = roster.look_up(cell)
   if id == checked {
     fail misfit("An instrument can't be checked against itself.")
   }
@@ -167,8 +139,8 @@ fn new_readings(
   first_id: Int,
   edit problems: List<Problem>,
 ) -> Batch {
-  tags = tags_of(lab.instruments)
-  rows = sheet.rows.filter_map(row => reading_in(row, tags, order, edit problems))
+  roster = Roster.for_readings(lab.instruments)
+  rows = sheet.rows.filter_map(row => reading_in(row, roster, order, edit problems))
 
   // A drift's list has no such column, and mustn't bring in twins with less uncertainty.
   var recorded = copy lab.readings
@@ -182,9 +154,14 @@ fn new_readings(
   Batch { readings }
 }
 
-fn reading_in(row: Row, tags: Tags, order: DateOrder?, edit problems: List<Problem>) -> Reading? {
+fn reading_in(
+  row: Row,
+  roster: Roster,
+  order: DateOrder?,
+  edit problems: List<Problem>,
+) -> Reading? {
   subject = read(row, :reading, edit problems, cell => subject_in(cell))
-  instrument = read(row, :instrument, edit problems, cell => look_up(cell, tags))
+  instrument = read(row, :instrument, edit problems, cell => roster.look_up(cell))
   taken_on = read(row, :taken, edit problems, cell => cells.date(cell, order))
   value = read(row, :value, edit problems, cell => cells.value(cell))
   own = read(row, :uncertainty, edit problems, cell => own_uncertainty_in(cell))
@@ -216,32 +193,4 @@ fn read<T: Owned>(
     problems.push(column.problem(row.number, found.reason))
     return none
   }
-}
-
-fn tags_of(instruments: [Instrument]) -> Tags {
-  Tags {
-    ids: Map.of(instruments, it => (tag_key(it.tag), it.id)),
-    holders: Map.of(instruments, it => (likeness(it.tag), Holder { tag: it.tag, row: none })),
-  }
-}
-
-fn look_up(cell: Str, tags: Tags) -> InstrumentId {
-  if cell.is_empty() { fail misfit("Give the instrument's tag.") }
-  if tags.ids.get(tag_key(cell)) is some(id) { return id }
-  holder = tags.holders.get(likeness(cell)) else fail misfit("No instrument is tagged {cell}.")
-  fail misfit(match holder.row {
-    some(number) => twin_reason(cell, holder.tag, opening: "Row {number} brings in")
-    none => twin_reason(cell, holder.tag)
-  })
-}
-
-fn free_ids(taken: [Int], first: Int, count: Size) -> List<Int> {
-  in_use = Set.of(taken)
-  var ids = List<Int>(), next = first
-  while ids.size < count {
-    if not in_use.has(next) { ids.push(next) }
-    next += 1
-  }
-
-  ids
 }
