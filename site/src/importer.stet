@@ -5,9 +5,10 @@ import ./editor
 import ./logbook
 import ./rules/lab { Lab }
 import ./spreadsheet/cells { DateOrder }
+import ./spreadsheet/columns { Problem }
 import ./spreadsheet/preview { Preview }
-import ./spreadsheet/rows { batch_from, needs_order }
-import ./spreadsheet/sheet { Problem, Sheet }
+import ./spreadsheet/rows { batch_from }
+import ./spreadsheet/sheet { Sheet }
 
 type Contents = not_text | garbled(Problem) | sheet(Sheet)
 
@@ -26,7 +27,7 @@ pub var order: DateOrder? = none
 var upload: Upload? = none
 
 pub live file_name = @upload?.name
-pub live asks_order = @upload?.contents is some(:sheet(sheet)) and needs_order(sheet)
+pub live asks_order = @upload?.contents is some(:sheet(sheet)) and sheet.needs_order()
 pub live is_redone = @upload is some(upload) and upload.seen != logbook.lab
 
 // This follows the records, so it's redone whenever another tab saves.

@@ -1,4 +1,4 @@
-// Reads one cell of a spreadsheet, which has been trimmed. A number's decimal mark is a point.
+// Reads one cell of a spreadsheet, which has been trimmed.
 import decimal
 import time { Date }
 import unicode
@@ -8,6 +8,31 @@ import ../rules/uncertainty { Coverage, Uncertainty }
 
 // Why a cell can't be read.
 pub data Misfit { reason: Text }
+
+// What a column's cells hold. A quantity may run to thousands, but a factor, such as k, doesn't.
+pub type Content = words | date | quantity | factor
+
+// Rewrites a cell from a file that has decimal commas. The functions below expect a point.
+pub fn with_decimal_point(cell: Str, content: Content) -> Text {
+  if content == :quantity and ambiguous_number(cell) is some(number) {
+    fail misfit(
+      "{number} could be read in two ways. Write {number.replace(".", "")} if its point separates thousands, or {number.replace(".", ",")} if it's a decimal point."
+    )
+  }
+
+  if content is :quantity | :factor { cell.replace(",", ".") } else { cell }
+}
+
+// Returns the number that the cell begins with, if its point could be separating thousands, as that
+// of 1.200 does where the decimal mark is a comma.
+fn ambiguous_number(cell: Str) -> Str? {
+  (number, _) =
+    unicode.split_prefix_where(cell, c => c is '0'..='9' | '+' | '-' | '.' | ',' | 'e' | 'E')
+  unsigned = number.strip_prefix("-") else number.strip_prefix("+") else number
+  (before, some(after)) = unsigned.cut('.') else return none
+  is_grouped = 1 <= before.size <= 3 and not before.starts_with("0") and after.size == 3
+  if is_grouped and "{before}{after}".parse_digits(10) is not none { number } else { none }
+}
 
 pub table DateOrder | label: Str {
   day_first         | "Day first"

@@ -83,3 +83,10 @@ expect ["yes", "YES", "No", ""].map(cell => is_yes(cell)) == [true, true, false,
 expect is_yes("y") fails Misfit { .. }
 expect value("2.50") == "2.50"
 expect value("1e999") fails Misfit { .. }
+
+test "a comma becomes a point only in a number, and only a quantity's point could mean thousands" {
+  expect [Content.words, :date, :quantity, :factor].map(it => with_decimal_point("1,960", it))
+    == ["1,960", "1,960", "1.960", "1.960"]
+  expect with_decimal_point("1.960", each(Content.words, :date, :factor)) == "1.960"
+  expect with_decimal_point("1.960", :quantity) fails Misfit { .. }
+}

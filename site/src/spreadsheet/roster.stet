@@ -79,8 +79,8 @@ fn Holders.admit(edit self, mention: Mention) -> Bool {
 data Mention { row: Int, tag: Words, description: Text }
 
 fn mention_in(row: Row) -> Mention? {
-  tag = try Words.of(try row.cells.get(:instrument))
-  Mention { row: row.number, tag, description: row.cells.get(:description) else "" }
+  tag = try Words.of(try row.text(:instrument))
+  Mention { row: row.number, tag, description: row.text(:description) else "" }
 }
 
 // Each tag's first mention, by its key, with the first description that isn't blank.

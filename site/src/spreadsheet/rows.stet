@@ -4,22 +4,15 @@ import ../rules/records { Certificate, CertificateId, InstrumentId, Reading, Rea
 import ../rules/repeats { sift_checks, sift_readings }
 import ../rules/tags { tag_key }
 import ../rules/uncertainty { Uncertainty, standard_uncertainty }
-import ./cells { DateOrder, Misfit, misfit }
+import ./cells { DateOrder, misfit }
+import ./columns { Column, Problem }
 import ./ids { free_ids }
 import ./roster { Roster }
-import ./sheet { Column, Problem, Row, Sheet }
+import ./sheet { Row, Sheet }
 
 const standard_key = "reference standard"
 
 pub data Refused { problems: List<Problem> }
-
-pub fn needs_order(sheet: Sheet) -> Bool {
-  sheet.rows.any(
-    row => [Column.checked_on, :valid_through, :taken].any(
-      column => row.cells.get(column) is some(cell) and cells.needs_order(cell)
-    )
-  )
-}
 
 // New records get the free ids from `first_id` on. Any row that makes no record is a repeat.
 pub fn batch_from(sheet: Sheet, lab: Lab, order: DateOrder?, first_id: Int) -> Batch fails Refused {
@@ -76,17 +69,17 @@ fn check_in(
   order: DateOrder?,
   edit problems: List<Problem>,
 ) -> Certificate? {
-  instrument = read(row, :instrument, edit problems, cell => roster.look_up(cell))
+  instrument = row.read(:instrument, edit problems, cell => roster.look_up(cell))
 
   // Without that column, there's no telling which tags the file brings in.
-  against = if row.cells.has(:instrument) {
-    read(row, :against, edit problems, cell => better_in(cell, instrument, roster))
+  against = if row.text(:instrument) is not none {
+    row.read(:against, edit problems, cell => better_in(cell, instrument, roster))
   } else {
     none
   }
 
-  checked_on = read(row, :checked_on, edit problems, cell => cells.date(cell, order))
-  expires_on = read(row, :valid_through, edit problems, cell => {
+  checked_on = row.read(:checked_on, edit problems, cell => cells.date(cell, order))
+  expires_on = row.read(:valid_through, edit problems, cell => {
     day = cells.date(cell, order)
     if checked_on is some(first) and day < first {
       fail misfit("It can't expire before the check was made.")
@@ -95,9 +88,9 @@ fn check_in(
     day
   })
 
-  stated = read(row, :uncertainty, edit problems, cell => cells.uncertainty(cell))
-  k = read(row, :k, edit problems, cell => cells.coverage(cell))
-  was_out = read(row, :out_of_tolerance, edit problems, cell => cells.is_yes(cell))
+  stated = row.read(:uncertainty, edit problems, cell => cells.uncertainty(cell))
+  k = row.read(:k, edit problems, cell => cells.coverage(cell))
+  was_out = row.read(:out_of_tolerance, edit problems, cell => cells.is_yes(cell))
   Certificate {
     id: CertificateId(0),
     instrument: try instrument,
@@ -144,7 +137,7 @@ fn new_readings(
 
   // A drift's list has no such column, and mustn't bring in twins with less uncertainty.
   var recorded = copy lab.readings
-  if not sheet.named.has(:uncertainty) {
+  if sheet.omits(:uncertainty) {
     for edit reading in recorded { reading.uncertainty = 0 }
   }
 
@@ -160,18 +153,18 @@ fn reading_in(
   order: DateOrder?,
   edit problems: List<Problem>,
 ) -> Reading? {
-  subject = read(row, :reading, edit problems, cell => subject_in(cell))
-  instrument = read(row, :instrument, edit problems, cell => roster.look_up(cell))
-  taken_on = read(row, :taken, edit problems, cell => cells.date(cell, order))
-  value = read(row, :value, edit problems, cell => cells.value(cell))
-  own = read(row, :uncertainty, edit problems, cell => own_uncertainty_in(cell))
+  subject = row.read(:reading, edit problems, cell => subject_in(cell))
+  instrument = row.read(:instrument, edit problems, cell => roster.look_up(cell))
+  taken_on = row.read(:taken, edit problems, cell => cells.date(cell, order))
+  value = row.read(:value, edit problems, cell => cells.value(cell))
+  own = row.read(:uncertainty, edit problems, cell => own_uncertainty_in(cell))
   Reading {
     id: ReadingId(0),
     instrument: try instrument,
     taken_on: try taken_on,
     subject: try subject,
     value: try value,
-    unit: try row.cells.get(:unit),
+    unit: try row.text(:unit),
     uncertainty: try own,
   }
 }
@@ -180,17 +173,4 @@ fn subject_in(cell: Str) -> Words { Words.of(cell) else fail misfit("Say what wa
 
 fn own_uncertainty_in(cell: Str) -> Uncertainty {
   if cell.is_empty() { 0 } else { cells.uncertainty(cell) }
-}
-
-// Returns none if there's a problem, either with the cell or with its column's header.
-fn read<T: Owned>(
-  row: Row,
-  column: Column,
-  edit problems: List<Problem>,
-  parse: fn(Str) -> T fails Misfit,
-) -> T? {
-  parse(try row.cells.get(column)) catch found {
-    problems.push(column.problem(row.number, found.reason))
-    return none
-  }
 }

@@ -107,9 +107,3 @@ test "a gauge isn't made a standard because another instrument is tagged that wa
   expect faults_in(checks_header + namesake + "\nK,Reference standard,2026-02-01,2026-12-31,1 %")
     == ["3 Against"]
 }
-
-test "the order of dates is needed if any date cell leaves it open" {
-  expect needs_order(Sheet.read(three_readings)) and not needs_order(Sheet.read(three_checks))
-  expect needs_order(Sheet.read(three_checks.replace("2026-12-31", "31/12/2026")))
-  expect not needs_order(Sheet.read(three_checks.replace("800", "31/12/2026")))
-}

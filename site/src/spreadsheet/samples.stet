@@ -1,5 +1,5 @@
 // A small file of each kind, to copy the layout from. The readings use the checks' instruments.
-import ./sheet { Kind }
+import ./columns { Kind }
 
 const checks = """
   Instrument,Description,Against,Checked on,Valid through,Uncertainty,k,Out of tolerance

@@ -1,5 +1,7 @@
+import ./files { three_checks, three_readings }
+
 fn cells_in(text: Str, column: Column) -> List<Text> {
-  Sheet.read(text).rows.map(row => "{row.number}: {row.cells.get(column) else "?"}")
+  Sheet.read(text).rows.map(row => "{row.number}: {row.text(column) else "?"}")
 }
 
 fn faults_in(text: Str) -> List<Text> {
@@ -46,4 +48,8 @@ test faults_in {
   "Reading,Instrument,Taken,Value,Against,Checked on,Valid through,Uncertainty" => ["1"]
 }
 
-expect [0, 25, 26, 701, 702].map(place => letters(place)) == ["A", "Z", "AA", "ZZ", "AAA"]
+test "the order of dates is needed if any date cell leaves it open" {
+  expect Sheet.read(three_readings).needs_order() and not Sheet.read(three_checks).needs_order()
+  expect Sheet.read(three_checks.replace("2026-12-31", "31/12/2026")).needs_order()
+  expect not Sheet.read(three_checks.replace("800", "31/12/2026")).needs_order()
+}

@@ -7,9 +7,9 @@ import extra/data_table
 import widgets/dialog
 import ../importer
 import ../spreadsheet/cells { DateOrder }
+import ../spreadsheet/columns { Kind, Problem, labels }
 import ../spreadsheet/preview { Preview }
 import ../spreadsheet/samples { sample }
-import ../spreadsheet/sheet { Kind, Problem, labels }
 import ./import_preview { PreviewSummary }
 
 pub view ImportButton(on.open) {
