@@ -1,7 +1,7 @@
 import json
 import test_tabs { css, open_blank_tab, open_tab }
 import ./example
-import ./rules/fixtures {
+import ./helpers/fixtures {
   FewDays, FewInstruments, Sketch, certificates_from, gauge, lab_from, read_from,
 }
 

@@ -1,7 +1,7 @@
 import json
 import test_tabs { css, open_tab }
 import ./example
-import ./views/steps { add, fill }
+import ./helpers/steps { add, fill }
 
 with test_tabs
 

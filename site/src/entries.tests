@@ -1,5 +1,5 @@
 import ./example
-import ./rules/fixtures { checked, day, extended, gauge, standard }
+import ./helpers/fixtures { checked, day, extended, gauge, standard }
 
 fn field_at_fault(entry: Entry) -> Field? {
   _ = entry.record(example.laboratory()) catch found { return found.field }

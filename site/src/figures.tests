@@ -1,4 +1,4 @@
-import ./rules/fixtures { gauge, read_from }
+import ./helpers/fixtures { gauge, read_from }
 
 expect [0, 10, 99_999, 100_000, 84_000_000, 1_000_000_000].map(exact)
   == ["0 %", "0.01 ppm", "99.999 ppm", "0.01 %", "8.4 %", "100 %"]

@@ -1,8 +1,7 @@
 import json
 import test_tabs { BrowserTab, css, open_tab, wait }
-import ./spreadsheet/files { three_checks, three_more_checks, three_readings }
-import ./views/small_labs { results }
-import ./views/steps { choose_sheet, counts, open_with }
+import ./helpers/files { three_checks, three_more_checks, three_readings }
+import ./helpers/steps { choose_sheet, counts, open_with, results }
 
 with test_tabs
 

@@ -1,7 +1,7 @@
 import json
 import test_tabs { BrowserTab, css, open_tab }
-import ./rules/fixtures { lab_from }
-import ./views/steps { add }
+import ./helpers/fixtures { lab_from }
+import ./helpers/steps { add }
 
 with test_tabs
 

@@ -1,4 +1,4 @@
-import ./rules/fixtures {
+import ./helpers/fixtures {
   FewDays, FewInstruments, Sketch, certificates_from, checked, day, gauge, lab_from, spare,
   standard, transfer, used,
 }

@@ -2,7 +2,7 @@
 // on Kiritimati it's 23:00 on March 1.
 import json
 import test_tabs { BrowserTab, css, open_blank_tab, wait }
-import ./rules/fixtures { checked, lab_from, standard }
+import ./helpers/fixtures { checked, lab_from, standard }
 
 with test_tabs
 

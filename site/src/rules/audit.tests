@@ -1,5 +1,5 @@
 import time { DayNumber }
-import ./fixtures {
+import ../helpers/fixtures {
   FewDays, FewInstruments, Sketch, certificates_from, checked, drifted, extended, gauge, lab_from,
   read_from, standard, transfer, used,
 }

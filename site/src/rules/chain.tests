@@ -1,5 +1,5 @@
 import time { Date }
-import ./fixtures {
+import ../helpers/fixtures {
   FewDays, Sketch, certificates_from, checked, day, extended, gauge, standard, transfer, used,
 }
 

@@ -1,4 +1,4 @@
-import ./fixtures { checked, day, drifted, gauge, spare, standard, transfer, used }
+import ../helpers/fixtures { checked, day, drifted, gauge, spare, standard, transfer, used }
 import ./records { Drift, InstrumentId }
 
 // The first and last of days 0 to 99 on which a reading from `instrument` would be in doubt.

@@ -1,4 +1,4 @@
-import ./fixtures { Sketch, certificates_from, gauge, spare, standard, transfer, used }
+import ../helpers/fixtures { Sketch, certificates_from, gauge, spare, standard, transfer, used }
 
 test "every use has the chain that a plain search finds" (sketches: List<Sketch>) {
   index = Index(certificates_from(sketches))

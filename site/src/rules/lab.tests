@@ -1,4 +1,4 @@
-import ./fixtures { checked, drifted, extended, gauge, read_from, spare, standard }
+import ../helpers/fixtures { checked, drifted, extended, gauge, read_from, spare, standard }
 
 fn two_instruments() -> Lab {
   var lab = Lab()

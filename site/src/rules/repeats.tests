@@ -1,4 +1,4 @@
-import ./fixtures {
+import ../helpers/fixtures {
   Sketch, certificates_from, checked, extended, gauge, read_from, standard, transfer,
 }
 import ./records { ReadingId }

@@ -1,40 +1,4 @@
-// Each row is one thing that a person sees in a tag, with some ways of spelling it.
-const spellings: List<List<Text>> = [
-  ["n", "N"],
-  ["é", "É", "e\u{301}"],
-  ["\u{41d}", "\u{43d}"],  // It's Cyrillic, and so not the H that it looks like.
-  ["H", "h"],
-  ["3"],
-  ["0"],
-  ["_"],
-  ["-", "\u{2010}", "\u{2011}", "\u{2012}", "\u{2013}", "\u{2014}", "\u{2212}", "\u{ff0d}"],
-  [" ", "\u{a0}", "\u{2009}", "\u{202f}", "\u{3000}", "\t", "\n"],
-]
-
-const unseen: List<Text> = [
-  "",
-  "\u{200b}",
-  "\u{200d}",
-  "\u{200e}",
-  "\u{2060}",
-  "\u{ad}",
-  "\u{feff}",
-  "\u{fe0f}",
-  "\u{1}",
-]
-
-type Shape = Int where 0 <= it <= 8
-pub data Glyph { shape: Shape, spelling: u8, followed_by: u8 }
-
-// Space at either end doesn't count, so there's a letter at each.
-pub fn tag_from(glyphs: [Glyph]) -> Text {
-  middle = glyphs.map(it => {
-    ways = spellings[it.shape]
-    ways[Int(it.spelling) % ways.size] + unseen[Int(it.followed_by) % unseen.size]
-  })
-
-  "T{middle.join("")}T"
-}
+import ../helpers/fixtures { Glyph, tag_from }
 
 test "tags look alike exactly when a person sees the same things in them" (
   pairs: List<(Glyph, Glyph)>,

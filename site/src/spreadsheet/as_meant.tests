@@ -3,10 +3,9 @@
 import random
 import time { Date }
 import unicode
-import ../rules/fixtures { lab_from }
+import ../helpers/files { batch_of, imported }
+import ../helpers/fixtures { Glyph, lab_from, tag_from }
 import ../rules/lab { Batch }
-import ../rules/tags { Glyph, tag_from }
-import ./files { batch_of, imported }
 import ./rows { Refused }
 
 // The records have I-0 to I-3.

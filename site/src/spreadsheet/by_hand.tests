@@ -1,11 +1,11 @@
 // Compares an import with typing its rows into the forms, one at a time, by the ticket's rules.
 import random
 import ../entries { Amount, CheckEntry, Entry, InstrumentEntry, ReadingEntry }
+import ../helpers/files { batch_of, imported }
+import ../helpers/fixtures { FewDays, FewInstruments, Sketch, certificates_from, day, lab_from }
 import ../rules/audit { Audit, budget_of }
-import ../rules/fixtures { FewDays, FewInstruments, Sketch, certificates_from, day, lab_from }
 import ../rules/lab { Batch, Lab }
 import ../rules/records { Certificate, CertificateId, InstrumentId, Reading, ReadingId, Use }
-import ./files { batch_of, imported }
 
 // The records have I-0 to I-3, so two of these are new.
 type Tag = Int where 0 <= it <= 5

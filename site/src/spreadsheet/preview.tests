@@ -1,5 +1,5 @@
+import ../helpers/files { imported, three_checks, three_more_checks, three_readings }
 import ./cells { DateOrder }
-import ./files { imported, three_checks, three_more_checks, three_readings }
 import ./rows { batch_from }
 import ./sheet { Sheet }
 

@@ -1,4 +1,4 @@
-import ./files { batch_of, five_problems, imported, three_checks, three_readings }
+import ../helpers/files { batch_of, five_problems, imported, three_checks, three_readings }
 
 const checks_header =
   "Instrument,Against,Checked on,Valid through,Uncertainty,k,Out of tolerance,Description\n"

@@ -1,4 +1,4 @@
-import ./files { three_checks, three_readings }
+import ../helpers/files { three_checks, three_readings }
 
 fn cells_in(text: Str, column: Column) -> List<Text> {
   Sheet.read(text).rows.map(row => "{row.number}: {row.text(column) else "?"}")

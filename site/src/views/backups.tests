@@ -1,10 +1,10 @@
 import json
 import test_tabs { css, open_tab }
 import time { Date }
-import ../rules/fixtures { gauge, lab_from, read_from }
+import ../helpers/fixtures { gauge, lab_from, read_from }
+import ../helpers/steps { add, fill, open_file }
 import ../rules/lab { Lab }
 import ../rules/records { Reading, ReadingId }
-import ./steps { add, fill, open_file }
 
 with test_tabs
 

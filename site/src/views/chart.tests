@@ -1,6 +1,6 @@
 import json
 import test_tabs { BrowserTab, css, open_tab }
-import ../rules/fixtures { checked, drifted, lab_from, read_from, standard }
+import ../helpers/fixtures { checked, drifted, lab_from, read_from, standard }
 import ../rules/lab { Lab }
 import ../rules/records { Instrument, Reading, ReadingId }
 

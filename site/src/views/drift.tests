@@ -1,8 +1,9 @@
 import json
 import test_tabs { css, open_tab }
-import ../rules/fixtures { checked, drifted, gauge, lab_from, read_from, standard, transfer }
-import ./small_labs { check_of, listed, open_lab, results }
-import ./steps { add, fill }
+import ../helpers/fixtures {
+  check_of, checked, drifted, gauge, lab_from, read_from, standard, transfer,
+}
+import ../helpers/steps { add, fill, listed, open_lab, results }
 
 with test_tabs
 

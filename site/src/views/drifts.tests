@@ -2,8 +2,8 @@
 import json
 import test_tabs { BrowserTab, css, in_row, open_tab }
 import ../example
-import ./small_labs { check_of, listed, open_lab, results }
-import ./steps { add, fill, open_file }
+import ../helpers/fixtures { check_of }
+import ../helpers/steps { add, fill, listed, open_file, open_lab, results }
 
 with test_tabs
 

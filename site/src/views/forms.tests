@@ -1,5 +1,5 @@
 import test_tabs { css, open_tab }
-import ./steps { add, fill }
+import ../helpers/steps { add, fill }
 
 with test_tabs
 

@@ -1,7 +1,6 @@
 import test_tabs { BrowserTab, css, open_tab }
-import ../spreadsheet/files { five_problems, three_checks, three_more_checks, three_readings }
-import ./small_labs { results }
-import ./steps { choose_sheet, counts, open_with }
+import ../helpers/files { five_problems, three_checks, three_more_checks, three_readings }
+import ../helpers/steps { choose_sheet, counts, open_with, results }
 
 with test_tabs
 

@@ -1,5 +1,5 @@
 import test_tabs { css, open_tab }
-import ./steps { choose_sheet, counts, fill }
+import ../helpers/steps { choose_sheet, counts, fill }
 
 with test_tabs
 

@@ -2,8 +2,8 @@
 import json
 import test_tabs { BrowserTab, css, in_row, open_tab }
 import ../example
-import ../spreadsheet/files { imported }
-import ./steps { add, choose_sheet, counts, fill, open_file }
+import ../helpers/files { imported }
+import ../helpers/steps { add, choose_sheet, counts, fill, open_file }
 
 with test_tabs
 

@@ -2,8 +2,8 @@
 import json
 import test_tabs { BrowserTab, css, open_tab }
 import ../example
+import ../helpers/steps { add, choose_sheet, fill, open_file }
 import ../rules/lab { Lab }
-import ./steps { add, choose_sheet, fill, open_file }
 
 with test_tabs
 

@@ -1,5 +1,5 @@
 import test_tabs { css, in_row, open_tab }
-import ./steps { add, fill }
+import ../helpers/steps { add, fill }
 
 with test_tabs
 

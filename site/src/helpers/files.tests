@@ -1,7 +1,7 @@
 // Files that several tests import, and a short way to import them.
 import ../rules/lab { Batch, Lab }
-import ./rows { batch_from }
-import ./sheet { Sheet }
+import ../spreadsheet/rows { batch_from }
+import ../spreadsheet/sheet { Sheet }
 
 pub fn batch_of(text: Str, lab: Lab) -> Batch { batch_from(Sheet.read(text), lab, :day_first, 1) }
 

@@ -1,5 +1,8 @@
-// Steps that several page tests take.
+// Steps that several page tests take, and ways to read back what the page shows.
+import json
 import test_tabs { BrowserTab, css, open_tab }
+import ../rules/records { Certificate }
+import ./fixtures { small_lab }
 
 // Fills in the form that's open, and saves it.
 pub fn fill(tab: BrowserTab, fields: [(Str, Str)]) {
@@ -44,3 +47,22 @@ pub fn open_with(sheets: [Str]) -> BrowserTab {
 pub fn counts(tab: BrowserTab) -> List<Text> {
   tab.texts(css("dialog dt, dialog dd")).chunks(2).map(pair => pair.join(" "))
 }
+
+pub fn open_lab(checks: [Certificate], readings: [(Str, Str)]) -> BrowserTab {
+  tab = open_tab("/")
+  tab.store(:unsent, "laboratory", json.encode(small_lab(checks, readings)))
+  tab
+}
+
+// Each reading's standing and any uncertainty, from its own sheet, earliest first.
+pub fn results(tab: BrowserTab) -> List<Text> {
+  tab.click("Readings")
+  tab.texts(css("aside .row-link")).reversed().map(subject => {
+    tab.click(subject)
+    total = tab.texts(css(".ladder li:last-child .total")).map(it => it.replace("± ", ""))
+    (tab.texts(css(".result .badge")) + total).join(", ")
+  })
+}
+
+// The readings in the list of the finding that's open.
+pub fn listed(tab: BrowserTab) -> List<Text> { tab.texts(css("article .row-link")) }

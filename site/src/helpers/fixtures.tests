@@ -1,7 +1,8 @@
-// Short ways to write records in the rules' tests, where days are just numbered.
+// Short ways to write records and tags, and to generate them.
 import time { Date, DayNumber }
-import ./lab { Lab }
-import ./records {
+import ../figures { Scale }
+import ../rules/lab { Lab }
+import ../rules/records {
   Certificate, CertificateId, Drift, DriftId, Extension, Instrument, InstrumentId, Reading,
   ReadingId, Use,
 }
@@ -11,6 +12,7 @@ pub const transfer = InstrumentId(1)
 pub const gauge = InstrumentId(2)
 pub const spare = InstrumentId(3)
 
+// Day 0 is January 1, 1970.
 pub fn day(number: DayNumber) -> Date { Date.from_day_number(number) }
 
 pub fn used(instrument: InstrumentId, number: DayNumber) -> Use {
@@ -106,4 +108,88 @@ pub fn lab_from(certificates: [Certificate], findings: [(FewInstruments, FewDays
   }
 
   lab
+}
+
+// In a small laboratory, days are in 2026, as in "06-10", and each tag is one letter.
+fn date(day: Str) -> Date { Date.parse("2026-{day}") else panic("that's a date") }
+
+fn id_of(tag: Str) -> InstrumentId { InstrumentId(tag[0]) }
+
+pub fn check_of(
+  tag: Str,
+  against: Str?,
+  day: Str,
+  percent: Str,
+  through: Str = "12-31",
+  was_out_of_tolerance: Bool = false,
+) -> Certificate {
+  Certificate {
+    id: CertificateId(0),
+    instrument: id_of(tag),
+    against: against.map(it => id_of(it)),
+    checked_on: date(day),
+    expires_on: date(through),
+    uncertainty: Scale.percent.parse(percent) else panic("that's an uncertainty"),
+    was_out_of_tolerance,
+  }
+}
+
+// A reading is a tag and a day, which are also its subject.
+pub fn small_lab(checks: [Certificate], readings: [(Str, Str)]) -> Lab {
+  var lab = Lab()
+  for tag in ["S", "G", "H", "X", "Y"] {
+    lab.save(:instrument(Instrument { id: id_of(tag), tag, name: "" }))
+  }
+
+  for i, check in checks {
+    lab.save(:certificate(Certificate { ..check, id: CertificateId(i) }))
+  }
+
+  for i, (tag, day) in readings {
+    lab.save(:reading(Reading {
+      ..read_from(id_of(tag), date(day).day_number()),
+      id: ReadingId(i),
+      subject: "{tag} {day}",
+    }))
+  }
+
+  lab
+}
+
+// Each row is one thing that a person sees in a tag, with some ways of spelling it.
+const spellings: List<List<Text>> = [
+  ["n", "N"],
+  ["é", "É", "e\u{301}"],
+  ["\u{41d}", "\u{43d}"],  // It's Cyrillic, and so not the H that it looks like.
+  ["H", "h"],
+  ["3"],
+  ["0"],
+  ["_"],
+  ["-", "\u{2010}", "\u{2011}", "\u{2012}", "\u{2013}", "\u{2014}", "\u{2212}", "\u{ff0d}"],
+  [" ", "\u{a0}", "\u{2009}", "\u{202f}", "\u{3000}", "\t", "\n"],
+]
+
+const unseen: List<Text> = [
+  "",
+  "\u{200b}",
+  "\u{200d}",
+  "\u{200e}",
+  "\u{2060}",
+  "\u{ad}",
+  "\u{feff}",
+  "\u{fe0f}",
+  "\u{1}",
+]
+
+type Shape = Int where 0 <= it <= 8
+pub data Glyph { shape: Shape, spelling: u8, followed_by: u8 }
+
+// Space at either end doesn't count, so there's a letter at each.
+pub fn tag_from(glyphs: [Glyph]) -> Text {
+  middle = glyphs.map(it => {
+    ways = spellings[it.shape]
+    ways[Int(it.spelling) % ways.size] + unseen[Int(it.followed_by) % unseen.size]
+  })
+
+  "T{middle.join("")}T"
 }
