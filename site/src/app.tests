@@ -4,6 +4,7 @@ import ./example
 import ./helpers/fixtures {
   FewDays, FewInstruments, Sketch, certificates_from, gauge, lab_from, read_from,
 }
+import ./helpers/steps { open_on, store_text }
 
 with test_tabs
 
@@ -23,7 +24,7 @@ test "long words and numbers don't push a screen off a phone" {
   }
 
   tab = open_tab("/")
-  tab.store(:unsent, "laboratory", text.replace("3.2e-9", "3.{"2".repeat(60)}"))
+  store_text(tab, text.replace("3.2e-9", "3.{"2".repeat(60)}"))
   tab.resize(360, 740)
   for query in ["", "id=2", "id=13", "show=instruments", "show=instruments&id=10", "show=drift"] {
     tab.visit("/?{query}")
@@ -39,8 +40,7 @@ test "any records can be drawn, however tangled" (
   set_time_limit(120s)
   var lab = lab_from(certificates_from(sketches), findings)
   lab.save(:reading(read_from(gauge, taken_on)))
-  tab = open_tab("/")
-  tab.store(:unsent, "laboratory", json.encode(lab))
+  tab = open_on(lab)
   expect tab.texts(css("h1")) == ["Pressure"]
   is_broken = tab.texts(css(".result .badge")) == ["Broken"]
   expect tab.count(css(".stairs .gap")) == Int(is_broken)

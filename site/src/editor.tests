@@ -1,7 +1,7 @@
 import json
 import test_tabs { css, open_tab }
 import ./example
-import ./helpers/steps { add, fill }
+import ./helpers/steps { add, fill, saved_text, store_text }
 
 with test_tabs
 
@@ -45,9 +45,9 @@ test "a form doesn't take back a correction that its tab never heard of" {
   tab = open_tab("/")
   tab.click("Edit Arc 2 beam pipe pressure")
   corrected = json.encode(example.laboratory()).replace("3.2e-9", "9.9e-9")
-  tab.store(:unsent, "laboratory", corrected, is_heard: false)
+  store_text(tab, corrected, is_heard: false)
   fill(tab, [("Unit", "hPa")])
-  expect tab.stored(:unsent, "laboratory") == corrected
+  expect saved_text(tab) == corrected
   tab.click("Cancel")
   expect tab.texts(css(".result strong")) == ["9.9e-9 mbar"]
 }

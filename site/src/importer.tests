@@ -1,15 +1,10 @@
-import json
 import test_tabs { BrowserTab, css, open_tab, wait }
 import ./helpers/files { three_checks, three_more_checks, three_readings }
-import ./helpers/steps { choose_sheet, counts, open_with, results }
+import ./helpers/steps { choose_sheet, counts, open_with, results, saved_lab, store_lab }
 
 with test_tabs
 
 const redone = "The records have changed since you chose this file, so the preview has been redone."
-
-fn saved(tab: BrowserTab) -> Lab {
-  json.decode<Lab>(tab.stored(:unsent, "laboratory") else panic("something has been saved"))
-}
 
 fn previewing_more_checks() -> BrowserTab {
   tab = open_with([three_checks, three_readings])
@@ -30,15 +25,15 @@ test "the preview is redone when another tab saves, and what that tab deleted st
 
 test "a save that the tab never heard of stops the import, until the new preview is confirmed" {
   tab = previewing_more_checks()
-  var lab = saved(tab)
+  var lab = saved_lab(tab)
   lab.remove(:reading(copy lab.readings[2]))
-  tab.store(:unsent, "laboratory", json.encode(lab), is_heard: false)
+  store_lab(tab, lab, is_heard: false)
   tab.click("Import")
-  expect saved(tab) == lab
+  expect saved_lab(tab) == lab
   expect tab.is_visible("Another tab has saved something, so nothing was imported.")
   expect tab.texts(css(".subject")) == ["Early", "Arc; west"] and tab.is_visible(redone)
   tab.click("Import")
-  expect saved(tab).certificates.size == 6 and saved(tab).readings == lab.readings
+  expect saved_lab(tab).certificates.size == 6 and saved_lab(tab).readings == lab.readings
 }
 
 test "two tabs that preview the same file import it once" {
@@ -46,7 +41,7 @@ test "two tabs that preview the same file import it once" {
   choose_sheet(other, three_more_checks.bytes)
   other.click("Import")
   expect counts(tab) == ["Skipped rows 3"] and tab.is_disabled("Import")
-  expect saved(tab).certificates.size == 6
+  expect saved_lab(tab).certificates.size == 6
 }
 
 test "another tab's save can turn a preview into a problem" {
@@ -58,11 +53,11 @@ test "another tab's save can turn a preview into a problem" {
 
 test "if storage is full, none of the import is saved, and all of it is on the page under a warning" {
   tab = previewing_more_checks()
-  before = saved(tab)
+  before = saved_lab(tab)
   wait(1m)
   tab.set_storage_full(true)
   tab.click("Import")
-  expect saved(tab) == before
+  expect saved_lab(tab) == before
     and tab.count(css(".notice[role=alert]"), showing: "aren't saved") == 1
   expect not tab.is_visible("Imported 3 checks. Undo takes it all back.")
   expect results(tab) == ["Traceable, 0.5 %", "In doubt, 0.5 %", "Traceable, 0.5 %"]

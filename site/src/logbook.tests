@@ -1,7 +1,7 @@
 import json
 import test_tabs { BrowserTab, css, open_tab }
 import ./helpers/fixtures { lab_from }
-import ./helpers/steps { add }
+import ./helpers/steps { add, back_up, saved_key, saved_lab, saved_text, store_lab, store_text }
 
 with test_tabs
 
@@ -14,10 +14,12 @@ fn own_laboratory() -> BrowserTab {
   tab
 }
 
-fn tags_in(text: Str) -> List<Text> { json.decode<Lab>(text).instruments.map(it => "{it.tag}") }
+fn tags_in(records: Lab) -> List<Text> { records.instruments.map(it => "{it.tag}") }
 
-fn saved_tags(tab: BrowserTab) -> List<Text> {
-  tags_in(tab.stored(:unsent, "laboratory") else panic("something has been saved"))
+fn saved_tags(tab: BrowserTab) -> List<Text> { tags_in(saved_lab(tab)) }
+
+fn downloaded_tags(tab: BrowserTab) -> List<Text> {
+  tags_in(json.decode<Lab>(tab.downloads()[0].text()))
 }
 
 fn warns_of_loss(tab: BrowserTab) -> Bool {
@@ -33,7 +35,7 @@ test "while storage is full, the page goes on saying so, and offers a backup of 
   add_instrument(tab, "C-1")
   expect warns_of_loss(tab)
   tab.click("Download them now")
-  expect tags_in(tab.downloads()[0].text()) == ["A-1", "B-1", "C-1"]
+  expect downloaded_tags(tab) == ["A-1", "B-1", "C-1"]
 
   tab.visit("/?show=instruments")
   expect tab.texts(css(".lanes .tag")) == ["A-1"]
@@ -51,13 +53,13 @@ test "once there's room, the next change saves the ones that had failed" {
 
 test "saved text that can't be read isn't replaced until there's room to keep a copy" {
   tab = open_tab("/")
-  tab.store(:unsent, "laboratory", "damaged")
+  store_text(tab, "damaged")
   tab.set_storage_full(true)
   add_instrument(tab, "A-1")
-  expect warns_of_loss(tab) and tab.stored(:unsent, "laboratory") == "damaged"
+  expect warns_of_loss(tab) and saved_text(tab) == "damaged"
   tab.set_storage_full(false)
   add_instrument(tab, "B-1")
-  expect tab.stored(:unsent, "laboratory.unread") == "damaged"
+  expect tab.stored(:unsent, "{saved_key}.unread") == "damaged"
 }
 
 test "a tab whose save failed doesn't erase what another has saved since" {
@@ -79,10 +81,7 @@ test "a tab whose save failed doesn't erase what another has saved since" {
   expect not warns_of_loss(tab) and saved_tags(tab) == ["A-1", "C-1"]
 }
 
-// A tab that the browser has frozen isn't told what the others save.
-fn save_unheard(tab: BrowserTab) {
-  tab.store(:unsent, "laboratory", json.encode(lab_from([])), is_heard: false)
-}
+fn save_unheard(tab: BrowserTab) { store_lab(tab, lab_from([]), is_heard: false) }
 
 test "undo and redo don't erase a save that the tab never heard of" {
   tab = own_laboratory()
@@ -125,9 +124,8 @@ test "changes that aren't saved go along to the page's other screens, with no qu
 test "a backup has the records that the tab never heard of" {
   tab = own_laboratory()
   save_unheard(tab)
-  tab.click("Records")
-  tab.click("Download a backup")
-  expect tags_in(tab.downloads()[0].text()) == ["I-0", "I-1", "I-2", "I-3"]
+  back_up(tab)
+  expect downloaded_tags(tab) == ["I-0", "I-1", "I-2", "I-3"]
 }
 
 test "a tab that can't save, since another has, still downloads its own changes" {
@@ -137,5 +135,5 @@ test "a tab that can't save, since another has, still downloads its own changes"
   tab.set_storage_full(false)
   add_instrument(open_tab("/"), "C-1")
   tab.click("Download them now")
-  expect tags_in(tab.downloads()[0].text()) == ["A-1", "B-1"] and warns_of_loss(tab)
+  expect downloaded_tags(tab) == ["A-1", "B-1"] and warns_of_loss(tab)
 }

@@ -1,8 +1,8 @@
 // A page test starts at 09:00 UTC on March 1, 2027. In Honolulu that's 23:00 on February 28, and
 // on Kiritimati it's 23:00 on March 1.
-import json
 import test_tabs { BrowserTab, css, open_blank_tab, wait }
 import ./helpers/fixtures { checked, lab_from, standard }
+import ./helpers/steps { back_up, store_lab }
 
 with test_tabs
 
@@ -22,9 +22,7 @@ test "a certificate runs out at the reader's own midnight, while the page stays 
   )
 
   tab = open_in(zone, "/?show=instruments&id=0")
-  tab.store(:unsent, "laboratory", json.encode(lab_from([
-    checked(standard, none, last_day - 9, last_day),
-  ])))
+  store_lab(tab, lab_from([checked(standard, none, last_day - 9, last_day)]))
   wait(58m)
   expect tab.is_visible("The chain on {before}, 2027") and tab.count(css(".total")) == 1
   wait(3m)
@@ -48,8 +46,7 @@ test "a form starts on the reader's own date, and calls the next one the future"
 
 test "a backup is named for the reader's own date" {
   tab = open_in("Pacific/Honolulu", "/")
-  tab.click("Records")
-  tab.click("Download a backup")
+  back_up(tab)
   expect tab.downloads()[0].name == "calibrations-2027-02-28.json"
 }
 

@@ -1,8 +1,37 @@
 // Steps that several page tests take, and ways to read back what the page shows.
 import json
 import test_tabs { BrowserTab, css, open_tab }
+import ../rules/lab { Lab }
 import ../rules/records { Certificate }
 import ./fixtures { small_lab }
+
+// It's spelled out, and not taken from logbook.stet, since saved records depend on it.
+pub const saved_key = "laboratory"
+
+// The page takes this for another tab's save, unless it isn't heard, as in a tab that's frozen.
+pub fn store_text(tab: BrowserTab, text: Str, is_heard: Bool = true) {
+  tab.store(:unsent, saved_key, text, is_heard: is_heard)
+}
+
+pub fn store_lab(tab: BrowserTab, lab: Lab, is_heard: Bool = true) {
+  store_text(tab, json.encode(lab), is_heard: is_heard)
+}
+
+pub fn saved_text(tab: BrowserTab) -> Text? { tab.stored(:unsent, saved_key) }
+
+pub fn saved_lab(tab: BrowserTab) -> Lab {
+  json.decode<Lab>(saved_text(tab) else panic("something has been saved"))
+}
+
+pub fn open_on(lab: Lab, address: Str = "/") -> BrowserTab {
+  tab = open_tab(address)
+  store_lab(tab, lab)
+  tab
+}
+
+pub fn open_lab(checks: [Certificate], readings: [(Str, Str)]) -> BrowserTab {
+  open_on(small_lab(checks, readings))
+}
 
 // Fills in the form that's open, and saves it.
 pub fn fill(tab: BrowserTab, fields: [(Str, Str)]) {
@@ -15,6 +44,11 @@ pub fn add(tab: BrowserTab, kind: Str, fields: [(Str, Str)]) {
   tab.click("Add")
   tab.click(kind)
   fill(tab, fields)
+}
+
+pub fn back_up(tab: BrowserTab) {
+  tab.click("Records")
+  tab.click("Download a backup")
 }
 
 pub fn open_file(tab: BrowserTab, bytes: [u8]) {
@@ -46,12 +80,6 @@ pub fn open_with(sheets: [Str]) -> BrowserTab {
 // The figures in an import's preview.
 pub fn counts(tab: BrowserTab) -> List<Text> {
   tab.texts(css("dialog dt, dialog dd")).chunks(2).map(pair => pair.join(" "))
-}
-
-pub fn open_lab(checks: [Certificate], readings: [(Str, Str)]) -> BrowserTab {
-  tab = open_tab("/")
-  tab.store(:unsent, "laboratory", json.encode(small_lab(checks, readings)))
-  tab
 }
 
 // Each reading's standing and any uncertainty, from its own sheet, earliest first.

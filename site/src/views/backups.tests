@@ -2,7 +2,7 @@ import json
 import test_tabs { css, open_tab }
 import time { Date }
 import ../helpers/fixtures { gauge, lab_from, read_from }
-import ../helpers/steps { add, fill, open_file }
+import ../helpers/steps { add, back_up, fill, open_file, saved_text, store_text }
 import ../rules/lab { Lab }
 import ../rules/records { Reading, ReadingId }
 
@@ -21,8 +21,7 @@ test "a laboratory is built from nothing, and carried to another browser" {
   fill(tab, [("Uncertainty it adds", "0.5")])
   tab.click("Add reading")
   fill(tab, [("What was measured", "Mass"), ("Value", "200")])
-  tab.click("Records")
-  tab.click("Download a backup")
+  back_up(tab)
 
   other = open_tab("/", browser: "colleague")
   open_file(other, tab.downloads()[0].body)
@@ -68,7 +67,7 @@ test "a backup with a misspelled or repeated name is refused, and not read as so
 
   tab = open_tab("/")
   open_file(tab, written_by_hand.replace(right, wrong).bytes)
-  expect tab.stored(:unsent, "laboratory") is none
+  expect saved_text(tab) is none
   expect tab.has_text(css("dialog [role=alert]"), "lab.json isn't a backup")
 }
 
@@ -97,7 +96,7 @@ test "a tab that's showing a record survives another tab emptying the laboratory
 
 test "saved text that can't be read isn't passed off as the person's records" {
   tab = open_tab("/")
-  tab.store(:unsent, "laboratory", "damaged")
+  store_text(tab, "damaged")
   tab.reload()
   expect tab.has_text(css(".notice"), "couldn't be read")
 }
@@ -105,7 +104,7 @@ test "saved text that can't be read isn't passed off as the person's records" {
 test "saved text that can't be read can be downloaded, even after it has been replaced" {
   tab = open_tab("/")
   damaged = written_by_hand.replace("2026-03-03", "2026-03-33")
-  tab.store(:unsent, "laboratory", damaged)
+  store_text(tab, damaged)
   tab.reload()
   tab.click("Records")
   expect tab.is_disabled("Download a backup")
@@ -131,7 +130,7 @@ test "every text that was ever unreadable can be downloaded, and no other" {
   ]
 
   for count in 1..=texts.size {
-    tab.store(:unsent, "laboratory", texts[count - 1])
+    store_text(tab, texts[count - 1])
     add(tab, "An instrument", [("Tag", "B-{count}")])
     earlier = tab.downloads().size
     tab.click("Records")
@@ -144,11 +143,10 @@ test "every text that was ever unreadable can be downloaded, and no other" {
 test "a tab that still shows the records can back them up, though the saved text is damaged" {
   tab = open_tab("/")
   open_file(tab, written_by_hand.bytes)
-  tab.store(:unsent, "laboratory", "damaged")
+  store_text(tab, "damaged")
   expect tab.has_text(css(".notice"), "couldn't be read")
   expect not tab.has_text(css(".notice"), "example")
-  tab.click("Records")
-  tab.click("Download a backup")
+  back_up(tab)
   expect json.decode<Lab>(tab.downloads()[0].text()) == json.decode<Lab>(written_by_hand)
 }
 
@@ -166,7 +164,6 @@ test "odd text, the largest id and the furthest dates survive a reload and a bac
   tab = open_tab("/")
   open_file(tab, json.encode(lab).bytes)
   tab.reload()
-  tab.click("Records")
-  tab.click("Download a backup")
+  back_up(tab)
   expect json.try_decode<Lab>(tab.downloads()[0].text()) == lab
 }

@@ -1,6 +1,6 @@
-import json
-import test_tabs { BrowserTab, css, open_tab }
+import test_tabs { BrowserTab, css }
 import ../helpers/fixtures { checked, drifted, lab_from, read_from, standard }
+import ../helpers/steps { open_on }
 import ../rules/lab { Lab }
 import ../rules/records { Instrument, Reading, ReadingId }
 
@@ -18,9 +18,7 @@ fn open_lanes(count: Int, address: Str) -> BrowserTab {
   }
 
   lab.save(:drift(drifted(standard, 60)))
-  tab = open_tab(address)
-  tab.store(:unsent, "laboratory", json.encode(lab))
-  tab
+  open_on(lab, address: address)
 }
 
 const note = "Beyond 20 instruments, the lines between them are left out."
@@ -55,8 +53,7 @@ test "what a screen draws grows with the records, and not with all their chains'
     lab.save(:reading(read_from(id, day)))
   }
 
-  tab = open_tab("/?show=drift")
-  tab.store(:unsent, "laboratory", json.encode(lab))
+  tab = open_on(lab, address: "/?show=drift")
   expect tab.count(css("circle.reading")) == days and tab.count(css(".stairs .check")) == 2 * days
   for screen in ["readings", "instruments", "drift"] {
     tab.visit("/?show={screen}")

@@ -1,9 +1,8 @@
-import json
 import test_tabs { css, open_tab }
 import ../helpers/fixtures {
   check_of, checked, drifted, gauge, lab_from, read_from, standard, transfer,
 }
-import ../helpers/steps { add, fill, listed, open_lab, results }
+import ../helpers/steps { add, fill, listed, open_lab, open_on, results }
 
 with test_tabs
 
@@ -79,8 +78,7 @@ test "each finding has its own count, which goes past the first page, as its dow
   lab.save(:drift(drifted(standard, 19)))
   lab.save(:drift(drifted(transfer, 2)))
   for day in 0..80 { lab.save(:reading(read_from(standard, day))) }
-  tab = open_tab("/?show=drift")
-  tab.store(:unsent, "laboratory", json.encode(lab))
+  tab = open_on(lab, address: "/?show=drift")
   expect tab.texts(css(".stats dd")) == ["Jan 1, 1970", "Jan 20, 1970", "None yet"]
   expect tab.texts(css("aside .badge")) == ["80 in doubt", "71 in doubt"]
   expect tab.is_visible("80 readings in doubt") and tab.count(css("article .row-link")) < 80
@@ -100,8 +98,7 @@ test "years of findings don't freeze the screen" {
     lab.save(:drift(drifted(transfer, day)))
   }
 
-  tab = open_tab("/?show=drift")
-  tab.store(:unsent, "laboratory", json.encode(lab))
+  tab = open_on(lab, address: "/?show=drift")
 
   // Each finding puts its own day in doubt, and the day before.
   expect tab.texts(css("aside .badge")) == List<Text>.filled(799, "2 in doubt") + ["1 in doubt"]

@@ -3,7 +3,7 @@ import json
 import test_tabs { BrowserTab, css, in_row, open_tab }
 import ../example
 import ../helpers/fixtures { check_of }
-import ../helpers/steps { add, fill, listed, open_file, open_lab, results }
+import ../helpers/steps { add, back_up, fill, listed, open_file, open_lab, results, store_text }
 
 with test_tabs
 
@@ -48,8 +48,7 @@ test "a check's finding follows it through a reload, a backup, unticking and und
   tab.reload()
   expect_september_finding(tab)
 
-  tab.click("Records")
-  tab.click("Download a backup")
+  back_up(tab)
   tab.click("Close")
   other = open_tab("/", browser: "colleague")
   open_file(other, tab.downloads()[0].body)
@@ -106,7 +105,7 @@ test "records and backups from before there was a box have it unticked" {
   text = json.encode(example.laboratory()).replace(`,"was_out_of_tolerance":false`, "")
   expect not text.contains("tolerance")
   (saved, opened) = (open_tab("/"), open_tab("/", browser: "colleague"))
-  saved.store(:unsent, "laboratory", text.replace("3.2e-9", "9.9e-9"))
+  store_text(saved, text.replace("3.2e-9", "9.9e-9"))
   open_file(opened, text.replace("3.2e-9", "9.9e-9").bytes)
   for tab in [saved, opened] {
     expect tab.texts(css(".result strong, .result .badge")) == ["9.9e-9 mbar", "Traceable"]

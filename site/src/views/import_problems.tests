@@ -3,7 +3,7 @@ import json
 import test_tabs { BrowserTab, css, in_row, open_tab }
 import ../example
 import ../helpers/files { imported }
-import ../helpers/steps { add, choose_sheet, counts, fill, open_file }
+import ../helpers/steps { add, choose_sheet, counts, fill, open_file, saved_text }
 
 with test_tabs
 
@@ -19,7 +19,7 @@ fn previewing(text: Str) -> BrowserTab {
 // Each is a row, a column and a reason.
 fn expect_problems(tab: BrowserTab, problems: [Text]) {
   expect tab.texts(css("dialog td")).chunks(3).map(row => row.join(" | ")) == problems
-  expect tab.is_disabled("Import") and tab.stored(:unsent, "laboratory") is none
+  expect tab.is_disabled("Import") and saved_text(tab) is none
 }
 
 // The standings of the two readings that `failed_check` bears on.
@@ -130,7 +130,7 @@ test "a tag that only looks like NMR-3 is refused in an import, a new instrument
   tab.click("Edit HP-10")
   fill(tab, [("Tag", tag)])
   expect tab.texts(css("form [role=alert]")) == [reason]
-  expect tab.stored(:unsent, "laboratory") is none
+  expect saved_text(tab) is none
 }
 
 test "tags that can be told apart are still new instruments" {

@@ -1,8 +1,9 @@
 // Extending the example's certificates. In a page test, today is March 1, 2027.
-import json
 import test_tabs { BrowserTab, css, open_tab }
 import ../example
-import ../helpers/steps { add, choose_sheet, fill, open_file }
+import ../helpers/steps {
+  add, back_up, choose_sheet, fill, open_file, saved_lab, saved_text, store_text,
+}
 import ../rules/lab { Lab }
 
 with test_tabs
@@ -189,7 +190,7 @@ test "an extension is refused at the field that's wrong, and nothing is saved" {
     (label, text),
   ])
   expect tab.texts(css("form [role=alert]")) == [message] and tab.is_focused(label)
-  expect tab.stored(:unsent, "laboratory") is none
+  expect saved_text(tab) is none
 }
 
 test "the form starts with today, and says which days a late extension leaves out" {
@@ -218,8 +219,7 @@ test "an extension survives a reload and a backup" {
   tab = with_hall_probe_extended()
   tab.reload()
   expect extension_shown(tab) == ["Through Mar 31, 2026", mapping]
-  tab.click("Records")
-  tab.click("Download a backup")
+  back_up(tab)
 
   other = open_tab("/", browser: "colleague")
   open_file(other, tab.downloads()[0].body)
@@ -232,7 +232,7 @@ test "removing an extension leaves the records as they were, and one Undo brings
   tab = with_hall_probe_extended()
   tab.click("Remove the extension of {hall_probe}")
   expect tab.is_visible("Extend {hall_probe}")
-  expect json.try_decode<Lab>(tab.stored(:unsent, "laboratory") else "") == example.laboratory()
+  expect saved_lab(tab) == example.laboratory()
   expect result_of(tab, "Kicker fringe field") == ["Broken"]
   expect tab.has_text(css(".verdict"), "Its certificate had expired on Jan 13, 2026.")
   tab.click("Undo")
@@ -242,7 +242,7 @@ test "removing an extension leaves the records as they were, and one Undo brings
 test "deleting the check deletes its extension, and one Undo brings back both" {
   tab = with_hall_probe_extended()
   tab.click("Delete the check of Jan 14, 2025")
-  expect not (tab.stored(:unsent, "laboratory") else "Mapping").contains("Mapping")
+  expect not (saved_text(tab) else "Mapping").contains("Mapping")
   tab.click("Undo")
   expect extension_shown(tab) == ["Through Mar 31, 2026", mapping]
 }
@@ -270,15 +270,15 @@ test "an extension's form doesn't bring back what another tab has deleted" {
   open_tab("/").click("Start your own")
   fill(tab, [("Extended through", "2027-12-31"), ("Reason", "In a run")])
   expect tab.has_text(css("form [role=alert]"), "Another tab has changed")
-  expect json.try_decode<Lab>(tab.stored(:unsent, "laboratory") else "") == Lab()
+  expect saved_lab(tab) == Lab()
 }
 
 test "removing an extension doesn't take back a correction that its tab never heard of" {
   tab = with_hall_probe_extended()
-  corrected = (tab.stored(:unsent, "laboratory") else "").replace("2026-03-31", "2026-04-30")
-  tab.store(:unsent, "laboratory", corrected, is_heard: false)
+  corrected = (saved_text(tab) else "").replace("2026-03-31", "2026-04-30")
+  store_text(tab, corrected, is_heard: false)
   tab.click("Remove the extension of {hall_probe}")
-  expect tab.stored(:unsent, "laboratory") == corrected
+  expect saved_text(tab) == corrected
   expect tab.is_visible("Another tab has changed this record.")
 }
 
