@@ -1,13 +1,27 @@
 // Files that several tests import, and a short way to import them.
 import ../rules/lab { Batch, Lab }
-import ../spreadsheet/rows { batch_from }
+import ../spreadsheet/columns { Problem }
+import ../spreadsheet/rows { Refused, batch_from }
 import ../spreadsheet/sheet { Sheet }
 
-pub fn batch_of(text: Str, lab: Lab) -> Batch { batch_from(Sheet.read(text), lab, :day_first, 1) }
+// Unless other records are given, a file is added to `three_checks`, which has H, G and S.
+pub fn batch_of(text: Str, lab: Lab = imported(three_checks)) -> Batch {
+  batch_from(Sheet.read(text), lab, :day_first, 1)
+}
+
+pub fn problems_in(text: Str, lab: Lab = imported(three_checks)) -> List<Problem> {
+  _ = batch_of(text, lab) catch Refused(refused) { return refused.problems }
+  []
+}
+
+// Each problem's row and column.
+pub fn faults_in(text: Str) -> List<Text> { problems_in(text).map(it => "{it.row} {it.column}") }
 
 pub fn imported(text: Str, lab: Lab = Lab()) -> Lab {
   lab.plus(batch_of(text, lab)) else panic("a batch fits its laboratory")
 }
+
+pub const checks_header = "Instrument,Against,Checked on,Valid through,Uncertainty"
 
 pub const three_checks = """
   Instrument,Description,Against,checked on,Valid through,Uncertainty,k,Cost

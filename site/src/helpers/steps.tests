@@ -1,6 +1,6 @@
 // Steps that several page tests take, and ways to read back what the page shows.
 import json
-import test_tabs { BrowserTab, css, open_tab }
+import test_tabs { BrowserTab, css, in_row, open_tab }
 import ../rules/lab { Lab }
 import ../rules/records { Certificate }
 import ./fixtures { small_lab }
@@ -64,6 +64,13 @@ pub fn choose_sheet(tab: BrowserTab, bytes: [u8]) {
   tab.type(css("input[type=file]"), "register.csv")
 }
 
+// Opens the example, and chooses a file with this text.
+pub fn previewing(text: Str) -> BrowserTab {
+  tab = open_tab("/")
+  choose_sheet(tab, text.bytes)
+  tab
+}
+
 // Starts with an empty laboratory, and imports these files, with the day first.
 pub fn open_with(sheets: [Str]) -> BrowserTab {
   tab = open_tab("/")
@@ -77,19 +84,38 @@ pub fn open_with(sheets: [Str]) -> BrowserTab {
   tab
 }
 
+// Each row of a table, with its cells joined by bars.
+pub fn rows_of(tab: BrowserTab, cells: Str, width: Size) -> List<Text> {
+  tab.texts(css(cells)).chunks(width).map(row => row.join(" | "))
+}
+
+// Opens a reading, and returns its standing and any uncertainty, as in "Traceable, 0.5 %".
+pub fn result_of(tab: BrowserTab, subject: Str) -> Text {
+  tab.click("Readings")
+  tab.click(css("aside a", text: subject))
+  total = tab.texts(css(".ladder li:last-child .total")).map(it => it.replace("± ", ""))
+  (tab.texts(css(".result .badge")) + total).join(", ")
+}
+
+// Every reading's result, earliest first.
+pub fn results(tab: BrowserTab) -> List<Text> {
+  tab.click("Readings")
+  tab.texts(css("aside .row-link")).reversed().map(subject => result_of(tab, subject))
+}
+
+// These come from the list of readings, which has to be on the screen.
+pub fn standings_of(tab: BrowserTab, subjects: [Text]) -> List<Text> {
+  subjects.flat_map(subject => tab.texts(in_row(subject, css("aside .badge"))))
+}
+
+// Each reading that an import's preview lists, with its result before and after.
+pub fn changes(tab: BrowserTab) -> List<Text> {
+  rows_of(tab, "dialog .subject, dialog .outcome", 3)
+}
+
 // The figures in an import's preview.
 pub fn counts(tab: BrowserTab) -> List<Text> {
   tab.texts(css("dialog dt, dialog dd")).chunks(2).map(pair => pair.join(" "))
-}
-
-// Each reading's standing and any uncertainty, from its own sheet, earliest first.
-pub fn results(tab: BrowserTab) -> List<Text> {
-  tab.click("Readings")
-  tab.texts(css("aside .row-link")).reversed().map(subject => {
-    tab.click(subject)
-    total = tab.texts(css(".ladder li:last-child .total")).map(it => it.replace("± ", ""))
-    (tab.texts(css(".result .badge")) + total).join(", ")
-  })
 }
 
 // The readings in the list of the finding that's open.

@@ -3,21 +3,9 @@
 import random
 import time { Date }
 import unicode
-import ../helpers/files { batch_of, imported }
-import ../helpers/fixtures { Glyph, lab_from, tag_from }
-import ../rules/lab { Batch }
+import ../helpers/files { batch_of, checks_header, faults_in, imported }
+import ../helpers/fixtures { Glyph, tag_from }
 import ./rows { Refused }
-
-// The records have I-0 to I-3.
-fn batch_in(lines: [Text]) -> Batch { batch_of(lines.join("\n"), lab_from([])) }
-
-fn faults_in(lines: [Text]) -> List<Text> {
-  _ = batch_in(lines) catch Refused(refused) {
-    return refused.problems.map(it => "{it.row} {it.column}")
-  }
-
-  []
-}
 
 table Padding | text: Str {
   nothing     | ""
@@ -47,13 +35,13 @@ test "a check comes in as a pass only if nothing about tolerance could say other
 ) {
   names = headings.map(it => it.around("tolerance"))
   own = if has_own_column { "out of TOLERANCE" } else { "Cost" }
-  file = [
-    "Instrument,Against,Checked on,Valid through,Uncertainty,{own},{names.join(",")}",
-    "I-1,I-0,2026-03-01,2027-02-28,5 ppm,yes{",no".repeat(names.size)}",
-  ]
+  file = """
+    Instrument,Against,Checked on,Valid through,Uncertainty,{own},{names.join(",")}
+    G,S,2026-03-01,2027-02-28,5 ppm,yes{",no".repeat(names.size)}
+    """
 
   if has_own_column or names.is_empty() {
-    expect batch_in(file).certificates.map(it => it.was_out_of_tolerance) == [has_own_column]
+    expect batch_of(file).certificates.map(it => it.was_out_of_tolerance) == [has_own_column]
   } else {
     expect faults_in(file) == names.map(name => "1 {name}")
   }
@@ -66,13 +54,13 @@ test "a reading comes in with no uncertainty only if nothing about uncertainty g
   names =
     headings.map(it => it.around("uncertainty")).filter(it => it.lower_ascii() != "uncertainty")
   own = if has_own_column { "UNCERTAINTY" } else { "Tolerance" }
-  file = [
-    "Reading;Instrument;Taken;Value;{own};{names.join(";")}",
-    "Arc;I-1;2026-03-01;1;2 ppm{";7 ppm".repeat(names.size)}",
-  ]
+  file = """
+    Reading;Instrument;Taken;Value;{own};{names.join(";")}
+    Arc;G;2026-03-01;1;2 ppm{";7 ppm".repeat(names.size)}
+    """
 
   if has_own_column or names.is_empty() {
-    expect batch_in(file).readings.map(it => it.uncertainty)
+    expect batch_of(file).readings.map(it => it.uncertainty)
       == [if has_own_column { 2000 } else { 0 }]
   } else {
     expect faults_in(file) == names.map(name => "1 {name}")
@@ -90,11 +78,9 @@ type Digits = List<Digit> where 1 <= it.size <= 4
 
 fn spelled(digits: Digits) -> Text { digits.map(it => "{it}").join("") }
 
-fn reading_with(value: Str, uncertainty: Str, separator: Str = ";") -> List<Text> {
-  [
-    "Reading;Instrument;Taken;Value;Uncertainty".replace(";", separator),
-    "Arc;I-1;2026-03-01;{value};{uncertainty}".replace(";", separator),
-  ]
+fn reading_with(value: Str, uncertainty: Str, separator: Str = ";") -> Text {
+  file = "Reading;Instrument;Taken;Value;Uncertainty\nArc;G;2026-03-01;{value};{uncertainty}"
+  file.replace(";", separator)
 }
 
 type Thousands = Int where 1000 <= it <= 9_999_999
@@ -104,10 +90,8 @@ test "a number with points between its thousands never comes in, in any column" 
   stated = number + each(" ppm", "ppm", "\u{a0}PPM", " %", "%")
   expect faults_in(reading_with(number, "")) == ["2 Value"]
   expect faults_in(reading_with("1", stated)) == ["2 Uncertainty"]
-  expect faults_in([
-    "Instrument;Against;Checked on;Valid through;Uncertainty",
-    "I-1;I-0;2026-03-01;2027-02-28;{stated}",
-  ]) == ["2 Uncertainty"]
+  expect faults_in("{checks_header.replace(",", ";")}\nG;S;2026-03-01;2027-02-28;{stated}")
+    == ["2 Uncertainty"]
 }
 
 test "a value comes in as it's written, unless that's how a whole number could be written" (
@@ -121,28 +105,28 @@ test "a value comes in as it's written, unless that's how a whole number could b
 
   value = "{sign.text}{digits}"
   for file in [reading_with(value, "", separator: ","), reading_with(value.replace(".", ","), "")] {
-    expect batch_in(file).readings.map(it => it.value) == [value]
+    expect batch_of(file).readings.map(it => it.value) == [value]
   }
 
   if could_be_whole {
     expect faults_in(reading_with(value, "")) == ["2 Value"]
   } else {
-    expect batch_in(reading_with(value, "")).readings.map(it => it.value) == [value]
+    expect batch_of(reading_with(value, "")).readings.map(it => it.value) == [value]
   }
 }
 
 test "nobody means thousands in a k" {
-  file: List<Text> = [
-    "Instrument;Against;Checked on;Valid through;Uncertainty;k",
-    "I-1;I-0;2026-03-01;2027-02-28;98 ppm;1.960",
-  ]
+  file = """
+    Instrument;Against;Checked on;Valid through;Uncertainty;k
+    G;S;2026-03-01;2027-02-28;98 ppm;1.960
+    """
 
-  expect batch_in(file).certificates.map(it => it.uncertainty) == [50_000]
+  expect batch_of(file).certificates.map(it => it.uncertainty) == [50_000]
 }
 
-fn standards_tagged(tags: [Text]) -> List<Text> {
+fn standards_tagged(tags: [Text]) -> Text {
   rows = tags.map(tag => "\"{tag}\",Reference standard,2026-03-01,2027-02-28,5 ppm")
-  ["Instrument,Against,Checked on,Valid through,Uncertainty"] + rows
+  "{checks_header}\n{rows.join("\n")}"
 }
 
 test "a tag that's spelled in two ways never makes two instruments, in one file or in two" (
@@ -150,13 +134,13 @@ test "a tag that's spelled in two ways never makes two instruments, in one file 
 ) {
   one = tag_from(pairs.map(it => it.0))
   other = tag_from(pairs.map(it => Glyph { ..it.1, shape: it.0.shape }))
-  lab = imported(standards_tagged([one]).join("\n"))
+  lab = imported(standards_tagged([one]))
   if unicode.name_key(one) == unicode.name_key(other) {
-    expect batch_in(standards_tagged([one, other])).instruments.map(it => it.tag) == [one]
-    expect batch_of(standards_tagged([other]).join("\n"), lab).is_empty()
+    expect batch_of(standards_tagged([one, other])).instruments.map(it => it.tag) == [one]
+    expect batch_of(standards_tagged([other]), lab).is_empty()
   } else {
     expect faults_in(standards_tagged([one, other, one])) == ["3 Instrument"]
-    expect batch_of(standards_tagged([other]).join("\n"), lab) fails Refused { .. }
+    expect batch_of(standards_tagged([other]), lab) fails Refused { .. }
   }
 }
 
@@ -165,17 +149,13 @@ type Year = Int where 0 <= it <= 2100
 test "in every date column, a year comes in exactly if it has four figures" (year: Year) {
   digits = Int(year).zero_pad(4)
   cell = each("{digits}-03-01", "1/3/{digits}", "01.03.{digits}")
-  checks: List<Text> = [
-    "Instrument,Against,Checked on,Valid through,Uncertainty",
-    "I-1,I-0,{cell},{cell},5 ppm",
-  ]
-
-  readings: List<Text> = ["Reading,Instrument,Taken,Value", "Arc,I-1,{cell},1"]
+  checks = "{checks_header}\nG,S,{cell},{cell},5 ppm"
+  readings = "Reading,Instrument,Taken,Value\nArc,G,{cell},1"
   if digits.starts_with("0") {
     expect faults_in(checks) + faults_in(readings) == ["2 Checked on", "2 Valid through", "2 Taken"]
   } else {
-    check = batch_in(checks).certificates[0]
-    for day in [check.checked_on, check.expires_on, batch_in(readings).readings[0].taken_on] {
+    check = batch_of(checks).certificates[0]
+    for day in [check.checked_on, check.expires_on, batch_of(readings).readings[0].taken_on] {
       expect day == Date.of(year, 3, 1)
     }
   }

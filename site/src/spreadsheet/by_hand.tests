@@ -1,4 +1,4 @@
-// Compares an import with typing its rows into the forms, one at a time, by the ticket's rules.
+// Compares an import with typing its rows into the forms, one at a time.
 import random
 import ../entries { Amount, CheckEntry, Entry, InstrumentEntry, ReadingEntry }
 import ../helpers/files { batch_of, imported }

@@ -1,17 +1,9 @@
-import ../helpers/files { batch_of, five_problems, imported, three_checks, three_readings }
-
-const checks_header =
-  "Instrument,Against,Checked on,Valid through,Uncertainty,k,Out of tolerance,Description\n"
-
-fn problems_in(text: Str, lab: Lab = imported(three_checks)) -> List<Problem> {
-  _ = batch_from(Sheet.read(text), lab, :day_first, 1) catch Refused(refused) {
-    return refused.problems
-  }
-
-  []
+import ../helpers/files {
+  batch_of, checks_header, faults_in, five_problems, imported, problems_in, three_checks,
+  three_readings,
 }
 
-fn faults_in(text: Str) -> List<Text> { problems_in(text).map(it => "{it.row} {it.column}") }
+const full_header = "{checks_header},k,Out of tolerance,Description\n"
 
 test "a check may be against an instrument that a later row brings in" {
   lab = imported(three_checks)
@@ -28,7 +20,7 @@ test "a new instrument gets the first description that's given, and an old one k
     "K,S,2026-02-02,2026-12-31,1 %,,,Second",
     "g,S,2026-02-01,2026-12-31,1 %,,,Other",
   ]
-  lab = imported(checks_header + rows.join("\n"), imported(three_checks))
+  lab = imported(full_header + rows.join("\n"), imported(three_checks))
   expect lab.instruments.map(it => "{it.tag} {it.name}")
     == ["H Ion gauge", "G Rotor gauge", "S Standard", "k First"]
   expect lab.certificates.size == 6
@@ -60,11 +52,11 @@ test "a reading's own uncertainty is compared only if the file has that column" 
 test "every problem is listed, with its row and its column" {
   expect faults_in(five_problems)
     == ["4 Against", "5 Against", "6 Checked on", "7 Uncertainty", "8 Checked on"]
-  expect faults_in(checks_header + ",?,?,?,?,0.5,?") == [
+  expect faults_in(full_header + ",?,?,?,?,0.5,?") == [
     "2 Instrument", "2 Against", "2 Checked on", "2 Valid through", "2 Uncertainty", "2 k",
     "2 Out of tolerance",
   ]
-  expect faults_in(checks_header + "G,g,2026-02-02,2026-02-01,1 %")
+  expect faults_in(full_header + "G,g,2026-02-02,2026-02-01,1 %")
     == ["2 Against", "2 Valid through"]
   expect faults_in("Reading,Instrument,Taken,Value,Uncertainty\n,K,,high,1")
     == ["2 Reading", "2 Instrument", "2 Taken", "2 Value", "2 Uncertainty"]
@@ -86,13 +78,13 @@ test "under a column that's nearly named, a failed check isn't also said to clas
 
 test "a check that differs from an earlier row's names that row" {
   rows = "\nK,S,2026-02-01,2026-12-31,1 %\nk,S,1.2.2026,2026-12-31,1 %,,yes"
-  expect problems_in(checks_header + rows)
+  expect problems_in(full_header + rows)
     == [Column.checked_on.problem(4, "Row 3 has a different check of this instrument on that day.")]
 }
 
 test "a tag that only looks like a known one is explained, in any column" {
   file = each(
-    checks_header + "H,G\u{200b},2026-02-01,2026-12-31,1 %",
+    full_header + "H,G\u{200b},2026-02-01,2026-12-31,1 %",
     "Reading,Instrument,Taken,Value\nArc,G\u{200b},2026-06-01,1",
   )
 
@@ -103,7 +95,7 @@ test "a tag that only looks like a known one is explained, in any column" {
 
 test "a gauge isn't made a standard because another instrument is tagged that way" {
   namesake = "Reference standard,REFERENCE STANDARD,2026-02-01,2026-12-31,1 %"
-  expect faults_in(checks_header + namesake).is_empty()
-  expect faults_in(checks_header + namesake + "\nK,Reference standard,2026-02-01,2026-12-31,1 %")
+  expect faults_in(full_header + namesake).is_empty()
+  expect faults_in(full_header + namesake + "\nK,Reference standard,2026-02-01,2026-12-31,1 %")
     == ["3 Against"]
 }

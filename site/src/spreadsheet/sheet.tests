@@ -4,7 +4,7 @@ fn cells_in(text: Str, column: Column) -> List<Text> {
   Sheet.read(text).rows.map(row => "{row.number}: {row.text(column) else "?"}")
 }
 
-fn faults_in(text: Str) -> List<Text> {
+fn faults_before_parsing(text: Str) -> List<Text> {
   problems = Sheet.read(text).problems catch only { [only] }
   problems.map(it => "{it.row} {it.column}".trim())
 }
@@ -38,7 +38,7 @@ test "an optional column that's missing is blank" {
   expect cells_in("Reading,Instrument,Taken,Value\nArc,'007", :instrument) == ["2: 007"]
 }
 
-test faults_in {
+test faults_before_parsing {
   "Instrument,Against,Checked on,Uncertainty" => ["1 Valid through"]
   "\nReading,Value,value"             => ["2 Instrument", "2 Taken", "2 Value"]
   "Reading,Instrument,Taken,Value\na,H,b,2,5\na,H,b,2,," => ["2 E"]

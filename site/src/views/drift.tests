@@ -2,7 +2,7 @@ import test_tabs { css, open_tab }
 import ../helpers/fixtures {
   check_of, checked, drifted, gauge, lab_from, read_from, standard, transfer,
 }
-import ../helpers/steps { add, fill, listed, open_lab, open_on, results }
+import ../helpers/steps { add, fill, listed, open_lab, open_on, result_of, results, rows_of }
 
 with test_tabs
 
@@ -11,7 +11,7 @@ test "a drift lists the readings that rest on it, and not just those of the same
   tab.click("Drift")
   expect tab.texts(css(".stats dd")) == ["Aug 19, 2025", "Jun 2, 2026", "Jun 15, 2026"]
   expect tab.is_visible("4 readings in doubt") and tab.is_visible("4 in doubt")
-  expect tab.texts(css("article td")).chunks(4).map(row => row.join(" | ")) == [
+  expect rows_of(tab, "article td", 4) == [
     "Outgassing test chamber | 2.75e-5 mbar | Nov 25, 2025 | Read from it directly",
     "Collimator bake-out | 6.4e-8 mbar | Apr 14, 2026 | SRG-2 → IG-7",
     "RF cavity conditioning | 1.6e-8 mbar | Aug 11, 2026 | SRG-2 → IG-7 → VG-305",
@@ -175,9 +175,7 @@ test "a reading whose chain breaks below the drift isn't in its list" {
   add(tab, "A finding of drift", [("Instrument", "NMR-3"), ("Found on", "2025-02-01")])
   expect tab.texts(css(".stats dd")) == ["May 21, 2024", "Feb 1, 2025", "May 11, 2026"]
   expect listed(tab) == ["Spectrometer field", "Undulator peak field"]
-  tab.click("Readings")
-  tab.click("Kicker fringe field")
-  expect tab.texts(css(".result .badge")) == ["Broken"]
+  expect result_of(tab, "Kicker fringe field") == "Broken"
   expect tab.texts(css(".verdict p")) == [
     "The chain breaks at HP-9, which was used on Mar 17, 2026. Its certificate had expired on Jan 13, 2026.",
   ]

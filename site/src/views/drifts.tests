@@ -1,21 +1,18 @@
 // Findings that come from a check.
 import json
-import test_tabs { BrowserTab, css, in_row, open_tab }
+import test_tabs { BrowserTab, css, open_tab }
 import ../example
 import ../helpers/fixtures { check_of }
-import ../helpers/steps { add, back_up, fill, listed, open_file, open_lab, results, store_text }
+import ../helpers/steps {
+  add, back_up, fill, listed, open_file, open_lab, results, standings_of, store_text,
+}
 
 with test_tabs
 
 const out_of_tolerance = "It was found out of tolerance, and was adjusted"
 
-// The standings of VG-214's readings from before and after its check of September 22.
-fn arc_2_standings(tab: BrowserTab) -> List<Text> {
-  tab.click("Readings")
-  ["Arc 2 beam pipe pressure", "Arc 2 after scrubbing"].flat_map(
-    subject => tab.texts(in_row(subject, css("aside .badge")))
-  )
-}
+// VG-214's readings from before and after its check of September 22.
+const arc_2: List<Text> = ["Arc 2 beam pipe pressure", "Arc 2 after scrubbing"]
 
 fn tick_september_check(tab: BrowserTab) {
   tab.visit("/?show=instruments&id=13")
@@ -28,11 +25,13 @@ test "a check that revealed a drift doesn't clear the readings before it" {
   tab = open_tab("/")
   tick_september_check(tab)
   add(tab, "A finding of drift", [("Instrument", "VG-214"), ("Found on", "2026-09-23")])
-  expect arc_2_standings(tab) == ["In doubt", "In doubt"]
+  tab.click("Readings")
+  expect standings_of(tab, arc_2) == ["In doubt", "In doubt"]
 }
 
 fn expect_september_finding(tab: BrowserTab) {
-  expect arc_2_standings(tab) == ["In doubt", "Traceable"]
+  tab.click("Readings")
+  expect standings_of(tab, arc_2) == ["In doubt", "Traceable"]
   tab.click("Drift")
   expect tab.texts(css("aside li small"))
     == ["Found by a check on Sep 22, 2026", "Found on Jun 2, 2026"]
@@ -61,7 +60,8 @@ test "a check's finding follows it through a reload, a backup, unticking and und
   fill(tab, [])
   expect tab.texts(css("h1, aside li small")) == ["SRG-2 drifted", "Found on Jun 2, 2026"]
   expect tab.is_visible("Delete the finding")
-  expect arc_2_standings(tab) == ["Traceable", "Traceable"]
+  tab.click("Readings")
+  expect standings_of(tab, arc_2) == ["Traceable", "Traceable"]
   tab.click("Undo")
   expect_september_finding(tab)
 }

@@ -1,12 +1,8 @@
 import test_tabs { BrowserTab, css, open_tab }
 import ../helpers/files { five_problems, three_checks, three_more_checks, three_readings }
-import ../helpers/steps { choose_sheet, counts, open_with, results }
+import ../helpers/steps { changes, choose_sheet, counts, open_with, results, rows_of }
 
 with test_tabs
-
-fn changes(tab: BrowserTab) -> List<Text> {
-  tab.texts(css("dialog .subject, dialog .outcome")).chunks(3).map(row => row.join(" | "))
-}
 
 fn adds(tab: BrowserTab, tag: Str) -> List<Text> {
   tab.click("Instruments")
@@ -114,7 +110,7 @@ test "the preview lists the readings that would change, and then they do" {
 test "a file's problems are listed, and nothing is added" {
   tab = open_with([three_checks])
   choose_sheet(tab, five_problems.bytes)
-  expect tab.texts(css("dialog td")).chunks(3).map(row => row.join(" | ")) == [
+  expect rows_of(tab, "dialog td", 3) == [
     "4 | Against | Give a tag, or “Reference standard”.",
     "5 | Against | No instrument is tagged SS.",
     "6 | Checked on | Give a real date, such as 2026-09-22, 22.09.2026 or 9/22/2026.",

@@ -1,16 +1,13 @@
-import test_tabs { css, open_tab }
-import ../helpers/steps { choose_sheet, counts, fill }
+import test_tabs { css }
+import ../helpers/files { checks_header }
+import ../helpers/steps { changes, choose_sheet, counts, fill, previewing, result_of }
 
 with test_tabs
 
-const checks_header = "Instrument,Against,Checked on,Valid through,Uncertainty"
-
 // The root of 12² + 5² is 13, and with 9 for 5 it's 15. The standard's 0.01 tips each of those up.
 test "a reading's own uncertainty counts in the preview, just as it does on its sheet" {
-  tab = open_tab("/")
-  choose_sheet(
-    tab,
-    "Reading,Instrument,Taken,Value,Unit,Uncertainty\nA,NMR-3,2026-10-14,1.5,T,12 ppm".bytes,
+  tab = previewing(
+    "Reading,Instrument,Taken,Value,Unit,Uncertainty\nA,NMR-3,2026-10-14,1.5,T,12 ppm"
   )
   tab.click("Import")
   tab.click(css("aside a", text: "A"))
@@ -25,23 +22,18 @@ test "a reading's own uncertainty counts in the preview, just as it does on its 
 
 test "a check whose day was corrected comes in again from the old file, and the preview says so" {
   file = "{checks_header}\nHP-9,NMR-3,2026-01-10,2027-01-09,80 ppm"
-  result = css(".result .badge, .ladder li:last-child .total")
-  tab = open_tab("/")
-  choose_sheet(tab, file.bytes)
+  tab = previewing(file)
   tab.click("Import")
-  tab.click("Kicker fringe field")
-  expect tab.texts(result) == ["Traceable", "± 80.2 ppm"]
+  expect result_of(tab, "Kicker fringe field") == "Traceable, 80.2 ppm"
 
   tab.click(css("hgroup .tag"))
   tab.click("Edit the check of Jan 10, 2026")
   fill(tab, [("Checked on", "2026-10-01")])
-  tab.back()
-  expect tab.texts(result) == ["Broken"]
+  expect result_of(tab, "Kicker fringe field") == "Broken"
 
   choose_sheet(tab, file.bytes)
   expect counts(tab) == ["New checks 1", "New findings 0", "Skipped rows 0"]
-  expect tab.texts(css("dialog .subject, dialog .outcome"))
-    == ["Kicker fringe field", "Broken", "Traceable ± 80.2 ppm"]
+  expect changes(tab) == ["Kicker fringe field | Broken | Traceable ± 80.2 ppm"]
 }
 
 test "readings that differ only in an ignored column come in as one" {
@@ -51,8 +43,7 @@ test "readings that differ only in an ignored column come in as one" {
     A,NMR-3,2026-10-14,1.5,T,15:00
     """
 
-  tab = open_tab("/")
-  choose_sheet(tab, file.bytes)
+  tab = previewing(file)
   expect counts(tab)
     == ["New readings 1", "Traceable 1", "In doubt 0", "Broken 0", "Skipped rows 1"]
   expect tab.texts(css(".names")) == ["1 ignored column: Time"]

@@ -1,38 +1,24 @@
 // Entries that could be misread, each added to the example, and what comes of mending them.
 import json
-import test_tabs { BrowserTab, css, in_row, open_tab }
+import test_tabs { BrowserTab, css, open_tab }
 import ../example
-import ../helpers/files { imported }
-import ../helpers/steps { add, choose_sheet, counts, fill, open_file, saved_text }
+import ../helpers/files { checks_header, imported }
+import ../helpers/steps {
+  add, choose_sheet, counts, fill, open_file, previewing, result_of, rows_of, saved_text,
+  standings_of,
+}
 
 with test_tabs
 
-const checks_header = "Instrument,Against,Checked on,Valid through,Uncertainty"
 const failed_check = "NMR-3,RB-1,2026-03-01,2027-02-28,5 ppm,yes"
 
-fn previewing(text: Str) -> BrowserTab {
-  tab = open_tab("/")
-  choose_sheet(tab, text.bytes)
-  tab
-}
+// The two readings that `failed_check` bears on.
+const nmr_readings: List<Text> = ["Spectrometer field", "Undulator peak field"]
 
 // Each is a row, a column and a reason.
 fn expect_problems(tab: BrowserTab, problems: [Text]) {
-  expect tab.texts(css("dialog td")).chunks(3).map(row => row.join(" | ")) == problems
+  expect rows_of(tab, "dialog td", 3) == problems
   expect tab.is_disabled("Import") and saved_text(tab) is none
-}
-
-// The standings of the two readings that `failed_check` bears on.
-fn standings(tab: BrowserTab) -> List<Text> {
-  ["Spectrometer field", "Undulator peak field"].flat_map(
-    subject => tab.texts(in_row(subject, css("aside .badge")))
-  )
-}
-
-// A reading's standing and its combined uncertainty.
-fn result_of(tab: BrowserTab, subject: Str) -> List<Text> {
-  tab.click(css("aside a", text: subject))
-  tab.texts(css(".result .badge, .ladder li:last-child .total"))
 }
 
 test "a failed check doesn't come in as a pass under a column that's nearly named" {
@@ -46,9 +32,10 @@ test "beside the Out of tolerance column, another about tolerance is ignored" {
   (more, ignored): (Str, List<Text>) =
     each(("", List<Text>()), (",Tolerance", ["1 ignored column: Tolerance"]))
   tab = previewing("{checks_header},Out of tolerance{more}\n{failed_check}")
-  expect tab.texts(css(".names")) == ignored and standings(tab) == ["Traceable", "Traceable"]
+  expect tab.texts(css(".names")) == ignored
+    and standings_of(tab, nmr_readings) == ["Traceable", "Traceable"]
   tab.click("Import")
-  expect standings(tab) == ["In doubt", "In doubt"]
+  expect standings_of(tab, nmr_readings) == ["In doubt", "In doubt"]
 }
 
 fn reading_under(column: Str, cell: Str) -> Text {
@@ -62,10 +49,10 @@ test "a reading doesn't lose its uncertainty under a column that's nearly named"
 }
 
 test "a reading's Uncertainty counts, and its Cost doesn't" {
-  (column, cell, total) = each(("Uncertainty", "2 %", "± 2.01 %"), ("Cost", "2", "± 5.01 ppm"))
+  (column, cell, total) = each(("Uncertainty", "2 %", "2.01 %"), ("Cost", "2", "5.01 ppm"))
   tab = previewing(reading_under(column, cell))
   tab.click("Import")
-  expect result_of(tab, "A") == ["Traceable", total]
+  expect result_of(tab, "A") == "Traceable, {total}"
 }
 
 fn probe_check(uncertainty: Str, separator: Str) -> Text {
@@ -80,17 +67,17 @@ test "between semicolons, 1.200 ppm isn't taken for 1.2 ppm" {
 
 test "an uncertainty that can only be read in one way comes in" {
   (cell, separator, total) = each(
-    ("1200 ppm", ";", "± 0.121 %"),
-    ("1,200 ppm", ";", "± 5.15 ppm"),
-    ("1.2 ppm", ";", "± 5.15 ppm"),
-    ("1.2000 ppm", ";", "± 5.15 ppm"),
-    ("0.125 ppm", ";", "± 5.01 ppm"),
-    ("1.200 ppm", ",", "± 5.15 ppm"),
+    ("1200 ppm", ";", "0.121 %"),
+    ("1,200 ppm", ";", "5.15 ppm"),
+    ("1.2 ppm", ";", "5.15 ppm"),
+    ("1.2000 ppm", ";", "5.15 ppm"),
+    ("0.125 ppm", ";", "5.01 ppm"),
+    ("1.200 ppm", ",", "5.15 ppm"),
   )
 
   tab = previewing(probe_check(cell, separator))
   tab.click("Import")
-  expect result_of(tab, "Kicker fringe field") == ["Traceable", total]
+  expect result_of(tab, "Kicker fringe field") == "Traceable, {total}"
 }
 
 fn readings_of(values: [Str]) -> Text {
@@ -149,7 +136,7 @@ test "a backup with twin tags opens, and either twin can be corrected and import
   (id, tag, findings) = each((6, "NMR-3", "2 in doubt"), (8, "NMR\u{2011}3", "1 in doubt"))
   tab = open_tab("/")
   open_file(tab, json.encode(example.laboratory()).replace("HP-10", "NMR\u{2011}3").bytes)
-  expect standings(tab) == ["Traceable", "Traceable"]
+  expect standings_of(tab, nmr_readings) == ["Traceable", "Traceable"]
 
   tab.visit("/?show=instruments&id={id}")
   tab.click("Edit {tag}")
@@ -178,7 +165,7 @@ test "a reading can be from the year 1000, but no earlier" {
   ])
   tab = previewing(file)
   tab.click("Import")
-  expect result_of(tab, "A") == ["Broken"]
+  expect result_of(tab, "A") == "Broken"
 }
 
 test "a backup with twin tags and a check of the year 26 opens, and the year can be corrected" {
@@ -189,11 +176,11 @@ test "a backup with twin tags and a check of the year 26 opens, and the year can
     json.encode(lab).replace("HP-10", "NMR\u{2011}3").replace("2026-03-01", "0026-03-01").bytes,
   )
   tab.reload()
-  expect standings(tab) == ["Traceable", "Traceable"]
+  expect standings_of(tab, nmr_readings) == ["Traceable", "Traceable"]
 
   tab.visit("/?show=instruments&id=6")
   tab.click("Edit the check of Mar 1, 26")
   fill(tab, [("Checked on", "2026-03-01")])
   tab.click("Readings")
-  expect standings(tab) == ["In doubt", "In doubt"]
+  expect standings_of(tab, nmr_readings) == ["In doubt", "In doubt"]
 }

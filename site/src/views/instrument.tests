@@ -2,7 +2,8 @@
 import test_tabs { BrowserTab, css, open_tab }
 import ../example
 import ../helpers/steps {
-  add, back_up, choose_sheet, fill, open_file, saved_lab, saved_text, store_text,
+  add, back_up, choose_sheet, fill, open_file, result_of, rows_of, saved_lab, saved_text,
+  store_text,
 }
 import ../rules/lab { Lab }
 
@@ -32,13 +33,6 @@ fn with_hall_probe_extended() -> BrowserTab {
   tab
 }
 
-// Opens a reading, and returns its uncertainty and standing.
-fn result_of(tab: BrowserTab, subject: Str) -> List<Text> {
-  tab.click("Readings")
-  tab.click(subject)
-  tab.texts(css(".ladder li:last-child .total")) + tab.texts(css(".result .badge"))
-}
-
 fn extension_shown(tab: BrowserTab) -> List<Text> { tab.texts(css(".extension > div > *")) }
 
 test "the sheet has the certificate's own last day, beside its one extension" {
@@ -62,7 +56,7 @@ test "an extension is named by the hop that needs it, and no other reading chang
   tab = with_hall_probe_extended()
   (before, after) = (all_sheets(open_tab("/", browser: "colleague")), all_sheets(tab))
   expect after.filter(it => not before.has(it)).map(it => it[0]) == ["Kicker fringe field"]
-  expect result_of(tab, "Kicker fringe field") == ["± 80.2 ppm", "Traceable"]
+  expect result_of(tab, "Kicker fringe field") == "Traceable, 80.2 ppm"
   expect tab.texts(css(".story"))[2]
     == "Used on Mar 17, 2026. Checked against NMR-3 on Jan 14, 2025, valid through Jan 13, 2026. Extended on Jan 5, 2026 through Mar 31, 2026, for “Mapping campaign”."
   expect tab.texts(css(".adds"))[2] == "adds 80 ppm"
@@ -117,7 +111,7 @@ test "the timeline dots an extension only until a newer check takes over" {
 test "an extension that's granted late doesn't mend a reading from before that day" {
   tab = open_tab("/")
   extend(tab, "HP-9", "Jan 14, 2025", "2026-03-18", "2026-03-31")
-  expect result_of(tab, "Kicker fringe field") == ["Broken"]
+  expect result_of(tab, "Kicker fringe field") == "Broken"
   expect tab.texts(css(".story")) == [
     "Used on Mar 17, 2026. Its certificate had expired on Jan 13, 2026. It wasn't extended until Mar 18, 2026.",
   ]
@@ -132,9 +126,7 @@ test "what's due follows an extension, from the day it's granted" {
   tab.click("Instruments")
   expect tab.texts(css(".stats dd")) == ["10", "1", "2", due]
   tab.click("Table")
-  expect tab.texts(css("td"))
-    .chunks(5)
-    .map(row => row.join(" | "))
+  expect rows_of(tab, "td", 5)
     .has("DCCT-R | Reference current transducer | {through} | ± 1.25 ppm | Traceable")
 }
 
@@ -154,23 +146,23 @@ test "a register that has the extended check can still be imported" {
 
 test "an extension mends the chains of the instruments below, for as long as it reaches" {
   tab = open_tab("/")
-  expect result_of(tab, "Dipole current at flat top") == ["Broken"]
+  expect result_of(tab, "Dipole current at flat top") == "Broken"
   extend(tab, "CAL-5", "Jan 22, 2024", "2025-01-10", "2025-04-13")
-  expect result_of(tab, "Dipole current at flat top") == ["± 2.39 ppm", "Traceable"]
+  expect result_of(tab, "Dipole current at flat top") == "Traceable, 2.39 ppm"
 
   open_instrument(tab, "CAL-5")
   tab.click("Edit the extension of the certificate of Jan 22, 2024")
   expect ["Granted on", "Extended through", "Reason"].map(it => tab.value(it))
     == ["2025-01-10", "2025-04-13", "Mapping campaign"]
   fill(tab, [("Extended through", "2025-03-10")])
-  expect result_of(tab, "Dipole current at flat top") == ["Broken"]
+  expect result_of(tab, "Dipole current at flat top") == "Broken"
 }
 
 test "a newer check takes over from an extension" {
   tab = open_tab("/")
   extend(tab, "VG-214", "Oct 7, 2025", "2026-09-01", "2026-12-31")
   expect extension_shown(tab)[0] == "Through Dec 31, 2026"
-  expect result_of(tab, "Arc 2 after scrubbing") == ["± 7.15 %", "Traceable"]
+  expect result_of(tab, "Arc 2 after scrubbing") == "Traceable, 7.15 %"
   expect tab.texts(css(".stairs text"))[0] == "Sep 22, 2026"
 }
 
@@ -212,7 +204,7 @@ test "correcting the check keeps its extension, and is refused if that would no 
     == ["It must be before its extension ends. Correct or remove that first."]
   fill(tab, [("Valid through", "2026-01-13"), ("Uncertainty it adds", "12")])
   expect extension_shown(tab) == ["Through Mar 31, 2026", mapping]
-  expect result_of(tab, "Kicker fringe field") == ["± 13.1 ppm", "Traceable"]
+  expect result_of(tab, "Kicker fringe field") == "Traceable, 13.1 ppm"
 }
 
 test "an extension survives a reload and a backup" {
@@ -223,7 +215,7 @@ test "an extension survives a reload and a backup" {
 
   other = open_tab("/", browser: "colleague")
   open_file(other, tab.downloads()[0].body)
-  expect result_of(other, "Kicker fringe field") == ["± 80.2 ppm", "Traceable"]
+  expect result_of(other, "Kicker fringe field") == "Traceable, 80.2 ppm"
   open_instrument(other, "HP-9")
   expect extension_shown(other) == ["Through Mar 31, 2026", mapping]
 }
@@ -233,10 +225,10 @@ test "removing an extension leaves the records as they were, and one Undo brings
   tab.click("Remove the extension of {hall_probe}")
   expect tab.is_visible("Extend {hall_probe}")
   expect saved_lab(tab) == example.laboratory()
-  expect result_of(tab, "Kicker fringe field") == ["Broken"]
+  expect result_of(tab, "Kicker fringe field") == "Broken"
   expect tab.has_text(css(".verdict"), "Its certificate had expired on Jan 13, 2026.")
   tab.click("Undo")
-  expect result_of(tab, "Kicker fringe field") == ["± 80.2 ppm", "Traceable"]
+  expect result_of(tab, "Kicker fringe field") == "Traceable, 80.2 ppm"
 }
 
 test "deleting the check deletes its extension, and one Undo brings back both" {

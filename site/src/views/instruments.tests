@@ -1,5 +1,6 @@
 // In a page test, today is March 1, 2027.
 import test_tabs { css, open_tab }
+import ../helpers/steps { rows_of }
 
 with test_tabs
 
@@ -16,7 +17,7 @@ test "the overview counts the instruments as they stand today" {
 test "the table has what's due soonest first" {
   tab = open_tab("/?show=instruments")
   tab.click("Table")
-  rows = tab.texts(css("td")).chunks(5).map(row => row.join(" | "))
+  rows = rows_of(tab, "td", 5)
   expect rows[..2] == [
     "VG-305 | Ion gauge, RF cavity | Mar 23, 2027 | ± 4.75 % | In doubt",
     "CAL-5 | Current calibrator | Mar 29, 2027 | ± 0.584 ppm | Traceable",
