@@ -1,4 +1,4 @@
-// Findings that come from a check.
+// A check that found its instrument out of tolerance, followed across the screens.
 import json
 import test_tabs { BrowserTab, css, open_tab }
 import ../example

@@ -1,4 +1,4 @@
-// Extending the example's certificates. In a page test, today is March 1, 2027.
+// An extension, followed across the screens. In a page test, today is March 1, 2027.
 import test_tabs { BrowserTab, css, open_tab }
 import ../example
 import ../helpers/steps {
