@@ -138,3 +138,17 @@ test "nothing is asked when there's nothing to lose" {
   tab.reload()
   expect tab.browser_messages().is_empty()
 }
+
+test "two tabs that have forms open at once both keep their records" {
+  (one, other) = (open_tab("/"), open_tab("/"))
+  one.click("Add")
+  one.click("An instrument")
+  add(other, "An instrument", [("Tag", "B-1")])
+  fill(one, [("Tag", "b-1")])
+  expect one.is_visible(
+    "There's already an instrument tagged B-1. This tag differs from it only in case."
+  )
+  fill(one, [("Tag", "A-1")])
+  other.click("Instruments")
+  expect other.texts(css(".lanes .tag"))[13..] == ["B-1", "A-1"]
+}

@@ -137,3 +137,11 @@ test "a tab that can't save, since another has, still downloads its own changes"
   tab.click("Download them now")
   expect downloaded_tags(tab) == ["A-1", "B-1"] and warns_of_loss(tab)
 }
+
+test "undo never erases what another tab has saved" {
+  (one, other) = (open_tab("/"), open_tab("/"))
+  add(one, "An instrument", [("Tag", "A-1")])
+  expect not one.is_disabled("Undo")
+  add(other, "An instrument", [("Tag", "B-1")])
+  expect one.is_disabled("Undo")
+}

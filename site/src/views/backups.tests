@@ -1,6 +1,7 @@
 import json
 import test_tabs { css, open_tab }
 import time { Date }
+import ../example
 import ../helpers/fixtures { gauge, lab_from, read_from }
 import ../helpers/steps { add, back_up, fill, open_file, saved_text, store_text }
 import ../rules/lab { Lab }
@@ -166,4 +167,17 @@ test "odd text, the largest id and the furthest dates survive a reload and a bac
   tab.reload()
   back_up(tab)
   expect json.try_decode<Lab>(tab.downloads()[0].text()) == lab
+}
+
+test "records and backups from before there was a box have it unticked" {
+  text = json.encode(example.laboratory()).replace(`,"was_out_of_tolerance":false`, "")
+  expect not text.contains("tolerance")
+  (saved, opened) = (open_tab("/"), open_tab("/", browser: "colleague"))
+  store_text(saved, text.replace("3.2e-9", "9.9e-9"))
+  open_file(opened, text.replace("3.2e-9", "9.9e-9").bytes)
+  for tab in [saved, opened] {
+    expect tab.texts(css(".result strong, .result .badge")) == ["9.9e-9 mbar", "Traceable"]
+    tab.click("Drift")
+    expect tab.texts(css("aside li small")) == ["Found on Jun 2, 2026"]
+  }
 }

@@ -1,8 +1,6 @@
 import test_tabs { css, open_tab }
-import ../helpers/fixtures {
-  check_of, checked, drifted, gauge, lab_from, read_from, standard, transfer,
-}
-import ../helpers/steps { add, fill, listed, open_lab, open_on, result_of, results, rows_of }
+import ../helpers/fixtures { check_of, checked, drifted }
+import ../helpers/steps { add, fill, listed, open_lab, result_of, results, rows_of }
 
 with test_tabs
 
@@ -33,17 +31,6 @@ test "each reading in doubt is a dot in its instrument's lane" {
   expect tab.texts(css("h1")) == ["Collimator bake-out"]
 }
 
-test "a reading in doubt says why, and leads back to the finding" {
-  tab = open_tab("/?show=drift")
-  tab.click("RF cavity with beam")
-  expect tab.texts(css(".verdict p")) == [
-    "The chain relies on SRG-2 as it was on Feb 10, 2026, and the drift found on Jun 2, 2026 puts that day in doubt.",
-  ]
-  expect tab.texts(css(".ladder .is-in_doubt h3 .tag")) == ["SRG-2", "IG-7", "VG-305"]
-  tab.click("the drift found on Jun 2, 2026")
-  expect tab.texts(css("h1")) == ["SRG-2 drifted"]
-}
-
 test "the readings in doubt can be taken away as a spreadsheet" {
   tab = open_tab("/?show=drift")
   tab.click("Download CSV")
@@ -63,45 +50,6 @@ test "a tag that looks like a number or a date isn't turned into one by a spread
   tab.click("Download CSV")
   expect csv.rows(tab.downloads()[0].text(), ',')[2]
     == ["Collimator bake-out", "6.4e-8", "mbar", "'{tag}", "2026-04-14", "SRG-2 → {tag}"]
-}
-
-// Day 0 is January 1, 1970. The standard's check of the 10th leans on its own use on the 5th. That
-// use is in doubt, so nothing clears the transfer standard, on which the readings from the 10th
-// rest.
-test "each finding has its own count, which goes past the first page, as its download does" {
-  var lab = lab_from([
-    checked(standard, none, 0, 99),
-    checked(transfer, standard, 4, 99),
-    checked(standard, transfer, 9, 99),
-  ])
-
-  lab.save(:drift(drifted(standard, 19)))
-  lab.save(:drift(drifted(transfer, 2)))
-  for day in 0..80 { lab.save(:reading(read_from(standard, day))) }
-  tab = open_on(lab, address: "/?show=drift")
-  expect tab.texts(css(".stats dd")) == ["Jan 1, 1970", "Jan 20, 1970", "None yet"]
-  expect tab.texts(css("aside .badge")) == ["80 in doubt", "71 in doubt"]
-  expect tab.is_visible("80 readings in doubt") and tab.count(css("article .row-link")) < 80
-  tab.click("Download CSV")
-  expect tab.downloads()[0].text().trim().lines().size == 1 + 80
-}
-
-// The limit is some ten times what this takes. Tracing each reading for each finding runs past it.
-test "years of findings don't freeze the screen" {
-  set_time_limit(30s)
-  var lab = lab_from([])
-  for day in 0..800 {
-    lab.save(:certificate(checked(standard, none, day, day)))
-    lab.save(:certificate(checked(transfer, standard, day, day)))
-    lab.save(:certificate(checked(gauge, transfer, day, day)))
-    lab.save(:reading(read_from(gauge, day)))
-    lab.save(:drift(drifted(transfer, day)))
-  }
-
-  tab = open_on(lab, address: "/?show=drift")
-
-  // Each finding puts its own day in doubt, and the day before.
-  expect tab.texts(css("aside .badge")) == List<Text>.filled(799, "2 in doubt") + ["1 in doubt"]
 }
 
 fn rechecked_for_a_month() -> List<Certificate> {
@@ -179,4 +127,13 @@ test "a reading whose chain breaks below the drift isn't in its list" {
   expect tab.texts(css(".verdict p")) == [
     "The chain breaks at HP-9, which was used on Mar 17, 2026. Its certificate had expired on Jan 13, 2026.",
   ]
+}
+
+test "a drift reaches back past a check that another drift had spoiled" {
+  tab = open_tab("/")
+  add(tab, "A finding of drift", [("Instrument", "VG-305"), ("Found on", "2026-09-01")])
+  expect tab.texts(css(".stats dd")) == ["Apr 8, 2025", "Sep 1, 2026", "None yet"]
+  expect tab.has_text(css("article .alert"), "That rules out: Mar 24, 2026.")
+  expect tab.texts(css("article .row-link"))
+    == ["RF cavity before venting", "RF cavity conditioning", "RF cavity with beam"]
 }

@@ -1,11 +1,7 @@
 // A check that found its instrument out of tolerance, followed across the screens.
-import json
 import test_tabs { BrowserTab, css, open_tab }
-import ../example
 import ../helpers/fixtures { check_of }
-import ../helpers/steps {
-  add, back_up, fill, listed, open_file, open_lab, results, standings_of, store_text,
-}
+import ../helpers/steps { add, back_up, fill, listed, open_file, open_lab, results, standings_of }
 
 with test_tabs
 
@@ -99,19 +95,6 @@ test "a standard's check can be ticked, and stays apart from a finding of the sa
     == ["CUR-1 drifted", "None", "May 15, 2023", "May 15, 2023"]
   tab.visit("/?show=drift&id=1")
   expect tab.texts(css("h1")) == ["SRG-2 drifted"]
-}
-
-test "records and backups from before there was a box have it unticked" {
-  text = json.encode(example.laboratory()).replace(`,"was_out_of_tolerance":false`, "")
-  expect not text.contains("tolerance")
-  (saved, opened) = (open_tab("/"), open_tab("/", browser: "colleague"))
-  store_text(saved, text.replace("3.2e-9", "9.9e-9"))
-  open_file(opened, text.replace("3.2e-9", "9.9e-9").bytes)
-  for tab in [saved, opened] {
-    expect tab.texts(css(".result strong, .result .badge")) == ["9.9e-9 mbar", "Traceable"]
-    tab.click("Drift")
-    expect tab.texts(css("aside li small")) == ["Found on Jun 2, 2026"]
-  }
 }
 
 fn open_june_lab(standard_through: Str = "12-31") -> BrowserTab {

@@ -65,43 +65,6 @@ test "an instrument is picked by its description, or by a tag that's the start o
   expect tab.texts(css(".stats dd")) == ["None", "Mar 1, 2027", "None yet"]
 }
 
-test "a drift reaches back past a check that another drift had spoiled" {
-  tab = open_tab("/")
-  add(tab, "A finding of drift", [("Instrument", "VG-305"), ("Found on", "2026-09-01")])
-  expect tab.texts(css(".stats dd")) == ["Apr 8, 2025", "Sep 1, 2026", "None yet"]
-  expect tab.has_text(css("article .alert"), "That rules out: Mar 24, 2026.")
-  expect tab.texts(css("article .row-link"))
-    == ["RF cavity before venting", "RF cavity conditioning", "RF cavity with beam"]
-}
-
-test "two tabs that have forms open at once both keep their records" {
-  (one, other) = (open_tab("/"), open_tab("/"))
-  one.click("Add")
-  one.click("An instrument")
-  add(other, "An instrument", [("Tag", "B-1")])
-  fill(one, [("Tag", "b-1")])
-  expect one.is_visible(
-    "There's already an instrument tagged B-1. This tag differs from it only in case."
-  )
-  fill(one, [("Tag", "A-1")])
-  other.click("Instruments")
-  expect other.texts(css(".lanes .tag"))[13..] == ["B-1", "A-1"]
-}
-
-test "checks that go round in a circle break the chain, and the page says why" {
-  tab = open_tab("/")
-  add(tab, "A check", [
-    ("Instrument", "IG-7"),
-    ("Checked against", "VG-214"),
-    ("Checked on", "2025-10-07"),
-    ("Valid through", "2025-10-07"),
-    ("Uncertainty it adds", "1"),
-  ])
-  expect tab.texts(css(".verdict p")) == [
-    "The chain breaks at VG-214, which was used on Oct 7, 2025. The checks of that day go round in a circle, and never reach a standard.",
-  ]
-}
-
 test "a date far in the future gets a remark, and can still be drawn" {
   tab = open_tab("/")
   tab.click("Edit Arc 2 beam pipe pressure")

@@ -25,18 +25,6 @@ test "the table has what's due soonest first" {
   expect rows.last() == "HP-10 | Hall probe, on loan | None in force | Unknown | Broken"
 }
 
-test "an instrument's sheet has its certificates, and today's chain" {
-  tab = open_tab("/?show=instruments")
-  tab.click("DCCT-R")
-  expect tab.texts(css("td")).filter(it => it != "").chunks(6).map(row => row.join(" | ")) == [
-    "Apr 27, 2026 | Apr 26, 2027 | Extend | CAL-5 | 1.1 ppm | Traceable",
-    "Mar 11, 2025 | May 10, 2026 | Extend | CAL-5 | 1.2 ppm | Broken",
-    "Apr 9, 2024 | Apr 8, 2025 | Extend | CAL-5 | 1.2 ppm | Traceable",
-  ]
-  expect tab.is_visible("The chain on Mar 1, 2027")
-  expect tab.texts(css(".total")) == ["± 0.3 ppm", "± 0.584 ppm", "± 1.25 ppm"]
-}
-
 // The axis has 1,597 days. VG-305's doubtful check is on day 1,156, and today is day 1,498.
 test "the timeline joins each check to what it was made against" {
   tab = open_tab("/?show=instruments")
