@@ -62,37 +62,3 @@ test "if storage is full, none of the import is saved, and all of it is on the p
   expect not tab.is_visible("Imported 3 checks. Undo takes it all back.")
   expect results(tab) == ["Traceable, 0.5 %", "In doubt, 0.5 %", "Traceable, 0.5 %"]
 }
-
-test "the preview remarks on dates in the future, and on adding to the example" {
-  tab = open_tab("/")
-  choose_sheet(
-    tab,
-    "Reading,Instrument,Taken,Value\nA,IG-7,2027-03-01,1\nB,IG-7,2027-03-02,1".bytes,
-  )
-  expect tab.texts(css("dialog .alert")) == [
-    "Dated in the future: 1 row.",
-    "This would be added to the made-up example. To begin afresh, cancel and choose “Start your own”.",
-  ]
-}
-
-test "a preview and a list of problems fit a phone" {
-  tab = open_with([three_checks, three_readings.replace("Early", "x".repeat(60))])
-  tab.resize(360, 740)
-  choose_sheet(
-    tab,
-    three_more_checks.replace(
-      "H,S,2026-06",
-      each("{"K".repeat(60)},S,2026-06", "H,{"K".repeat(60)},2026-06"),
-    ).bytes,
-  )
-  expect not tab.overflows_horizontally(css("dialog"))
-}
-
-test "a problem shows all of a long column's name" {
-  name = "Was the instrument found to be out of tolerance when it came in for this check?"
-  tab = open_with([three_checks])
-  tab.resize(each(360, 1360), 740)
-  choose_sheet(tab, three_more_checks.replace("Out of tolerance", name).bytes)
-  expect not tab.overflows_horizontally(css("dialog"))
-  expect not tab.overflows_horizontally(css("dialog td", text: name))
-}

@@ -52,3 +52,13 @@ pub const five_problems = """
   K,S,2026-05-01,2026-12-31,1
   G,S,2026-01-10,2026-06-30,0.4 %
   """
+
+// A row for the example, under a header that ends in Out of tolerance.
+pub const failed_check = "NMR-3,RB-1,2026-03-01,2027-02-28,5 ppm,yes"
+
+pub fn failed_check_of(tag: Str) -> Text {
+  "{checks_header},Out of tolerance\n{failed_check.replace("NMR-3", tag)}"
+}
+
+// The two readings that `failed_check` bears on.
+pub const nmr_readings: List<Text> = ["Spectrometer field", "Undulator peak field"]

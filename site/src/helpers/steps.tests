@@ -108,6 +108,12 @@ pub fn standings_of(tab: BrowserTab, subjects: [Text]) -> List<Text> {
   subjects.flat_map(subject => tab.texts(in_row(subject, css("aside .badge"))))
 }
 
+// Each problem is a row, a column and a reason. They stop the import, and nothing has been saved.
+pub fn expect_problems(tab: BrowserTab, problems: [Text]) {
+  expect rows_of(tab, "dialog td", 3) == problems
+  expect tab.is_disabled("Import") and saved_text(tab) is none
+}
+
 // Each reading that an import's preview lists, with its result before and after.
 pub fn changes(tab: BrowserTab) -> List<Text> {
   rows_of(tab, "dialog .subject, dialog .outcome", 3)

@@ -2,8 +2,9 @@ import json
 import test_tabs { css, open_tab }
 import time { Date }
 import ../example
+import ../helpers/files { failed_check_of, imported, nmr_readings }
 import ../helpers/fixtures { gauge, lab_from, read_from }
-import ../helpers/steps { add, back_up, fill, open_file, saved_text, store_text }
+import ../helpers/steps { add, back_up, fill, open_file, saved_text, standings_of, store_text }
 import ../rules/lab { Lab }
 import ../rules/records { Reading, ReadingId }
 
@@ -180,4 +181,21 @@ test "records and backups from before there was a box have it unticked" {
     tab.click("Drift")
     expect tab.texts(css("aside li small")) == ["Found on Jun 2, 2026"]
   }
+}
+
+test "a backup with twin tags and a check of the year 26 opens, and the year can be corrected" {
+  lab = imported(failed_check_of("NMR-3"), example.laboratory())
+  tab = open_tab("/")
+  open_file(
+    tab,
+    json.encode(lab).replace("HP-10", "NMR\u{2011}3").replace("2026-03-01", "0026-03-01").bytes,
+  )
+  tab.reload()
+  expect standings_of(tab, nmr_readings) == ["Traceable", "Traceable"]
+
+  tab.visit("/?show=instruments&id=6")
+  tab.click("Edit the check of Mar 1, 26")
+  fill(tab, [("Checked on", "2026-03-01")])
+  tab.click("Readings")
+  expect standings_of(tab, nmr_readings) == ["In doubt", "In doubt"]
 }

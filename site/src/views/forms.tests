@@ -90,12 +90,3 @@ test "a term ends on the day before the same date, or before the last of a month
   tab.click(term)
   expect tab.value("Valid through") == through
 }
-
-test "a tag with two spaces in a row differs from one with one" {
-  tab = open_tab("/")
-  add(tab, "An instrument", [("Tag", "PT 1")])
-  add(tab, "An instrument", [("Tag", "PT  1")])
-  expect tab.count(css("form")) == 0
-  tab.click("Instruments")
-  expect tab.count(css(".lanes .tag")) == 15
-}

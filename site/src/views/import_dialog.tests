@@ -1,6 +1,6 @@
 import test_tabs { BrowserTab, css, open_tab }
-import ../helpers/files { five_problems, three_checks, three_more_checks, three_readings }
-import ../helpers/steps { changes, choose_sheet, counts, open_with, results, rows_of }
+import ../helpers/files { three_checks, three_more_checks, three_readings }
+import ../helpers/steps { choose_sheet, counts, open_with, results }
 
 with test_tabs
 
@@ -85,66 +85,6 @@ test "a drift's list is skipped even with odd names, and a reading's own uncerta
   expect counts(tab) == ["Skipped rows 1"]
 }
 
-test "the last of many problems can be scrolled to" {
-  tab = open_with([three_checks])
-  choose_sheet(tab, ("Reading,Instrument,Taken,Value\n" + "Arc,K,2026-06-01,1\n".repeat(500)).bytes)
-  expect tab.has_text(css("dialog [role=alert]"), "500 problems")
-  tab.scroll_by(css("dialog .data-table"), 0.0, 100_000.0)
-  expect tab.texts(css("dialog td")).chunks(3).last()?.join(" | ")
-    == "501 | Instrument | No instrument is tagged K."
-}
-
-test "the preview lists the readings that would change, and then they do" {
-  tab = open_with([three_checks, three_readings])
-  choose_sheet(tab, three_more_checks.bytes)
-  expect counts(tab) == ["New checks 3", "New findings 1", "Skipped rows 0"]
-  expect changes(tab) == [
-    "Early | Broken | Traceable ± 0.5 %",
-    "Arc; west | Traceable ± 1.3 % | Traceable ± 0.5 %",
-    "Rotor | Traceable ± 0.5 % | In doubt ± 0.5 %",
-  ]
-  tab.click("Import")
-  expect results(tab) == ["Traceable, 0.5 %", "In doubt, 0.5 %", "Traceable, 0.5 %"]
-}
-
-test "a file's problems are listed, and nothing is added" {
-  tab = open_with([three_checks])
-  choose_sheet(tab, five_problems.bytes)
-  expect rows_of(tab, "dialog td", 3) == [
-    "4 | Against | Give a tag, or “Reference standard”.",
-    "5 | Against | No instrument is tagged SS.",
-    "6 | Checked on | Give a real date, such as 2026-09-22, 22.09.2026 or 9/22/2026.",
-    "7 | Uncertainty | Give a number with its % or ppm, such as 0.25 %.",
-    "8 | Checked on | This instrument already has a different check of that day. To correct that one, open the instrument.",
-  ]
-  expect tab.is_disabled("Import")
-  tab.click("Cancel")
-  tab.click("Instruments")
-  expect tab.texts(css(".lanes .tag")) == ["S", "G", "H"]
-}
-
-test "a file that's been mended can be chosen again, under the same name" {
-  tab = open_with([three_checks])
-  choose_sheet(tab, five_problems.bytes)
-  expect tab.value(css("input[type=file]")) == ""
-  tab.add_file("register.csv", "text/csv", five_problems.lines()[..2].join("\n").bytes)
-  tab.type(css("input[type=file]"), "register.csv")
-  expect counts(tab) == ["New checks 1", "New findings 0", "Skipped rows 0"]
-}
-
-test "a file with a column missing is refused, naming it" {
-  tab = open_with([])
-  choose_sheet(tab, three_checks.replace("Valid through", "Due").bytes)
-  expect tab.texts(css("dialog td"))
-    == ["1", "Valid through", "A file of checks needs this column."]
-}
-
-test "a file in Windows-1252 is refused, with advice" {
-  tab = open_with([three_checks])
-  choose_sheet(tab, three_readings.replace("\u{feff}", "").bytes.replace("µ", [0xb5]))
-  expect tab.has_text(css("dialog [role=alert]"), "Save it as UTF-8") and tab.is_disabled("Import")
-}
-
 test "each sample imports into an empty laboratory, the checks first" {
   tab = open_with([])
   tab.click("Import a spreadsheet")
@@ -159,4 +99,17 @@ test "each sample imports into an empty laboratory, the checks first" {
   choose_sheet(tab, readings.body)
   expect counts(tab)
     == ["New readings 3", "Traceable 2", "In doubt 1", "Broken 0", "Skipped rows 0"]
+}
+
+test "a preview and a list of problems fit a phone" {
+  tab = open_with([three_checks, three_readings.replace("Early", "x".repeat(60))])
+  tab.resize(360, 740)
+  choose_sheet(
+    tab,
+    three_more_checks.replace(
+      "H,S,2026-06",
+      each("{"K".repeat(60)},S,2026-06", "H,{"K".repeat(60)},2026-06"),
+    ).bytes,
+  )
+  expect not tab.overflows_horizontally(css("dialog"))
 }

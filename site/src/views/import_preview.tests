@@ -1,6 +1,8 @@
-import test_tabs { css }
-import ../helpers/files { checks_header }
-import ../helpers/steps { changes, choose_sheet, counts, fill, previewing, result_of }
+import test_tabs { css, open_tab }
+import ../helpers/files { checks_header, three_checks, three_more_checks, three_readings }
+import ../helpers/steps {
+  changes, choose_sheet, counts, fill, open_with, previewing, result_of, results,
+}
 
 with test_tabs
 
@@ -47,4 +49,29 @@ test "readings that differ only in an ignored column come in as one" {
   expect counts(tab)
     == ["New readings 1", "Traceable 1", "In doubt 0", "Broken 0", "Skipped rows 1"]
   expect tab.texts(css(".names")) == ["1 ignored column: Time"]
+}
+
+test "the preview lists the readings that would change, and then they do" {
+  tab = open_with([three_checks, three_readings])
+  choose_sheet(tab, three_more_checks.bytes)
+  expect counts(tab) == ["New checks 3", "New findings 1", "Skipped rows 0"]
+  expect changes(tab) == [
+    "Early | Broken | Traceable ± 0.5 %",
+    "Arc; west | Traceable ± 1.3 % | Traceable ± 0.5 %",
+    "Rotor | Traceable ± 0.5 % | In doubt ± 0.5 %",
+  ]
+  tab.click("Import")
+  expect results(tab) == ["Traceable, 0.5 %", "In doubt, 0.5 %", "Traceable, 0.5 %"]
+}
+
+test "the preview remarks on dates in the future, and on adding to the example" {
+  tab = open_tab("/")
+  choose_sheet(
+    tab,
+    "Reading,Instrument,Taken,Value\nA,IG-7,2027-03-01,1\nB,IG-7,2027-03-02,1".bytes,
+  )
+  expect tab.texts(css("dialog .alert")) == [
+    "Dated in the future: 1 row.",
+    "This would be added to the made-up example. To begin afresh, cancel and choose “Start your own”.",
+  ]
 }

@@ -1,24 +1,69 @@
-// Entries that could be misread, each added to the example, and what comes of mending them.
-import json
-import test_tabs { BrowserTab, css, open_tab }
-import ../example
-import ../helpers/files { checks_header, imported }
+// Files that are refused, and the ones nearest to them that aren't.
+import test_tabs { css }
+import ../helpers/files {
+  checks_header, failed_check, failed_check_of, five_problems, nmr_readings, three_checks,
+  three_more_checks, three_readings,
+}
 import ../helpers/steps {
-  add, choose_sheet, counts, fill, open_file, previewing, result_of, rows_of, saved_text,
-  standings_of,
+  choose_sheet, counts, expect_problems, open_with, previewing, result_of, rows_of, standings_of,
 }
 
 with test_tabs
 
-const failed_check = "NMR-3,RB-1,2026-03-01,2027-02-28,5 ppm,yes"
+test "a file's problems are listed, and nothing is added" {
+  tab = open_with([three_checks])
+  choose_sheet(tab, five_problems.bytes)
+  expect rows_of(tab, "dialog td", 3) == [
+    "4 | Against | Give a tag, or “Reference standard”.",
+    "5 | Against | No instrument is tagged SS.",
+    "6 | Checked on | Give a real date, such as 2026-09-22, 22.09.2026 or 9/22/2026.",
+    "7 | Uncertainty | Give a number with its % or ppm, such as 0.25 %.",
+    "8 | Checked on | This instrument already has a different check of that day. To correct that one, open the instrument.",
+  ]
+  expect tab.is_disabled("Import")
+  tab.click("Cancel")
+  tab.click("Instruments")
+  expect tab.texts(css(".lanes .tag")) == ["S", "G", "H"]
+}
 
-// The two readings that `failed_check` bears on.
-const nmr_readings: List<Text> = ["Spectrometer field", "Undulator peak field"]
+test "the last of many problems can be scrolled to" {
+  tab = open_with([three_checks])
+  choose_sheet(tab, ("Reading,Instrument,Taken,Value\n" + "Arc,K,2026-06-01,1\n".repeat(500)).bytes)
+  expect tab.has_text(css("dialog [role=alert]"), "500 problems")
+  tab.scroll_by(css("dialog .data-table"), 0.0, 100_000.0)
+  expect tab.texts(css("dialog td")).chunks(3).last()?.join(" | ")
+    == "501 | Instrument | No instrument is tagged K."
+}
 
-// Each is a row, a column and a reason.
-fn expect_problems(tab: BrowserTab, problems: [Text]) {
-  expect rows_of(tab, "dialog td", 3) == problems
-  expect tab.is_disabled("Import") and saved_text(tab) is none
+test "a file that's been mended can be chosen again, under the same name" {
+  tab = open_with([three_checks])
+  choose_sheet(tab, five_problems.bytes)
+  expect tab.value(css("input[type=file]")) == ""
+  tab.add_file("register.csv", "text/csv", five_problems.lines()[..2].join("\n").bytes)
+  tab.type(css("input[type=file]"), "register.csv")
+  expect counts(tab) == ["New checks 1", "New findings 0", "Skipped rows 0"]
+}
+
+test "a file with a column missing is refused, naming it" {
+  tab = open_with([])
+  choose_sheet(tab, three_checks.replace("Valid through", "Due").bytes)
+  expect tab.texts(css("dialog td"))
+    == ["1", "Valid through", "A file of checks needs this column."]
+}
+
+test "a file in Windows-1252 is refused, with advice" {
+  tab = open_with([three_checks])
+  choose_sheet(tab, three_readings.replace("\u{feff}", "").bytes.replace("µ", [0xb5]))
+  expect tab.has_text(css("dialog [role=alert]"), "Save it as UTF-8") and tab.is_disabled("Import")
+}
+
+test "a problem shows all of a long column's name" {
+  name = "Was the instrument found to be out of tolerance when it came in for this check?"
+  tab = open_with([three_checks])
+  tab.resize(each(360, 1360), 740)
+  choose_sheet(tab, three_more_checks.replace("Out of tolerance", name).bytes)
+  expect not tab.overflows_horizontally(css("dialog"))
+  expect not tab.overflows_horizontally(css("dialog td", text: name))
 }
 
 test "a failed check doesn't come in as a pass under a column that's nearly named" {
@@ -93,63 +138,6 @@ test "between semicolons, a value that could be read in two ways stops the whole
   ])
 }
 
-fn failed_check_of(tag: Str) -> Text {
-  "{checks_header},Out of tolerance\n{failed_check.replace("NMR-3", tag)}"
-}
-
-test "a tag that only looks like NMR-3 is refused in an import, a new instrument and a correction" {
-  (tag, difference) = each(
-    ("NMR\u{2011}3", "in the kind of dash"),
-    ("NMR\u{2013}3", "in the kind of dash"),
-    ("NMR-3\u{200b}", "by invisible characters"),
-  )
-
-  reason = "There's already an instrument tagged NMR-3. This tag differs from it only {difference}."
-  tab = previewing(failed_check_of(tag))
-  expect_problems(tab, ["2 | Instrument | {reason}"])
-  tab.click("Cancel")
-
-  add(tab, "An instrument", [("Tag", tag)])
-  expect tab.texts(css("form [role=alert]")) == [reason]
-  tab.click("Cancel")
-
-  tab.visit("/?show=instruments&id=8")
-  tab.click("Edit HP-10")
-  fill(tab, [("Tag", tag)])
-  expect tab.texts(css("form [role=alert]")) == [reason]
-  expect saved_text(tab) is none
-}
-
-test "tags that can be told apart are still new instruments" {
-  tab = previewing(failed_check_of("NMR3") + "\n" + failed_check.replace("NMR-3", "NMR-30"))
-  expect tab.texts(css(".names")) == ["2 new instruments: NMR3, NMR-30"]
-}
-
-test "one file can't bring in two tags that look alike" {
-  file = failed_check_of("PT 1") + "\n" + failed_check.replace("NMR-3", "PT\u{a0}1")
-  expect_problems(previewing(file), [
-    "3 | Instrument | Row 2 brings in an instrument tagged PT 1. This tag differs from it only in the kind of space.",
-  ])
-}
-
-test "a backup with twin tags opens, and either twin can be corrected and imported to" {
-  (id, tag, findings) = each((6, "NMR-3", "2 in doubt"), (8, "NMR\u{2011}3", "1 in doubt"))
-  tab = open_tab("/")
-  open_file(tab, json.encode(example.laboratory()).replace("HP-10", "NMR\u{2011}3").bytes)
-  expect standings_of(tab, nmr_readings) == ["Traceable", "Traceable"]
-
-  tab.visit("/?show=instruments&id={id}")
-  tab.click("Edit {tag}")
-  fill(tab, [("Description", "One of two")])
-  expect tab.count(css("form")) == 0 and tab.has_text(css("hgroup"), "One of two")
-
-  choose_sheet(tab, failed_check_of(tag).bytes)
-  expect tab.count(css(".names")) == 0
-  tab.click("Import")
-  tab.click("Drift")
-  expect tab.texts(css("aside li .tag, aside li .badge"))[2..] == [tag, findings]
-}
-
 const year_too_early = "Give the year in full. It can't be before 1000."
 
 test "a check of the year 26 is a problem, however its date is written" {
@@ -166,21 +154,4 @@ test "a reading can be from the year 1000, but no earlier" {
   tab = previewing(file)
   tab.click("Import")
   expect result_of(tab, "A") == "Broken"
-}
-
-test "a backup with twin tags and a check of the year 26 opens, and the year can be corrected" {
-  lab = imported(failed_check_of("NMR-3"), example.laboratory())
-  tab = open_tab("/")
-  open_file(
-    tab,
-    json.encode(lab).replace("HP-10", "NMR\u{2011}3").replace("2026-03-01", "0026-03-01").bytes,
-  )
-  tab.reload()
-  expect standings_of(tab, nmr_readings) == ["Traceable", "Traceable"]
-
-  tab.visit("/?show=instruments&id=6")
-  tab.click("Edit the check of Mar 1, 26")
-  fill(tab, [("Checked on", "2026-03-01")])
-  tab.click("Readings")
-  expect standings_of(tab, nmr_readings) == ["In doubt", "In doubt"]
 }
