@@ -1,9 +1,9 @@
 // Lays out the chart, which has a lane for each instrument and time running to the right.
 import time { Date, DayNumber }
 import ./rules/audit { Audit, Standing }
-import ./rules/chain { Chain, Gap, Hop, in_force }
+import ./rules/chain { Chain, Hop, in_force }
 import ./rules/lab { Lab }
-import ./rules/records { Certificate, InstrumentId, Use }
+import ./rules/records { Certificate, CertificateId, InstrumentId, Use }
 
 const least_margin_days = 20
 const most_ticks = 6
@@ -69,23 +69,24 @@ pub fn lanes_above(lab: Lab, wanted: [InstrumentId]) -> List<InstrumentId> {
   lanes
 }
 
-// What's drawn of a chain, which may be only some of its hops.
-pub data Flight { hops: List<Hop>, gap: Gap? }
-
-// Chains share their upper hops, and drawing a hop means tracing it. So each is left to the last
-// chain that has it, whose stairs would cover the others' anyway.
-pub fn flights_of(chains: [Chain]) -> List<Flight> {
-  var flights = List<Flight>(), drawn = Set<Hop>()
-  for chain in reverse chains {
-    var hops = List<Hop>()
-    for hop in chain.hops {
-      if drawn.add(hop) { hops.push(hop) }
-    }
-
-    flights.push(Flight { hops, gap: chain.gap })
+// Returns the stairs that show all these uses' chains, with nothing drawn twice. So each has only
+// the hops that no later one has, and may stop short of its standard.
+pub fn stairs_for(audit: Audit, uses: [Use]) -> List<Chain> {
+  // Uses under one certificate run left to the same check, so the latest one's run covers the rest.
+  var latest = Map<CertificateId, Chain>()
+  for use in uses.sorted_by(it => it.day) {
+    chain = audit.chain(use)
+    first = chain.hops.first() else continue
+    latest[first.certificate.id] = chain
   }
 
-  flights.reversed()
+  // Drawing a hop means tracing it, so one that's shared is left to the stairs that lie on top.
+  var stairs = List<Chain>(), drawn = Set<Hop>()
+  for chain in reverse latest.values() {
+    stairs.push(Chain { ..chain, hops: chain.hops.filter(hop => drawn.add(hop)) })
+  }
+
+  stairs.reversed()
 }
 
 // A run of days on which something stays the same. It includes both its ends.

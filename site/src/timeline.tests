@@ -56,16 +56,24 @@ expect Axis { first: 10, last: 70 }.ticks() == [day(31), day(59)]
 expect Axis { first: 10, last: 1400 }.ticks().map(it => "{it}")
   == ["1971-01-01", "1972-01-01", "1973-01-01"]
 
-test "between them, the flights have each hop once, and every gap" (
+test "between them, the stairs have each hop once and every gap, of each certificate's last use" (
   sketches: List<Sketch>,
   starts: List<(FewInstruments, FewDays)>,
 ) {
   audit = Audit(lab_from(certificates_from(sketches)))
-  chains = starts.map(((id, number)) => audit.chain(used(InstrumentId(id), number)))
-  flights = flights_of(chains)
-  expect flights.map(it => it.gap) == chains.map(it => it.gap)
+  uses = starts.map(((id, number)) => used(InstrumentId(id), number))
+  stairs = stairs_for(audit, uses)
 
-  // Drawing every chain in full would leave the same hops on top, in the same order.
+  // The certificates come in the order of their first uses, however the uses were listed.
+  serving = uses.sorted_by(it => it.day).filter_map(use => in_force(audit.lab.certificates, use))
+  chains = Set.of(serving).keys().map(certificate => {
+    own = uses.filter(use => in_force(audit.lab.certificates, use) == certificate)
+    audit.chain(own.max_by(it => it.day) else panic("it serves a use"))
+  })
+
+  expect stairs.map(it => it.gap) == chains.map(it => it.gap)
+
+  // Drawing those chains in full would leave the same hops on top, in the same order.
   all = chains.flat_map(it => it.hops)
-  expect flights.flat_map(it => it.hops) == Set.of(all.reversed()).keys().reversed()
+  expect stairs.flat_map(it => it.hops) == Set.of(all.reversed()).keys().reversed()
 }

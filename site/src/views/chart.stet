@@ -6,7 +6,7 @@ import ../logbook
 import ../rules/audit { Standing }
 import ../rules/chain { Chain }
 import ../rules/records { Certificate, InstrumentId }
-import ../timeline { Axis, Flight, Stretch }
+import ../timeline { Axis, Stretch }
 import ./labels { Tag }
 import ./ladder { describe, describe_extension }
 
@@ -129,9 +129,9 @@ fn part_in(focus: Chain?, certificate: Certificate) -> Part {
 }
 
 // Each hop runs left from a use to the check that covers it, and then up to the better instrument.
-pub view Stairs(frame: Frame, flight: Flight, has_dates: Bool, has_risers: Bool = true) {
+pub view Stairs(frame: Frame, chain: Chain, has_dates: Bool, has_risers: Bool = true) {
   <g class="stairs">
-    for i, hop in flight.hops key i {
+    for i, hop in chain.hops key i {
       (x, y) = (frame.axis.x(hop.certificate.checked_on), frame.y(hop.use.instrument))
       here = logbook.audit.standing_at(hop.use)
       above_it = logbook.audit.standing_above(hop.certificate)
@@ -150,7 +150,7 @@ pub view Stairs(frame: Frame, flight: Flight, has_dates: Bool, has_risers: Bool 
         <circle class="dot is-{here.name}" cx="{x}%" cy={y} r="4"/>
       }
     }
-    if flight.gap is some(gap) {
+    if chain.gap is some(gap) {
       <svg class="gap is-broken" x="{frame.axis.x(gap.use.day)}%" y={frame.y(gap.use.instrument)}>
         <circle r="10"/>
         <path d="M-4 -4 L4 4 M-4 4 L4 -4"/>

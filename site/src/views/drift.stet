@@ -10,10 +10,9 @@ import ../editor
 import ../figures
 import ../logbook
 import ../places
-import ../rules/chain { Chain }
 import ../rules/doubt { Spell, is_good }
-import ../rules/records { Certificate, CertificateId, Reading, ReadingId, Use }
-import ../timeline { Axis, flights_of, lanes_above }
+import ../rules/records { Certificate, Reading, ReadingId, Use }
+import ../timeline { Axis, lanes_above, stairs_for }
 import ./chart { Chart, CrowdedNote, Frame, Legend, Stairs }
 import ./labels { Tag }
 import ./record_buttons { RecordButtons }
@@ -95,8 +94,7 @@ view Revived(spell: Spell) {
   }
 }
 
-// Draws how the doubt runs down from the drifted instrument to `readings`, which are in order of
-// date.
+// Draws how the doubt runs down from the drifted instrument to `readings`.
 view Spread(spell: Spell, readings: List<Reading>) {
   live lanes =
     lanes_above(logbook.lab, [spell.finding.instrument] + readings.map(it => it.instrument))
@@ -106,10 +104,10 @@ view Spread(spell: Spell, readings: List<Reading>) {
 
   <section class="plot" aria-label="How the doubt spreads">
     <Chart frame={@frame} label="The chains of the readings in doubt">
-      for i, flight in flights_of(longest_chains(readings)) key i {
+      for i, chain in stairs_for(logbook.audit, readings.map(it => it.use())) key i {
         <Stairs
           frame={@frame}
-          flight={flight}
+          chain={chain}
           has_dates={false}
           has_risers={not @frame.is_crowded()}
         />
@@ -136,18 +134,6 @@ view Spread(spell: Spell, readings: List<Reading>) {
     <Legend has_focus={false}><li><span class="reading"></span>"Reading in doubt"</li></Legend>
     <CrowdedNote frame={@frame}/>
   </section>
-}
-
-// Readings under one certificate share their stairs, so only the last one's have to be drawn.
-fn longest_chains(readings: [Reading]) -> List<Chain> {
-  var chains = Map<CertificateId, Chain>()
-  for reading in readings {
-    chain = logbook.audit.chain(reading.use())
-    id = chain.hops.first()?.certificate.id else continue
-    chains[id] = chain
-  }
-
-  chains.values()
 }
 
 view DoubtTable(spell: Spell, readings: List<Reading>) {

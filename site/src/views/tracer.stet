@@ -5,7 +5,7 @@ import ../figures
 import ../logbook
 import ../rules/records { Use }
 import ../rules/uncertainty { Uncertainty }
-import ../timeline { Axis, Flight, lanes_above }
+import ../timeline { Axis, lanes_above }
 import ./chart { Chart, Frame, Legend, SliderLegend, Stairs, extent, lane_height }
 import ./labels { StandingBadge }
 import ./ladder { Ladder }
@@ -39,11 +39,7 @@ pub view Tracer(use: Use, own: Uncertainty?) {
           />
         }
         <line class="stem" x1="{x}%" x2="{x}%" y1={@frame.y(use.instrument)} y2={foot}/>
-        <Stairs
-          frame={@frame}
-          flight={Flight { hops: @chain.hops, gap: @chain.gap }}
-          has_dates={true}
-        />
+        <Stairs frame={@frame} chain={@chain} has_dates={true}/>
       </Chart>
       <div class="scrubber" style.height="{lane_height}px">
         <div><b>{locale.date(@day)}</b><small>"Drag to try another day"</small></div>
