@@ -1,10 +1,10 @@
-// All of a laboratory's records, and the only ways to change them.
+// All of a laboratory's records, and the only ways to change them, apart from an import's batch.
 import json { Json }
 import ./chain { Chain, in_force, same_hops, same_in_force, trace_up }
 import ./records { Certificate, Drift, Finding, Instrument, InstrumentId, Reading, Record, Use }
 import ./tags { is_unchanged, likeness, tag_key }
 
-part proofs/lab
+part lab/batch, lab/backup, lab/specs, proofs/lab
 
 pub type Lab {
   pub readonly instruments: List<Instrument>,
@@ -65,6 +65,11 @@ pub fn Lab.rival_of(self, instrument: Instrument) -> Instrument? {
   if @has_unchanged_tag(instrument) { return none }
   wanted = likeness(instrument.tag)
   @instruments.first_where(it => it.id != instrument.id and likeness(it.tag) == wanted)
+}
+
+// Whether this instrument is already here, with this tag.
+fn Lab.has_unchanged_tag(self, instrument: Instrument) -> Bool {
+  @instruments.any(it => it.id == instrument.id and is_unchanged(it.tag, instrument.tag))
 }
 
 pub fn Lab.is_in_use(self, id: InstrumentId) -> Bool {
@@ -233,134 +238,6 @@ pub proof fn removing_an_extension_leaves_no_trace(
   claim extended_and_back(lab, check, extended) returns after and after == lab
 }
 
-fn extended_and_back(take lab: Lab, check: Certificate, extended: Certificate) -> Lab {
-  lab.save(:certificate(extended), replacing: :certificate(check))
-  lab.save(:certificate(extended.unextended()), replacing: :certificate(extended))
-  lab
-}
-
-// The new records of one import.
-pub data Batch {
-  instruments: List<Instrument> = [],
-  certificates: List<Certificate> = [],
-  readings: List<Reading> = [],
-}
-
-pub fn Batch.is_empty(self) -> Bool { self == Batch {} }
-
-// Returns none if an id would be repeated, a new tag would look like another, or an instrument
-// would be missing.
-pub fn Lab.plus(self, batch: Batch) -> Lab? {
-  claim every lab: Lab {
-    (result == lab) == (lab.extends(self, batch) and lab.has_no_new_twin(self))
-  }
-
-  taken = Set.of(@instruments.map(it => likeness(it.tag)))
-  wanted = batch.instruments.map(it => likeness(it.tag))
-  if wanted.any(it => taken.has(it)) or not all_differ(wanted) { return none }
-  Lab.from_stand_in(Listing {
-    instruments: @instruments + batch.instruments,
-    certificates: @certificates + batch.certificates,
-    readings: @readings + batch.readings,
-    drifts: @drifts,
-  })
-}
-
-// Whether this has the records of `before`, unaltered and in their order, and then just the
-// batch's.
-pub spec fn Lab.extends(self, before: Lab, batch: Batch) -> Bool {
-  @instruments == before.instruments + batch.instruments
-    and @certificates == before.certificates + batch.certificates
-    and @readings == before.readings + batch.readings
-    and @drifts == before.drifts
-}
-
-// Whether two instruments' tags look alike only if both had those tags `before`. A Lab can't claim
-// to have no twins at all, since older records may.
-spec fn Lab.has_no_new_twin(self, before: Lab) -> Bool {
-  every one in @instruments {
-    every other in @instruments {
-      if one.id != other.id and likeness(one.tag) == likeness(other.tag) {
-        before.has_unchanged_tag(one) and before.has_unchanged_tag(other)
-      }
-    }
-  }
-}
-
-// Whether this instrument is already here, with this tag.
-fn Lab.has_unchanged_tag(self, instrument: Instrument) -> Bool {
-  @instruments.any(it => it.id == instrument.id and is_unchanged(it.tag, instrument.tag))
-}
-
-// This is what's kept in storage and in files. It may have been written by hand, so it only becomes
-// a Lab if its records hang together.
-pub data Listing {
-  instruments: List<Instrument>,
-  certificates: List<Certificate>,
-  readings: List<Reading>,
-  drifts: List<Drift>,
-}
-
-pub Listing is Json
-
-pub Lab is StandIn {
-  is_lossless = true
-
-  fn stand_in(self) -> Listing {
-    Listing {
-      instruments: @instruments,
-      certificates: @certificates,
-      readings: @readings,
-      drifts: @drifts,
-    }
-  }
-
-  fn from_stand_in(take listing: Listing) -> Lab? {
-    claim if result is some(lab) { lab.stand_in() == listing }
-
-    // Every laboratory that could have been saved is accepted.
-    claim every lab: Lab {
-      if lab.stand_in() == listing { result == lab }
-    }
-
-    Listing { instruments, certificates, readings, drifts } = take listing
-    known = Set.of(instruments.map(it => it.id))
-    names_are_known = certificates.all(
-      it => known.has(it.instrument) and known.has(it.against else it.instrument)
-    )
-      and readings.all(it => known.has(it.instrument))
-      and drifts.all(it => known.has(it.instrument))
-
-    none_repeats = known.size == instruments.size
-      and all_differ(instruments.map(it => tag_key(it.tag)))
-      and all_differ(certificates.map(it => it.id))
-      and all_differ(readings.map(it => it.id))
-      and all_differ(drifts.map(it => it.id))
-
-    if not (names_are_known and none_repeats) { return none }
-    Lab { instruments, certificates, readings, drifts }
-  }
-}
-
-// A name that's misspelled can't just be skipped, since a check that has nothing to be `against`
-// makes its instrument a reference standard.
-pub fn read_backup(text: Str) -> Lab? {
-  claim if result is some(lab) { json.means_strictly(json.unmarked(text), lab) }
-  claim every lab: Lab {
-    if json.means_strictly(text, lab) { result == lab }
-  }
-
-  json.decode_strict<Lab>(text) catch _ { none }
-}
-
-// What's put in storage or in a backup reads back as it was.
-pub proof fn reads_back(lab: Lab) {
-  claim json.try_decode<Lab>(json.encode(lab)) == lab
-  claim read_backup(json.encode(lab)) == lab
-}
-
-fn all_differ<T: Key + Copy>(keys: [T]) -> Bool { Set.of(keys).size == keys.size }
-
 fn Lab.insist_on(self, id: InstrumentId) {
   if not lists(@instruments, id) { fail Refusal.unknown_instrument }
 }
@@ -372,61 +249,5 @@ fn put<T: Copy>(edit items: List<T>, new: T, is_replaced: fn(T) -> Bool) {
     items[position] = new
   } else {
     items.push(new)
-  }
-}
-
-// A correction takes the place of the entry that it corrects, and a new entry goes at the end.
-spec fn with_entry<T: Exact>(entries: [T], new: T, is_corrected: fn(T) -> Bool) -> [T] {
-  if not entries.any(is_corrected) { return entries + [new] }
-  entries.map(it => if is_corrected(it) { new } else { it })
-}
-
-spec fn spares_other_chains(was: [Certificate], now: [Certificate], changed: Certificate) -> Bool {
-  every start: Use {
-    if trace_up(was, start) returns before and trace_up(now, start) returns after {
-      if has_no_part(changed, was, before) { before.hops == after.hops }
-    }
-  }
-}
-
-spec fn has_no_part(changed: Certificate, was: [Certificate], chain: Chain) -> Bool {
-  not chain.hops.any(hop => touches(changed, was, hop.use))
-    and not (chain.gap is some(gap) and touches(changed, was, gap.use))
-}
-
-// Whether the certificate covers the use, either as it is now or as it was.
-spec fn touches(changed: Certificate, was: [Certificate], use: Use) -> Bool {
-  changed.covers(use) or was.any(it => it.id == changed.id and it.covers(use))
-}
-
-spec fn Lab.accepts(self, record: Record) -> Bool {
-  match record {
-    :instrument(it) => (@tagged(it.tag)?.id else it.id) == it.id
-      and (@has_unchanged_tag(it) or every other in @instruments {
-        other.id == it.id or likeness(other.tag) != likeness(it.tag)
-      })
-    :certificate(it) =>
-      lists(@instruments, it.instrument) and lists(@instruments, it.against else it.instrument)
-    :reading(it) => lists(@instruments, it.instrument)
-    :drift(it) => lists(@instruments, it.instrument)
-  }
-}
-
-spec fn Lab.holds(self, record: Record) -> Bool {
-  match record {
-    :instrument(it) => @instruments.has(it)
-    :certificate(it) => @certificates.has(it)
-    :reading(it) => @readings.has(it)
-    :drift(it) => @drifts.has(it)
-  }
-}
-
-spec fn is_same_entry(one: Record, other: Record) -> Bool {
-  match (one, other) {
-    (:instrument(a), :instrument(b)) => a.id == b.id
-    (:certificate(a), :certificate(b)) => a.id == b.id
-    (:reading(a), :reading(b)) => a.id == b.id
-    (:drift(a), :drift(b)) => a.id == b.id
-    else => false
   }
 }
