@@ -1,7 +1,7 @@
 // Puts the chain, the doubt and the uncertainty together, to say how far each reading can be
 // trusted.
 import time { Date, DayNumber }
-import ./chain { Chain, Hop, alike_chains, in_force, is_alike, run_alike, trace_up }
+import ./chain { Chain, Hop, alike_chains, in_force, run_alike, trace_up }
 import ./doubt { Spell, alike_checks_keep_doubt, is_good, spells_of }
 import ./index { Index }
 import ./lab { Lab }

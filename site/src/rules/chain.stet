@@ -51,6 +51,9 @@ spec fn is_latest(found: Certificate, use: Use, certificates: [Certificate]) -> 
   }
 }
 
+// This defines a chain, and searches all the certificates at every hop. Call it in claims, and in
+// rules that only have a list of certificates, as `is_good` does. With an Audit at hand, call
+// `Audit.chain`, which gives the same chain faster, through `Index.trace`.
 pub fn trace_up(certificates: [Certificate], start: Use) -> Chain {
   claim terminates
 

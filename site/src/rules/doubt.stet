@@ -164,7 +164,8 @@ pub fn spells_of(certificates: [Certificate], findings: [Finding]) -> List<Spell
 }
 
 // Reporting a drift never takes anything out of doubt, and the order of the findings doesn't
-// matter.
+// matter. `alike_checks_keep_doubt` doesn't cover this, since it assumes that the ids differ and
+// that no use's tracing panics.
 pub proof fn findings_only_add_doubt(
   certificates: [Certificate],
   findings: [Finding],

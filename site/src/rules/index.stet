@@ -2,6 +2,8 @@
 import ./chain { Chain, Gap, Hop, in_force, same_in_force, trace_up, why_uncovered }
 import ./records { Certificate, InstrumentId, Use }
 
+part proofs/index
+
 // `above` has what was in force for each use that a check made of a better instrument.
 pub type Index { pub readonly certificates: List<Certificate>, above: Map<Use, Certificate> }
   claim every check in @certificates {
@@ -46,13 +48,9 @@ fn by_instrument(certificates: [Certificate]) -> Map<InstrumentId, List<Certific
   groups
 }
 
-proof fn only_own_count(certificates: [Certificate], use: Use) {
-  claim certificates.filter(it => it.covers(use))
-    == certificates.filter(it => it.instrument == use.instrument).filter(it => it.covers(use))
-
-  if not certificates.is_empty() { only_own_count(certificates[..certificates.size - 1], use) }
-}
-
+// The fast form of `trace_up`. Building an Index only pays off over many chains, so each Audit has
+// one, and other code reaches this through `Audit.chain`. The two share no loop, so that a slip in
+// this one breaks its claim.
 pub fn Index.trace(self, start: Use) -> Chain {
   claim terminates
   claim result == trace_up(@certificates, start)

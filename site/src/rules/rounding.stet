@@ -1,4 +1,5 @@
 // Rounds up to three significant figures, in whole numbers, so that nothing is ever understated.
+part proofs/rounding
 
 // The number that's written as `leading`, followed by this many zeros.
 pub data Rounded { leading: Int, zeros: Int } where 0 <= leading <= 999 and zeros >= 0
@@ -31,21 +32,6 @@ pub fn three_figures(number: i128) -> Rounded {
   }
 
   rounded
-}
-
-proof fn none_is_nearer(number: Int, rounded: Rounded, other: Rounded) {
-  require (rounded.leading - 1) * pow10(rounded.zeros) < number <= other.value()
-  require rounded.zeros == 0 or 999 * pow10(rounded.zeros - 1) < number
-
-  claim rounded.value() <= other.value()
-
-  if other.zeros < rounded.zeros {
-    // With fewer zeros, even 999 would fall short.
-    pow10_grows(other.zeros, rounded.zeros - 1)
-  } else {
-    // Otherwise both are whole numbers of the same step.
-    pow10_of_sum(other.zeros - rounded.zeros, rounded.zeros)
-  }
 }
 
 pub fn up_to_three_figures(number: Int) -> Int {

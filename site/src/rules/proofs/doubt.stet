@@ -1,4 +1,4 @@
-// Lemmas for the loop in `spells_of`.
+// Lemmas for the loop in `spells_of`, and for comparing its answers on two lists of certificates.
 part of doubt
 
 // With fewer good checks, no chain comes out of doubt. So a check that's dropped stays dropped.
