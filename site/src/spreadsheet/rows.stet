@@ -135,7 +135,7 @@ fn new_readings(
   roster = Roster.for_readings(lab.instruments)
   rows = sheet.rows.filter_map(row => reading_in(row, roster, order, edit problems))
 
-  // A drift's list has no such column, and mustn't bring in twins with less uncertainty.
+  // A drift's list has no such column, and mustn't bring in copies with less uncertainty.
   var recorded = copy lab.readings
   if sheet.omits(:uncertainty) {
     for edit reading in recorded { reading.uncertainty = 0 }
